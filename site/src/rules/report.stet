@@ -1,0 +1,37 @@
+import ./release { Release }
+
+// One crash. The stack names the functions that were running, from the one that failed down to its
+// outermost caller.
+pub data Report { id: Text, installation: Text, release: Release, error: Text, stack: List<Text> }
+
+// An installation counts once, however often it has crashed.
+pub fn count_installations(reports: [Report]) -> Int {
+  claim result == range_list(0, reports.size).count(at => is_first_from_installation(reports, at))
+
+  var seen = Set<Text>()
+  for done, report in reports {
+    invariant seen.size == range_list(0, done).count(at => is_first_from_installation(reports, at))
+    invariant every name: Text {
+      seen.has(name) == any at in 0..done { reports[at].installation == name }
+    }
+
+    seen.add(report.installation)
+  }
+
+  seen.size
+}
+
+spec fn is_first_from_installation(reports: [Report], at: Int) -> Bool {
+  0 <= at < reports.size
+    and every earlier in 0..at { reports[earlier].installation != reports[at].installation }
+}
+
+// Returns the oldest release that any of these reports came from.
+pub fn first_release(reports: [Report]) -> Release {
+  require not reports.is_empty()
+  claim any report in reports { report.release == result }
+  claim every report in reports { result <= report.release }
+
+  oldest = reports.min_by(report => report.release) else panic("there's at least one report")
+  oldest.release
+}
