@@ -1,0 +1,74 @@
+// What an engineer has decided about each function, and how that names a crash.
+
+pub table Verdict | label: Str {
+  culprit         | "Culprit"
+  bystander       | "Bystander"
+  with_caller     | "Needs its caller"
+}
+
+// A function that isn't here hasn't been judged. Nothing records when a verdict was given, so the
+// order of the verdicts can't affect the groups.
+pub type Verdicts = Map<Text, Verdict>
+
+// The functions that a crash is blamed on, innermost first. Reports are grouped by it.
+pub type Signature = List<Text>
+
+// A group is doubtful until its last function is judged. It's unblamed if its stacks hold nothing
+// but bystanders.
+pub type Status = doubtful | settled | unblamed
+
+// Returns the verdicts with this one in place of any that the function had. None withdraws it.
+pub fn with_verdict(take verdicts: Verdicts, function: Str, verdict: Verdict?) -> Verdicts {
+  claim result.get(function) == verdict
+  claim every other: Text {
+    other == function or result.get(other) == (old verdicts).get(other)
+  }
+
+  match verdict {
+    some(given) => verdicts[function] = given
+    none => verdicts.swap_remove(function)
+  }
+
+  verdicts
+}
+
+// The blame stops at a culprit, and waits at a function that hasn't been judged.
+fn stops_blame(verdict: Verdict?) -> Bool { verdict is none or verdict == :culprit }
+
+// Returns the top of the stack, down to the first function that stops the blame.
+pub fn examined(stack: [Text], verdicts: Verdicts) -> [Text] {
+  last = stack.find_where(function => stops_blame(verdicts.get(function))) else return stack
+  stack[..last + 1]
+}
+
+// A signature names each function once, so the depth of a recursion doesn't split a bug.
+pub fn signature_of(stack: [Text], verdicts: Verdicts) -> Signature {
+  // A function is blamed if it's no bystander, and all those above it pass the blame on.
+  claim every function: Text {
+    result.has(function) == any at in 0..stack.size {
+      stack[at] == function
+        and verdicts.get(function) != :bystander
+        and every above in stack[..at] { verdicts.get(above) is some(:bystander | :with_caller) }
+    }
+  }
+
+  // Blame only falls on nobody when there's nobody but bystanders.
+  claim result.is_empty() == every function in stack { verdicts.get(function) == :bystander }
+
+  var blamed = List<Text>()
+  for function in examined(stack, verdicts) {
+    if verdicts.get(function) != :bystander and not blamed.has(function) { blamed.push(function) }
+  }
+
+  blamed
+}
+
+pub fn status_of(signature: [Text], verdicts: Verdicts) -> Status {
+  last = signature.last() else return :unblamed
+  if verdicts.has(last) { :settled } else { :doubtful }
+}
+
+// Writes a signature as "Array.subscript ← Feed.cell", where the arrow means "called by".
+pub fn title_of(signature: [Text]) -> Text {
+  if signature.is_empty() { "Only bystanders" } else { signature.join(" ← ") }
+}
