@@ -1,0 +1,100 @@
+// Sorts reports into groups by their signatures, and ranks the groups.
+import ./release { Release }
+import ./report { Report, count_installations, first_release }
+import ./verdicts { Signature, Status, Verdicts, signature_of, status_of }
+
+pub type Group {
+  pub readonly signature: Signature,
+  pub readonly status: Status,
+  pub readonly reports: List<Report>,
+  pub readonly installations: Int,
+  pub readonly first_seen: Release,
+}
+  claim not @reports.is_empty()
+  claim @installations == count_installations(@reports)
+  claim @first_seen == first_release(@reports)
+
+fn Group.new(take signature: Signature, status: Status, take reports: List<Report>) -> Group {
+  require not reports.is_empty()
+  claim result.signature == old signature and result.status == status
+  claim result.reports == old reports
+
+  (installations, first_seen) = (count_installations(reports), first_release(reports))
+  Group { signature, status, reports, installations, first_seen }
+}
+
+// Of two bugs that affect as many installations, the newer comes first, since it has had less time
+// to spread.
+fn ranks_above(a: Group, b: Group) -> Bool {
+  if a.installations != b.installations { return a.installations > b.installations }
+  if a.first_seen != b.first_seen { return a.first_seen > b.first_seen }
+  a.signature < b.signature
+}
+
+fn rank(edit groups: List<Group>) {
+  claim is_permutation(groups, old groups)
+  claim is_ranked(groups)
+
+  groups.sort_with(ranks_above)
+}
+
+pub spec fn is_ranked(groups: [Group]) -> Bool {
+  every at in 1..groups.size {
+    (above, below) = (groups[at - 1], groups[at])
+    above.installations > below.installations
+      or (above.installations == below.installations and above.first_seen >= below.first_seen)
+  }
+}
+
+fn gather(reports: [Report], verdicts: Verdicts) -> List<Group> {
+  claim every report in reports { result.count(it => it.reports.has(report)) == 1 }
+  claim result.sum(it => it.reports.size) == reports.size
+  claim every it in result { is_whole(it, reports, verdicts) }
+
+  members = reports.group_by(report => signature_of(report.stack, verdicts))
+  groups =
+    members.map((signature, those) => Group(signature, status_of(signature, verdicts), those))
+  proof sum_by_groups(reports, report => signature_of(report.stack, verdicts), members, _ => 1)
+  prove members.entry_list().sum(entry => entry.value.size) == reports.size
+  prove groups.map(it => it.reports.size) == members.entry_list().map(entry => entry.value.size)
+  prove every it in groups { is_whole(it, reports, verdicts) }
+  prove every report in reports { groups.count(it => it.reports.has(report)) == 1 } by {
+    spec at = members.position(signature_of(report.stack, verdicts)) else 0
+    prove groups[at].reports.has(report)
+    count_differs_at(groups, at, it => it.reports.has(report), _ => false)
+  }
+
+  groups
+}
+
+// The group has all the reports with its signature, and only those.
+pub spec fn is_whole(group: Group, reports: [Report], verdicts: Verdicts) -> Bool {
+  group.reports == reports.filter(report => signature_of(report.stack, verdicts) == group.signature)
+    and group.status == status_of(group.signature, verdicts)
+}
+
+// Returns the bug list, with the worst first.
+pub fn group(reports: [Report], verdicts: Verdicts) -> List<Group> {
+  // Every report sits in exactly one group, and the groups hold nothing else.
+  claim every report in reports { result.count(it => it.reports.has(report)) == 1 }
+  claim result.sum(it => it.reports.size) == reports.size
+  claim every it in result { is_whole(it, reports, verdicts) }
+  claim is_ranked(result)
+
+  var groups = gather(reports, verdicts)
+  rank(edit groups)
+  groups
+}
+
+// Returns the position of the group that's next in the queue.
+pub fn largest_doubtful(groups: [Group]) -> Int? {
+  claim (result is none) == every it in groups { it.status != :doubtful }
+  claim if result is some(at) {
+    groups[at].status == :doubtful and every it in groups {
+      it.status != :doubtful or it.installations <= groups[at].installations
+    }
+  }
+
+  largest = try groups.find_max_by(it => (it.status == :doubtful, it.installations))
+  if groups[largest].status == :doubtful { largest } else { none }
+}

@@ -1,0 +1,40 @@
+import ./helpers { crash, judged }
+import ./verdicts { title_of }
+
+fn crashes() -> List<Report> {
+  [
+    crash("ann", "4.10", "free feed main"),
+    crash("ann", "4.10", "abort free feed main"),
+    crash("bo", "4.9", "free feed main"),
+    crash("ann", "5.0", "free chat main"),
+    crash("cy", "4.9", "login main"),
+    crash("cy", "5.0", "login main"),
+    crash("cy", "4.10", "login main"),
+    crash("di", "4.9", "abort main"),
+  ]
+}
+
+fn summary(groups: [Group]) -> List<Text> {
+  groups.map(
+    it => "{title_of(it.signature)} {it.installations}/{it.reports.size} {it.first_seen.name()}"
+  )
+}
+
+test "with no verdicts, reports are grouped by their top function" {
+  expect summary(group(crashes(), judged())) == ["abort 2/2 4.9", "free 2/3 4.9", "login 1/3 4.9"]
+}
+
+test "bystanders give way to their callers, and no report is left out" {
+  expect summary(group(crashes(), judged(bystanders: "abort free main")))
+    == ["feed 2/3 4.9", "chat 1/1 5.0", "Only bystanders 1/1 4.9", "login 1/3 4.9"]
+}
+
+test "the queue skips groups that are settled, and takes the first of a tie" {
+  expect largest_doubtful(group(crashes(), judged())) == 0
+  expect largest_doubtful(group(crashes(), judged(culprits: "abort"))) == 1
+  expect largest_doubtful(group(crashes(), judged(culprits: "abort free login"))) is none
+}
+
+test "no reports make no groups" {
+  expect group([], judged()).is_empty() and largest_doubtful([]) is none
+}
