@@ -23,3 +23,19 @@ pub fn judged(culprits: Str = "", bystanders: Str = "", with_callers: Str = "") 
   for name in with_callers.words() { verdicts[name] = :with_caller }
   verdicts
 }
+
+// Generated crashes draw on few names, so that their stacks and phones overlap.
+pub type Function = abort | free | index | feed | chat
+pub type Phone = ann | bo | cy
+pub type Minor = Int where 8 <= it <= 11
+pub data Crash { phone: Phone, minor: Minor, stack: List<Function> }
+
+pub fn reports_from(crashes: [Crash]) -> List<Report> {
+  var reports = List<Report>()
+  for number, it in crashes {
+    stack = it.stack.map(function => Text(function.name)).join(" ")
+    reports.push(Report { ..crash(it.phone.name, "4.{it.minor}", stack), id: "{number}" })
+  }
+
+  reports
+}

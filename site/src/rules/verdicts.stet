@@ -55,12 +55,18 @@ pub fn signature_of(stack: [Text], verdicts: Verdicts) -> Signature {
   // Blame only falls on nobody when there's nobody but bystanders.
   claim result.is_empty() == every function in stack { verdicts.get(function) == :bystander }
 
-  var blamed = List<Text>()
-  for function in examined(stack, verdicts) {
-    if verdicts.get(function) != :bystander and not blamed.has(function) { blamed.push(function) }
+  without_repeats(examined(stack, verdicts).filter(it => verdicts.get(it) != :bystander))
+}
+
+fn without_repeats(functions: [Text]) -> List<Text> {
+  claim every function: Text { result.has(function) == functions.has(function) }
+
+  var kept = List<Text>()
+  for function in functions {
+    if not kept.has(function) { kept.push(function) }
   }
 
-  blamed
+  kept
 }
 
 pub fn status_of(signature: [Text], verdicts: Verdicts) -> Status {

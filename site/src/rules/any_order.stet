@@ -1,0 +1,84 @@
+// The proof that the same verdicts give the same groups in any order.
+import ./groups { Group, group, is_whole }
+import ./report { Report }
+import ./verdicts { Verdict, Verdicts, examined, signature_of, with_verdict }
+
+pub data Ruling { function: Text, verdict: Verdict }
+
+// Gives the verdicts one after another, as an engineer would.
+pub fn give_in_turn(rulings: [Ruling]) -> Verdicts {
+  proved require rulings.all_distinct(it => it.function)
+  claim every it in rulings { result.get(it.function) == it.verdict }
+  claim every function, _ in result {
+    any it in rulings { it.function == function }
+  }
+
+  var verdicts = Verdicts()
+  for ruling in rulings {
+    verdicts = with_verdict(verdicts, ruling.function, ruling.verdict)
+  }
+
+  verdicts
+}
+
+pub proof fn order_makes_no_difference(reports: [Report], one_order: [Ruling], another: [Ruling]) {
+  require one_order.all_distinct(it => it.function), is_permutation(one_order, another)
+  claim are_same(group(reports, give_in_turn(one_order)), group(reports, give_in_turn(another)))
+
+  history_makes_no_difference(reports, give_in_turn(one_order), give_in_turn(another))
+}
+
+// Only the verdicts that stand matter, and not those that were changed or withdrawn on the way.
+pub proof fn history_makes_no_difference(reports: [Report], a: Verdicts, b: Verdicts) {
+  require every function: Text { a.get(function) == b.get(function) }
+  claim are_same(group(reports, a), group(reports, b))
+
+  prove every it in group(reports, a) { group(reports, b).has(it) } by {
+    has_twin(reports, a, b, it)
+  }
+
+  prove every it in group(reports, b) { group(reports, a).has(it) } by {
+    has_twin(reports, b, a, it)
+  }
+}
+
+spec fn are_same(a: [Group], b: [Group]) -> Bool {
+  every it in a { b.has(it) } and every it in b { a.has(it) }
+}
+
+// A group's twin is the one that holds its first report under the other verdicts.
+proof fn has_twin(reports: [Report], a: Verdicts, b: Verdicts, original: Group) {
+  require every function: Text { a.get(function) == b.get(function) }
+  require is_whole(original, reports, a)
+  claim group(reports, b).has(original)
+
+  prove every report in reports {
+    signature_of(report.stack, a) == signature_of(report.stack, b)
+  } by {
+    same_signature(report.stack, a, b)
+  }
+
+  first = original.reports[0]
+  prove reports.has(first) and signature_of(first.stack, b) == original.signature
+  prove group(reports, b).count(it => it.reports.has(first)) == 1
+  if group(reports, b).first_where(it => it.reports.has(first)) is some(twin) {
+    prove is_whole(twin, reports, b)
+    prove twin.signature == original.signature
+    filter_same(
+      reports,
+      it => signature_of(it.stack, a) == original.signature,
+      it => signature_of(it.stack, b) == twin.signature,
+    )
+    prove twin.reports == original.reports
+    prove twin == original
+  }
+}
+
+proof fn same_signature(stack: [Text], a: Verdicts, b: Verdicts) {
+  require every function: Text { a.get(function) == b.get(function) }
+  claim signature_of(stack, a) == signature_of(stack, b)
+
+  prove examined(stack, a) == examined(stack, b)
+
+  filter_same(examined(stack, a), it => a.get(it) != :bystander, it => b.get(it) != :bystander)
+}

@@ -1,0 +1,21 @@
+import random
+import ./helpers { Crash, Function, reports_from }
+
+test "shuffled verdicts and reports give the same list, in the same ranks" (
+  crashes: List<Crash>,
+  chosen: List<(Function, Verdict)>,
+  seed: u8,
+) {
+  var rulings =
+    Map.of_pairs(chosen).map((function, verdict) => Ruling { function: function.name, verdict })
+  var reports = reports_from(crashes)
+  expected = group(reports, give_in_turn(rulings))
+
+  var rng = random.new(seed)
+  rng.shuffle(edit rulings)
+  expect group(reports, give_in_turn(rulings)) == expected
+
+  rng.shuffle(edit reports)
+  expect group(reports, give_in_turn(rulings)).map(it => (it.signature, it.installations))
+    == expected.map(it => (it.signature, it.installations))
+}
