@@ -1,0 +1,118 @@
+// An engineer's work: the verdicts, and the notes that follow the groups as those change.
+import json { Json }
+import ./report { Report }
+import ./verdicts { Signature, Verdict, Verdicts, signature_of, with_verdict }
+
+pub data Note {
+  id: Text,
+  text: Text,
+  written_at: Moment,
+  written_on: Signature,
+  // The groups that show the note now: the one that it was written on, or else its successors.
+  homes: List<Signature>,
+}
+
+// Other files can only change a verdict by `judge`, so they can't leave a note behind.
+pub type Triage { pub readonly verdicts: Verdicts = Map(), pub readonly notes: List<Note> = [] }
+pub Triage is Json
+
+pub fn Triage.new() -> Triage { Triage {} }
+
+// Gives a function its verdict, or withdraws the verdict if that's none.
+pub fn Triage.judge(edit self, reports: [Report], function: Str, verdict: Verdict?) {
+  claim @verdicts.get(function) == verdict
+  claim every other: Text {
+    other == function or @verdicts.get(other) == (old @verdicts).get(other)
+  }
+
+  // No note is lost or reworded.
+  claim @notes.size == old @notes.size
+  claim every at, was in old @notes { @notes[at] == Note { ..was, homes: @notes[at].homes } }
+
+  // Wherever a report goes, the notes of the group that it was in go too.
+  claim every at, was in old @notes {
+    every report in reports {
+      if was.homes.has(signature_of(report.stack, old @verdicts)) {
+        @notes[at].homes.has(signature_of(report.stack, @verdicts))
+      }
+    }
+  }
+
+  // A note goes nowhere else.
+  claim every at, was in old @notes {
+    every home in @notes[at].homes {
+      was.homes.has(home) or any report in reports {
+        was.homes.has(signature_of(report.stack, old @verdicts))
+          and signature_of(report.stack, @verdicts) == home
+      }
+    }
+  }
+
+  after = with_verdict(@verdicts, function, verdict)
+  moves = moves_between(reports, @verdicts, after)
+  @notes = @notes.map(note => Note { ..note, homes: successors(note.homes, moves) })
+  @verdicts = after
+}
+
+// At least one report goes from the first group to the second, which may be the same group.
+type Move { from: Signature, to: Signature }
+
+fn move_of(report: Report, before: Verdicts, after: Verdicts) -> Move {
+  Move { from: signature_of(report.stack, before), to: signature_of(report.stack, after) }
+}
+
+fn moves_between(reports: [Report], before: Verdicts, after: Verdicts) -> List<Move> {
+  claim every report in reports { result.has(move_of(report, before, after)) }
+  claim every move in result {
+    any report in reports { move == move_of(report, before, after) }
+  }
+
+  Set.of(reports.map(report => move_of(report, before, after))).into_list()
+}
+
+// A home that has no reports is kept, in case they're loaded later.
+fn successors(homes: [Signature], moves: [Move]) -> List<Signature> {
+  claim every move in moves {
+    if homes.has(move.from) { result.has(move.to) }
+  }
+
+  claim every home in result {
+    homes.has(home) or any move in moves { homes.has(move.from) and move.to == home }
+  }
+
+  var found = Set.of(homes.filter(home => not moves.any(move => move.from == home)))
+  for done, move in moves {
+    invariant every it in moves[..done] {
+      if homes.has(it.from) { found.has(it.to) }
+    }
+
+    invariant every home in found {
+      homes.has(home) or any it in moves { homes.has(it.from) and it.to == home }
+    }
+
+    if homes.has(move.from) { found.add(move.to) }
+  }
+
+  found.into_list()
+}
+
+pub fn Triage.add_note(edit self, id: Str, signature: [Text], text: Str, now: Moment) {
+  claim identical(@verdicts, old @verdicts)
+  claim @notes.size == old @notes.size + 1 and @notes.starts_with(old @notes)
+  claim @notes.last() is some(note) and note.text == text and note.homes.has(signature)
+
+  @notes.push(Note { id, text, written_at: now, written_on: signature, homes: [signature.list()] })
+}
+
+pub fn Triage.delete_note(edit self, id: Str) {
+  claim identical(@verdicts, old @verdicts)
+  claim @notes == (old @notes).filter(note => note.id != id)
+
+  @notes.retain(note => note.id != id)
+}
+
+pub fn Triage.notes_on(self, signature: [Text]) -> List<Note> {
+  claim every note in @notes { result.has(note) == note.homes.has(signature) }
+
+  @notes.filter(note => note.homes.has(signature))
+}

@@ -1,0 +1,81 @@
+import ./groups { group }
+import ./helpers { Crash, Function, crash, names, reports_from }
+import ./verdicts { title_of }
+
+fn crashes() -> List<Report> {
+  [
+    crash("ann", "4.9", "free feed main"),
+    crash("bo", "4.9", "free chat main"),
+    crash("cy", "4.9", "abort free photo main"),
+    crash("di", "4.9", "login main"),
+  ]
+}
+
+fn noted(signature: Str) -> Triage {
+  var triage = Triage()
+  triage.add_note("1", names(signature), "Only on tablets", Clock.now())
+  triage
+}
+
+fn groups_with_notes(triage: Triage) -> List<Text> {
+  group(crashes(), triage.verdicts)
+    .filter(it => not triage.notes_on(it.signature).is_empty())
+    .map(it => title_of(it.signature))
+    .sorted()
+}
+
+test "a note goes to each part of a group that splits, and to no other group" {
+  var triage = noted("free")
+  triage.judge(crashes(), "free", :bystander)
+  expect groups_with_notes(triage) == ["chat", "feed"]
+  expect triage.notes[0].written_on == ["free"]
+}
+
+test "it reaches a successor whose reports joined the group after it was written" {
+  var triage = noted("free")
+  triage.judge(crashes(), "abort", :bystander)
+  triage.judge(crashes(), "free", :with_caller)
+  expect groups_with_notes(triage) == ["free ← chat", "free ← feed", "free ← photo"]
+}
+
+test "it follows its reports to the group of bystanders, and back" {
+  var triage = noted("login")
+  triage.judge(crashes(), "login", :bystander)
+  triage.judge(crashes(), "main", :bystander)
+  expect groups_with_notes(triage) == ["Only bystanders"]
+  triage.judge(crashes(), "login", none)
+  expect groups_with_notes(triage) == ["login"]
+}
+
+test "a note waits for reports that haven't been loaded" {
+  var triage = noted("login")
+  triage.judge([], "free", :bystander)
+  expect groups_with_notes(triage) == ["login"]
+}
+
+type Step = judge(Function, Verdict?) | write(u8)
+type Steps = List<Step> where it.size <= 16
+
+// The model pins each note to reports, and spreads it to every report that shares their group.
+test "notes show where a plain model puts them" (crashes: List<Crash>, steps: Steps) {
+  reports = reports_from(crashes)
+  var triage = Triage(), pins = List<Set<Text>>()
+  for step in steps {
+    match step {
+      :judge(function, verdict) => triage.judge(reports, function.name, verdict)
+      :write(at) => {
+        chosen = reports.get(Int(at) % max(reports.size, 1)) else continue
+        triage.add_note("{pins.size}", signature_of(chosen.stack, triage.verdicts), "", Clock.now())
+        pins.push(Set.of([chosen.id]))
+      }
+    }
+
+    for it in group(reports, triage.verdicts) {
+      for number in 0..pins.size {
+        is_pinned = it.reports.any(report => pins[number].has(report.id))
+        expect triage.notes_on(it.signature).any(note => note.id == "{number}") == is_pinned
+        if is_pinned { pins[number].extend(it.reports.map(report => report.id)) }
+      }
+    }
+  }
+}
