@@ -1,0 +1,2 @@
+.bugs { flex: 0 1 auto; min-height: 0; }
+.bug { display: flex; align-items: center; gap: .5rem; }

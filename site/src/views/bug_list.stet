@@ -1,0 +1,74 @@
+// The ranked list of groups.
+import fields
+import extra/data_table
+import ../desk
+import ../rules/groups { Group }
+import ../rules/verdicts { Signature, Status, title_of }
+import ./labels { GroupName, StatusMark }
+
+data Row {
+  rank: Int,
+  title: Text,
+  signature: Signature,
+  status: Status,
+  installations: Int,
+  reports: Int,
+  first_seen: Text,
+  // The table would sort 4.10 before 4.9, so it's given this to sort by.
+  release_order: Int,
+}
+
+Row is fields.Fields
+
+fn rows_of(groups: [Group]) -> List<Row> {
+  releases = groups.map(it => it.first_seen).sorted()
+  var rows = List<Row>()
+  for at, it in groups {
+    rows.push(Row {
+      rank: at + 1,
+      title: title_of(it.signature),
+      signature: it.signature,
+      status: it.status,
+      installations: it.installations,
+      reports: it.reports.size,
+      first_seen: it.first_seen.name(),
+      release_order: releases.partition_point(release => release < it.first_seen),
+    })
+  }
+
+  rows
+}
+
+pub view BugList() {
+  live columns = [
+    data_table.column("rank", "#", searchable: false),
+    data_table.column("title", "Blamed on", cell_class: "wrap"),
+    data_table.column("installations", "Installs", searchable: false),
+    data_table.column("reports", "Reports", cell_class: "muted", searchable: false),
+    data_table.column("release_order", "Since", searchable: false),
+  ]
+  live rows = rows_of(desk.bugs)
+  live table =
+    data_table.table(@rows, row => "{row.rank}", @columns, default_sort: "rank", is_paged: false)
+
+  <data_table.Search table={@table} label="Find a function"/>
+  <data_table.Table
+    table={@table}
+    label="Bugs"
+    cards={false}
+    class="bugs"
+    empty="There are no reports yet."
+  >
+    view cell(row, field) {
+      match field {
+        "title" => <span class="bug">
+          <StatusMark status={row.status}/><GroupName signature={row.signature}/>
+        </span>
+        "installations" => "{row.installations.with_commas()}"
+        "reports" => "{row.reports.with_commas()}"
+        "release_order" => "{row.first_seen}"
+        else => "{@table.cell_text(row, field)}"
+      }
+    }
+  </data_table.Table>
+}

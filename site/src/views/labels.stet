@@ -1,0 +1,17 @@
+// The small pieces that name a group and its state wherever it's shown.
+import ../rules/verdicts { Status, title_of }
+
+pub table status_label(status: Status) -> Str {
+  :doubtful => "In doubt"
+  :settled  => "Settled"
+  :unblamed => "Nobody to blame"
+}
+
+// The style sheet gives each status a shape as well as a color.
+pub view StatusMark(status: Status) {
+  <span class="mark" data-status={status} role="img" aria-label={status_label(status)}></span>
+}
+
+pub view GroupName(signature: [Text]) {
+  <span class="group-name" class.code={not signature.is_empty()}>{title_of(signature)}</span>
+}
