@@ -5,6 +5,16 @@
 pub type Release { numbers: List<Int> }
 pub Release is Ordered
 
+pub Release is Shown {
+  fn text(self) -> Text { @name() }
+}
+
+pub Release is FromText {
+  misfit = "must be numbers with dots between them, such as 4.10.2"
+
+  fn read(text: Str) -> Release? { Release.parse(text) }
+}
+
 // Returns none unless the text is whole numbers with dots between them.
 pub fn Release.parse(text: Str) -> Release? {
   var numbers = List<Int>()

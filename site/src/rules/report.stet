@@ -1,8 +1,17 @@
+import json { Json }
 import ./release { Release }
 
 // One crash. The stack names the functions that were running, from the one that failed down to its
 // outermost caller.
-pub data Report { id: Text, installation: Text, release: Release, error: Text, stack: List<Text> }
+pub data Report {
+  id: Text,
+  installation: Text,
+  release: Release,
+  error: Text = "",
+  stack: List<Text>,
+}
+
+pub Report is Json
 
 // An installation counts once, however often it has crashed.
 pub fn count_installations(reports: [Report]) -> Int {
