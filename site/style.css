@@ -21,10 +21,9 @@ h1, h2 { font-family: var(--font-heading); }
 
 /* The frame fills the window, and its two columns scroll by themselves. */
 .app { display: flex; flex-direction: column; height: 100dvh; }
-.app > main { flex: 1; min-height: 0; display: grid; grid-template-columns: minmax(0, 1fr) minmax(26rem, 34%); }
+.workbench { flex: 1; min-height: 0; display: grid; grid-template-columns: minmax(0, 1fr) minmax(26rem, 34%); }
 
-.masthead { display: flex; flex-wrap: wrap; align-items: center; gap: .25rem 1rem; padding: .75rem 1.5rem; }
-.masthead h1 { display: flex; align-items: center; gap: .5rem; font-size: 1.375rem; }
-.masthead h1 svg { color: var(--primary-text); }
 
 .ledger { display: flex; flex-direction: column; gap: .75rem; min-height: 0; padding: .5rem 1rem 1rem; background: var(--card); border-left: 1px solid var(--border); }
+
+.welcome { max-width: 40rem; width: 100%; margin: 2rem auto; padding: 0 1rem; }

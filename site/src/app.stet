@@ -1,15 +1,24 @@
-import icons { Icon }
-import ./desk
+import widgets/dialog
+import widgets/toasts
+import ./library
 import ./views/bug_list { BugList }
+import ./views/loader { Loader }
+import ./views/masthead { Masthead }
 
 view Page() {
   <div class="app">
-    <header class="masthead">
-      <h1><Icon name={icons.gavel}/>"Blame the Right Frame"</h1>
-      <p class="source muted">
-        "{desk.reports.size.with_commas()} reports from {desk.installations.with_commas()} installations"
-      </p>
-    </header>
-    <main><aside class="ledger"><BugList/></aside></main>
+    <Masthead/>
+    if library.is_loading {
+      <main class="welcome muted">"Reading your reports…"</main>
+    } else if library.reports.is_empty() {
+      <main class="welcome stack">
+        <h2>"Bring your own crashes"</h2>
+        <Loader/>
+      </main>
+    } else {
+      <main class="workbench"><aside class="ledger"><BugList/></aside></main>
+    }
+    <dialog.ConfirmDialog/>
+    <toasts.ToastList/>
   </div>
 }

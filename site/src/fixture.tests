@@ -1,0 +1,43 @@
+// A few reports whose groups are easy to work out by hand, and steps that the page tests share.
+import test_tabs { BrowserTab, css, open_tab }
+import ./rules/helpers { crash }
+import ./rules/report { Report }
+import ./rules/report_file
+
+// Ann crashes in two ways. Hal's crash loop makes login the group with the most reports.
+pub fn crashes() -> List<Report> {
+  var reports: List<Report> = [
+    crash("ann", "4.10", "free feed main"),
+    crash("ann", "4.10", "free feed main"),
+    crash("bo", "4.9", "free feed main"),
+    crash("ann", "5.0", "free chat main"),
+    crash("cy", "4.10", "free chat socket main"),
+    crash("di", "4.11", "free photo main"),
+    crash("ed", "4.11", "abort free feed main"),
+    crash("fay", "4.10", "abort main"),
+    crash("gil", "5.0", "feed main"),
+  ]
+  reports.append(List.filled(7, crash("hal", "4.9", "login main")))
+  for at in 0..reports.size { reports[at].id = "r{at + 1}" }
+  reports
+}
+
+pub fn drop_file(tab: BrowserTab, name: Str, text: Str) {
+  tab.add_file(name, "text/plain", text.bytes)
+  tab.drop_files(css(".drop-zone"), [name])
+}
+
+pub fn open_with(reports: [Report]) -> BrowserTab {
+  tab = open_tab("/")
+  tab.click("Your reports")
+  drop_file(tab, "crashes.jsonl", report_file.write(reports))
+  tab
+}
+
+pub fn pick_from_menu(tab: BrowserTab, item: Str) {
+  tab.click("More")
+  tab.click(item)
+}
+
+// Each row reads as its rank, its name, its installations, its reports and its first release.
+pub fn bug_rows(tab: BrowserTab) -> List<Text> { tab.texts(css(".bugs tbody tr:has(.bug)")) }

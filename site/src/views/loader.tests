@@ -1,0 +1,46 @@
+import test_tabs { css, open_tab, role }
+import ../fixture { bug_rows, crashes, drop_file, open_with, pick_from_menu }
+import ../rules/report_file
+
+with test_tabs
+
+test "loaded reports are ranked by installations, and are still there after a reload" {
+  tab = open_with(crashes())
+  expected: List<Text> = ["1 free 4 6 4.9", "2 abort 2 2 4.10", "3 feed 1 1 5.0", "4 login 1 7 4.9"]
+  expect bug_rows(tab) == expected
+  tab.reload()
+  expect bug_rows(tab) == expected
+  expect tab.texts(css(".totals")) == ["16 reports from 8 installations"]
+}
+
+test "a file that overlaps the last adds only what's new" {
+  tab = open_with(crashes()[..9])
+  pick_from_menu(tab, "Load reports…")
+  drop_file(tab, "more.jsonl", report_file.write(crashes()[6..]))
+  expect tab.is_visible("Added 7 reports, and skipped 3 repeats.")
+  expect tab.texts(css(".totals")) == ["16 reports from 8 installations"]
+  expect tab.count(role(:dialog)) == 0
+}
+
+test "a file with a bad line or no reports adds nothing, and says why" {
+  tab = open_tab("/")
+  tab.click("Your reports")
+  drop_file(tab, "bad.jsonl", report_file.write(crashes()).replace("4.11", "next"))
+  expect tab.texts(css(".alert")) == [
+    `bad.jsonl wasn't loaded. Line 6: "release": must be numbers with dots between them, such as 4.10.2`,
+  ]
+  drop_file(tab, "empty.jsonl", "\n")
+  expect tab.texts(css(".alert")) == ["empty.jsonl wasn't loaded. It has no reports."]
+  expect tab.texts(css(".totals")) == ["0 reports from 0 installations"]
+}
+
+test "reports are only removed after a yes" {
+  tab = open_with(crashes())
+  pick_from_menu(tab, "Remove your reports…")
+  tab.press("escape")
+  expect bug_rows(tab).size == 4
+  pick_from_menu(tab, "Remove your reports…")
+  tab.click("Remove")
+  tab.reload()
+  expect tab.is_visible("Bring your own crashes")
+}

@@ -1,0 +1,37 @@
+// The bar along the top of the page.
+import icons { Icon }
+import widgets/menus
+import ../desk
+import ../library
+import ./loader { LoaderDialog }
+
+pub view Masthead() {
+  var is_loading_reports = false
+
+  <header class="masthead">
+    <h1><Icon name={icons.gavel}/>"Blame the Right Frame"</h1>
+    <div class="segmented" role="group" aria-label="Reports to triage">
+      <button aria-pressed={library.source == :sample} on.click={library.show(:sample)}>
+        "Sample app"
+      </button>
+      <button aria-pressed={library.source == :own} on.click={library.show(:own)}>
+        "Your reports"
+      </button>
+    </div>
+    <p class="totals muted">
+      "{library.reports.size.with_noun("report", "reports")} from {desk.installations.with_noun("installation", "installations")}"
+    </p>
+    <div class="tools">
+      <menus.Menu aria-label="More" class="ghost icon">
+        view label() { <Icon name={icons.ellipsis}/> }
+        <menus.MenuItem on.click={@is_loading_reports = true}>"Load reports…"</menus.MenuItem>
+        if library.source == :own and not library.reports.is_empty() {
+          <menus.MenuItem on.click={loader.ask_to_remove_own()}>
+            "Remove your reports…"
+          </menus.MenuItem>
+        }
+      </menus.Menu>
+    </div>
+  </header>
+  if @is_loading_reports { <LoaderDialog on.close={@is_loading_reports = false}/> }
+}
