@@ -27,3 +27,9 @@ h1, h2 { font-family: var(--font-heading); }
 .ledger { display: flex; flex-direction: column; gap: .75rem; min-height: 0; padding: .5rem 1rem 1rem; background: var(--card); border-left: 1px solid var(--border); }
 
 .welcome { max-width: 40rem; width: 100%; margin: 2rem auto; padding: 0 1rem; }
+
+[data-verdict="culprit"] { --verdict: light-dark(#b4372b, #f08a7e); }
+[data-verdict="bystander"] { --verdict: light-dark(#55616e, #a9b5c2); }
+[data-verdict="with_caller"] { --verdict: light-dark(#4a4fc0, #a3a7f5); }
+
+.bench { min-height: 0; overflow-y: auto; padding: 1.25rem 1.5rem; }

@@ -1,7 +1,9 @@
 import widgets/dialog
 import widgets/toasts
+import ./desk
 import ./library
 import ./views/bug_list { BugList }
+import ./views/case { Case }
 import ./views/loader { Loader }
 import ./views/masthead { Masthead }
 
@@ -16,7 +18,17 @@ view Page() {
         <Loader/>
       </main>
     } else {
-      <main class="workbench"><aside class="ledger"><BugList/></aside></main>
+      <p class="news" role="status">{desk.news}</p>
+      <main class="workbench">
+        <div class="bench">
+          if desk.current is some(group) {
+            <Case group={group}/>
+          } else {
+            <h2>"No group is in doubt."</h2>
+          }
+        </div>
+        <aside class="ledger"><BugList/></aside>
+      </main>
     }
     <dialog.ConfirmDialog/>
     <toasts.ToastList/>

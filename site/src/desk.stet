@@ -1,10 +1,100 @@
-// The page's state. Other files can read it, and can change it only by the functions here.
-import ./library
-import ./rules/groups { group }
+// The triage in progress. Other files can read it, and can change it only by the functions here.
+import json { Json }
+import storage
+import extra/undo
+import ./library { Source }
+import ./rules/groups { Group, group, largest_doubtful }
 import ./rules/report { count_installations }
 import ./rules/triage { Triage }
+import ./rules/verdicts { Signature, Verdict, signature_of }
 
-pub var work = Triage()
+// The sample has its own verdicts and notes, so trying it out doesn't affect real work.
+data Saved is Json { sample: Triage = Triage(), own: Triage = Triage() }
 
+fn Saved.work_on(self, source: Source) -> edit Triage {
+  if source == :sample { @sample } else { @own }
+}
+
+// Undo also goes back to the group that was open.
+data Step { work: Triage, opened: Signature? }
+
+live store = storage.slot("triage", Saved {}, on.outside_change: forget_steps())
+var history = undo.History<Step>.new()
+
+// The group that the person has opened. While it's none or has gone, the queue picks one.
+var opened: Signature? = none
+
+// A sentence about the latest change.
+pub var news = ""
+
+pub live work: Triage = @store.value.work_on(library.source)
+pub live verdicts = @work.verdicts
 pub live installations = count_installations(library.reports)
-pub live bugs = group(library.reports, @work.verdicts)
+pub live bugs = group(library.reports, @verdicts)
+pub live next_in_queue = largest_doubtful(@bugs)
+pub live position = @bugs.find_where(it => it.signature == @opened) else @next_in_queue
+pub live current: Group? = @position.map(at => @bugs[at])
+pub live can_undo = @history.can_undo()
+pub live can_redo = @history.can_redo()
+
+// The earlier steps were taken on other reports, so they no longer apply.
+task follow_reports {
+  restart on library.source, library.reports.size
+
+  forget_steps()
+  @opened = none
+}
+
+fn forget_steps() {
+  @history.clear()
+  @news = ""
+}
+
+pub fn open(signature: [Text]) { @opened = signature.list() }
+
+pub fn return_to_queue() { @opened = none }
+
+// Gives a function its verdict, or withdraws the verdict if that's none.
+pub fn judge(function: Str, verdict: Verdict?) {
+  if @verdicts.get(function) == verdict { return }
+
+  (reports, before) = (library.reports, copy @verdicts)
+  change(work => work.judge(reports, function, verdict))
+  moved = reports.count(it => signature_of(it.stack, before) != signature_of(it.stack, @verdicts))
+  @news = "{function} {ruling_on(verdict)}. {moved.with_noun("report", "reports")} regrouped."
+}
+
+table ruling_on(verdict: Verdict?) -> Str {
+  some(:culprit)     => "is a culprit"
+  some(:bystander)   => "is a bystander"
+  some(:with_caller) => "needs its caller"
+  none               => "is in doubt again"
+}
+
+// Saves a change as one step that can be undone.
+fn change(make_change: pure fn(edit Triage)) {
+  source = library.source
+  @history.record(Step { work: @work, opened: @opened })
+  @store.change(saved => make_change(edit saved.work_on(source)))
+}
+
+pub fn undo_step() {
+  var step = Step { work: @work, opened: @opened }
+  if @history.undo(edit step) { restore(step, "The last change was undone.") }
+}
+
+pub fn redo_step() {
+  var step = Step { work: @work, opened: @opened }
+  if @history.redo(edit step) { restore(step, "The change was made again.") }
+}
+
+fn restore(step: Step, message: Str) {
+  source = library.source
+  @store.change(saved => saved.work_on(source) = step.work)
+  (@opened, @news) = (step.opened, message)
+}
+
+pub fn start_over() {
+  change(work => work = Triage())
+  (@opened, @news) = (none, "Every verdict and note was cleared. Undo brings them back.")
+}

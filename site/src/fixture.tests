@@ -1,5 +1,5 @@
 // A few reports whose groups are easy to work out by hand, and steps that the page tests share.
-import test_tabs { BrowserTab, css, open_tab }
+import test_tabs { BrowserTab, css, open_tab, wait }
 import ./rules/helpers { crash }
 import ./rules/report { Report }
 import ./rules/report_file
@@ -41,3 +41,11 @@ pub fn pick_from_menu(tab: BrowserTab, item: Str) {
 
 // Each row reads as its rank, its name, its installations, its reports and its first release.
 pub fn bug_rows(tab: BrowserTab) -> List<Text> { tab.texts(css(".bugs tbody tr:has(.bug)")) }
+
+pub fn question(tab: BrowserTab) -> Text { tab.texts(css(".bench h2")).join(" ") }
+
+// The pause keeps two answers from counting as a double click.
+pub fn answer(tab: BrowserTab, verdict: Str) {
+  wait(1s)
+  tab.click(css(".verdict[aria-label='{verdict}']"))
+}

@@ -61,9 +61,7 @@ pub view BugList() {
   >
     view cell(row, field) {
       match field {
-        "title" => <span class="bug">
-          <StatusMark status={row.status}/><GroupName signature={row.signature}/>
-        </span>
+        "title" => <BugLink row={row}/>
         "installations" => "{row.installations.with_commas()}"
         "reports" => "{row.reports.with_commas()}"
         "release_order" => "{row.first_seen}"
@@ -71,4 +69,16 @@ pub view BugList() {
       }
     }
   </data_table.Table>
+}
+
+view BugLink(row: Row) {
+  <button
+    class="plain row-link bug"
+    aria-label="Open {row.title}"
+    aria-current={if desk.position == row.rank - 1 { "true" } else { none }}
+    on.click={desk.open(row.signature)}
+  >
+    <StatusMark status={row.status}/>
+    <GroupName signature={row.signature}/>
+  </button>
 }

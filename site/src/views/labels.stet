@@ -1,5 +1,6 @@
 // The small pieces that name a group and its state wherever it's shown.
-import ../rules/verdicts { Status, title_of }
+import icons { Icon }
+import ../rules/verdicts { Status, Verdict, title_of }
 
 pub table status_label(status: Status) -> Str {
   :doubtful => "In doubt"
@@ -10,6 +11,14 @@ pub table status_label(status: Status) -> Str {
 // The style sheet gives each status a shape as well as a color.
 pub view StatusMark(status: Status) {
   <span class="mark" data-status={status} role="img" aria-label={status_label(status)}></span>
+}
+
+pub view VerdictIcon(verdict: Verdict) {
+  match verdict {
+    :culprit => <Icon name={icons.crosshair}/>
+    :bystander => <Icon name={icons.footprints}/>
+    :with_caller => <Icon name={icons.link}/>
+  }
 }
 
 pub view GroupName(signature: [Text]) {

@@ -3,6 +3,7 @@ import icons { Icon }
 import widgets/menus
 import ../desk
 import ../library
+import ../rules/triage { Triage }
 import ./loader { LoaderDialog }
 
 pub view Masthead() {
@@ -22,9 +23,18 @@ pub view Masthead() {
       "{library.reports.size.with_noun("report", "reports")} from {desk.installations.with_noun("installation", "installations")}"
     </p>
     <div class="tools">
+      <button class="ghost" disabled={not desk.can_undo} on.click={desk.undo_step()}>
+        <Icon name={icons.undo_2}/>"Undo"
+      </button>
+      <button class="ghost" disabled={not desk.can_redo} on.click={desk.redo_step()}>
+        <Icon name={icons.redo_2}/>"Redo"
+      </button>
       <menus.Menu aria-label="More" class="ghost icon">
         view label() { <Icon name={icons.ellipsis}/> }
         <menus.MenuItem on.click={@is_loading_reports = true}>"Load reports…"</menus.MenuItem>
+        if desk.work != Triage() {
+          <menus.MenuItem on.click={desk.start_over()}>"Clear verdicts and notes"</menus.MenuItem>
+        }
         if library.source == :own and not library.reports.is_empty() {
           <menus.MenuItem on.click={loader.ask_to_remove_own()}>
             "Remove your reports…"

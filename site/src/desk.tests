@@ -1,0 +1,90 @@
+import test_tabs { css, open_tab }
+import ./fixture { answer, bug_rows, crashes, open_with, pick_from_menu, question }
+
+with test_tabs
+
+test "the queue begins at the most installations, and not at the most reports" {
+  tab = open_with(crashes())
+  expect question(tab) == "Is free the culprit?"
+  expect tab.texts(css(".figures dd")) == ["4", "6", "4.9"]
+}
+
+test "a culprit settles its group, and the queue moves on" {
+  tab = open_with(crashes())
+  answer(tab, "Culprit")
+  expect question(tab) == "Is abort the culprit?"
+  expect tab.name_of(css(".bug[aria-label='Open free'] .mark")) == "Settled"
+}
+
+test "a bystander's reports go to its callers, and join a group that's already there" {
+  tab = open_with(crashes())
+  answer(tab, "Bystander")
+  expect bug_rows(tab) == [
+    "1 feed 3 4 4.9", "2 abort 2 2 4.10", "3 chat 2 2 4.10", "4 photo 1 1 4.11", "5 login 1 7 4.9",
+  ]
+  expect tab.texts(css(".news")) == ["free is a bystander. 6 reports regrouped."]
+}
+
+test "a function that needs its caller stays in the names of its successors" {
+  tab = open_with(crashes())
+  answer(tab, "Needs its caller")
+  expect bug_rows(tab)[..3]
+    == ["1 abort 2 2 4.10", "2 free ← chat 2 2 4.10", "3 free ← feed 2 3 4.9"]
+  tab.click("Open free ← chat")
+  expect question(tab) == "Is chat the culprit?"
+  tab.click("Back to the queue")
+  expect question(tab) == "Is abort the culprit?"
+}
+
+test "when every function is a bystander, one group has every report" {
+  tab = open_with(crashes())
+  for _ in 0..8 { answer(tab, "Bystander") }
+  expect bug_rows(tab) == ["1 Only bystanders 8 16 4.9"]
+  tab.click("Open Only bystanders")
+  expect question(tab) == "Only bystanders were running."
+}
+
+test "a double click gives one verdict" {
+  tab = open_with(crashes())
+  tab.double_click("Culprit")
+  expect question(tab) == "Is abort the culprit?"
+}
+
+test "Undo goes back to the group that was open, and Redo goes forward" {
+  tab = open_with(crashes())
+  before = bug_rows(tab)
+  tab.click("Open login")
+  answer(tab, "Bystander")
+  tab.click("Undo")
+  expect bug_rows(tab) == before and question(tab) == "Is login the culprit?"
+  expect tab.is_disabled("Undo")
+  tab.click("Redo")
+  expect bug_rows(tab).last() == "4 main 1 7 4.9"
+}
+
+test "clearing can be undone, and verdicts last through a reload" {
+  tab = open_with(crashes())
+  answer(tab, "Culprit")
+  pick_from_menu(tab, "Clear verdicts and notes")
+  expect question(tab) == "Is free the culprit?"
+  tab.click("Undo")
+  tab.reload()
+  expect question(tab) == "Is abort the culprit?"
+}
+
+test "the sample's verdicts and history are apart from your own" {
+  tab = open_with(crashes())
+  tab.click("Open abort")
+  answer(tab, "Bystander")
+  tab.click("Sample app")
+  expect bug_rows(tab)[1].starts_with("2 abort ") and tab.is_disabled("Undo")
+}
+
+test "two tabs keep each other's verdicts, and neither can undo over the other" {
+  first = open_with(crashes())
+  second = open_tab("/")
+  answer(first, "Culprit")
+  answer(second, "Culprit")
+  expect question(first) == "Is feed the culprit?" and question(second) == question(first)
+  expect first.is_disabled("Undo") and second.is_enabled("Undo")
+}

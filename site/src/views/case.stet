@@ -1,0 +1,59 @@
+// The group that's open, and the question about its leading function.
+import ../desk
+import ../rules/groups { Group }
+import ./labels { GroupName, StatusMark, status_label }
+import ./verdict_bar { VerdictBar }
+
+pub view Case(group: Group) {
+  <article class="case">
+    <header>
+      <Place group={group}/>
+      <Question group={group}/>
+      <dl class="figures">
+        <div><dt>"Installations"</dt><dd>{group.installations.with_commas()}</dd></div>
+        <div><dt>"Reports"</dt><dd>{group.reports.size.with_commas()}</dd></div>
+        <div><dt>"First seen"</dt><dd>{group.first_seen.name()}</dd></div>
+      </dl>
+    </header>
+    if group.signature.last() is some(function) { <VerdictBar function={function}/> }
+  </article>
+}
+
+// Says how the page came to this group.
+view Place(group: Group) {
+  <p class="place">
+    <StatusMark status={group.status}/>
+    if desk.position == desk.next_in_queue {
+      <span>"The largest group in doubt"</span>
+    } else {
+      <span>{status_label(group.status)}</span>
+      <button class="link" on.click={desk.return_to_queue()}>"Back to the queue"</button>
+    }
+  </p>
+}
+
+view Question(group: Group) {
+  <hgroup>
+    if group.signature.last() is some(function) {
+      <h2>
+        match desk.verdicts.get(function) {
+          none => { "Is " <Suspect function={function}/> " the culprit?" }
+          some(:culprit) => { <Suspect function={function}/> " is the culprit." }
+          else => {
+            <Suspect function={function}/> " has no caller left to blame."
+          }
+        }
+      </h2>
+      if group.signature.size > 1 {
+        <p>"In the group " <GroupName signature={group.signature}/></p>
+      }
+    } else {
+      <h2>"Only bystanders were running."</h2>
+      <p>"These reports stay together here, unless one of their functions gets another verdict."</p>
+    }
+  </hgroup>
+}
+
+view Suspect(function: Str) {
+  <span class="code suspect">{function}</span>
+}
