@@ -58,7 +58,7 @@ pub fn signature_of(stack: [Text], verdicts: Verdicts) -> Signature {
   without_repeats(examined(stack, verdicts).filter(it => verdicts.get(it) != :bystander))
 }
 
-fn without_repeats(functions: [Text]) -> List<Text> {
+pub fn without_repeats(functions: [Text]) -> List<Text> {
   claim every function: Text { result.has(function) == functions.has(function) }
 
   var kept = List<Text>()

@@ -1,0 +1,38 @@
+// Sorts a group's reports by who called its leading function, who called those, and so on.
+import ./groups { Group }
+import ./report { Report }
+import ./verdicts { Verdicts, without_repeats }
+
+// The reports that came through one caller, each with only the callers beyond it left in its stack.
+// The function is none for the reports whose stacks have run out.
+pub data Branch { function: Text?, reports: List<Report> }
+
+// Returns the group's reports, each with only the callers of the leading function in its stack. A
+// group that blames nobody has no such function, so it keeps its whole stacks.
+pub fn trunk_of(group: Group, verdicts: Verdicts, shows_bystanders: Bool) -> List<Report> {
+  claim result.size == group.reports.size
+
+  leader = group.signature.last() else return group.reports
+  group.reports.map(report => {
+    functions = without_repeats(report.stack)
+    at = functions.find(leader) else panic("a signature comes from its reports' stacks")
+    callers = functions[at + 1..].filter(it => shows_bystanders or verdicts.get(it) != :bystander)
+    Report { ..report, stack: callers }
+  })
+}
+
+// Puts each report on one branch. The branch with the most reports comes first.
+pub fn fork(reports: [Report]) -> List<Branch> {
+  reports.group_by(nearest_caller)
+    .map((function, those) => Branch { function, reports: those.map(without_nearest_caller) })
+    .sorted_by(branch => (-branch.reports.size, branch.function else ""))
+}
+
+// Every stack ends somewhere, so further from the trunk it isn't worth showing where.
+pub fn Branch.twigs(self) -> List<Branch> { fork(@reports).filter(it => it.function is not none) }
+
+fn nearest_caller(report: Report) -> Text? { report.stack.first() }
+
+fn without_nearest_caller(report: Report) -> Report {
+  Report { ..report, stack: report.stack[min(1, report.stack.size)..] }
+}
