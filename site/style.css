@@ -12,6 +12,7 @@
 }
 
 body { background: var(--paper); }
+h1, h2, h3, p { margin: 0; }
 h1, h2 { font-family: var(--font-heading); }
 .code { font-family: var(--font-code); overflow-wrap: anywhere; }
 
@@ -33,3 +34,12 @@ h1, h2 { font-family: var(--font-heading); }
 [data-verdict="with_caller"] { --verdict: light-dark(#4a4fc0, #a3a7f5); }
 
 .bench { min-height: 0; overflow-y: auto; padding: 1.25rem 1.5rem; }
+
+/* Each branch of the trunk has a color, which its callers share. */
+[data-limb="0"] { --limb: #3f7fc4; }
+[data-limb="1"] { --limb: #d9703a; }
+[data-limb="2"] { --limb: #8f63c9; }
+[data-limb="3"] { --limb: #2c9fae; }
+[data-limb="4"] { --limb: #cf5a8e; }
+[data-limb="5"] { --limb: #869a35; }
+[data-limb="6"] { --limb: #99806a; }

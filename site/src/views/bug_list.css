@@ -1,2 +1,3 @@
 .bugs { flex: 0 1 auto; min-height: 0; }
 .bug { display: flex; align-items: center; gap: .5rem; }
+.bugs :global(:is(th, td)) { padding-inline: .375rem; }

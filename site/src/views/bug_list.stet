@@ -48,8 +48,7 @@ pub view BugList() {
     data_table.column("release_order", "Since", searchable: false),
   ]
   live rows = rows_of(desk.bugs)
-  live table =
-    data_table.table(@rows, row => "{row.rank}", @columns, default_sort: "rank", is_paged: false)
+  live table = data_table.table(@rows, row => "{row.rank}", @columns, default_sort: "rank")
 
   <data_table.Search table={@table} label="Find a function"/>
   <data_table.Table
@@ -69,6 +68,7 @@ pub view BugList() {
       }
     }
   </data_table.Table>
+  if @table.page_count > 1 { <data_table.Footer table={@table}/> }
 }
 
 view BugLink(row: Row) {

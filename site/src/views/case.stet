@@ -1,6 +1,7 @@
 // The group that's open, and the question about its leading function.
 import ../desk
 import ../rules/groups { Group }
+import ./evidence { Evidence }
 import ./labels { GroupName, StatusMark, status_label }
 import ./verdict_bar { VerdictBar }
 
@@ -15,6 +16,7 @@ pub view Case(group: Group) {
         <div><dt>"First seen"</dt><dd>{group.first_seen.name()}</dd></div>
       </dl>
     </header>
+    <Evidence group={group}/>
     if group.signature.last() is some(function) { <VerdictBar function={function}/> }
   </article>
 }

@@ -1,0 +1,82 @@
+// Draws a group's callers as boxes, joined by ribbons that are as thick as the reports they carry.
+import ../desk
+import ../rules/report { Report }
+import ../rules/tree_layout { Caller, Node, lay_out, trunk_height }
+import ./labels { VerdictIcon }
+import ./verdict_menu { VerdictMenu }
+
+// Widths are percentages of the drawing's, so that it stretches with the window.
+const trunk_width = 17.5
+const ribbon_width = 5.5
+const box_width = 22.0
+
+fn left_of(column: Int) -> F64 {
+  trunk_width + ribbon_width + F64(column) * (box_width + ribbon_width)
+}
+
+fn ribbon_path(node: Node) -> Text {
+  to = left_of(node.column)
+  (from, bend) = (to - ribbon_width, to - ribbon_width / 2.0)
+
+  // Even a single report has to be visible.
+  half = max(node.thickness, 1.5) / 2.0
+  (start, end) = (node.source, node.middle)
+  "M{from} {start - half} C{bend} {start - half} {bend} {end - half} {to} {end - half} "
+    + "V{end + half} C{bend} {end + half} {bend} {start + half} {from} {start + half} Z"
+}
+
+pub view CallerTree(leader: Str, trunk: [Report]) {
+  live layout = lay_out(trunk)
+
+  <div class="scroller">
+    <div class="tree" style.height="{@layout.height}px">
+      <svg viewBox="0 0 100 {@layout.height}" preserveAspectRatio="none" aria-hidden="true">
+        for at, node in @layout.nodes key at { <path data-limb={node.limb} d={ribbon_path(node)}/> }
+      </svg>
+      <div class="trunk" style.width="{trunk_width}%" style.height="{trunk_height}px">
+        <span class="code">{leader}</span>
+        <small>{trunk.size.with_noun("report", "reports")}</small>
+      </div>
+      for at, node in @layout.nodes key (at, node.caller) { <NodeBox node={node}/> }
+    </div>
+  </div>
+}
+
+view NodeBox(node: Node) {
+  <div
+    class="node"
+    data-limb={node.limb}
+    data-column={node.column}
+    style.left="{left_of(node.column)}%"
+    style.width="{box_width}%"
+    style.top="{node.middle - node.height / 2.0}px"
+    style.height="{node.height}px"
+  >
+    match node.caller {
+      :function(name) => <VerdictMenu function={name} class="plain face" title={name}>
+        <Face node={node}/>
+      </VerdictMenu>
+      else => <div class="face vague"><Face node={node}/></div>
+    }
+  </div>
+}
+
+view Face(node: Node) {
+  <span class="name">
+    match node.caller {
+      :function(name) => {
+        <span class="code">{name}</span>
+        if desk.verdicts.get(name) is some(verdict) {
+          <span class="ruling" data-verdict={verdict} role="img" aria-label={verdict.label}>
+            <VerdictIcon verdict={verdict}/>
+          </span>
+        }
+      }
+      :nobody => "No caller left"
+      :others(count) => "{count} small branches"
+    }
+  </span>
+  <small>
+    "{node.installations.with_noun("install", "installs")} · since {node.first_seen.name()}"
+  </small>
+}

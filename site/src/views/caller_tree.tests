@@ -1,0 +1,36 @@
+import test_tabs { css, role }
+import ../fixture { bug_rows, crashes, open_with, question }
+
+with test_tabs
+
+test "each caller shows its own installations and its first release" {
+  tab = open_with(crashes())
+  expect tab.texts(css(".trunk")) == ["free 6 reports"]
+  expect tab.texts(css(".node[data-column='0']")) == [
+    "feed 2 installs · since 4.9",
+    "chat 2 installs · since 4.10",
+    "photo 1 install · since 4.11",
+  ]
+  expect tab.texts(css(".node[data-column='1'][data-limb='1']"))
+    == ["main 1 install · since 5.0", "socket 1 install · since 4.10"]
+}
+
+test "a ribbon leaves the trunk as thick as its reports, and ends at its box" {
+  tab = open_with(crashes())
+  (trunk, feed) = (tab.bounding_box(css(".trunk")), tab.bounding_boxes(css(".node"))[0])
+  ribbon = tab.bounding_boxes(css(".tree > svg path"))[0]
+  expect feed.height == trunk.height * 3.0 / 6.0
+  expect ribbon.y == feed.y and ribbon.y + ribbon.height == trunk.y + trunk.height / 2.0
+  expect (ribbon.x - trunk.x - trunk.width).abs() < 0.1
+  expect (ribbon.x + ribbon.width - feed.x).abs() < 0.1
+}
+
+test "a caller can be judged from the tree, and a bystander is then hidden until it's asked for" {
+  tab = open_with(crashes())
+  tab.click(css(".face", showing: "chat"))
+  tab.click(role(:menuitemradio, "Bystander"))
+  expect question(tab) == "Is free the culprit?" and bug_rows(tab)[0] == "1 free 4 6 4.9"
+  expect tab.texts(css(".node[data-column='0'] .code")) == ["feed", "main", "photo", "socket"]
+  tab.click("Show bystanders")
+  expect tab.texts(css(".node[data-column='0'] .code")) == ["feed", "chat", "photo"]
+}
