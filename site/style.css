@@ -33,7 +33,7 @@ h1, h2 { font-family: var(--font-heading); }
 [data-verdict="bystander"] { --verdict: light-dark(#55616e, #a9b5c2); }
 [data-verdict="with_caller"] { --verdict: light-dark(#4a4fc0, #a3a7f5); }
 
-.bench { min-height: 0; overflow-y: auto; padding: 1.25rem 1.5rem; }
+.bench { min-height: 0; overflow-y: auto; padding: 1rem 1.5rem 0; }
 
 /* Each branch of the trunk has a color, which its callers share. */
 [data-limb="0"] { --limb: #3f7fc4; }

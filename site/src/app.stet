@@ -1,11 +1,13 @@
 import widgets/dialog
 import widgets/toasts
+import widgets/tooltips
 import ./desk
 import ./library
 import ./views/bug_list { BugList }
 import ./views/case { Case }
 import ./views/loader { Loader }
 import ./views/masthead { Masthead }
+import ./views/mosaic { Mosaic }
 
 view Page() {
   <div class="app">
@@ -18,7 +20,7 @@ view Page() {
         <Loader/>
       </main>
     } else {
-      <p class="news" role="status">{desk.news}</p>
+      <Mosaic/>
       <main class="workbench">
         <div class="bench">
           if desk.current is some(group) {
@@ -32,5 +34,6 @@ view Page() {
     }
     <dialog.ConfirmDialog/>
     <toasts.ToastList/>
+    <tooltips.Tooltips/>
   </div>
 }

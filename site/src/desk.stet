@@ -64,6 +64,12 @@ pub fn judge(function: Str, verdict: Verdict?) {
   @news = "{function} {ruling_on(verdict)}. {moved.with_noun("report", "reports")} regrouped."
 }
 
+// Judges the open group's leading function, and moves on to the next group in doubt.
+pub fn answer(function: Str, verdict: Verdict) {
+  judge(function, verdict)
+  return_to_queue()
+}
+
 table ruling_on(verdict: Verdict?) -> Str {
   some(:culprit)     => "is a culprit"
   some(:bystander)   => "is a bystander"

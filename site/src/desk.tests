@@ -1,5 +1,5 @@
 import test_tabs { css, open_tab }
-import ./fixture { answer, bug_rows, crashes, open_with, pick_from_menu, question }
+import ./fixture { click_verdict, bug_rows, crashes, open_with, pick_from_menu, question }
 
 with test_tabs
 
@@ -11,14 +11,14 @@ test "the queue begins at the most installations, and not at the most reports" {
 
 test "a culprit settles its group, and the queue moves on" {
   tab = open_with(crashes())
-  answer(tab, "Culprit")
+  click_verdict(tab, "Culprit")
   expect question(tab) == "Is abort the culprit?"
   expect tab.name_of(css(".bug[aria-label='Open free'] .mark")) == "Settled"
 }
 
 test "a bystander's reports go to its callers, and join a group that's already there" {
   tab = open_with(crashes())
-  answer(tab, "Bystander")
+  click_verdict(tab, "Bystander")
   expect bug_rows(tab) == [
     "1 feed 3 4 4.9", "2 abort 2 2 4.10", "3 chat 2 2 4.10", "4 photo 1 1 4.11", "5 login 1 7 4.9",
   ]
@@ -27,7 +27,7 @@ test "a bystander's reports go to its callers, and join a group that's already t
 
 test "a function that needs its caller stays in the names of its successors" {
   tab = open_with(crashes())
-  answer(tab, "Needs its caller")
+  click_verdict(tab, "Needs its caller")
   expect bug_rows(tab)[..3]
     == ["1 abort 2 2 4.10", "2 free ← chat 2 2 4.10", "3 free ← feed 2 3 4.9"]
   tab.click("Open free ← chat")
@@ -38,7 +38,7 @@ test "a function that needs its caller stays in the names of its successors" {
 
 test "when every function is a bystander, one group has every report" {
   tab = open_with(crashes())
-  for _ in 0..8 { answer(tab, "Bystander") }
+  for _ in 0..8 { click_verdict(tab, "Bystander") }
   expect bug_rows(tab) == ["1 Only bystanders 8 16 4.9"]
   tab.click("Open Only bystanders")
   expect question(tab) == "Only bystanders were running."
@@ -54,7 +54,7 @@ test "Undo goes back to the group that was open, and Redo goes forward" {
   tab = open_with(crashes())
   before = bug_rows(tab)
   tab.click("Open login")
-  answer(tab, "Bystander")
+  click_verdict(tab, "Bystander")
   tab.click("Undo")
   expect bug_rows(tab) == before and question(tab) == "Is login the culprit?"
   expect tab.is_disabled("Undo")
@@ -64,7 +64,7 @@ test "Undo goes back to the group that was open, and Redo goes forward" {
 
 test "clearing can be undone, and verdicts last through a reload" {
   tab = open_with(crashes())
-  answer(tab, "Culprit")
+  click_verdict(tab, "Culprit")
   pick_from_menu(tab, "Clear verdicts and notes")
   expect question(tab) == "Is free the culprit?"
   tab.click("Undo")
@@ -75,7 +75,7 @@ test "clearing can be undone, and verdicts last through a reload" {
 test "the sample's verdicts and history are apart from your own" {
   tab = open_with(crashes())
   tab.click("Open abort")
-  answer(tab, "Bystander")
+  click_verdict(tab, "Bystander")
   tab.click("Sample app")
   expect bug_rows(tab)[1].starts_with("2 abort ") and tab.is_disabled("Undo")
 }
@@ -83,8 +83,8 @@ test "the sample's verdicts and history are apart from your own" {
 test "two tabs keep each other's verdicts, and neither can undo over the other" {
   first = open_with(crashes())
   second = open_tab("/")
-  answer(first, "Culprit")
-  answer(second, "Culprit")
+  click_verdict(first, "Culprit")
+  click_verdict(second, "Culprit")
   expect question(first) == "Is feed the culprit?" and question(second) == question(first)
   expect first.is_disabled("Undo") and second.is_enabled("Undo")
 }

@@ -45,7 +45,7 @@ pub fn bug_rows(tab: BrowserTab) -> List<Text> { tab.texts(css(".bugs tbody tr:h
 pub fn question(tab: BrowserTab) -> Text { tab.texts(css(".bench h2")).join(" ") }
 
 // The pause keeps two answers from counting as a double click.
-pub fn answer(tab: BrowserTab, verdict: Str) {
+pub fn click_verdict(tab: BrowserTab, verdict: Str) {
   wait(1s)
   tab.click(css(".verdict[aria-label='{verdict}']"))
 }

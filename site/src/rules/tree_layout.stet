@@ -4,11 +4,11 @@ import ./release { Release }
 import ./report { Report, count_installations, first_release }
 
 pub const columns = 3
+pub const most_first_branches = 7
 pub const trunk_height = 112.0
 
 const least_box_height = 38.0
 const gap = 6.0
-const most_first_branches = 7
 
 // Branches that there's no room for are drawn together, as `others`.
 pub type Caller = function(Text) | nobody | others(count: Int)

@@ -1,4 +1,4 @@
-.case { display: flex; flex-direction: column; gap: 1rem; }
+.case { display: flex; flex-direction: column; gap: .75rem; min-height: 100%; }
 .case > header { display: grid; grid-template-columns: minmax(0, 1fr) auto; gap: .25rem 1.5rem; }
 .place { display: flex; align-items: center; gap: .5rem; color: var(--muted-foreground); }
 hgroup { grid-row: 2; }

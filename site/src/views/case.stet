@@ -1,5 +1,6 @@
 // The group that's open, and the question about its leading function.
 import ../desk
+import ../rules/forecast { count_others_affected }
 import ../rules/groups { Group }
 import ./evidence { Evidence }
 import ./labels { GroupName, StatusMark, status_label }
@@ -17,7 +18,7 @@ pub view Case(group: Group) {
       </dl>
     </header>
     <Evidence group={group}/>
-    if group.signature.last() is some(function) { <VerdictBar function={function}/> }
+    if group.signature.last() is some(function) { <VerdictBar group={group} function={function}/> }
   </article>
 }
 
@@ -48,6 +49,12 @@ view Question(group: Group) {
       </h2>
       if group.signature.size > 1 {
         <p>"In the group " <GroupName signature={group.signature}/></p>
+      }
+      others = count_others_affected(group, desk.bugs)
+      if others > 0 {
+        <p class="reach">
+          "The verdict also applies to {others.with_noun("other group", "other groups")}."
+        </p>
       }
     } else {
       <h2>"Only bystanders were running."</h2>

@@ -1,20 +1,17 @@
 // The three answers to the question.
 import ../desk
+import ../rules/forecast { forecast }
+import ../rules/groups { Group }
 import ../rules/verdicts { Verdict }
 import ./labels { VerdictIcon }
 
 table meaning_of(verdict: Verdict) -> Str {
-  :culprit     => "The bug is in here, whoever called it."
-  :bystander   => "Look past it, and blame its callers."
-  :with_caller => "It only means something with its caller."
+  :culprit     => "The bug is here, whoever calls it."
+  :bystander   => "Look past it, to its callers."
+  :with_caller => "Blame it and its caller as a pair."
 }
 
-pub fn answer(function: Str, verdict: Verdict) {
-  desk.judge(function, verdict)
-  desk.return_to_queue()
-}
-
-pub view VerdictBar(function: Str) {
+pub view VerdictBar(group: Group, function: Str) {
   <div class="verdicts" role="group" aria-label="Verdict on {function}">
     for verdict in Verdict.all {
       // The next question appears at once, so the second half of a double click mustn't answer it.
@@ -23,11 +20,26 @@ pub view VerdictBar(function: Str) {
         data-verdict={verdict}
         aria-label={verdict.label}
         aria-pressed={desk.verdicts.get(function) == verdict}
-        on.click={if event.click_count <= 1 { answer(function, verdict) }}
+        on.click={if event.click_count <= 1 { desk.answer(function, verdict) }}
       >
         <strong><VerdictIcon verdict={verdict}/>{verdict.label}</strong>
-        <span class="muted">{meaning_of(verdict)}</span>
+        <span class="meaning muted">{meaning_of(verdict)}</span>
+        <Outlook group={group} verdict={verdict}/>
       </button>
     }
   </div>
+}
+
+view Outlook(group: Group, verdict: Verdict) {
+  live outlook = forecast(group, desk.bugs, desk.verdicts, verdict)
+
+  <span class="parts" aria-hidden="true">
+    for at, reports in @outlook.parts key at {
+      <span
+        data-limb={if @outlook.parts.size > 1 { at } else { none }}
+        style.flex-grow={reports}
+      ></span>
+    }
+  </span>
+  <small class="summary">{@outlook.summary}</small>
 }
