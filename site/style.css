@@ -22,10 +22,8 @@ h1, h2 { font-family: var(--font-heading); }
 
 /* The frame fills the window, and its two columns scroll by themselves. */
 .app { display: flex; flex-direction: column; height: 100dvh; }
-.workbench { flex: 1; min-height: 0; display: grid; grid-template-columns: minmax(0, 1fr) minmax(26rem, 34%); }
+.workbench { flex: 1; min-height: 0; display: grid; grid-template: "bench ledger" minmax(0, 1fr) "bench notes" auto / minmax(0, 1fr) minmax(26rem, 34%); }
 
-
-.ledger { display: flex; flex-direction: column; gap: .75rem; min-height: 0; padding: .5rem 1rem 1rem; background: var(--card); border-left: 1px solid var(--border); }
 
 .welcome { max-width: 40rem; width: 100%; margin: 2rem auto; padding: 0 1rem; }
 
@@ -33,7 +31,7 @@ h1, h2 { font-family: var(--font-heading); }
 [data-verdict="bystander"] { --verdict: light-dark(#55616e, #a9b5c2); }
 [data-verdict="with_caller"] { --verdict: light-dark(#4a4fc0, #a3a7f5); }
 
-.bench { min-height: 0; overflow-y: auto; padding: 1rem 1.5rem 0; }
+.bench { grid-area: bench; border-right: 1px solid var(--border); min-height: 0; overflow-y: auto; padding: 1rem 1.5rem 0; }
 
 /* Each branch of the trunk has a color, which its callers share. */
 [data-limb="0"] { --limb: #3f7fc4; }
@@ -43,3 +41,6 @@ h1, h2 { font-family: var(--font-heading); }
 [data-limb="4"] { --limb: #cf5a8e; }
 [data-limb="5"] { --limb: #869a35; }
 [data-limb="6"] { --limb: #99806a; }
+
+/* In their usual corner, toasts would cover the button that adds a note. */
+.toasts { --toasts-inset: 3rem 1rem auto auto; }

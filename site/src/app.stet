@@ -3,11 +3,12 @@ import widgets/toasts
 import widgets/tooltips
 import ./desk
 import ./library
-import ./views/bug_list { BugList }
 import ./views/case { Case }
+import ./views/ledger { Ledger }
 import ./views/loader { Loader }
 import ./views/masthead { Masthead }
 import ./views/mosaic { Mosaic }
+import ./views/notes { GroupNotes }
 
 view Page() {
   <div class="app">
@@ -29,7 +30,8 @@ view Page() {
             <h2>"No group is in doubt."</h2>
           }
         </div>
-        <aside class="ledger"><BugList/></aside>
+        if desk.current is some(group) { <GroupNotes signature={group.signature}/> }
+        <Ledger/>
       </main>
     }
     <dialog.ConfirmDialog/>

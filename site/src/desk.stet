@@ -1,12 +1,14 @@
 // The triage in progress. Other files can read it, and can change it only by the functions here.
 import json { Json }
+import page
 import storage
+import unicode
 import extra/undo
 import ./library { Source }
 import ./rules/groups { Group, group, largest_doubtful }
 import ./rules/report { count_installations }
 import ./rules/triage { Triage }
-import ./rules/verdicts { Signature, Verdict, signature_of }
+import ./rules/verdicts { Signature, Verdict, signature_of, title_of }
 
 // The sample has its own verdicts and notes, so trying it out doesn't affect real work.
 data Saved is Json { sample: Triage = Triage(), own: Triage = Triage() }
@@ -26,6 +28,9 @@ var opened: Signature? = none
 
 // A sentence about the latest change.
 pub var news = ""
+
+// The note that's being typed.
+pub var draft = ""
 
 pub live work: Triage = @store.value.work_on(library.source)
 pub live verdicts = @work.verdicts
@@ -50,14 +55,26 @@ fn forget_steps() {
   @news = ""
 }
 
-pub fn open(signature: [Text]) { @opened = signature.list() }
+pub fn open(signature: [Text]) {
+  if @current?.signature != signature.list() { file_draft() }
+  @opened = signature.list()
+}
 
-pub fn return_to_queue() { @opened = none }
+pub fn return_to_queue() {
+  file_draft()
+  @opened = none
+}
+
+pub fn switch_to(source: Source) {
+  file_draft()
+  library.show(source)
+}
 
 // Gives a function its verdict, or withdraws the verdict if that's none.
 pub fn judge(function: Str, verdict: Verdict?) {
   if @verdicts.get(function) == verdict { return }
 
+  file_draft()
   (reports, before) = (library.reports, copy @verdicts)
   change(work => work.judge(reports, function, verdict))
   moved = reports.count(it => signature_of(it.stack, before) != signature_of(it.stack, @verdicts))
@@ -75,6 +92,25 @@ table ruling_on(verdict: Verdict?) -> Str {
   some(:bystander)   => "is a bystander"
   some(:with_caller) => "needs its caller"
   none               => "is in doubt again"
+}
+
+// Typing holds the group open, even if another tab reorders the queue.
+pub fn write_draft(text: Str) { (@draft, @opened) = (text, @current?.signature) }
+
+// Turns the draft into a note on the open group. That's also done before the page leaves the group,
+// or the words would end up on the wrong one.
+pub fn file_draft() {
+  (text, id, now) = (unicode.trim(copy @draft), page.uuid(), Clock.now())
+  signature = copy (@current?.signature else return)
+  if text.is_empty() { return }
+
+  change(work => work.add_note(id, signature, text, now))
+  (@draft, @news) = ("", "The note was added to {title_of(signature)}.")
+}
+
+pub fn delete_note(id: Str) {
+  change(work => work.delete_note(id))
+  @news = "The note was deleted from every group. Undo brings it back."
 }
 
 // Saves a change as one step that can be undone.

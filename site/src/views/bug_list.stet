@@ -1,5 +1,6 @@
 // The ranked list of groups.
 import fields
+import icons { Icon }
 import extra/data_table
 import ../desk
 import ../rules/groups { Group }
@@ -80,5 +81,10 @@ view BugLink(row: Row) {
   >
     <StatusMark status={row.status}/>
     <GroupName signature={row.signature}/>
+    if not desk.work.notes_on(row.signature).is_empty() {
+      <span class="has-notes" role="img" aria-label="Has notes">
+        <Icon name={icons.sticky_note}/>
+      </span>
+    }
   </button>
 }

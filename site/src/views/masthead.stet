@@ -12,10 +12,10 @@ pub view Masthead() {
   <header class="masthead">
     <h1><Icon name={icons.gavel}/>"Blame the Right Frame"</h1>
     <div class="segmented" role="group" aria-label="Reports to triage">
-      <button aria-pressed={library.source == :sample} on.click={library.show(:sample)}>
+      <button aria-pressed={library.source == :sample} on.click={desk.switch_to(:sample)}>
         "Sample app"
       </button>
-      <button aria-pressed={library.source == :own} on.click={library.show(:own)}>
+      <button aria-pressed={library.source == :own} on.click={desk.switch_to(:own)}>
         "Your reports"
       </button>
     </div>
@@ -31,7 +31,14 @@ pub view Masthead() {
       </button>
       <menus.Menu aria-label="More" class="ghost icon">
         view label() { <Icon name={icons.ellipsis}/> }
-        <menus.MenuItem on.click={@is_loading_reports = true}>"Load reports…"</menus.MenuItem>
+        <menus.MenuItem
+          on.click={
+            desk.file_draft()
+            @is_loading_reports = true
+          }
+        >
+          "Load reports…"
+        </menus.MenuItem>
         if desk.work != Triage() {
           <menus.MenuItem on.click={desk.start_over()}>"Clear verdicts and notes"</menus.MenuItem>
         }

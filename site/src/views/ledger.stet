@@ -1,0 +1,41 @@
+// The column beside the open group, which lists what the triage has found so far.
+import widgets/tabs
+import ../desk
+import ./bug_list { BugList }
+import ./notes { AllNotes }
+
+table Listing | label: Str {
+  bugs        | "Bugs"
+  notes       | "Notes"
+}
+
+fn count_of(listing: Listing) -> Int {
+  match listing {
+    :bugs => desk.bugs.size
+    :notes => desk.work.notes.size
+  }
+}
+
+pub view Ledger() {
+  var listing = Listing.bugs
+
+  <aside class="ledger">
+    <tabs.Tabs
+      id="ledger"
+      aria-label="Findings"
+      items={Listing.all}
+      selected={@listing}
+      on.select={@listing = value}
+    >
+      view label(it) {
+        "{it.label} " <span class="badge">{count_of(it).with_commas()}</span>
+      }
+    </tabs.Tabs>
+    <tabs.Panel id="ledger" class="listing">
+      match @listing {
+        :bugs => <BugList/>
+        :notes => <AllNotes/>
+      }
+    </tabs.Panel>
+  </aside>
+}

@@ -1,0 +1,82 @@
+// The notes on the open group, and the list of all the notes.
+import icons { Icon }
+import widgets/relative_time { RelativeTime }
+import ../desk
+import ../rules/triage { Note }
+import ../rules/verdicts { title_of }
+import ./labels { GroupName }
+
+pub view GroupNotes(signature: [Text]) {
+  live notes = desk.work.notes_on(signature).reversed()
+
+  <section class="group-notes" aria-label="Notes on this group">
+    <h3>"Notes on " <GroupName signature={signature}/></h3>
+    if not @notes.is_empty() {
+      <ul tabindex="-1">
+        for note in @notes key note.id {
+          <NoteCard note={note}>
+            if note.written_on != signature {
+              "Inherited from " <GroupName signature={note.written_on}/> " · "
+            }
+          </NoteCard>
+        }
+      </ul>
+    }
+    <form on.submit={desk.file_draft()}>
+      <textarea
+        id="note"
+        rows="1"
+        aria-label="New note"
+        placeholder="A note follows its group through any split"
+        value={desk.draft}
+        on.input={desk.write_draft(value)}
+        on.keydown.enter.prevent={desk.file_draft()}
+      ></textarea>
+      <button disabled={desk.draft.is_blank()}>"Add note"</button>
+    </form>
+  </section>
+}
+
+pub view AllNotes() {
+  if desk.work.notes.is_empty() {
+    <p class="empty">
+      "There are no notes yet. Each will be listed here, with the groups that it has reached."
+    </p>
+  }
+  <ul class="all-notes" tabindex="-1">
+    for note in desk.work.notes.reversed() key note.id {
+      <NoteCard note={note} shows_homes={true}>
+        "Written on " <GroupName signature={note.written_on}/> " · "
+      </NoteCard>
+    }
+  </ul>
+}
+
+// The children say where the note came from.
+view NoteCard(note: Note, children: view(), shows_homes: Bool = false) {
+  <li class="note">
+    <p class="text">{note.text}</p>
+    <button
+      class="ghost icon small"
+      aria-label="Delete the note “{note.text}”"
+      on.click={if event.click_count <= 1 { desk.delete_note(note.id) }}
+    >
+      <Icon name={icons.x}/>
+    </button>
+    <small class="origin">children() <RelativeTime at={note.written_at} is_past={true}/></small>
+    if shows_homes { <Homes note={note}/> }
+  </li>
+}
+
+view Homes(note: Note) {
+  live homes = desk.bugs.filter(it => note.homes.has(it.signature)).map(it => it.signature)
+
+  <small class="homes">
+    if @homes.is_empty() { "None of its reports are loaded." } else { "Now on" }
+    for home in @homes key home {
+      <button class="link" aria-label="Go to {title_of(home)}" on.click={desk.open(home)}>
+        <GroupName signature={home}/>
+      </button>
+    }
+  </small>
+}

@@ -1,0 +1,79 @@
+import test_tabs { BrowserTab, css, open_tab, role }
+import ../fixture { click_verdict, crashes, open_with, question }
+
+with test_tabs
+
+fn shown_notes(tab: BrowserTab) -> List<Text> { tab.texts(css(".group-notes .text")) }
+
+fn noted_bugs(tab: BrowserTab) -> List<Text> { tab.texts(css(".bug:has(.has-notes)")) }
+
+fn open_with_note() -> BrowserTab {
+  tab = open_with(crashes())
+  tab.type("New note", "  Only on tablets ")
+  tab.click("Add note")
+  tab
+}
+
+test "a note on a split group shows on each successor, and says where it came from" {
+  tab = open_with_note()
+  expect shown_notes(tab) == ["Only on tablets"] and tab.value("New note") == ""
+  expect not tab.has_text(css(".origin"), "Inherited from")
+  click_verdict(tab, "Bystander")
+  tab.reload()
+  expect noted_bugs(tab) == ["feed", "chat", "photo"]
+  tab.click("Open photo")
+  expect shown_notes(tab) == ["Only on tablets"]
+  expect tab.has_text(css(".origin"), "Inherited from free")
+  tab.click("Open login")
+  expect shown_notes(tab).is_empty()
+}
+
+test "the list of notes leads to the groups that a note has reached" {
+  tab = open_with_note()
+  click_verdict(tab, "Bystander")
+  tab.click(role(:tab, "Notes 1"))
+  expect tab.texts(css(".homes button")) == ["feed", "chat", "photo"]
+  tab.click("Go to photo")
+  expect question(tab) == "Is photo the culprit?"
+}
+
+test "a half-written note stays with the group that it was typed on" {
+  tab = open_with(crashes())
+  tab.type("New note", "Ask Priya")
+  tab.click("Open login")
+  tab.type("New note", "A crash loop")
+  click_verdict(tab, "Needs its caller")
+  expect noted_bugs(tab) == ["free", "login ← main"]
+  expect shown_notes(tab) == ["Ask Priya"] and tab.value("New note") == ""
+  tab.type("New note", "And Sam")
+  tab.click("Sample app")
+  expect shown_notes(tab).is_empty()
+  tab.click("Your reports")
+  expect shown_notes(tab) == ["And Sam", "Ask Priya"]
+}
+
+test "Enter adds a note once, and never a blank one" {
+  tab = open_with(crashes())
+  tab.type("New note", "Ask Priya")
+  tab.press("enter")
+  tab.press("enter")
+  tab.type("New note", "   ")
+  tab.press("enter")
+  expect shown_notes(tab) == ["Ask Priya"] and tab.is_disabled("Add note")
+}
+
+test "a deleted note comes back with Undo" {
+  tab = open_with_note()
+  tab.click("Delete the note “Only on tablets”")
+  expect shown_notes(tab).is_empty()
+  tab.click("Undo")
+  expect shown_notes(tab) == ["Only on tablets"]
+}
+
+test "another tab's verdict doesn't take away the group that a note is being typed on" {
+  first = open_with(crashes())
+  first.type("New note", "Ask Priya")
+  click_verdict(open_tab("/"), "Culprit")
+  first.click("Add note")
+  expect noted_bugs(first) == ["free"]
+}
