@@ -3,15 +3,18 @@ import widgets/tabs
 import ../desk
 import ./bug_list { BugList }
 import ./notes { AllNotes }
+import ./verdict_list { VerdictList }
 
 table Listing | label: Str {
   bugs        | "Bugs"
+  verdicts    | "Verdicts"
   notes       | "Notes"
 }
 
 fn count_of(listing: Listing) -> Int {
   match listing {
     :bugs => desk.bugs.size
+    :verdicts => desk.verdicts.size
     :notes => desk.work.notes.size
   }
 }
@@ -34,6 +37,7 @@ pub view Ledger() {
     <tabs.Panel id="ledger" class="listing">
       match @listing {
         :bugs => <BugList/>
+        :verdicts => <VerdictList/>
         :notes => <AllNotes/>
       }
     </tabs.Panel>
