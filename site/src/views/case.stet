@@ -1,10 +1,13 @@
 // The group that's open, and the question about its leading function.
 import ../desk
+import ../rules/breakdown { common_errors }
 import ../rules/forecast { count_others_affected }
 import ../rules/groups { Group }
 import ./evidence { Evidence }
 import ./labels { GroupName, StatusMark, status_label }
 import ./verdict_bar { VerdictBar }
+
+const most_errors = 2
 
 pub view Case(group: Group) {
   <article class="case">
@@ -32,6 +35,7 @@ view Place(group: Group) {
       <span>{status_label(group.status)}</span>
       <button class="link" on.click={desk.return_to_queue()}>"Back to the queue"</button>
     }
+    <Errors group={group}/>
   </p>
 }
 
@@ -65,4 +69,16 @@ view Question(group: Group) {
 
 view Suspect(function: Str) {
   <span class="code suspect">{function}</span>
+}
+
+// Unlike errors are a sign of unlike bugs.
+view Errors(group: Group) {
+  live errors = common_errors(group.reports)
+
+  for (error, count) in @errors.first_items(most_errors) key error {
+    <span class="badge error" data-tip={count.with_noun("report", "reports")}>{error}</span>
+  }
+  if @errors.size > most_errors {
+    <span class="badge error">"{@errors.size - most_errors} more"</span>
+  }
 }

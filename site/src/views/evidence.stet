@@ -1,19 +1,48 @@
 // What there is to go on in judging a group.
+import widgets/tabs
 import ../desk
 import ../rules/callers { trunk_of }
 import ../rules/groups { Group }
+import ./breakdowns { ReleaseChart, Stacks }
+import ./caller_outline { CallerOutline }
 import ./caller_tree { CallerTree }
 
+table Exhibit | label: Str {
+  tree        | "Called by"
+  outline     | "Outline"
+  stacks      | "Stacks"
+  releases    | "Releases"
+}
+
 pub view Evidence(group: Group) {
+  var exhibit = Exhibit.tree
   var shows_bystanders = false
   live trunk = trunk_of(group, desk.verdicts, @shows_bystanders)
 
-  <section class="evidence">
+  <section>
     <header>
-      <label>
-        <input type="checkbox" role="switch" checked={edit @shows_bystanders}/>"Show bystanders"
-      </label>
+      <tabs.Tabs
+        id="evidence"
+        aria-label="Evidence"
+        items={Exhibit.all}
+        selected={@exhibit}
+        on.select={@exhibit = value}
+      >
+        view label(it) { {it.label} }
+      </tabs.Tabs>
+      if @exhibit is (:tree | :outline) and group.status != :unblamed {
+        <label>
+          <input type="checkbox" role="switch" checked={edit @shows_bystanders}/>"Show bystanders"
+        </label>
+      }
     </header>
-    <CallerTree leader={group.signature.last() else "The crash"} trunk={@trunk}/>
+    <tabs.Panel id="evidence" class="exhibit" key={group.signature}>
+      match @exhibit {
+        :tree => <CallerTree leader={group.signature.last() else "The crash"} trunk={@trunk}/>
+        :outline => <CallerOutline trunk={@trunk}/>
+        :stacks => <Stacks reports={group.reports}/>
+        :releases => <ReleaseChart reports={group.reports}/>
+      }
+    </tabs.Panel>
   </section>
 }

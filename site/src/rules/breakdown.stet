@@ -1,0 +1,28 @@
+// Ways to cut up a group's reports, other than by caller.
+import ./release { Release }
+import ./report { Report, count_installations }
+
+// Counts the installations that crashed on each release that any of `all` came from, oldest first.
+// One that crashed before and after an update counts for both releases.
+pub fn installations_by_release(reports: [Report], all: [Report]) -> List<(Release, Int)> {
+  by_release = reports.group_by(it => it.release)
+  Set.of(all.map(it => it.release)).into_list().sorted().map(release => {
+    (release, by_release.get(release).map(those => count_installations(those)) else 0)
+  })
+}
+
+// Counts the reports that name each error, commonest first.
+pub fn common_errors(reports: [Report]) -> List<(Text, Int)> {
+  tally(reports.map(it => it.error).filter(error => not error.is_blank()))
+}
+
+// Counts the reports that have each stack, commonest first.
+pub fn common_stacks(reports: [Report]) -> List<(List<Text>, Int)> {
+  tally(reports.map(it => it.stack))
+}
+
+fn tally<T: Key + Copy>(items: [T]) -> List<(T, Int)> {
+  var counts = Map<T, Int>()
+  for item in items { counts.increment(item) }
+  counts.into_list().sorted_by(((_, count)) => -count)
+}

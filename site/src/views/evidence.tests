@@ -1,0 +1,46 @@
+import test_tabs { css, role }
+import ../fixture { click_verdict, crashes, open_with }
+import ../rules/helpers { crash }
+import ../rules/report { Report }
+
+with test_tabs
+
+test "the outline opens to any depth" {
+  tab = open_with(crashes())
+  tab.click("Outline")
+  tab.click(css("[role=treeitem]", showing: "chat"))
+  expect tab.texts(role(:treeitem)) == [
+    "feed 2 installs · 3 reports · since 4.9",
+    "chat 2 installs · 2 reports · since 4.10",
+    "main 1 install · 1 report · since 5.0",
+    "socket 1 install · 1 report · since 4.10",
+    "photo 1 install · 1 report · since 4.11",
+  ]
+}
+
+test "the chart counts an installation once on each release, and shows the quiet ones too" {
+  tab = open_with(crashes())
+  tab.click("Releases")
+  expect tab.texts(css(".releases li")) == ["1 4.9", "2 4.10", "1 4.11", "1 5.0"]
+  expect tab.bounding_boxes(css(".bar")).map(it => it.height) == [100.0, 200.0, 100.0, 100.0]
+  tab.click("Open abort")
+  expect tab.texts(css(".releases li")) == ["0 4.9", "1 4.10", "1 4.11", "0 5.0"]
+}
+
+test "the stacks show how far the blame has reached" {
+  tab = open_with(crashes())
+  click_verdict(tab, "Bystander")
+  tab.click("Stacks")
+  expect tab.texts(css(".stacks li")) == ["3 reports free ← feed ← main", "1 report feed ← main"]
+  expect tab.texts(css(".reached")) == ["free", "feed", "feed"]
+}
+
+test "the commonest errors are named, and the rest are counted" {
+  errors = ["SIGBUS", "SIGSEGV", "SIGILL", "SIGSEGV", "SIGILL", "SIGILL", ""]
+  var reports = List<Report>()
+  for at, error in errors {
+    reports.push(Report { ..crash("phone{at}", "4.9", "free"), error })
+  }
+
+  expect open_with(reports).texts(css(".error")) == ["SIGILL", "SIGSEGV", "1 more"]
+}
