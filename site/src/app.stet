@@ -4,6 +4,7 @@ import widgets/tooltips
 import ./desk
 import ./library
 import ./views/case { Case }
+import ./views/finish { Finish }
 import ./views/ledger { Ledger }
 import ./views/loader { Loader }
 import ./views/masthead { Masthead }
@@ -27,7 +28,7 @@ view Page() {
           if desk.current is some(group) {
             <Case group={group}/>
           } else {
-            <h2>"No group is in doubt."</h2>
+            <Finish/>
           }
         </div>
         if desk.current is some(group) { <GroupNotes signature={group.signature}/> }

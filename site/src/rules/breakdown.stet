@@ -7,7 +7,7 @@ import ./report { Report, count_installations }
 pub fn installations_by_release(reports: [Report], all: [Report]) -> List<(Release, Int)> {
   by_release = reports.group_by(it => it.release)
   Set.of(all.map(it => it.release)).into_list().sorted().map(release => {
-    (release, by_release.get(release).map(those => count_installations(those)) else 0)
+    (release, if by_release.get(release) is some(those) { count_installations(those) } else { 0 })
   })
 }
 

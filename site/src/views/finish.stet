@@ -1,0 +1,55 @@
+// What takes the place of the question once the queue is empty.
+import icons { Icon }
+import ../desk
+import ../library
+import ../rules/verdicts { title_of }
+import ../sample/score { Finding, findings }
+import ./labels { GroupName }
+
+pub view Finish() {
+  <article class="finish">
+    <hgroup>
+      <h2>"No group is in doubt."</h2>
+      <p class="result">
+        "{desk.verdicts.size.with_noun("verdict", "verdicts")} sorted {library.reports.size.with_noun("report", "reports")} "
+        "into {desk.bugs.size.with_noun("group", "groups")}. Open any of them to think again."
+      </p>
+    </hgroup>
+    if library.source == :sample { <Scorecard/> }
+  </article>
+}
+
+view Scorecard() {
+  live all = findings(library.planted, desk.bugs, desk.verdicts)
+  live isolated = @all.count(it => it.outcome == :isolated)
+
+  <section>
+    <h3>"You isolated {@isolated} of the {@all.size} bugs that were planted in the sample."</h3>
+    <ul>
+      for finding in @all key finding.story { <FindingCard finding={finding}/> }
+    </ul>
+  </section>
+}
+
+view FindingCard(finding: Finding) {
+  <li class.missed={finding.outcome != :isolated}>
+    <Icon
+      name={if finding.outcome == :isolated { icons.circle_check } else { icons.circle_alert }}
+    />
+    <span>{finding.story}</span>
+    <small>
+      match finding.outcome {
+        :isolated => "Isolated in "
+        :mixed => "Mixed with another bug in "
+        :scattered(count) => "Spread over {count} groups, such as "
+      }
+      <button
+        class="link"
+        aria-label="Review {title_of(finding.signature)}"
+        on.click={desk.open(finding.signature)}
+      >
+        <GroupName signature={finding.signature}/>
+      </button>
+    </small>
+  </li>
+}
