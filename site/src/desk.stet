@@ -1,4 +1,5 @@
 // The triage in progress. Other files can read it, and can change it only by the functions here.
+import browser
 import json { Json }
 import page
 import storage
@@ -9,6 +10,7 @@ import ./rules/groups { Group, group, largest_doubtful }
 import ./rules/report { count_installations }
 import ./rules/triage { Triage }
 import ./rules/verdicts { Signature, Verdict, signature_of, title_of }
+import ./rules/write_up { write_up }
 
 // The sample has its own verdicts and notes, so trying it out doesn't affect real work.
 data Saved is Json { sample: Triage = Triage(), own: Triage = Triage() }
@@ -139,4 +141,9 @@ fn restore(step: Step, message: Str) {
 pub fn start_over() {
   change(work => work = Triage())
   (@opened, @news) = (none, "Every verdict and note was cleared. Undo brings them back.")
+}
+
+pub fn download_bug_list() {
+  file_draft()
+  Files.download(File([write_up(@bugs, @work)], "bug-list.txt"))
 }

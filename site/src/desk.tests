@@ -88,3 +88,19 @@ test "two tabs keep each other's verdicts, and neither can undo over the other" 
   expect question(first) == "Is feed the culprit?" and question(second) == question(first)
   expect first.is_disabled("Undo") and second.is_enabled("Undo")
 }
+
+test "the downloaded list has the ranks, the figures and the notes" {
+  tab = open_with(crashes()[..8])
+  click_verdict(tab, "Culprit")
+  tab.type("New note", "Ask Priya")
+  pick_from_menu(tab, "Download the bug list")
+  expect tab.downloads()[0].text() == """
+    1. free (settled)
+       4 installations, 6 reports, first seen in 4.9
+
+    2. abort (in doubt)
+       2 installations, 2 reports, first seen in 4.10
+       Note: Ask Priya
+
+    """
+}

@@ -17,6 +17,12 @@ pub type Signature = List<Text>
 // but bystanders.
 pub type Status = doubtful | settled | unblamed
 
+pub table status_label(status: Status) -> Str {
+  :doubtful => "In doubt"
+  :settled  => "Settled"
+  :unblamed => "Nobody to blame"
+}
+
 // Returns the verdicts with this one in place of any that the function had. None withdraws it.
 pub fn with_verdict(take verdicts: Verdicts, function: Str, verdict: Verdict?) -> Verdicts {
   claim result.get(function) == verdict

@@ -3,8 +3,9 @@ import ../desk
 import ../rules/breakdown { common_errors }
 import ../rules/forecast { count_others_affected }
 import ../rules/groups { Group }
+import ../rules/verdicts { status_label }
 import ./evidence { Evidence }
-import ./labels { GroupName, StatusMark, status_label }
+import ./labels { GroupName, StatusMark }
 import ./verdict_bar { VerdictBar }
 
 const most_errors = 2

@@ -15,6 +15,11 @@ pub view Finish() {
         "into {desk.bugs.size.with_noun("group", "groups")}. Open any of them to think again."
       </p>
     </hgroup>
+    <p>
+      <button class="primary" on.click={desk.download_bug_list()}>
+        <Icon name={icons.download}/>"Download the bug list"
+      </button>
+    </p>
     if library.source == :sample { <Scorecard/> }
   </article>
 }

@@ -1,12 +1,6 @@
 // The small pieces that name a group and its state wherever it's shown.
 import icons { Icon }
-import ../rules/verdicts { Status, Verdict, title_of }
-
-pub table status_label(status: Status) -> Str {
-  :doubtful => "In doubt"
-  :settled  => "Settled"
-  :unblamed => "Nobody to blame"
-}
+import ../rules/verdicts { Status, Verdict, status_label, title_of }
 
 // The style sheet gives each status a shape as well as a color.
 pub view StatusMark(status: Status) {

@@ -39,6 +39,11 @@ pub view Masthead() {
         >
           "Load reports…"
         </menus.MenuItem>
+        if not desk.bugs.is_empty() {
+          <menus.MenuItem on.click={desk.download_bug_list()}>
+            "Download the bug list"
+          </menus.MenuItem>
+        }
         if desk.work != Triage() {
           <menus.MenuItem on.click={desk.start_over()}>"Clear verdicts and notes"</menus.MenuItem>
         }

@@ -2,8 +2,8 @@
 import ../desk
 import ../library
 import ../rules/progress { Tile, count_reports, status_order, tiles_of }
-import ../rules/verdicts { Signature, Status, title_of }
-import ./labels { StatusMark, status_label }
+import ../rules/verdicts { Signature, Status, status_label, title_of }
+import ./labels { StatusMark }
 
 pub view Mosaic() {
   live tiles = tiles_of(desk.bugs)
