@@ -2,9 +2,11 @@ import widgets/dialog
 import widgets/toasts
 import widgets/tooltips
 import ./desk
+import ./keys
 import ./library
 import ./views/case { Case }
 import ./views/finish { Finish }
+import ./views/help { Help }
 import ./views/ledger { Ledger }
 import ./views/loader { Loader }
 import ./views/masthead { Masthead }
@@ -12,7 +14,7 @@ import ./views/mosaic { Mosaic }
 import ./views/notes { GroupNotes }
 
 view Page() {
-  <div class="app">
+  <div class="app" on.keydown={keys.press(event)}>
     <Masthead/>
     if library.is_loading {
       <main class="welcome muted">"Reading your reports…"</main>
@@ -35,6 +37,7 @@ view Page() {
         <Ledger/>
       </main>
     }
+    if keys.shows_help { <Help on.close={keys.set_help(false)}/> }
     <dialog.ConfirmDialog/>
     <toasts.ToastList/>
     <tooltips.Tooltips/>

@@ -2,6 +2,7 @@
 import icons { Icon }
 import widgets/menus
 import ../desk
+import ../keys
 import ../library
 import ../rules/triage { Triage }
 import ./loader { LoaderDialog }
@@ -28,6 +29,14 @@ pub view Masthead() {
       </button>
       <button class="ghost" disabled={not desk.can_redo} on.click={desk.redo_step()}>
         <Icon name={icons.redo_2}/>"Redo"
+      </button>
+      <button
+        class="ghost icon"
+        aria-label="How it works"
+        data-tip="How it works"
+        on.click={keys.set_help(true)}
+      >
+        <Icon name={icons.circle_question_mark}/>
       </button>
       <menus.Menu aria-label="More" class="ghost icon">
         view label() { <Icon name={icons.ellipsis}/> }

@@ -6,3 +6,4 @@ strong { display: flex; align-items: center; gap: .4rem; font-size: 1.0625rem; c
 .parts { display: flex; gap: 2px; height: .375rem; margin-top: .375rem; overflow: hidden; border-radius: 1rem; }
 .parts > span { flex-basis: 0; min-width: 1px; background: var(--limb, var(--verdict)); }
 .summary { overflow: hidden; text-overflow: ellipsis; white-space: nowrap; color: var(--foreground); }
+kbd { margin-left: auto; font-weight: 400; }

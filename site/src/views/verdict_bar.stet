@@ -1,5 +1,6 @@
 // The three answers to the question.
 import ../desk
+import ../keys { key_for }
 import ../rules/forecast { forecast }
 import ../rules/groups { Group }
 import ../rules/verdicts { Verdict }
@@ -22,7 +23,9 @@ pub view VerdictBar(group: Group, function: Str) {
         aria-pressed={desk.verdicts.get(function) == verdict}
         on.click={if event.click_count <= 1 { desk.answer(function, verdict) }}
       >
-        <strong><VerdictIcon verdict={verdict}/>{verdict.label}</strong>
+        <strong>
+          <VerdictIcon verdict={verdict}/>{verdict.label}<kbd>{key_for(verdict)}</kbd>
+        </strong>
         <span class="meaning muted">{meaning_of(verdict)}</span>
         <Outlook group={group} verdict={verdict}/>
       </button>

@@ -1,0 +1,38 @@
+import test_tabs { css, role }
+import ./fixture { bug_rows, crashes, open_with, question }
+
+with test_tabs
+
+test "the number keys give the three verdicts, and Undo has its usual key" {
+  tab = open_with(crashes())
+  for key in ["3", "2", "1"] { tab.press(key) }
+  tab.click(role(:tab, "Verdicts 3"))
+  expect tab.texts(css(".rulings tbody tr"))
+    == ["abort Bystander", "feed Culprit", "free Needs its caller"]
+  tab.press("ctrl+z")
+  expect question(tab) == "Is feed the culprit?"
+}
+
+test "a key that's held down gives one verdict" {
+  tab = open_with(crashes())
+  tab.key_down("1")
+  tab.key_repeat("1")
+  tab.key_up("1")
+  expect question(tab) == "Is abort the culprit?"
+}
+
+test "j and k go through the list, and stop at its ends" {
+  tab = open_with(crashes())
+  for key in ["k", "j", "j", "j", "j", "k"] { tab.press(key) }
+  expect question(tab) == "Is feed the culprit?"
+}
+
+test "keys that are meant for a note, a menu or the help give no verdict" {
+  tab = open_with(crashes())
+  for key in ["n", "2"] { tab.press(key) }
+  expect tab.value("New note") == "2"
+  tab.click(css(".face", showing: "chat"))
+  for key in ["2", "escape", "?", "2"] { tab.press(key) }
+  tab.click("Got it")
+  expect bug_rows(tab)[0] == "1 free 4 6 4.9"
+}
