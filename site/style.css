@@ -5,6 +5,7 @@
 :root {
   --font-heading: "Iowan Old Style", Charter, Georgia, "Liberation Serif", serif;
   --font-code: ui-monospace, "SF Mono", Menlo, Consolas, "Liberation Mono", monospace;
+  --gutter: 1.5rem;
   --paper: light-dark(#faf7f2, #171513);
   --doubtful: light-dark(#e09b1a, #e0a43a);
   --settled: light-dark(#1f8a70, #43b597);
@@ -22,16 +23,17 @@ h1, h2 { font-family: var(--font-heading); }
 
 /* The frame fills the window, and its two columns scroll by themselves. */
 .app { display: flex; flex-direction: column; height: 100dvh; }
-.workbench { flex: 1; min-height: 0; display: grid; grid-template: "bench ledger" minmax(0, 1fr) "bench notes" auto / minmax(0, 1fr) minmax(26rem, 34%); }
+.workbench { flex: 1; min-height: 0; display: grid; grid-template: "bench ledger" minmax(0, 1fr) "bench notes" auto / minmax(0, 1fr) minmax(27rem, 35%); }
 
 
 .welcome { max-width: 40rem; width: 100%; margin: 2rem auto; padding: 0 1rem; }
+.welcome h2 { font-size: 2rem; font-weight: 500; }
 
 [data-verdict="culprit"] { --verdict: light-dark(#b4372b, #f08a7e); }
 [data-verdict="bystander"] { --verdict: light-dark(#55616e, #a9b5c2); }
 [data-verdict="with_caller"] { --verdict: light-dark(#4a4fc0, #a3a7f5); }
 
-.bench { grid-area: bench; border-right: 1px solid var(--border); min-height: 0; overflow-y: auto; padding: 1rem 1.5rem 0; }
+.bench { grid-area: bench; border-right: 1px solid var(--border); min-height: 0; overflow-y: auto; padding: .75rem var(--gutter) 0; }
 
 /* Each branch of the trunk has a color, which its callers share. */
 [data-limb="0"] { --limb: #3f7fc4; }
@@ -44,3 +46,14 @@ h1, h2 { font-family: var(--font-heading); }
 
 /* In their usual corner, toasts would cover the button that adds a note. */
 .toasts { --toasts-inset: 3rem 1rem auto auto; }
+
+/* A narrow window has one column, and scrolls as a whole. */
+@media (width < 60rem) {
+  .app { height: auto; }
+  .workbench { grid-template: "bench" "notes" "ledger" / minmax(0, 1fr); }
+  .bench { overflow: visible; border-right: none; }
+}
+
+@media (width < 40rem) {
+  :root { --gutter: .75rem; }
+}

@@ -11,3 +11,12 @@ test "the sample opens grouped by top function, with each installation counted o
   expect tab.texts(css(".bugs tbody td"))[..5]
     == ["1", "objc_msgSend", phones.size.with_commas(), reports.size.with_commas(), "4.8"]
 }
+
+test "the page fits a phone, and opening a bug scrolls to its question" {
+  tab = open_tab("/")
+  tab.resize(390, 800)
+  expect not tab.overflows_horizontally(css("html"))
+    and not tab.overflows_horizontally(css(".bugs"))
+  tab.click("Open Quote.measure")
+  expect 0.0 <= tab.bounding_box(css(".bench h2")).y < 400.0
+}

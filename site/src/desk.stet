@@ -80,7 +80,10 @@ pub fn judge(function: Str, verdict: Verdict?) {
   (reports, before) = (library.reports, copy @verdicts)
   change(work => work.judge(reports, function, verdict))
   moved = reports.count(it => signature_of(it.stack, before) != signature_of(it.stack, @verdicts))
-  @news = "{function} {ruling_on(verdict)}. {moved.with_noun("report", "reports")} regrouped."
+  @news = "{function} {ruling_on(verdict)}."
+  if moved > 0 {
+    @news += " {moved.with_noun("report", "reports")} regrouped."
+  }
 }
 
 // Judges the open group's leading function, and moves on to the next group in doubt.

@@ -10,10 +10,14 @@ pub data Forecast { parts: List<Int>, summary: Text }
 pub fn forecast(open: Group, all: [Group], verdicts: Verdicts, verdict: Verdict) -> Forecast {
   leader = open.signature.last() else panic("a group that blames nobody takes no verdict")
   successors = group(open.reports, with_verdict(verdicts, leader, verdict))
+  others = Set.of(all.map(it => it.signature).filter(it => it != open.signature))
+  joining = successors.count(it => others.has(it.signature))
   summary = match successors {
     [only] if only.signature == open.signature => "Stays together"
-    [only] if all.any(it => it.signature == only.signature) => "Joins {title_of(only.signature)}"
+    [only] if joining > 0 => "Joins {title_of(only.signature)}"
     [only] => "Becomes {title_of(only.signature)}"
+    _ if joining > 0 =>
+      "Splits {successors.size} ways, and joins {joining.with_noun("group", "groups")}"
     else => "Splits {successors.size} ways"
   }
 

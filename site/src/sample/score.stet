@@ -6,7 +6,7 @@ import ./sample { Planted }
 // A bug is isolated if one group holds all of its reports and no others.
 pub type Outcome = isolated | mixed | scattered(groups: Int)
 
-// `signature` names one of the groups that have the bug's reports.
+// `signature` names the lowest ranked group that has any of the bug's reports, where strays are.
 pub data Finding { story: Text, outcome: Outcome, signature: Signature }
 
 // The bugs that weren't isolated come first.
@@ -17,7 +17,7 @@ pub fn findings(planted: [Planted], groups: [Group], verdicts: Verdicts) -> List
 fn finding_for(bug: Planted, groups: [Group], verdicts: Verdicts) -> Finding {
   signatures = Set.of(bug.reports.map(report => signature_of(report.stack, verdicts)))
   home =
-    groups.first_where(it => signatures.has(it.signature)) else panic("every report has a group")
+    groups.last_where(it => signatures.has(it.signature)) else panic("every report has a group")
   outcome: Outcome = if signatures.size > 1 {
     :scattered(signatures.size)
   } else if home.reports.size > bug.reports.size {

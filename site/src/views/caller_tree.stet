@@ -2,13 +2,16 @@
 import ../desk
 import ../rules/report { Report }
 import ../rules/tree_layout { Caller, Node, lay_out, trunk_height }
-import ./labels { VerdictIcon }
+import ./labels { Breakable, VerdictIcon }
 import ./verdict_menu { VerdictMenu }
 
 // Widths are percentages of the drawing's, so that it stretches with the window.
 const trunk_width = 17.5
 const ribbon_width = 5.5
 const box_width = 22.0
+
+// A box that's this many pixels high has room for a third line.
+const tall_box = 60.0
 
 fn left_of(column: Int) -> F64 {
   trunk_width + ribbon_width + F64(column) * (box_width + ribbon_width)
@@ -34,7 +37,7 @@ pub view CallerTree(leader: Str, trunk: [Report]) {
         for at, node in @layout.nodes key at { <path data-limb={node.limb} d={ribbon_path(node)}/> }
       </svg>
       <div class="trunk" style.width="{trunk_width}%" style.height="{trunk_height}px">
-        <span class="code">{leader}</span>
+        <span class="code"><Breakable name={leader}/></span>
         <small>{trunk.size.with_noun("report", "reports")}</small>
       </div>
       for at, node in @layout.nodes key (at, node.caller) { <NodeBox node={node}/> }
@@ -79,4 +82,7 @@ view Face(node: Node) {
   <small>
     "{node.installations.with_noun("install", "installs")} · since {node.first_seen.name()}"
   </small>
+  if node.height >= tall_box {
+    <small>{node.reports.with_noun("report", "reports")}</small>
+  }
 }

@@ -1,4 +1,4 @@
-.case { display: flex; flex-direction: column; gap: .75rem; min-height: 100%; }
+.case { display: flex; flex-direction: column; gap: .5rem; min-height: 100%; }
 .case > header { display: grid; grid-template-columns: minmax(0, 1fr) auto; gap: .25rem 1.5rem; }
 .place { display: flex; flex-wrap: wrap; align-items: center; gap: .25rem .5rem; color: var(--muted-foreground); }
 hgroup { grid-row: 2; }
@@ -8,3 +8,10 @@ h2 { font-size: 1.75rem; font-weight: 500; line-height: 1.25; }
 dt { color: var(--muted-foreground); }
 dd { margin: 0; font-size: 1.5rem; font-weight: 600; font-variant-numeric: tabular-nums; }
 .error { display: block; max-width: 14rem; overflow: hidden; text-overflow: ellipsis; }
+
+@media (width < 40rem) {
+  .case > header { grid-template-columns: minmax(0, 1fr); }
+  h2 { font-size: 1.375rem; }
+  .figures { grid-area: auto; }
+  dd { font-size: 1.125rem; }
+}

@@ -5,14 +5,21 @@ import ../rules/forecast { count_others_affected }
 import ../rules/groups { Group }
 import ../rules/verdicts { status_label }
 import ./evidence { Evidence }
-import ./labels { GroupName, StatusMark }
+import ./labels { Breakable, GroupName, StatusMark }
 import ./verdict_bar { VerdictBar }
 
 const most_errors = 2
 
 pub view Case(group: Group) {
+  // The next question has to be seen, wherever the page was scrolled to.
+  task show_question {
+    restart on group.signature
+
+    Window.scroll_into_view("question")
+  }
+
   <article class="case">
-    <header>
+    <header id="question">
       <Place group={group}/>
       <Question group={group}/>
       <dl class="figures">
@@ -69,7 +76,7 @@ view Question(group: Group) {
 }
 
 view Suspect(function: Str) {
-  <span class="code suspect">{function}</span>
+  <span class="code suspect"><Breakable name={function}/></span>
 }
 
 // Unlike errors are a sign of unlike bugs.

@@ -16,5 +16,15 @@ pub view VerdictIcon(verdict: Verdict) {
 }
 
 pub view GroupName(signature: [Text]) {
-  <span class="group-name" class.code={not signature.is_empty()}>{title_of(signature)}</span>
+  <span class="group-name" class.code={not signature.is_empty()}>
+    <Breakable name={title_of(signature)}/>
+  </span>
+}
+
+// Lets a long name wrap at its dots, and not in the middle of a word.
+pub view Breakable(name: Str) {
+  for at, part in name.split('.').list() key at {
+    if at > 0 { <wbr/> "." }
+    {part}
+  }
 }

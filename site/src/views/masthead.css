@@ -1,4 +1,16 @@
-.masthead { display: flex; flex-wrap: wrap; align-items: center; gap: .5rem 1.25rem; padding: .625rem 1rem .625rem 1.5rem; }
+.masthead { display: flex; flex-wrap: wrap; align-items: center; gap: .5rem 1.25rem; padding: .625rem var(--gutter); }
 h1 { display: flex; align-items: center; gap: .5rem; font-size: 1.375rem; }
 h1 :global(svg) { color: var(--primary-text); }
 .tools { display: flex; gap: .125rem; margin-left: auto; }
+
+@media (width < 60rem) {
+  h1 { font-size: 1.125rem; }
+  .masthead { gap: .375rem .5rem; }
+  .segmented, .totals { order: 1; }
+  .totals { font-size: .8125rem; }
+}
+
+@media (width < 40rem) {
+  h1 :global(svg) { display: none; }
+  .tools :global(button) { width: 2.25rem; min-width: 0; padding-inline: 0; }
+}

@@ -24,11 +24,21 @@ pub view Masthead() {
       "{library.reports.size.with_noun("report", "reports")} from {desk.installations.with_noun("installation", "installations")}"
     </p>
     <div class="tools">
-      <button class="ghost" disabled={not desk.can_undo} on.click={desk.undo_step()}>
-        <Icon name={icons.undo_2}/>"Undo"
+      <button
+        class="ghost"
+        aria-label="Undo"
+        disabled={not desk.can_undo}
+        on.click={desk.undo_step()}
+      >
+        <Icon name={icons.undo_2}/><span class="wide-only">"Undo"</span>
       </button>
-      <button class="ghost" disabled={not desk.can_redo} on.click={desk.redo_step()}>
-        <Icon name={icons.redo_2}/>"Redo"
+      <button
+        class="ghost"
+        aria-label="Redo"
+        disabled={not desk.can_redo}
+        on.click={desk.redo_step()}
+      >
+        <Icon name={icons.redo_2}/><span class="wide-only">"Redo"</span>
       </button>
       <button
         class="ghost icon"

@@ -14,12 +14,12 @@ pub view Mosaic() {
       for tile in @tiles key identity_of(tile) { <TileBox tile={tile}/> }
     </div>
     <p class="news" role="status">
-      if desk.news.is_empty() {
-        <span class="muted">
-          "Each block is a group of crashes. Shared helpers lump unrelated bugs together until you judge them."
-        </span>
-      } else {
+      if not desk.news.is_empty() {
         {desk.news}
+      } else if library.source == :sample {
+        "This made-up social app has {library.planted.size} bugs, and shared helpers lump them together. Can you tell them apart?"
+      } else {
+        "Each block is a group, as wide as its share of the reports."
       }
     </p>
     <ul class="legend" aria-label="Reports by status">

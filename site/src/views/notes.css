@@ -1,4 +1,4 @@
-.group-notes { grid-area: notes; display: flex; flex-direction: column; gap: .5rem; padding: .75rem 1rem; background: var(--card); border-top: 1px solid var(--border); }
+.group-notes { grid-area: notes; display: flex; flex-direction: column; gap: .5rem; padding: .75rem 1rem; background: var(--background); border-top: 1px solid var(--border); }
 h3 { font-family: inherit; font-size: .875rem; }
 ul { display: grid; align-content: start; gap: .5rem; min-height: 0; margin: 0; padding: 0; overflow-y: auto; outline: none; }
 .group-notes ul { max-height: 24dvh; }

@@ -27,7 +27,7 @@ pub view GroupNotes(signature: [Text]) {
         id="note"
         rows="1"
         aria-label="New note"
-        placeholder="A note follows its group through any split"
+        placeholder="It follows the group if it splits"
         value={desk.draft}
         on.input={desk.write_draft(value)}
         on.keydown.enter.prevent={desk.file_draft()}

@@ -1,4 +1,4 @@
-.verdicts { display: grid; grid-template-columns: repeat(3, minmax(0, 1fr)); gap: .75rem; position: sticky; bottom: 0; margin: auto -1.5rem 0; padding: .75rem 1.5rem; background: var(--paper); border-top: 1px solid var(--border); }
+.verdicts { display: grid; grid-template-columns: repeat(3, minmax(0, 1fr)); gap: .75rem; position: sticky; bottom: 0; margin: auto calc(-1 * var(--gutter)) 0; padding: .625rem var(--gutter); background: var(--paper); border-top: 1px solid var(--border); }
 .verdict { display: flex; flex-direction: column; align-items: stretch; justify-content: start; gap: .125rem; padding: .625rem .875rem .5rem; text-align: start; background: var(--card); border: 1px solid color-mix(in srgb, var(--verdict) 45%, transparent); border-radius: .625rem; }
 .verdict:hover, .verdict[aria-pressed="true"] { background: color-mix(in srgb, var(--verdict) 9%, var(--card)); border-color: var(--verdict); }
 .verdict[aria-pressed="true"] { box-shadow: inset 0 0 0 1px var(--verdict); }
@@ -7,3 +7,10 @@ strong { display: flex; align-items: center; gap: .4rem; font-size: 1.0625rem; c
 .parts > span { flex-basis: 0; min-width: 1px; background: var(--limb, var(--verdict)); }
 .summary { overflow: hidden; text-overflow: ellipsis; white-space: nowrap; color: var(--foreground); }
 kbd { margin-left: auto; font-weight: 400; }
+
+@media (width < 40rem) {
+  .verdicts { gap: .375rem; }
+  .verdict { padding: .5rem; }
+  strong { font-size: .875rem; white-space: nowrap; }
+  strong :global(svg), kbd, .meaning { display: none; }
+}

@@ -5,7 +5,8 @@ with test_tabs
 
 test "each answer says what it would do to the group" {
   tab = open_with(crashes())
-  expect tab.texts(css(".summary")) == ["Stays together", "Splits 3 ways", "Splits 3 ways"]
+  expect tab.texts(css(".summary"))
+    == ["Stays together", "Splits 3 ways, and joins 1 group", "Splits 3 ways"]
   widths = tab.bounding_boxes(css("[data-verdict=bystander] .parts span")).map(it => it.width)
   expect widths.map(width => (width / widths[2]).round()) == [3.0, 2.0, 1.0]
 
