@@ -1,6 +1,7 @@
 // Sorts a group's reports by who called its leading function, who called those, and so on.
 import ./groups { Group }
-import ./report { Report }
+import ./release { Release }
+import ./report { Report, first_release }
 import ./verdicts { Verdicts, without_repeats }
 
 // The reports that came through one caller, each with only the callers beyond it left in its stack.
@@ -30,6 +31,22 @@ pub fn fork(reports: [Report]) -> List<Branch> {
 
 // Every stack ends somewhere, so further from the trunk it isn't worth showing where.
 pub fn Branch.twigs(self) -> List<Branch> { fork(@reports).filter(it => it.function is not none) }
+
+// Callers that all began to crash in one release probably share a bug, and others probably don't.
+// The reports only go back to `oldest`, so to share that release says nothing.
+pub fn clue_from(trunk: [Report], oldest: Release) -> Text {
+  callers = fork(trunk).filter(it => it.function is not none)
+  starts = Set.of(callers.map(it => first_release(it.reports))).into_list()
+  match (callers.size, starts.size) {
+    (0, _) => ""
+    (1, _) => "It has only one caller."
+    (_, 1) if starts[0] == oldest =>
+      "Its {callers.size} callers were all crashing in the oldest release here."
+    (_, 1) =>
+      "Its {callers.size} callers all began to crash in {starts[0].name()}, which suggests one bug."
+    else => "Its {callers.size} callers began to crash in {starts.size} different releases, which suggests several bugs."
+  }
+}
 
 fn nearest_caller(report: Report) -> Text? { report.stack.first() }
 

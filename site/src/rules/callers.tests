@@ -43,3 +43,14 @@ test "the first branches are the groups that a verdict would split into" (crashe
       == successors.map(next => "{next.signature.get(1) else "none"} {next.reports.size}").sorted()
   }
 }
+
+test "the clue compares the releases in which the callers were first seen" {
+  oldest = crash("di", "4.8", "").release
+  together = [crash("ann", "4.9", "feed"), crash("bo", "4.9", "chat"), crash("cy", "5.0", "chat")]
+  expect clue_from(together, oldest)
+    == "Its 2 callers all began to crash in 4.9, which suggests one bug."
+  expect clue_from(together[1..], oldest) == "It has only one caller."
+  expect clue_from([crash("ann", "4.9", "")], oldest) == ""
+  expect clue_from(together, together[0].release)
+    == "Its 2 callers were all crashing in the oldest release here."
+}

@@ -7,8 +7,8 @@ pub const columns = 3
 pub const most_first_branches = 7
 pub const trunk_height = 112.0
 
-const least_box_height = 38.0
-const gap = 6.0
+const least_box_height = 36.0
+const gap = 4.0
 
 // Branches that there's no room for are drawn together, as `others`.
 pub type Caller = function(Text) | nobody | others(count: Int)

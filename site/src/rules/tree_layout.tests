@@ -2,9 +2,9 @@ import ./helpers { Crash, crash, reports_from }
 
 test "a ribbon is as thick as its share of the reports, and they leave the trunk side by side" {
   layout = lay_out(["feed", "feed", "feed", "chat"].map(stack => crash("ann", "4.9", stack)))
-  expect layout.height == 90.0 + 44.0
+  expect layout.height == 88.0 + 40.0
   expect layout.nodes.map(it => (it.middle, it.thickness, it.source))
-    == [(45.0, 84.0, 53.0), (112.0, 28.0, 109.0)]
+    == [(44.0, 84.0, 50.0), (108.0, 28.0, 106.0)]
 }
 
 test "callers that don't fit share a box, where an installation still counts once" {

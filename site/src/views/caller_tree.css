@@ -1,5 +1,5 @@
-.scroller { overflow-x: auto; }
-.tree { position: relative; min-width: 44rem; }
+.scroller { flex: 1; display: flex; flex-direction: column; justify-content: center; overflow-x: auto; }
+.tree { flex: 1; position: relative; min-width: 44rem; }
 svg { position: absolute; inset: 0; width: 100%; height: 100%; }
 path { fill: var(--limb); opacity: .45; }
 

@@ -10,6 +10,9 @@ const trunk_width = 17.5
 const ribbon_width = 5.5
 const box_width = 22.0
 
+// A short tree grows by up to this much, to use the room that it has.
+const most_stretch = 1.8
+
 // A box that's this many pixels high has room for a third line.
 const tall_box = 60.0
 
@@ -32,28 +35,39 @@ pub view CallerTree(leader: Str, trunk: [Report]) {
   live layout = lay_out(trunk)
 
   <div class="scroller">
-    <div class="tree" style.height="{@layout.height}px">
+    <div
+      class="tree"
+      style.min-height="{@layout.height}px"
+      style.max-height="{@layout.height * most_stretch}px"
+    >
       <svg viewBox="0 0 100 {@layout.height}" preserveAspectRatio="none" aria-hidden="true">
         for at, node in @layout.nodes key at { <path data-limb={node.limb} d={ribbon_path(node)}/> }
       </svg>
-      <div class="trunk" style.width="{trunk_width}%" style.height="{trunk_height}px">
+      <div
+        class="trunk"
+        style.width="{trunk_width}%"
+        style.height="{100.0 * trunk_height / @layout.height}%"
+      >
         <span class="code"><Breakable name={leader}/></span>
         <small>{trunk.size.with_noun("report", "reports")}</small>
       </div>
-      for at, node in @layout.nodes key (at, node.caller) { <NodeBox node={node}/> }
+      for at, node in @layout.nodes key (at, node.caller) {
+        <NodeBox node={node} scale={100.0 / @layout.height}/>
+      }
     </div>
   </div>
 }
 
-view NodeBox(node: Node) {
+// `scale` turns the layout's heights into percentages.
+view NodeBox(node: Node, scale: F64) {
   <div
     class="node"
     data-limb={node.limb}
     data-column={node.column}
     style.left="{left_of(node.column)}%"
     style.width="{box_width}%"
-    style.top="{node.middle - node.height / 2.0}px"
-    style.height="{node.height}px"
+    style.top="{(node.middle - node.height / 2.0) * scale}%"
+    style.height="{node.height * scale}%"
   >
     match node.caller {
       :function(name) => <VerdictMenu function={name} class="plain face" title={name}>

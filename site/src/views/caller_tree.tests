@@ -3,6 +3,9 @@ import ../fixture { bug_rows, crashes, open_with, question }
 
 with test_tabs
 
+// The browser rounds a percentage to a 64th of a pixel.
+fn meet(a: F64, b: F64) -> Bool { (a - b).abs() < 0.1 }
+
 test "each caller shows its own installations and its first release" {
   tab = open_with(crashes())
   expect tab.texts(css(".trunk")) == ["free 6 reports"]
@@ -19,10 +22,9 @@ test "a ribbon leaves the trunk as thick as its reports, and ends at its box" {
   tab = open_with(crashes())
   (trunk, feed) = (tab.bounding_box(css(".trunk")), tab.bounding_boxes(css(".node"))[0])
   ribbon = tab.bounding_boxes(css(".tree > svg path"))[0]
-  expect feed.height == trunk.height * 3.0 / 6.0
-  expect ribbon.y == feed.y and ribbon.y + ribbon.height == trunk.y + trunk.height / 2.0
-  expect (ribbon.x - trunk.x - trunk.width).abs() < 0.1
-  expect (ribbon.x + ribbon.width - feed.x).abs() < 0.1
+  expect meet(feed.height, trunk.height * 3.0 / 6.0)
+  expect meet(ribbon.y, feed.y) and meet(ribbon.y + ribbon.height, trunk.y + trunk.height / 2.0)
+  expect meet(ribbon.x, trunk.x + trunk.width) and meet(ribbon.x + ribbon.width, feed.x)
 }
 
 test "a caller can be judged from the tree, and a bystander is then hidden until it's asked for" {
@@ -33,4 +35,9 @@ test "a caller can be judged from the tree, and a bystander is then hidden until
   expect tab.texts(css(".node[data-column='0'] .code")) == ["feed", "main", "photo", "socket"]
   tab.click("Show bystanders")
   expect tab.texts(css(".node[data-column='0'] .code")) == ["feed", "chat", "photo"]
+}
+
+test "the question comes with a clue from the callers" {
+  expect open_with(crashes()).texts(css(".clue"))
+    == ["Its 3 callers began to crash in 3 different releases, which suggests several bugs."]
 }

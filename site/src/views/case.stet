@@ -1,6 +1,7 @@
 // The group that's open, and the question about its leading function.
 import ../desk
 import ../rules/breakdown { common_errors }
+import ../rules/callers { clue_from, trunk_of }
 import ../rules/forecast { count_others_affected }
 import ../rules/groups { Group }
 import ../rules/verdicts { status_label }
@@ -59,20 +60,31 @@ view Question(group: Group) {
           }
         }
       </h2>
-      if group.signature.size > 1 {
-        <p>"In the group " <GroupName signature={group.signature}/></p>
-      }
-      others = count_others_affected(group, desk.bugs)
-      if others > 0 {
-        <p class="reach">
-          "The verdict also applies to {others.with_noun("other group", "other groups")}."
-        </p>
-      }
+      <Context group={group}/>
     } else {
       <h2>"Only bystanders were running."</h2>
       <p>"These reports stay together here, unless one of their functions gets another verdict."</p>
     }
   </hgroup>
+}
+
+view Context(group: Group) {
+  live oldest = desk.bugs.map(it => it.first_seen).min() else group.first_seen
+  live clue = clue_from(trunk_of(group, desk.verdicts, false), @oldest)
+  live others = count_others_affected(group, desk.bugs)
+
+  <p class="muted">
+    if group.signature.size > 1 {
+      "This is the group " <GroupName signature={group.signature}/> ". "
+    }
+    <span class="clue">{@clue}</span>
+    if @others > 0 {
+      " "
+      <span class="reach">
+        "The verdict also applies to {@others.with_noun("other group", "other groups")}."
+      </span>
+    }
+  </p>
 }
 
 view Suspect(function: Str) {

@@ -2,3 +2,6 @@
 .mark[data-status="doubtful"] { background: none; border: 2px solid var(--status); }
 .mark[data-status="unblamed"] { height: .2rem; border-radius: 0; }
 .group-name.code { font-size: .92em; }
+
+/* A name wraps between its functions before it wraps inside one. */
+.function { display: inline-block; text-decoration: inherit; }

@@ -17,7 +17,13 @@ pub view VerdictIcon(verdict: Verdict) {
 
 pub view GroupName(signature: [Text]) {
   <span class="group-name" class.code={not signature.is_empty()}>
-    <Breakable name={title_of(signature)}/>
+    if signature.is_empty() { "{title_of(signature)}" }
+    for at, function in signature key at {
+      if at > 0 { " " }
+      <span class="function">
+        if at > 0 { "← " } <Breakable name={function}/>
+      </span>
+    }
   </span>
 }
 
