@@ -104,3 +104,12 @@ test "the downloaded list has the ranks, the figures and the notes" {
 
     """
 }
+
+test "when the browser can't save, the page says so and the work goes on" {
+  tab = open_with(crashes())
+  tab.set_storage_full(true)
+  tab.type("New note", "Ask Priya")
+  click_verdict(tab, "Bystander")
+  expect question(tab) == "Is feed the culprit?" and tab.is_visible("Ask Priya")
+  expect tab.screen().contains("couldn't be saved")
+}

@@ -6,6 +6,7 @@ import extra/code_view
 import widgets/dialog
 import widgets/toasts
 import ../library
+import ../rules/report { Report }
 import ../rules/report_file
 
 const example = `{"id": "r1", "installation": "phone-7", "release": "4.10", "error": "SIGABRT", "stack": ["abort", "Feed.load", "main"]}`
@@ -13,17 +14,24 @@ const example = `{"id": "r1", "installation": "phone-7", "release": "4.10", "err
 pub view Loader(on.load) {
   var problems = List<Text>()
 
+  // The first reports take this panel's place, so every file is checked before any is added.
   action load(files: List<File>) {
     queue if running
 
     @problems = []
+    var reports = List<Report>()
     for file in files {
-      if await add_file(file) is some(problem) {
-        @problems.push("{Files.name(file)} wasn't loaded. {problem}")
+      found = await reports_in(file) catch refused {
+        @problems.push("Nothing was loaded, because of {Files.name(file)}. {refused.reason}")
+        continue
       }
+
+      reports.append(found)
     }
 
-    if @problems.is_empty() { await on.load() }
+    if not @problems.is_empty() { return }
+    add_and_announce(reports)
+    await on.load()
   }
 
   <div class="stack">
@@ -60,12 +68,19 @@ pub view LoaderDialog(on.close) {
   </dialog.Dialog>
 }
 
-// Returns what was wrong with the file, or none if it was loaded.
-fn add_file(file: File) -> Text? {
-  text = await Files.read_text(file) else return "It isn't UTF-8 text."
-  reports = report_file.read(text) catch bad { return "Line {bad.number}: {bad.reason}" }
-  if reports.is_empty() { return "It has no reports." }
+type Refused { reason: Text }
 
+fn reports_in(file: File) -> List<Report> {
+  text = await Files.read_text(file) else fail Refused { reason: "It isn't UTF-8 text." }
+  reports = report_file.read(text) catch bad {
+    fail Refused { reason: "Line {bad.number}: {bad.reason}" }
+  }
+
+  if reports.is_empty() { fail Refused { reason: "It has no reports." } }
+  reports
+}
+
+fn add_and_announce(reports: [Report]) {
   added = library.add(reports)
   repeats = if added < reports.size {
     ", and skipped {(reports.size - added).with_noun("repeat", "repeats")}"
@@ -74,7 +89,6 @@ fn add_file(file: File) -> Text? {
   }
 
   toasts.show("Added {added.with_noun("report", "reports")}{repeats}.", kind: :success)
-  none
 }
 
 fn download_sample() {

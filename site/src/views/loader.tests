@@ -27,10 +27,11 @@ test "a file with a bad line or no reports adds nothing, and says why" {
   tab.click("Your reports")
   drop_file(tab, "bad.jsonl", report_file.write(crashes()).replace("4.11", "next"))
   expect tab.texts(css(".alert")) == [
-    `bad.jsonl wasn't loaded. Line 6: "release": must be numbers with dots between them, such as 4.10.2`,
+    `Nothing was loaded, because of bad.jsonl. Line 6: "release": must be numbers with dots between them, such as 4.10.2`,
   ]
   drop_file(tab, "empty.jsonl", "\n")
-  expect tab.texts(css(".alert")) == ["empty.jsonl wasn't loaded. It has no reports."]
+  expect tab.texts(css(".alert"))
+    == ["Nothing was loaded, because of empty.jsonl. It has no reports."]
   expect tab.texts(css(".totals")) == ["0 reports from 0 installations"]
 }
 
@@ -43,4 +44,17 @@ test "reports are only removed after a yes" {
   tab.click("Remove")
   tab.reload()
   expect tab.is_visible("Bring your own crashes")
+}
+
+test "of several files, either all are loaded or none is" {
+  tab = open_tab("/")
+  tab.click("Your reports")
+  tab.add_file("one.jsonl", "text/plain", report_file.write(crashes()[..9]).bytes)
+  tab.add_file("two.jsonl", "text/plain", report_file.write(crashes()[9..]).bytes)
+  tab.add_file("photo.png", "image/png", [0xff, 0xfe])
+  tab.drop_files(css(".drop-zone"), ["one.jsonl", "photo.png"])
+  expect tab.texts(css(".totals")) == ["0 reports from 0 installations"]
+  expect tab.has_text(css(".alert"), "It isn't UTF-8 text.")
+  tab.drop_files(css(".drop-zone"), ["one.jsonl", "two.jsonl"])
+  expect tab.texts(css(".totals")) == ["16 reports from 8 installations"]
 }
