@@ -1,4 +1,5 @@
 import test_tabs { css, open_tab }
+import ./fixture { crashes, open_with }
 import ./sample/sample
 
 with test_tabs
@@ -19,4 +20,9 @@ test "the page fits a phone, and opening a bug scrolls to its question" {
     and not tab.overflows_horizontally(css(".bugs"))
   tab.click("Open Quote.measure")
   expect 0.0 <= tab.bounding_box(css(".bench h2")).y < 400.0
+}
+
+test "random steps never break the page" {
+  set_time_limit(2m)
+  open_with(crashes()).run_random_steps(150)
 }

@@ -63,7 +63,7 @@ fn lay_out_shoot(shoot: Shoot, total: Int, column: Int) -> Layout {
   }
 
   // A branch gets room for more callers the more of the reports it carries.
-  room = 2 + reports.size * 4 / total
+  room = if reports.size * 20 < total { 1 } else { 2 + reports.size * 4 / total }
   var layout = lay_out_fork(prune(twigs, room), reports.size, total, column + 1)
   layout.nodes.insert(0, Node {
     caller: shoot.caller,

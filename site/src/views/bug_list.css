@@ -11,3 +11,4 @@
   /* A phone has no room for the number of reports. */
   .bugs :global(:is(th, td):nth-child(4)) { display: none; }
 }
+.pages { flex: none; margin: 0; padding: 0 0 .5rem; }

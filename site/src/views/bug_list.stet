@@ -69,7 +69,7 @@ pub view BugList() {
       }
     }
   </data_table.Table>
-  if @table.page_count > 1 { <data_table.Footer table={@table}/> }
+  if @table.page_count > 1 { <data_table.Footer table={@table} class="pages"/> }
 }
 
 view BugLink(row: Row) {

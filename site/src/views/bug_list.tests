@@ -1,5 +1,6 @@
-import test_tabs
+import test_tabs { css }
 import ../fixture { bug_rows, crashes, open_with }
+import ../rules/helpers { crash }
 
 with test_tabs
 
@@ -10,4 +11,11 @@ test "the list can be searched, and sorted with 4.9 before 4.10" {
     == ["1 free 4 6 4.9", "4 login 1 7 4.9", "2 abort 2 2 4.10", "3 feed 1 1 5.0"]
   tab.type("Find a function", "log")
   expect bug_rows(tab) == ["4 login 1 7 4.9"]
+}
+
+test "a long list comes in pages, whose buttons stay clear of the notes" {
+  tab = open_with(List.filled_by(200, at => crash("ann", "4.9", "function{at}")))
+  expect bug_rows(tab).size == 25
+  notes = tab.bounding_box(css(".group-notes"))
+  expect tab.bounding_boxes(css(".pages button")).all(button => not button.overlaps(notes))
 }

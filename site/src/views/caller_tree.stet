@@ -78,11 +78,17 @@ view NodeBox(node: Node, scale: F64) {
   </div>
 }
 
+// A box only has room for the class and the method. Its tooltip has the whole name.
+fn without_package(function: Str) -> Text {
+  parts = function.cut('(').0.split('.').list()
+  if parts.size <= 2 { function } else { "{parts[parts.size - 2]}.{parts[parts.size - 1]}" }
+}
+
 view Face(node: Node) {
   <span class="name">
     match node.caller {
       :function(name) => {
-        <span class="code">{name}</span>
+        <span class="code">{without_package(name)}</span>
         if desk.verdicts.get(name) is some(verdict) {
           <span class="ruling" data-verdict={verdict} role="img" aria-label={verdict.label}>
             <VerdictIcon verdict={verdict}/>

@@ -1,5 +1,6 @@
 import test_tabs { css, role }
 import ../fixture { bug_rows, crashes, open_with, question }
+import ../rules/helpers { crash }
 
 with test_tabs
 
@@ -40,4 +41,10 @@ test "a caller can be judged from the tree, and a bystander is then hidden until
 test "the question comes with a clue from the callers" {
   expect open_with(crashes()).texts(css(".clue"))
     == ["Its 3 callers began to crash in 3 different releases, which suggests several bugs."]
+}
+
+test "a long name loses its package, and keeps it in its tooltip" {
+  tab = open_with([crash("ann", "4.9", "free com.example.feed.Timeline.load(Timeline.kt)")])
+  expect tab.texts(css(".node .code")) == ["Timeline.load"]
+  expect tab.attribute(css(".face"), "title") == "com.example.feed.Timeline.load(Timeline.kt)"
 }

@@ -72,7 +72,7 @@ view Homes(note: Note) {
   live homes = desk.bugs.filter(it => note.homes.has(it.signature)).map(it => it.signature)
 
   <small class="homes">
-    if @homes.is_empty() { "None of its reports are loaded." } else { "Now on" }
+    if @homes.is_empty() { "No group has it, since its reports were removed." } else { "Now on" }
     for home in @homes key home {
       <button class="link" aria-label="Go to {title_of(home)}" on.click={desk.open(home)}>
         <GroupName signature={home}/>

@@ -41,5 +41,5 @@ pub view VerdictList() {
       }
     }
   </data_table.Table>
-  if @table.page_count > 1 { <data_table.Footer table={@table}/> }
+  if @table.page_count > 1 { <data_table.Footer table={@table} class="pages"/> }
 }
