@@ -37,6 +37,7 @@ pub proof fn history_makes_no_difference(reports: [Report], a: Verdicts, b: Verd
     has_twin(reports, a, b, it)
   }
 
+  // The same holds the other way round.
   prove every it in group(reports, b) { group(reports, a).has(it) } by {
     has_twin(reports, b, a, it)
   }
@@ -69,8 +70,6 @@ proof fn has_twin(reports: [Report], a: Verdicts, b: Verdicts, original: Group) 
       it => signature_of(it.stack, a) == original.signature,
       it => signature_of(it.stack, b) == twin.signature,
     )
-    prove twin.reports == original.reports
-    prove twin == original
   }
 }
 

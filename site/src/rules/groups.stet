@@ -46,6 +46,7 @@ pub spec fn is_ranked(groups: [Group]) -> Bool {
   }
 }
 
+// Makes the groups, in no useful order.
 fn gather(reports: [Report], verdicts: Verdicts) -> List<Group> {
   claim every report in reports { result.count(it => it.reports.has(report)) == 1 }
   claim result.sum(it => it.reports.size) == reports.size
@@ -54,6 +55,8 @@ fn gather(reports: [Report], verdicts: Verdicts) -> List<Group> {
   members = reports.group_by(report => signature_of(report.stack, verdicts))
   groups =
     members.map((signature, those) => Group(signature, status_of(signature, verdicts), those))
+
+  // The sizes of the groups add up, since `group_by` shares the reports out.
   proof sum_by_groups(reports, report => signature_of(report.stack, verdicts), members, _ => 1)
   prove members.entry_list().sum(entry => entry.value.size) == reports.size
   prove groups.map(it => it.reports.size) == members.entry_list().map(entry => entry.value.size)

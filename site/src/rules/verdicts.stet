@@ -58,6 +58,8 @@ pub fn signature_of(stack: [Text], verdicts: Verdicts) -> Signature {
     }
   }
 
+  claim result.all_distinct(it => it)
+
   // Blame only falls on nobody when there's nobody but bystanders.
   claim result.is_empty() == every function in stack { verdicts.get(function) == :bystander }
 
@@ -66,6 +68,7 @@ pub fn signature_of(stack: [Text], verdicts: Verdicts) -> Signature {
 
 pub fn without_repeats(functions: [Text]) -> List<Text> {
   claim every function: Text { result.has(function) == functions.has(function) }
+  claim result.all_distinct(it => it)
 
   var kept = List<Text>()
   for function in functions {
