@@ -48,3 +48,9 @@ test "a long name loses its package, and keeps it in its tooltip" {
   expect tab.texts(css(".node .code")) == ["Timeline.load"]
   expect tab.attribute(css(".face"), "title") == "com.example.feed.Timeline.load(Timeline.kt)"
 }
+
+test "a tall box also gives its reports, which explains a crash loop's thick ribbon" {
+  tab = open_with(crashes())
+  tab.click("Open login")
+  expect tab.texts(css(".node")) == ["main 1 install · since 4.9 7 reports"]
+}

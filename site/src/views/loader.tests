@@ -58,3 +58,12 @@ test "of several files, either all are loaded or none is" {
   tab.drop_files(css(".drop-zone"), ["one.jsonl", "two.jsonl"])
   expect tab.texts(css(".totals")) == ["16 reports from 8 installations"]
 }
+
+test "the sample can be downloaded, and loads as the same groups" {
+  tab = open_tab("/")
+  expected = bug_rows(tab)
+  tab.click("Your reports")
+  tab.click("Download the sample in this format")
+  drop_file(tab, "murmur.jsonl", tab.downloads()[0].text())
+  expect bug_rows(tab) == expected
+}

@@ -22,3 +22,13 @@ test "a click on a tile opens its group" {
   tab.click(css(".tile", text: "abort"))
   expect question(tab) == "Is abort the culprit?" and tab.texts(css(".tile.open")) == ["abort"]
 }
+
+test "reports that blame nobody are counted apart" {
+  tab = open_with(crashes())
+  for group in ["login", "main"] {
+    tab.click("Open {group}")
+    click_verdict(tab, "Bystander")
+  }
+
+  expect tab.texts(css(".legend li")) == ["Settled 0", "Nobody to blame 7", "In doubt 9"]
+}

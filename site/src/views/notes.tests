@@ -77,3 +77,12 @@ test "another tab's verdict doesn't take away the group that a note is being typ
   first.click("Add note")
   expect noted_bugs(first) == ["free"]
 }
+
+test "a double click doesn't also delete the note that moves under the pointer" {
+  tab = open_with_note()
+  tab.type("New note", "Ask Priya")
+  tab.press("enter")
+  tab.click(role(:tab, "Notes 2"))
+  tab.double_click(css(".all-notes .note:first-child > button"))
+  expect shown_notes(tab) == ["Only on tablets"]
+}
