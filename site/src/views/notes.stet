@@ -59,7 +59,7 @@ view NoteCard(note: Note, children: view(), shows_homes: Bool = false) {
     <button
       class="ghost icon small"
       aria-label="Delete the note “{note.text}”"
-      on.click={if event.click_count <= 1 { desk.delete_note(note.id) }}
+      on.click={desk.delete_note(note.id)}
     >
       <Icon name={icons.x}/>
     </button>

@@ -11,6 +11,7 @@ kbd { margin-left: auto; font-weight: 400; }
 @media (width < 40rem) {
   .verdicts { gap: .375rem; }
   .verdict { padding: .5rem; }
+  .summary { max-height: 2lh; white-space: normal; }
   strong { font-size: .875rem; white-space: nowrap; }
   strong :global(svg), kbd, .meaning { display: none; }
 }
