@@ -23,8 +23,13 @@ h1, h2 { font-family: var(--font-heading); }
 
 /* The frame fills the window, and its two columns scroll by themselves. */
 .app { display: flex; flex-direction: column; height: 100dvh; }
-.workbench { flex: 1; min-height: 0; display: grid; grid-template: "bench ledger" minmax(0, 1fr) "bench notes" auto / minmax(0, 1fr) minmax(27rem, 35%); }
 
+.workbench {
+  flex: 1;
+  min-height: 0;
+  display: grid;
+  grid-template: "bench ledger" minmax(0, 1fr) "bench notes" auto / minmax(0, 1fr) minmax(27rem, 35%);
+}
 
 .welcome { max-width: 40rem; width: 100%; margin: 2rem auto; padding: 0 1rem; }
 .welcome h2 { font-size: 2rem; font-weight: 500; }
@@ -33,7 +38,13 @@ h1, h2 { font-family: var(--font-heading); }
 [data-verdict="bystander"] { --verdict: light-dark(#55616e, #a9b5c2); }
 [data-verdict="with_caller"] { --verdict: light-dark(#4a4fc0, #a3a7f5); }
 
-.bench { grid-area: bench; border-right: 1px solid var(--border); min-height: 0; overflow-y: auto; padding: .75rem var(--gutter) 0; }
+.bench {
+  grid-area: bench;
+  border-right: 1px solid var(--border);
+  min-height: 0;
+  overflow-y: auto;
+  padding: .75rem var(--gutter) 0;
+}
 
 /* Each branch of the trunk has a color, which its callers share. */
 [data-limb="0"] { --limb: #3f7fc4; }

@@ -1,6 +1,14 @@
 .case { display: flex; flex-direction: column; gap: .25rem; min-height: 100%; }
 .case > header { display: grid; grid-template-columns: minmax(0, 1fr) auto; gap: .125rem 1.5rem; }
-.place { display: flex; flex-wrap: wrap; align-items: center; gap: .25rem .5rem; color: var(--muted-foreground); }
+
+.place {
+  display: flex;
+  flex-wrap: wrap;
+  align-items: center;
+  gap: .25rem .5rem;
+  color: var(--muted-foreground);
+}
+
 hgroup { grid-row: 2; }
 h2 { font-size: 1.75rem; font-weight: 500; line-height: 1.25; }
 .suspect { font-size: .85em; font-weight: 700; color: var(--primary-text); }

@@ -1,4 +1,12 @@
-.mark { flex: none; display: inline-block; width: .7rem; height: .7rem; border-radius: 50%; background: var(--status); }
+.mark {
+  flex: none;
+  display: inline-block;
+  width: .7rem;
+  height: .7rem;
+  border-radius: 50%;
+  background: var(--status);
+}
+
 .mark[data-status="doubtful"] { background: none; border: 2px solid var(--status); }
 .mark[data-status="unblamed"] { height: .2rem; border-radius: 0; }
 .group-name.code { font-size: .92em; }

@@ -1,4 +1,11 @@
-.masthead { display: flex; flex-wrap: wrap; align-items: center; gap: .5rem 1.25rem; padding: .625rem var(--gutter); }
+.masthead {
+  display: flex;
+  flex-wrap: wrap;
+  align-items: center;
+  gap: .5rem 1.25rem;
+  padding: .625rem var(--gutter);
+}
+
 h1 { display: flex; align-items: center; gap: .5rem; font-size: 1.375rem; }
 h1 :global(svg) { color: var(--primary-text); }
 .tools { display: flex; gap: .125rem; margin-left: auto; }

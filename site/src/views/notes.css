@@ -1,11 +1,46 @@
-.group-notes { grid-area: notes; display: flex; flex-direction: column; gap: .5rem; padding: .75rem 1rem; background: var(--background); border-top: 1px solid var(--border); }
+.group-notes {
+  grid-area: notes;
+  display: flex;
+  flex-direction: column;
+  gap: .5rem;
+  padding: .75rem 1rem;
+  background: var(--background);
+  border-top: 1px solid var(--border);
+}
+
 h3 { font-family: inherit; font-size: .875rem; }
-ul { display: grid; align-content: start; gap: .5rem; min-height: 0; margin: 0; padding: 0; overflow-y: auto; outline: none; }
+
+ul {
+  display: grid;
+  align-content: start;
+  gap: .5rem;
+  min-height: 0;
+  margin: 0;
+  padding: 0;
+  overflow-y: auto;
+  outline: none;
+}
+
 .group-notes ul { max-height: 24dvh; }
 form { display: flex; flex-direction: row; align-items: end; gap: .5rem; max-width: none; }
 textarea { flex: 1; min-width: 0; min-height: 0; max-height: 8rem; resize: none; }
 
-.note { display: grid; grid-template-columns: minmax(0, 1fr) auto; margin: 0; padding: .375rem .25rem .5rem .75rem; background: var(--warning-soft); border-radius: .375rem; }
+.note {
+  display: grid;
+  grid-template-columns: minmax(0, 1fr) auto;
+  margin: 0;
+  padding: .375rem .25rem .5rem .75rem;
+  background: var(--warning-soft);
+  border-radius: .375rem;
+}
+
 .text { align-self: center; white-space: pre-wrap; overflow-wrap: anywhere; }
 small { grid-column: 1 / -1; color: var(--muted-foreground); }
-.homes { display: flex; flex-wrap: wrap; align-items: baseline; gap: .125rem .75rem; margin-top: .25rem; }
+
+.homes {
+  display: flex;
+  flex-wrap: wrap;
+  align-items: baseline;
+  gap: .125rem .75rem;
+  margin-top: .25rem;
+}

@@ -1,11 +1,61 @@
-.verdicts { display: grid; grid-template-columns: repeat(3, minmax(0, 1fr)); gap: .75rem; position: sticky; bottom: 0; margin: auto calc(-1 * var(--gutter)) 0; padding: .625rem var(--gutter); background: var(--paper); border-top: 1px solid var(--border); }
-.verdict { display: flex; flex-direction: column; align-items: stretch; justify-content: start; gap: .125rem; padding: .625rem .875rem .5rem; text-align: start; background: var(--card); border: 1px solid color-mix(in srgb, var(--verdict) 45%, transparent); border-radius: .625rem; }
-.verdict:hover, .verdict[aria-pressed="true"] { background: color-mix(in srgb, var(--verdict) 9%, var(--card)); border-color: var(--verdict); }
+.verdicts {
+  display: grid;
+  grid-template-columns: repeat(3, minmax(0, 1fr));
+  gap: .75rem;
+  position: sticky;
+  bottom: 0;
+  margin: auto calc(-1 * var(--gutter)) 0;
+  padding: .625rem var(--gutter);
+  background: var(--paper);
+  border-top: 1px solid var(--border);
+}
+
+.verdict {
+  display: flex;
+  flex-direction: column;
+  align-items: stretch;
+  justify-content: start;
+  gap: .125rem;
+  padding: .625rem .875rem .5rem;
+  text-align: start;
+  background: var(--card);
+  border: 1px solid color-mix(in srgb, var(--verdict) 45%, transparent);
+  border-radius: .625rem;
+}
+
+.verdict:hover, .verdict[aria-pressed="true"] {
+  background: color-mix(in srgb, var(--verdict) 9%, var(--card));
+  border-color: var(--verdict);
+}
+
 .verdict[aria-pressed="true"] { box-shadow: inset 0 0 0 1px var(--verdict); }
-strong { display: flex; align-items: center; gap: .4rem; font-size: 1.0625rem; color: var(--verdict); }
-.parts { display: flex; gap: 2px; height: .375rem; margin-top: .375rem; overflow: hidden; border-radius: 1rem; }
+
+strong {
+  display: flex;
+  align-items: center;
+  gap: .4rem;
+  font-size: 1.0625rem;
+  color: var(--verdict);
+}
+
+.parts {
+  display: flex;
+  gap: 2px;
+  height: .375rem;
+  margin-top: .375rem;
+  overflow: hidden;
+  border-radius: 1rem;
+}
+
 .parts > span { flex-basis: 0; min-width: 1px; background: var(--limb, var(--verdict)); }
-.summary { overflow: hidden; text-overflow: ellipsis; white-space: nowrap; color: var(--foreground); }
+
+.summary {
+  overflow: hidden;
+  text-overflow: ellipsis;
+  white-space: nowrap;
+  color: var(--foreground);
+}
+
 kbd { margin-left: auto; font-weight: 400; }
 
 @media (width < 40rem) {
