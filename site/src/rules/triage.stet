@@ -29,29 +29,52 @@ pub fn Triage.judge(edit self, reports: [Report], function: Str, verdict: Verdic
   claim @notes.size == old @notes.size
   claim every at, was in old @notes { @notes[at] == Note { ..was, homes: @notes[at].homes } }
 
-  // Wherever a report goes, the notes of the group that it was in go too.
   claim every at, was in old @notes {
-    every report in reports {
-      if was.homes.has(signature_of(report.stack, old @verdicts)) {
-        @notes[at].homes.has(signature_of(report.stack, @verdicts))
-      }
-    }
+    follows_reports(was.homes, @notes[at].homes, reports, old @verdicts, @verdicts)
   }
 
-  // A note goes nowhere else.
-  claim every at, was in old @notes {
-    every home in @notes[at].homes {
-      was.homes.has(home) or any report in reports {
-        was.homes.has(signature_of(report.stack, old @verdicts))
-          and signature_of(report.stack, @verdicts) == home
-      }
-    }
-  }
+  // A note is never left without a home, whichever reports are loaded.
+  claim every at, was in old @notes { was.homes.is_empty() or not @notes[at].homes.is_empty() }
 
   after = with_verdict(@verdicts, function, verdict)
   moves = moves_between(reports, @verdicts, after)
   @notes = @notes.map(note => Note { ..note, homes: successors(note.homes, moves) })
   @verdicts = after
+}
+
+// Says exactly which homes a note has, once the verdicts have changed from `before` to `after`.
+spec fn follows_reports(
+  old_homes: [Signature],
+  homes: [Signature],
+  reports: [Report],
+  before: Verdicts,
+  after: Verdicts,
+) -> Bool {
+  // Wherever a report goes, the notes of the group that it was in go too.
+  reaches_successors = every report in reports {
+    if old_homes.has(signature_of(report.stack, before)) {
+      homes.has(signature_of(report.stack, after))
+    }
+  }
+
+  // A home that has no reports is kept, in case they're loaded later.
+  waits_for_reports = every home in old_homes {
+    if is_vacant(home, reports, before) { homes.has(home) }
+  }
+
+  // A note goes nowhere else, and doesn't stay in a home that all its reports have left.
+  goes_nowhere_else = every home in homes {
+    (old_homes.has(home) and is_vacant(home, reports, before)) or any report in reports {
+      old_homes.has(signature_of(report.stack, before))
+        and signature_of(report.stack, after) == home
+    }
+  }
+
+  reaches_successors and waits_for_reports and goes_nowhere_else
+}
+
+spec fn is_vacant(home: Signature, reports: [Report], verdicts: Verdicts) -> Bool {
+  every report in reports { signature_of(report.stack, verdicts) != home }
 }
 
 // At least one report goes from the first group to the second, which may be the same group.
@@ -76,8 +99,13 @@ fn successors(homes: [Signature], moves: [Move]) -> List<Signature> {
     if homes.has(move.from) { result.has(move.to) }
   }
 
+  claim every home in homes {
+    result.has(home) or any move in moves { move.from == home }
+  }
+
   claim every home in result {
-    homes.has(home) or any move in moves { homes.has(move.from) and move.to == home }
+    (homes.has(home) and every move in moves { move.from != home })
+      or any move in moves { homes.has(move.from) and move.to == home }
   }
 
   var found = Set.of(homes.filter(home => not moves.any(move => move.from == home)))
@@ -86,8 +114,13 @@ fn successors(homes: [Signature], moves: [Move]) -> List<Signature> {
       if homes.has(it.from) { found.has(it.to) }
     }
 
+    invariant every home in homes {
+      found.has(home) or any it in moves { it.from == home }
+    }
+
     invariant every home in found {
-      homes.has(home) or any it in moves { homes.has(it.from) and it.to == home }
+      (homes.has(home) and every it in moves { it.from != home })
+        or any it in moves { homes.has(it.from) and it.to == home }
     }
 
     if homes.has(move.from) { found.add(move.to) }
@@ -99,7 +132,12 @@ fn successors(homes: [Signature], moves: [Move]) -> List<Signature> {
 pub fn Triage.add_note(edit self, id: Str, signature: [Text], text: Str, now: Moment) {
   claim identical(@verdicts, old @verdicts)
   claim @notes.size == old @notes.size + 1 and @notes.starts_with(old @notes)
-  claim @notes.last() is some(note) and note.text == text and note.homes.has(signature)
+  claim @notes.last() is some(note)
+    and note.id == id
+    and note.text == text
+    and note.written_on == signature
+    and note.homes.size == 1
+    and note.homes[0] == signature
 
   @notes.push(Note { id, text, written_at: now, written_on: signature, homes: [signature.list()] })
 }
@@ -113,6 +151,11 @@ pub fn Triage.delete_note(edit self, id: Str) {
 
 pub fn Triage.notes_on(self, signature: [Text]) -> List<Note> {
   claim every note in @notes { result.has(note) == note.homes.has(signature) }
+
+  // No note is repeated, and none is made up.
+  claim every note in result {
+    result.count(it => it == note) == @notes.count(it => it == note)
+  }
 
   @notes.filter(note => note.homes.has(signature))
 }

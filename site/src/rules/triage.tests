@@ -53,6 +53,28 @@ test "a note waits for reports that haven't been loaded" {
   expect groups_with_notes(triage) == ["login"]
 }
 
+test "a note keeps a home that has no reports, while its other homes split" {
+  var triage = noted("free")
+  triage.judge(crashes(), "free", :bystander)
+  triage.judge(crashes()[..1], "feed", :with_caller)
+  expect groups_with_notes(triage) == ["chat", "feed ← main"]
+}
+
+test "a note doesn't stay behind in a group that has split, or reach reports that were never in it" {
+  var triage = noted("free")
+  triage.judge(crashes(), "free", :bystander)
+  triage.judge(crashes(), "abort", :bystander)
+  triage.judge(crashes(), "free", :with_caller)
+  expect triage.notes_on(["free"]).is_empty()
+  expect groups_with_notes(triage) == ["free ← chat", "free ← feed"]
+}
+
+test "a note shows once on a group that its successors merge into" {
+  var triage = noted("free")
+  for function in ["free", "feed", "chat"] { triage.judge(crashes(), function, :bystander) }
+  expect triage.notes_on(["main"]).map(note => note.id) == ["1"]
+}
+
 type Step = judge(Function, Verdict?) | write(u8)
 type Steps = List<Step> where it.size <= 16
 
