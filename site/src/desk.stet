@@ -9,7 +9,7 @@ import ./library { Source }
 import ./rules/groups { Group, group, largest_doubtful }
 import ./rules/report { count_installations }
 import ./rules/triage { Triage }
-import ./rules/verdicts { Signature, Verdict, signature_of, title_of }
+import ./rules/verdicts { Signature, Verdict, Verdicts, signature_of, title_of }
 import ./rules/write_up { write_up }
 
 // The sample has its own verdicts and notes, so trying it out doesn't affect real work.
@@ -22,6 +22,9 @@ fn Saved.work_on(self, source: Source) -> edit Triage {
 // Undo also goes back to the group that was open.
 data Step { work: Triage, opened: Signature? }
 
+// A note that's being typed. It remembers its group, so the words can't end up on another.
+data Draft { text: Text, source: Source, signature: Signature, verdicts: Verdicts }
+
 live store = storage.slot("triage", Saved {}, on.outside_change: forget_steps())
 var history = undo.History<Step>.new()
 
@@ -31,8 +34,7 @@ var opened: Signature? = none
 // A sentence about the latest change.
 pub var news = ""
 
-// The note that's being typed.
-pub var draft = ""
+var draft: Draft? = none
 
 pub live work: Triage = @store.value.work_on(library.source)
 pub live verdicts = @work.verdicts
@@ -43,6 +45,17 @@ pub live position = @bugs.find_where(it => it.signature == @opened) else @next_i
 pub live current: Group? = @position.map(at => @bugs[at])
 pub live can_undo = @history.can_undo()
 pub live can_redo = @history.can_redo()
+pub live draft_text = @draft?.text else ""
+
+live is_draft_left_behind = @draft is some(draft)
+  and (draft.source != library.source or @current?.signature != draft.signature)
+
+// Undo, Redo, a change of reports and another tab can each take the page away from a group.
+task file_what_is_left_behind {
+  run while @is_draft_left_behind
+
+  file_draft()
+}
 
 // The earlier steps were taken on other reports, so they no longer apply.
 task follow_reports {
@@ -100,17 +113,28 @@ table ruling_on(verdict: Verdict?) -> Str {
 }
 
 // Typing holds the group open, even if another tab reorders the queue.
-pub fn write_draft(text: Str) { (@draft, @opened) = (text, @current?.signature) }
-
-// Turns the draft into a note on the open group. That's also done before the page leaves the group,
-// or the words would end up on the wrong one.
-pub fn file_draft() {
-  (text, id, now) = (unicode.trim(copy @draft), page.uuid(), Clock.now())
+pub fn write_draft(text: Str) {
   signature = copy (@current?.signature else return)
+  @draft = Draft { text, source: library.source, signature, verdicts: @verdicts }
+  @opened = signature
+}
+
+// Turns the draft into a note on the group that it was typed on, or else on that group's
+// successors.
+pub fn file_draft() {
+  is_late = @is_draft_left_behind
+  Draft { text: typed, source, signature, verdicts: earlier } = take (@draft.take() else return)
+  (text, id, now) = (unicode.trim(typed), page.uuid(), Clock.now())
   if text.is_empty() { return }
 
-  change(work => work.add_note(id, signature, text, now))
-  (@draft, @news) = ("", "The note was added to {title_of(signature)}.")
+  if is_late {
+    reports = library.reports_of(source)
+    change_on(source, work => work.add_late_note(id, signature, text, now, reports, earlier))
+  } else {
+    change(work => work.add_note(id, signature, text, now))
+  }
+
+  if source == library.source { @news = "The note was added to {title_of(signature)}." }
 }
 
 pub fn delete_note(id: Str) {
@@ -119,9 +143,11 @@ pub fn delete_note(id: Str) {
 }
 
 // Saves a change as one step that can be undone.
-fn change(make_change: pure fn(edit Triage)) {
-  source = library.source
-  @history.record(Step { work: @work, opened: @opened })
+fn change(make_change: pure fn(edit Triage)) { change_on(library.source, make_change) }
+
+// The history only has steps on the reports that are showing.
+fn change_on(source: Source, make_change: pure fn(edit Triage)) {
+  if source == library.source { @history.record(Step { work: @work, opened: @opened }) }
   @store.change(saved => make_change(edit saved.work_on(source)))
 }
 
@@ -142,6 +168,7 @@ fn restore(step: Step, message: Str) {
 }
 
 pub fn start_over() {
+  file_draft()
   change(work => work = Triage())
   (@opened, @news) = (none, "Every verdict and note was cleared. Undo brings them back.")
 }

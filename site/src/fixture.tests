@@ -44,6 +44,9 @@ pub fn bug_rows(tab: BrowserTab) -> List<Text> { tab.texts(css(".bugs tbody tr:h
 
 pub fn question(tab: BrowserTab) -> Text { tab.texts(css(".bench h2")).join(" ") }
 
+// The groups in the bug list that are marked as having notes.
+pub fn noted_bugs(tab: BrowserTab) -> List<Text> { tab.texts(css(".bug:has(.has-notes)")) }
+
 // The pause keeps two answers from counting as a double click.
 pub fn click_verdict(tab: BrowserTab, verdict: Str) {
   wait(1s)

@@ -21,8 +21,12 @@ pub live sample_reports = @planted.flat_map(bug => bug.reports)
 pub live own_reports = report_file.new_among(@batches.all.values().flat_map(it => it.reports), [])
 
 pub live source = @chosen_source.value
-pub live reports = if @source == :sample { @sample_reports } else { @own_reports }
+pub live reports = reports_of(@source)
 pub live is_loading = @source == :own and @batches.is_loading
+
+pub fn reports_of(chosen: Source) -> List<Report> {
+  if chosen == :sample { @sample_reports } else { @own_reports }
+}
 
 pub fn show(chosen: Source) { @chosen_source.set(chosen) }
 

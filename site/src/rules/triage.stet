@@ -142,6 +142,28 @@ pub fn Triage.add_note(edit self, id: Str, signature: [Text], text: Str, now: Mo
   @notes.push(Note { id, text, written_at: now, written_on: signature, homes: [signature.list()] })
 }
 
+// Adds a note about a group as it was under earlier verdicts. The group may have split since.
+pub fn Triage.add_late_note(
+  edit self,
+  id: Str,
+  signature: Signature,
+  text: Str,
+  now: Moment,
+  reports: [Report],
+  earlier: Verdicts,
+) {
+  claim identical(@verdicts, old @verdicts)
+  claim @notes.size == old @notes.size + 1 and @notes.starts_with(old @notes)
+  claim @notes.last() is some(note)
+    and note.id == id
+    and note.text == text
+    and note.written_on == signature
+    and follows_reports([signature], note.homes, reports, earlier, @verdicts)
+
+  homes = successors([signature], moves_between(reports, earlier, @verdicts))
+  @notes.push(Note { id, text, written_at: now, written_on: signature, homes })
+}
+
 pub fn Triage.delete_note(edit self, id: Str) {
   claim identical(@verdicts, old @verdicts)
   claim @notes == (old @notes).filter(note => note.id != id)

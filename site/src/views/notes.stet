@@ -28,11 +28,11 @@ pub view GroupNotes(signature: [Text]) {
         rows="1"
         aria-label="New note"
         placeholder="It follows the group if it splits"
-        value={desk.draft}
+        value={desk.draft_text}
         on.input={desk.write_draft(value)}
         on.keydown.enter.prevent={desk.file_draft()}
       ></textarea>
-      <button disabled={desk.draft.is_blank()}>"Add note"</button>
+      <button disabled={desk.draft_text.is_blank()}>"Add note"</button>
     </form>
   </section>
 }

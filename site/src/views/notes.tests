@@ -1,11 +1,9 @@
 import test_tabs { BrowserTab, css, open_tab, role }
-import ../fixture { click_verdict, crashes, open_with, question }
+import ../fixture { click_verdict, crashes, noted_bugs, open_with, question }
 
 with test_tabs
 
 fn shown_notes(tab: BrowserTab) -> List<Text> { tab.texts(css(".group-notes .text")) }
-
-fn noted_bugs(tab: BrowserTab) -> List<Text> { tab.texts(css(".bug:has(.has-notes)")) }
 
 fn open_with_note() -> BrowserTab {
   tab = open_with(crashes())
