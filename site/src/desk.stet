@@ -22,7 +22,8 @@ fn Saved.work_on(self, source: Source) -> edit Triage {
 // Undo also goes back to the group that was open.
 data Step { work: Triage, opened: Signature? }
 
-// A note that's being typed. It remembers its group, so the words can't end up on another.
+// A note that's being typed. It remembers its group as the page last showed it, so the words can't
+// end up on another.
 data Draft { text: Text, source: Source, signature: Signature, verdicts: Verdicts }
 
 live store = storage.slot("triage", Saved {}, on.outside_change: forget_steps())
@@ -50,11 +51,16 @@ pub live draft_text = @draft?.text else ""
 live is_draft_left_behind = @draft is some(draft)
   and (draft.source != library.source or @current?.signature != draft.signature)
 
-// Undo, Redo, a change of reports and another tab can each take the page away from a group.
-task file_what_is_left_behind {
-  run while @is_draft_left_behind
+// Undo, Redo, a change of reports and another tab can each regroup the reports, or take the page
+// away from the group that's being typed on.
+task look_after_draft {
+  restart on @verdicts, @is_draft_left_behind
 
-  file_draft()
+  if @is_draft_left_behind {
+    file_draft()
+  } else if edit @draft is some(draft) {
+    draft.verdicts = @verdicts
+  }
 }
 
 // The earlier steps were taken on other reports, so they no longer apply.

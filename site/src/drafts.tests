@@ -1,10 +1,14 @@
 // A half-typed note belongs to the group that it was typed on, however the page leaves that group.
-import test_tabs { BrowserTab, css, open_tab, role }
+import json { Json }
+import random { Rng }
+import test_tabs { BrowserTab, css, open_tab, wait }
 import ./fixture {
   click_verdict, crashes, drop_file, noted_bugs, open_with, pick_from_menu, question,
 }
 import ./rules/helpers { crash }
 import ./rules/report_file
+import ./rules/triage { Triage }
+import ./rules/verdicts { signature_of, title_of }
 
 with test_tabs
 
@@ -90,6 +94,19 @@ test "if another tab splits their group, they reach each part" {
   expect noted_bugs(tab) == ["feed", "chat", "photo"] and tab.value("New note") == ""
 }
 
+test "they reach the reports that joined their group while they were in the field" {
+  (tab, other) = (
+    open_with([crash("ann", "4.9", "free feed chat"), crash("bo", "4.9", "feed photo")]),
+    open_tab("/"),
+  )
+  tab.type("New note", "It loops")
+  other.click("Open free")
+  click_verdict(other, "Bystander")
+  expect question(tab) == "Is feed the culprit?" and tab.value("New note") == "It loops"
+  click_verdict(other, "Bystander")
+  expect noted_bugs(tab) == ["chat", "photo"]
+}
+
 test "if another tab switches to the sample, they stay out of it" {
   tab = typing_on("abort")
   open_tab("/").click("Sample app")
@@ -111,4 +128,65 @@ test "if another tab removes the reports, they wait for their own group" {
   remove_reports(open_tab("/"))
   drop_file(tab, "again.jsonl", report_file.write(crashes()))
   expect noted_bugs(tab) == ["login"] and tab.value("New note") == ""
+}
+
+// The tests above name the ways that are known. This one mixes them, in two tabs at once.
+type Move = answer | undo | redo | next | previous | answer_elsewhere | undo_elsewhere
+
+data Stored is Json { own: Triage }
+
+fn stored_work(tab: BrowserTab) -> Triage {
+  json.decode<Stored>(tab.stored(:local, "triage") else return Triage()).own
+}
+
+fn open_title(tab: BrowserTab) -> Text? { tab.texts(css(".group-notes h3 .group-name")).first() }
+
+// A key is only a shortcut while the focus is outside the field.
+fn press_shortcut(tab: BrowserTab, key: Str) { tab.press_in("Your reports", key) }
+
+fn make_move(tab: BrowserTab, other: BrowserTab, edit rng: Rng) {
+  verdict_key = "{1 + rng.below(3)}"
+  match Move.all[rng.below(Move.all.size)] {
+    :answer => press_shortcut(tab, verdict_key)
+    :undo => press_shortcut(tab, "ctrl+z")
+    :redo => press_shortcut(tab, "ctrl+shift+z")
+    :next => press_shortcut(tab, "j")
+    :previous => press_shortcut(tab, "k")
+    :answer_elsewhere => press_shortcut(other, verdict_key)
+    :undo_elsewhere => press_shortcut(other, "ctrl+z")
+  }
+
+  wait(1s)
+}
+
+test "after any move, the words are still in their group's field, or are a note on its reports" {
+  set_time_limit(5m)
+  (tab, other) = (open_with(crashes()), open_tab("/"))
+  var rng = random.new(each(1, 2, 3)), words = "", filed = 0
+  for number in 0..60 {
+    title = open_title(tab)
+    if title is not none and words.is_empty() and rng.chance(0.5) {
+      words = "note {number}"
+      tab.type("New note", words)
+    }
+
+    before = stored_work(tab).verdicts
+    reports = crashes().filter(it => title_of(signature_of(it.stack, before)) == title)
+    make_move(tab, other, edit rng)
+    if words.is_empty() { continue }
+
+    work = stored_work(tab)
+    notes = work.notes.filter(it => it.text == words)
+    if open_title(tab) is not none and tab.value("New note") != "" {
+      expect tab.value("New note") == words and open_title(tab) == title and notes.is_empty()
+      continue
+    }
+
+    expect notes.size == 1 and title_of(notes[0].written_on) == title
+    expect Set.of(notes[0].homes)
+      == Set.of(reports.map(it => signature_of(it.stack, work.verdicts)))
+    (words, filed) = ("", filed + 1)
+  }
+
+  expect filed >= 10
 }
