@@ -1,7 +1,10 @@
 // Sorts reports into groups by their signatures, and ranks the groups.
 import ./release { Release }
 import ./report { Report, count_installations, first_release }
-import ./verdicts { Signature, Status, Verdicts, signature_of, status_of }
+import ./verdicts {
+  Signature, Status, Verdicts, blame_waits_at, signature_of, status_fits, status_fits_its_stack,
+  status_of,
+}
 
 pub type Group {
   pub readonly signature: Signature,
@@ -84,8 +87,19 @@ pub fn group(reports: [Report], verdicts: Verdicts) -> List<Group> {
   claim every it in result { is_whole(it, reports, verdicts) }
   claim is_ranked(result)
 
+  // A group is in doubt just when its reports' blame waits at a function that hasn't been judged.
+  claim every it in result {
+    every report in it.reports { status_fits(it.status, it.signature, report.stack, verdicts) }
+  }
+
   var groups = gather(reports, verdicts)
   rank(edit groups)
+  prove every it in groups {
+    every report in it.reports { status_fits(it.status, it.signature, report.stack, verdicts) }
+  } by {
+    status_fits_its_stack(report.stack, verdicts)
+  }
+
   groups
 }
 
@@ -100,4 +114,23 @@ pub fn largest_doubtful(groups: [Group]) -> Int? {
 
   largest = try groups.find_max_by(it => (it.status == :doubtful, it.installations))
   if groups[largest].status == :doubtful { largest } else { none }
+}
+
+// The queue never asks a question that's been answered, and never ends while a report waits on one.
+pub proof fn queue_asks_just_what_is_open(reports: [Report], verdicts: Verdicts) {
+  spec groups = group(reports, verdicts)
+  claim if largest_doubtful(groups) is some(at) {
+    groups[at].signature.last() is some(function) and verdicts.get(function) is none
+  }
+
+  claim (largest_doubtful(groups) is none) == every report in reports {
+    every at in 0..report.stack.size { not blame_waits_at(report.stack, at, verdicts) }
+  }
+
+  prove every report in reports {
+    any it in groups { status_fits(it.status, it.signature, report.stack, verdicts) }
+  } by {
+    prove groups.count(it => it.reports.has(report)) == 1
+    prove any it in groups { it.reports.has(report) }
+  }
 }

@@ -59,6 +59,7 @@ pub fn signature_of(stack: [Text], verdicts: Verdicts) -> Signature {
   }
 
   claim result.all_distinct(it => it)
+  claim is_in_order_of(result, stack)
 
   // Blame only falls on nobody when there's nobody but bystanders.
   claim result.is_empty() == every function in stack { verdicts.get(function) == :bystander }
@@ -66,9 +67,23 @@ pub fn signature_of(stack: [Text], verdicts: Verdicts) -> Signature {
   without_repeats(examined(stack, verdicts).filter(it => verdicts.get(it) != :bystander))
 }
 
+// The names come in the order in which the stack first has them.
+spec fn is_in_order_of(names: [Text], stack: [Text]) -> Bool {
+  every later in 0..names.size {
+    every earlier in 0..later {
+      every at in 0..stack.size {
+        if stack[at] == names[later] {
+          any above in 0..at { stack[above] == names[earlier] }
+        }
+      }
+    }
+  }
+}
+
 pub fn without_repeats(functions: [Text]) -> List<Text> {
   claim every function: Text { result.has(function) == functions.has(function) }
   claim result.all_distinct(it => it)
+  claim is_in_order_of(result, functions)
 
   var kept = List<Text>()
   for function in functions {
@@ -81,6 +96,38 @@ pub fn without_repeats(functions: [Text]) -> List<Text> {
 pub fn status_of(signature: [Text], verdicts: Verdicts) -> Status {
   last = signature.last() else return :unblamed
   if verdicts.has(last) { :settled } else { :doubtful }
+}
+
+// Says what a group's status means for one of its stacks, without going by `status_of`.
+pub spec fn status_fits(
+  status: Status,
+  signature: [Text],
+  stack: [Text],
+  verdicts: Verdicts,
+) -> Bool {
+  is_waiting = any at in 0..stack.size { blame_waits_at(stack, at, verdicts) }
+  blames_nobody = every function in stack { verdicts.get(function) == :bystander }
+
+  // The page asks about a signature's last function, so that has to be where the blame waits.
+  asks_where_it_waits = every at in 0..stack.size {
+    if blame_waits_at(stack, at, verdicts) { signature.last() == stack[at] }
+  }
+
+  (status == :doubtful) == is_waiting
+    and (status == :unblamed) == blames_nobody
+    and asks_where_it_waits
+}
+
+// This function hasn't been judged, and all those above it pass the blame on.
+pub spec fn blame_waits_at(stack: [Text], at: Int, verdicts: Verdicts) -> Bool {
+  0 <= at < stack.size
+    and verdicts.get(stack[at]) is none
+    and every above in stack[..at] { verdicts.get(above) is some(:bystander | :with_caller) }
+}
+
+pub proof fn status_fits_its_stack(stack: [Text], verdicts: Verdicts) {
+  spec signature = signature_of(stack, verdicts)
+  claim status_fits(status_of(signature, verdicts), signature, stack, verdicts)
 }
 
 // Writes a signature as "Array.subscript ← Feed.cell", where the arrow means "called by".

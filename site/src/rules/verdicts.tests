@@ -31,6 +31,12 @@ test "the depth of a recursion makes no difference" {
   expect blame(stack, judged(with_callers: "walk visit")) == ("walk ← visit ← load", :doubtful)
 }
 
+test "a function that recurs keeps its first place" {
+  expect blame("walk visit walk load", judged(with_callers: "walk visit"))
+    == ("walk ← visit ← load", :doubtful)
+  expect blame("visit walk visit", judged(with_callers: "walk visit")) == ("visit ← walk", :settled)
+}
+
 test "a stack of bystanders blames nobody, and so does an empty one" {
   expect blame(each("abort main", ""), judged(bystanders: "abort main"))
     == ("Only bystanders", :unblamed)
