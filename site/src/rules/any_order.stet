@@ -1,5 +1,6 @@
-// The proof that the same verdicts give the same groups in any order.
-import ./groups { Group, group, is_whole }
+// The proof that the same verdicts give the same groups in any order. The lists are equal place by
+// place, so the ranks are the same too, and so is the queue's next question.
+import ./groups { Group, belongs_above, group, is_whole, largest_doubtful }
 import ./report { Report }
 import ./verdicts { Verdict, Verdicts, examined, signature_of, with_verdict }
 
@@ -23,7 +24,7 @@ pub fn give_in_turn(rulings: [Ruling]) -> Verdicts {
 
 pub proof fn order_makes_no_difference(reports: [Report], one_order: [Ruling], another: [Ruling]) {
   require one_order.all_distinct(it => it.function), is_permutation(one_order, another)
-  claim are_same(group(reports, give_in_turn(one_order)), group(reports, give_in_turn(another)))
+  claim group(reports, give_in_turn(one_order)) == group(reports, give_in_turn(another))
 
   history_makes_no_difference(reports, give_in_turn(one_order), give_in_turn(another))
 }
@@ -31,7 +32,8 @@ pub proof fn order_makes_no_difference(reports: [Report], one_order: [Ruling], a
 // Only the verdicts that stand matter, and not those that were changed or withdrawn on the way.
 pub proof fn history_makes_no_difference(reports: [Report], a: Verdicts, b: Verdicts) {
   require every function: Text { a.get(function) == b.get(function) }
-  claim are_same(group(reports, a), group(reports, b))
+  claim group(reports, a) == group(reports, b)
+  claim largest_doubtful(group(reports, a)) == largest_doubtful(group(reports, b))
 
   prove every it in group(reports, a) { group(reports, b).has(it) } by {
     has_twin(reports, a, b, it)
@@ -41,10 +43,9 @@ pub proof fn history_makes_no_difference(reports: [Report], a: Verdicts, b: Verd
   prove every it in group(reports, b) { group(reports, a).has(it) } by {
     has_twin(reports, b, a, it)
   }
-}
 
-spec fn are_same(a: [Group], b: [Group]) -> Bool {
-  every it in a { b.has(it) } and every it in b { a.has(it) }
+  // Both lists have the same groups, and there's only one way to rank those.
+  same_members_sorted(group(reports, a), group(reports, b), belongs_above)
 }
 
 // A group's twin is the one that holds its first report under the other verdicts.

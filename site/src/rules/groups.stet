@@ -35,18 +35,26 @@ fn ranks_above(a: Group, b: Group) -> Bool {
 }
 
 fn rank(edit groups: List<Group>) {
+  proved require groups.all_distinct(it => it.signature)
   claim is_permutation(groups, old groups)
   claim is_ranked(groups)
 
   groups.sort_with(ranks_above)
 }
 
+// No two groups tie, so there's only one way to rank them.
 pub spec fn is_ranked(groups: [Group]) -> Bool {
-  every at in 1..groups.size {
-    (above, below) = (groups[at - 1], groups[at])
-    above.installations > below.installations
-      or (above.installations == below.installations and above.first_seen >= below.first_seen)
+  every below in 0..groups.size {
+    every above in 0..below { belongs_above(groups[above], groups[below]) }
   }
+}
+
+pub spec fn belongs_above(a: Group, b: Group) -> Bool {
+  a.installations > b.installations
+    or (a.installations == b.installations and a.first_seen > b.first_seen)
+    or (a.installations == b.installations
+      and a.first_seen == b.first_seen
+      and a.signature < b.signature)
 }
 
 // Makes the groups, in no useful order.
@@ -54,6 +62,7 @@ fn gather(reports: [Report], verdicts: Verdicts) -> List<Group> {
   claim every report in reports { result.count(it => it.reports.has(report)) == 1 }
   claim result.sum(it => it.reports.size) == reports.size
   claim every it in result { is_whole(it, reports, verdicts) }
+  claim result.all_distinct(it => it.signature)
 
   members = reports.group_by(report => signature_of(report.stack, verdicts))
   groups =
@@ -109,6 +118,13 @@ pub fn largest_doubtful(groups: [Group]) -> Int? {
   claim if result is some(at) {
     groups[at].status == :doubtful and every it in groups {
       it.status != :doubtful or it.installations <= groups[at].installations
+    }
+  }
+
+  // Of those that are as large, it's the one that ranks highest.
+  claim if result is some(at) {
+    every it in groups[..at] {
+      it.status != :doubtful or it.installations < groups[at].installations
     }
   }
 

@@ -29,6 +29,13 @@ test "bystanders give way to their callers, and no report is left out" {
     == ["feed 2/3 4.9", "chat 1/1 5.0", "Only bystanders 1/1 4.9", "login 1/3 4.9"]
 }
 
+test "groups that tie are ranked by name, whichever was reported first" {
+  tied = [crash("ann", "4.9", "free feed"), crash("bo", "4.9", "chat"), crash("cy", "4.9", "free")]
+  reports = each(tied.list(), tied.reversed())
+  expect summary(group(reports, judged(with_callers: "free")))
+    == ["chat 1/1 4.9", "free 1/1 4.9", "free ← feed 1/1 4.9"]
+}
+
 test "the queue skips groups that are settled, and takes the first of a tie" {
   expect largest_doubtful(group(crashes(), judged())) == 0
   expect largest_doubtful(group(crashes(), judged(culprits: "abort"))) == 1
