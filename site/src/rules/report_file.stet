@@ -35,5 +35,8 @@ pub fn new_among(reports: [Report], known: [Report]) -> List<Report> {
     result.has(report) == (reports.has(report) and not known.has(report))
   }
 
+  // The page counts what this returns, so a report mustn't come twice.
+  claim result.all_distinct(it => it)
+
   Set.of(reports).difference(Set.of(known)).into_list()
 }

@@ -1,3 +1,4 @@
+import json
 import test_tabs { css, open_tab, role }
 import ../fixture { bug_rows, crashes, drop_file, open_with, pick_from_menu }
 import ../rules/report_file
@@ -20,6 +21,23 @@ test "a file that overlaps the last adds only what's new" {
   expect tab.is_visible("Added 7 reports, and skipped 3 repeats.")
   expect tab.texts(css(".totals")) == ["16 reports from 8 installations"]
   expect tab.count(role(:dialog)) == 0
+}
+
+test "a file that's loaded again adds nothing, and one that repeats itself counts once" {
+  tab = open_with(crashes() + crashes())
+  expect tab.is_visible("Added 16 reports, and skipped 16 repeats.")
+  pick_from_menu(tab, "Load reports…")
+  drop_file(tab, "again.jsonl", report_file.write(crashes()))
+  expect tab.is_visible("Added 0 reports, and skipped 16 repeats.")
+  expect tab.texts(css(".totals")) == ["16 reports from 8 installations"]
+}
+
+test "reports that two tabs have both saved count once" {
+  tab = open_with(crashes()[..9])
+  tab.store_file("reports/other-tab", "\{\"reports\":{json.encode(crashes()[6..].list())}}".bytes)
+  expect tab.texts(css(".totals")) == ["16 reports from 8 installations"]
+  expect bug_rows(tab)
+    == ["1 free 4 6 4.9", "2 abort 2 2 4.10", "3 feed 1 1 5.0", "4 login 1 7 4.9"]
 }
 
 test "a file with a bad line or no reports adds nothing, and says why" {
