@@ -13,6 +13,9 @@ import ./views/masthead { Masthead }
 import ./views/mosaic { Mosaic }
 import ./views/notes { GroupNotes }
 
+// Undo can't bring reports back, so no handler may remove them without asking.
+claim before library.remove_own() { dialog.confirm returned true }
+
 view Page() {
   <div class="app" on.keydown={keys.press(event)}>
     <Masthead/>

@@ -1,5 +1,6 @@
 import test_tabs { css, open_tab }
 import ./fixture { click_verdict, bug_rows, crashes, open_with, pick_from_menu, question }
+import ./rules/helpers { crash }
 
 with test_tabs
 
@@ -42,6 +43,43 @@ test "when every function is a bystander, one group has every report" {
   expect bug_rows(tab) == ["1 Only bystanders 8 16 4.9"]
   tab.click("Open Only bystanders")
   expect question(tab) == "Only bystanders were running."
+}
+
+test "the same verdicts in another order give the same ranks, and the same next question" {
+  tab = open_with(crashes())
+  answers = [("free", "Bystander"), ("login", "Needs its caller"), ("feed", "Culprit")]
+  for (function, verdict) in each(answers.list(), answers.reversed()) {
+    tab.click("Open {function}")
+    click_verdict(tab, verdict)
+  }
+
+  expect bug_rows(tab) == [
+    "1 feed 3 4 4.9",
+    "2 abort 2 2 4.10",
+    "3 chat 2 2 4.10",
+    "4 photo 1 1 4.11",
+    "5 login ← main 1 7 4.9",
+  ]
+  expect question(tab) == "Is abort the culprit?"
+}
+
+test "a verdict that already stands takes no step of Undo" {
+  tab = open_with(crashes())
+  click_verdict(tab, "Culprit")
+  tab.click("Open free")
+  click_verdict(tab, "Culprit")
+  expect question(tab) == "Is abort the culprit?"
+  tab.click("Undo")
+  expect question(tab) == "Is free the culprit?" and tab.is_disabled("Undo")
+}
+
+test "an empty stack has a group, and a function with no caller left isn't asked about again" {
+  tab = open_with([crash("ann", "4.9", ""), crash("bo", "4.9", "free")])
+  click_verdict(tab, "Needs its caller")
+  expect question(tab) == "No group is in doubt."
+  expect bug_rows(tab) == ["1 Only bystanders 1 1 4.9", "2 free 1 1 4.9"]
+  tab.click("Open free")
+  expect question(tab) == "free has no caller left to blame."
 }
 
 test "a double click gives one verdict" {

@@ -1,5 +1,6 @@
 import test_tabs { css, role }
 import ./fixture { bug_rows, crashes, open_with, question }
+import ./rules/helpers { crash }
 
 with test_tabs
 
@@ -25,6 +26,15 @@ test "j and k go through the list, and stop at its ends" {
   tab = open_with(crashes())
   for key in ["k", "j", "j", "j", "j", "k"] { tab.press(key) }
   expect question(tab) == "Is feed the culprit?"
+}
+
+test "with nothing to ask, a number gives no verdict, and j and k begin at the list's ends" {
+  tab = open_with([crash("ann", "4.9", ""), crash("bo", "4.9", "free")])
+  for key in ["1", "2", "j", "2"] { tab.press(key) }
+  expect question(tab) == "Only bystanders were running."
+  tab.click("Back to the queue")
+  tab.press_in("Your reports", "k")
+  expect question(tab) == "free is the culprit." and tab.is_visible(role(:tab, "Verdicts 1"))
 }
 
 test "keys that are meant for a note, a menu or the help give no verdict" {

@@ -21,3 +21,16 @@ test "a name reads back as the same release" (first: u8, rest: List<u8>) {
   original = release(([first] + rest).map(number => "{number}").join("."))
   expect Release.parse(original.name()) == original
 }
+
+type Number = Int where 0 <= it <= 11
+type Numbers = List<Number> where 1 <= it.size <= 4
+
+test "releases compare as their numbers do, with zeros for any that are missing" (
+  a: Numbers,
+  b: Numbers,
+) {
+  (first, second) = (release(a.map(it => "{it}").join(".")), release(b.map(it => "{it}").join(".")))
+  (left, right) =
+    (List.filled_by(4, at => a.get(at) else 0), List.filled_by(4, at => b.get(at) else 0))
+  expect (first < second, first == second) == (left < right, left == right)
+}
