@@ -62,6 +62,8 @@ proof fn has_twin(reports: [Report], a: Verdicts, b: Verdicts, original: Group) 
 
   first = original.reports[0]
   prove reports.has(first) and signature_of(first.stack, b) == original.signature
+
+  // Some group holds that report, so the search below finds one.
   prove group(reports, b).count(it => it.reports.has(first)) == 1
   if group(reports, b).first_where(it => it.reports.has(first)) is some(twin) {
     prove is_whole(twin, reports, b)
