@@ -32,13 +32,19 @@ Reports, verdicts and notes are kept in the browser, and the sample's are apart 
 These are proved of the functions in site/src/rules, for every call that returns.
 
 - **Every report sits in exactly one group,** even if its stack is empty or all bystanders. A group holds all the reports with its signature, and no others.
-- **A signature names just the functions that the blame reaches,** once each, and never a bystander. It's empty only if the stack has nothing else. That they're in the stack's order is only tested, and so is which groups count as doubtful.
-- **The same verdicts give the same groups in any order,** whatever was changed or withdrawn on the way. That groups which tie also keep the same ranks is only tested.
+- **A signature names just the functions that the blame reaches,** once each, in the order in which the stack first has them, and never a bystander. It's empty only if the stack has nothing else.
+- **A group is in doubt just when the blame has reached a function with no verdict,** and that function is the last in its signature. It has nobody to blame just when its stacks are empty or all bystanders.
+- **The same verdicts give the same list in any order,** whatever was changed or withdrawn on the way: the same groups, the same ranks and the same next question. That the order of the reports doesn't affect the ranks is only tested.
 - **An installation counts once per group,** and a group's first release is the oldest among its reports. Reading a release, so that 4.9 comes before 4.10, is only tested.
-- **The list is ranked by installations, and then by the newest first release.** The queue picks a doubtful group with the most installations, for as long as there is one.
-- **Notes on a split group reach all its successors.** At each verdict, wherever a loaded report goes, the notes of the group that it was in go too. A verdict never loses or rewords a note, or puts it on any other new group.
+- **The list is ranked by installations, then by the newest first release, and then by signature,** so no two groups tie.
+- **The queue picks the highest ranked group that's in doubt.** It never asks about a function that has a verdict, and is empty only when no report is waiting for one.
+- **Notes on a split group reach all its successors.** At each verdict, wherever a loaded report goes, the notes of the group that it was in go too. A note whose group has no loaded reports waits there. A verdict never loses or rewords a note, or leaves it on any other group. A note that's added after its group has split reaches the same successors.
+- **A group shows each of its notes once,** and no others.
+- **Of the reports in a file, each that's new is taken once,** and no others are. Reading the file is only tested.
 
-All that the page draws and does is only tested: the tree and its figures, the forecasts, the bar, the chart, the sample's score, files, saving, Undo, the keys, and two tabs at once. The page tests read figures back and compare them with answers that were worked out by hand.
+One rule is proved of every handler on the page, by Stet's experimental model of a page: **the function that removes your reports is only called after a yes** in a dialog.
+
+All else that the page draws and does is only tested. That includes giving those functions the right reports, verdicts and group, and so which group a half-typed note goes to. It also includes the tree and its figures, the forecasts, the bar, the chart, the sample's score, files, saving, Undo, the keys, and two tabs at once. The page tests read figures back and compare them with answers that were worked out by hand. One makes random moves in two tabs, and checks after each where a half-typed note is.
 
 ## Choices that the brief left open
 
@@ -47,7 +53,7 @@ All that the page draws and does is only tested: the tree and its figures, the f
 - **Stacks that are all bystanders share one group,** which is ranked like any other.
 - **A recursive function counts once,** so the depth of a recursion doesn't split a bug.
 - **A note errs toward being seen.** If its group merges with another and then splits, it goes to every part, and says where it was written. So the order of the verdicts can affect where notes show, though never the groups. Undo puts them back exactly.
-- **A half-typed note is added to its group** when you give a verdict or open another group.
+- **A half-typed note is added to its own group** when you give a verdict, or when the page leaves that group for any reason, such as Undo, removing the reports or a change in another tab. If the group has just split or merged, the note goes where its reports went. Adding it is a step like any other, so it ends Redo. It's lost if you reload or close the tab first.
 - **Loading is all or nothing,** and a bad line is named. A report is skipped as a repeat only if every field matches.
 - **Undo's history ends** at a reload, when the reports change, or when another tab saves. If two tabs save within a few milliseconds, the browser may lose one change.
 - **Removing your reports keeps your verdicts and notes.** A note can only follow reports that are loaded, so one whose group has gone is found under Notes.
