@@ -3,7 +3,7 @@ import json { Json }
 import random { Rng }
 import test_tabs { BrowserTab, css, open_tab, wait }
 import ./fixture {
-  click_verdict, crashes, drop_file, noted_bugs, open_with, pick_from_menu, question,
+  click_verdict, crashes, drop_file, noted_bugs, open_with, pick_from_menu, question, remove_reports,
 }
 import ./rules/helpers { crash }
 import ./rules/report_file
@@ -17,11 +17,6 @@ fn typing_on(title: Str) -> BrowserTab {
   tab.click("Open {title}")
   tab.type("New note", "It loops")
   tab
-}
-
-fn remove_reports(tab: BrowserTab) {
-  pick_from_menu(tab, "Remove your reports…")
-  tab.click("Remove")
 }
 
 test "Undo adds the words to the group that it leaves" {

@@ -39,6 +39,16 @@ pub fn pick_from_menu(tab: BrowserTab, item: Str) {
   tab.click(item)
 }
 
+pub fn load_more(tab: BrowserTab, reports: [Report]) {
+  pick_from_menu(tab, "Load reports…")
+  drop_file(tab, "more.jsonl", report_file.write(reports))
+}
+
+pub fn remove_reports(tab: BrowserTab) {
+  pick_from_menu(tab, "Remove your reports…")
+  tab.click("Remove")
+}
+
 // Each row reads as its rank, its name, its installations, its reports and its first release.
 pub fn bug_rows(tab: BrowserTab) -> List<Text> { tab.texts(css(".bugs tbody tr:has(.bug)")) }
 

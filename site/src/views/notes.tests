@@ -1,5 +1,8 @@
 import test_tabs { BrowserTab, css, open_tab, role }
-import ../fixture { click_verdict, crashes, noted_bugs, open_with, question }
+import ../fixture {
+  click_verdict, crashes, load_more, noted_bugs, open_with, question, remove_reports,
+}
+import ../rules/helpers { crash }
 
 with test_tabs
 
@@ -24,6 +27,23 @@ test "a note on a split group shows on each successor, and says where it came fr
   expect tab.has_text(css(".origin"), "Inherited from free")
   tab.click("Open login")
   expect shown_notes(tab).is_empty()
+}
+
+test "a note reaches a successor whose first report is loaded after the split" {
+  tab = open_with_note()
+  click_verdict(tab, "Needs its caller")
+  load_more(tab, [crash("jo", "5.0", "free poll main"), crash("kit", "5.0", "poll main")])
+  expect noted_bugs(tab) == ["free ← chat", "free ← feed", "free ← poll", "free ← photo"]
+}
+
+test "a note finds its reports again, though their group split while they were removed" {
+  tab = open_with_note()
+  remove_reports(tab)
+  load_more(tab, [crash("jo", "5.0", "abort free poll")])
+  tab.click(css(".face", showing: "free"))
+  tab.click(role(:menuitemradio, "Bystander"))
+  load_more(tab, crashes())
+  expect noted_bugs(tab) == ["feed", "chat", "photo"]
 }
 
 test "the list of notes leads to the groups that a note has reached" {
