@@ -1,13 +1,11 @@
 // A half-typed note belongs to the group that it was typed on, however the page leaves that group.
-import json { Json }
 import random { Rng }
 import test_tabs { BrowserTab, css, open_tab, wait }
 import ./fixture {
-  click_verdict, crashes, drop_file, noted_bugs, open_with, pick_from_menu, question, remove_reports,
+  click_verdict, crashes, drop_file, noted_bugs, open_title, open_with, pick_from_menu, press_shortcut, question, remove_reports, stored_work,
 }
 import ./rules/helpers { crash }
 import ./rules/report_file
-import ./rules/triage { Triage }
 import ./rules/verdicts { signature_of, title_of }
 
 with test_tabs
@@ -127,17 +125,6 @@ test "if another tab removes the reports, they wait for their own group" {
 
 // The tests above name the ways that are known. This one mixes them, in two tabs at once.
 type Move = answer | undo | redo | next | previous | answer_elsewhere | undo_elsewhere
-
-data Stored is Json { own: Triage }
-
-fn stored_work(tab: BrowserTab) -> Triage {
-  json.decode<Stored>(tab.stored(:local, "triage") else return Triage()).own
-}
-
-fn open_title(tab: BrowserTab) -> Text? { tab.texts(css(".group-notes h3 .group-name")).first() }
-
-// A key is only a shortcut while the focus is outside the field.
-fn press_shortcut(tab: BrowserTab, key: Str) { tab.press_in("Your reports", key) }
 
 fn make_move(tab: BrowserTab, other: BrowserTab, edit rng: Rng) {
   verdict_key = "{1 + rng.below(3)}"

@@ -1,8 +1,10 @@
 // A few reports whose groups are easy to work out by hand, and steps that the page tests share.
+import json { Json }
 import test_tabs { BrowserTab, css, open_tab, wait }
 import ./rules/helpers { crash }
 import ./rules/report { Report }
 import ./rules/report_file
+import ./rules/triage { Triage }
 
 // Ann crashes in two ways. Hal's crash loop makes login the group with the most reports.
 pub fn crashes() -> List<Report> {
@@ -62,3 +64,14 @@ pub fn click_verdict(tab: BrowserTab, verdict: Str) {
   wait(1s)
   tab.click(css(".verdict[aria-label='{verdict}']"))
 }
+
+data Stored is Json { own: Triage }
+
+pub fn stored_work(tab: BrowserTab) -> Triage {
+  json.decode<Stored>(tab.stored(:local, "triage") else return Triage()).own
+}
+
+pub fn open_title(tab: BrowserTab) -> Text? { tab.texts(css(".group-notes h3 .group-name")).first() }
+
+// A key is only a shortcut while the focus is outside the field.
+pub fn press_shortcut(tab: BrowserTab, key: Str) { tab.press_in("Your reports", key) }
