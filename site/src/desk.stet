@@ -65,10 +65,21 @@ task look_after_draft {
 
 // The earlier steps were taken on other reports, so they no longer apply.
 task follow_reports {
-  restart on library.source, library.reports.size
+  restart on library.source, library.reports
 
   forget_steps()
   @opened = none
+  catch_up_notes()
+}
+
+// A save would end Undo in every other tab, so there's none unless a note has somewhere to go.
+fn catch_up_notes() {
+  (source, reports) = (library.source, library.reports)
+  var caught_up = copy @work
+  caught_up.catch_up(reports)
+  if caught_up != @work {
+    @store.change(saved => saved.work_on(source).catch_up(reports))
+  }
 }
 
 fn forget_steps() {
@@ -128,18 +139,12 @@ pub fn write_draft(text: Str) {
 // Turns the draft into a note on the group that it was typed on, or else on that group's
 // successors.
 pub fn file_draft() {
-  is_late = @is_draft_left_behind
   Draft { text: typed, source, signature, verdicts: earlier } = take (@draft.take() else return)
   (text, id, now) = (unicode.trim(typed), page.uuid(), Clock.now())
   if text.is_empty() { return }
 
-  if is_late {
-    reports = library.reports_of(source)
-    change_on(source, work => work.add_late_note(id, signature, text, now, reports, earlier))
-  } else {
-    change(work => work.add_note(id, signature, text, now))
-  }
-
+  reports = library.reports_of(source)
+  change_on(source, work => work.add_note(id, signature, text, now, reports, earlier))
   if source == library.source { @news = "The note was added to {title_of(signature)}." }
 }
 

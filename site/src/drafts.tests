@@ -2,7 +2,8 @@
 import random { Rng }
 import test_tabs { BrowserTab, css, open_tab, wait }
 import ./fixture {
-  click_verdict, crashes, drop_file, noted_bugs, open_title, open_with, pick_from_menu, press_shortcut, question, remove_reports, stored_work,
+  click_verdict, crashes, drop_file, noted_bugs, open_title, open_with, pick_from_menu,
+  press_shortcut, question, remove_reports, stored_work,
 }
 import ./rules/helpers { crash }
 import ./rules/report_file

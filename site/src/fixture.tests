@@ -71,7 +71,9 @@ pub fn stored_work(tab: BrowserTab) -> Triage {
   json.decode<Stored>(tab.stored(:local, "triage") else return Triage()).own
 }
 
-pub fn open_title(tab: BrowserTab) -> Text? { tab.texts(css(".group-notes h3 .group-name")).first() }
+pub fn open_title(tab: BrowserTab) -> Text? {
+  tab.texts(css(".group-notes h3 .group-name")).first()
+}
 
 // A key is only a shortcut while the focus is outside the field.
 pub fn press_shortcut(tab: BrowserTab, key: Str) { tab.press_in("Your reports", key) }

@@ -1,10 +1,10 @@
 // A note belongs with the reports of the group that it was written on, whenever those are loaded.
 import random
-import test_tabs { css, open_tab, wait }
+import test_tabs { open_tab, wait }
 import ./fixture {
   load_more, noted_bugs, open_title, open_with, press_shortcut, remove_reports, stored_work,
 }
-import ./rules/helpers { Crash, Function, reports_from }
+import ./rules/helpers { Crash, Function, crash, reports_from }
 import ./rules/report { Report }
 import ./rules/verdicts { signature_of, title_of }
 
@@ -50,4 +50,19 @@ test "after any loads, removals and verdicts, a note is with every report of its
       }
     }
   }
+}
+
+test "a note that was saved without its verdicts goes by the function that failed" {
+  tab = open_with([crash("ann", "4.9", "free feed")])
+  note = `{"id":"1","text":"Ask Priya","written_at":"2027-01-01T00:00:00Z","written_on":["free"],"homes":[["feed"]]}`
+  tab.store(:local, "triage", `{"own":{"verdicts":{"free":"bystander"},"notes":[` + note + "]}}")
+  load_more(tab, [crash("bo", "4.9", "free chat"), crash("cy", "4.9", "login")])
+  expect noted_bugs(tab) == ["chat", "feed"]
+}
+
+test "opening another tab doesn't end Undo" {
+  tab = open_with([crash("ann", "4.9", "free feed")])
+  tab.type("New note", "Ask Priya")
+  press_shortcut(tab, "2")
+  expect noted_bugs(open_tab("/")) == ["feed"] and tab.is_enabled("Undo")
 }

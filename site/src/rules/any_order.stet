@@ -2,7 +2,7 @@
 // place, so the ranks are the same too, and so is the queue's next question.
 import ./groups { Group, belongs_above, group, is_whole, largest_doubtful }
 import ./report { Report }
-import ./verdicts { Verdict, Verdicts, examined, signature_of, with_verdict }
+import ./verdicts { Verdict, Verdicts, same_signature, signature_of, with_verdict }
 
 pub data Ruling { function: Text, verdict: Verdict }
 
@@ -74,13 +74,4 @@ proof fn has_twin(reports: [Report], a: Verdicts, b: Verdicts, original: Group) 
       it => signature_of(it.stack, b) == twin.signature,
     )
   }
-}
-
-proof fn same_signature(stack: [Text], a: Verdicts, b: Verdicts) {
-  require every function: Text { a.get(function) == b.get(function) }
-  claim signature_of(stack, a) == signature_of(stack, b)
-
-  prove examined(stack, a) == examined(stack, b)
-
-  filter_same(examined(stack, a), it => a.get(it) != :bystander, it => b.get(it) != :bystander)
 }

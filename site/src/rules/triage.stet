@@ -1,13 +1,16 @@
 // An engineer's work: the verdicts, and the notes that follow the groups as those change.
 import json { Json }
 import ./report { Report }
-import ./verdicts { Signature, Verdict, Verdicts, signature_of, with_verdict }
+import ./verdicts { Signature, Verdict, Verdicts, passing_only, signature_of, with_verdict }
 
 pub data Note {
   id: Text,
   text: Text,
   written_at: Moment,
   written_on: Signature,
+  // The verdicts that made that group. They tell whether a report that's loaded later belongs to
+  // it.
+  written_under: Verdicts = Map(),
   // The groups that show the note now: the one that it was written on, or else its successors.
   homes: List<Signature>,
 }
@@ -36,10 +39,61 @@ pub fn Triage.judge(edit self, reports: [Report], function: Str, verdict: Verdic
   // A note is never left without a home, whichever reports are loaded.
   claim every at, was in old @notes { was.homes.is_empty() or not @notes[at].homes.is_empty() }
 
+  claim every at, was in old @notes {
+    if is_with_its_reports(was, reports, old @verdicts) {
+      is_with_its_reports(@notes[at], reports, @verdicts)
+    }
+  }
+
   after = with_verdict(@verdicts, function, verdict)
   moves = moves_between(reports, @verdicts, after)
   @notes = @notes.map(note => Note { ..note, homes: successors(note.homes, moves) })
   @verdicts = after
+}
+
+// Every report of the group that the note was written on is now in a group that shows the note.
+spec fn is_with_its_reports(note: Note, reports: [Report], verdicts: Verdicts) -> Bool {
+  every report in reports {
+    if signature_of(report.stack, note.written_under) == note.written_on {
+      note.homes.has(signature_of(report.stack, verdicts))
+    }
+  }
+}
+
+// Brings each note to the reports of its group that weren't loaded when the group split.
+pub fn Triage.catch_up(edit self, reports: [Report]) {
+  claim identical(@verdicts, old @verdicts)
+  claim every note in @notes { is_with_its_reports(note, reports, @verdicts) }
+
+  // No note is lost or reworded, or leaves a home. Its new homes all have reports of its group.
+  claim @notes.size == old @notes.size
+  claim every at, was in old @notes { @notes[at] == Note { ..was, homes: @notes[at].homes } }
+  claim every at, was in old @notes { @notes[at].homes.starts_with(was.homes) }
+  claim every at, was in old @notes {
+    every home in @notes[at].homes {
+      was.homes.has(home) or any report in reports {
+        signature_of(report.stack, was.written_under) == was.written_on
+          and signature_of(report.stack, @verdicts) == home
+      }
+    }
+  }
+
+  @notes = @notes.map(note => {
+    Note { ..note, homes: note.homes + missing_homes(note, reports, @verdicts) }
+  })
+}
+
+fn missing_homes(note: Note, reports: [Report], verdicts: Verdicts) -> List<Signature> {
+  claim every home: Signature {
+    result.has(home)
+      == (not note.homes.has(home) and any report in reports {
+        signature_of(report.stack, note.written_under) == note.written_on
+          and signature_of(report.stack, verdicts) == home
+      })
+  }
+
+  own = reports.filter(it => signature_of(it.stack, note.written_under) == note.written_on)
+  Set.of(own.map(it => signature_of(it.stack, verdicts))).difference(Set.of(note.homes)).into_list()
 }
 
 // Says exactly which homes a note has, once the verdicts have changed from `before` to `after`.
@@ -129,21 +183,8 @@ fn successors(homes: [Signature], moves: [Move]) -> List<Signature> {
   found.into_list()
 }
 
-pub fn Triage.add_note(edit self, id: Str, signature: [Text], text: Str, now: Moment) {
-  claim identical(@verdicts, old @verdicts)
-  claim @notes.size == old @notes.size + 1 and @notes.starts_with(old @notes)
-  claim @notes.last() is some(note)
-    and note.id == id
-    and note.text == text
-    and note.written_on == signature
-    and note.homes.size == 1
-    and note.homes[0] == signature
-
-  @notes.push(Note { id, text, written_at: now, written_on: signature, homes: [signature.list()] })
-}
-
-// Adds a note about a group as it was under earlier verdicts. The group may have split since.
-pub fn Triage.add_late_note(
+// Adds a note about a group as it was under the `earlier` verdicts. It may have split since.
+pub fn Triage.add_note(
   edit self,
   id: Str,
   signature: Signature,
@@ -160,8 +201,16 @@ pub fn Triage.add_late_note(
     and note.written_on == signature
     and follows_reports([signature], note.homes, reports, earlier, @verdicts)
 
+  // The note knows its group's reports, even those that are yet to be loaded.
+  claim @notes.last() is some(note) and every report: Report {
+    signature_of(report.stack, note.written_under) == signature_of(report.stack, earlier)
+  }
+
+  claim @notes.last() is some(note) and is_with_its_reports(note, reports, @verdicts)
+
+  written_under = passing_only(earlier)
   homes = successors([signature], moves_between(reports, earlier, @verdicts))
-  @notes.push(Note { id, text, written_at: now, written_on: signature, homes })
+  @notes.push(Note { id, text, written_at: now, written_on: signature, written_under, homes })
 }
 
 pub fn Triage.delete_note(edit self, id: Str) {

@@ -13,7 +13,7 @@ fn crashes() -> List<Report> {
 
 fn noted(signature: Str) -> Triage {
   var triage = Triage()
-  triage.add_note("1", names(signature), "Only on tablets", Clock.now())
+  triage.add_note("1", names(signature), "Only on tablets", Clock.now(), crashes(), Map())
   triage
 }
 
@@ -75,6 +75,16 @@ test "a note shows once on a group that its successors merge into" {
   expect triage.notes_on(["main"]).map(note => note.id) == ["1"]
 }
 
+test "a note catches up with the reports that were in its group, by the verdicts of that time" {
+  var triage = Triage()
+  triage.judge([], "abort", :bystander)
+  triage.add_note("1", ["free"], "Only on tablets", Clock.now(), [], copy triage.verdicts)
+  triage.judge([], "abort", :with_caller)
+  triage.judge([], "free", :bystander)
+  triage.catch_up(crashes())
+  expect groups_with_notes(triage) == ["abort ← photo", "chat", "feed"]
+}
+
 type Step = judge(Function, Verdict?) | write(u8)
 type Steps = List<Step> where it.size <= 16
 
@@ -87,7 +97,9 @@ test "notes show where a plain model puts them" (crashes: List<Crash>, steps: St
       :judge(function, verdict) => triage.judge(reports, function.name, verdict)
       :write(at) => {
         chosen = reports.get(Int(at) % max(reports.size, 1)) else continue
-        triage.add_note("{pins.size}", signature_of(chosen.stack, triage.verdicts), "", Clock.now())
+        verdicts = copy triage.verdicts
+        signature = signature_of(chosen.stack, verdicts)
+        triage.add_note("{pins.size}", signature, "", Clock.now(), reports, verdicts)
         pins.push(Set.of([chosen.id]))
       }
     }

@@ -67,6 +67,34 @@ pub fn signature_of(stack: [Text], verdicts: Verdicts) -> Signature {
   without_repeats(examined(stack, verdicts).filter(it => verdicts.get(it) != :bystander))
 }
 
+// Leaves out the culprits, which take up room and make no difference to any signature.
+pub fn passing_only(verdicts: Verdicts) -> Verdicts {
+  claim every stack: List<Text> { signature_of(stack, result) == signature_of(stack, verdicts) }
+
+  var passing = copy verdicts
+  passing.retain((_, verdict) => verdict != :culprit)
+  prove every stack: List<Text> {
+    signature_of(stack, passing) == signature_of(stack, verdicts)
+  } by {
+    same_signature(stack, passing, verdicts)
+  }
+
+  passing
+}
+
+// A function that hasn't been judged is named just as a culprit is.
+pub proof fn same_signature(stack: [Text], a: Verdicts, b: Verdicts) {
+  require every function: Text {
+    (a.get(function) else :culprit) == (b.get(function) else :culprit)
+  }
+
+  claim signature_of(stack, a) == signature_of(stack, b)
+
+  prove examined(stack, a) == examined(stack, b)
+
+  filter_same(examined(stack, a), it => a.get(it) != :bystander, it => b.get(it) != :bystander)
+}
+
 // The names come in the order in which the stack first has them.
 spec fn is_in_order_of(names: [Text], stack: [Text]) -> Bool {
   every later in 0..names.size {
