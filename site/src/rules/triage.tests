@@ -85,6 +85,18 @@ test "a note catches up with the reports that were in its group, by the verdicts
   expect groups_with_notes(triage) == ["abort ← photo", "chat", "feed"]
 }
 
+test "a verdict is quick, though its notes have spread to thousands of groups" {
+  reports = List.filled_by(20_000, at => crash("ann", "4.9", "abort caller{at} main"))
+  var triage = Triage()
+  for id in 0..30 {
+    triage.add_note("{id}", ["abort"], "", Clock.now(), [], Map())
+  }
+
+  triage.judge(reports, "abort", :bystander)
+  triage.judge(reports, "caller7", :with_caller)
+  expect triage.notes_on(["caller7", "main"]).size == 30 and triage.notes_on(["caller7"]).is_empty()
+}
+
 type Step = judge(Function, Verdict?) | write(u8)
 type Steps = List<Step> where it.size <= 16
 
