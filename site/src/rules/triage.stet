@@ -162,7 +162,17 @@ fn successors(homes: [Signature], moves: [Move]) -> List<Signature> {
       or any move in moves { homes.has(move.from) and move.to == home }
   }
 
-  var found = Set.of(homes.filter(home => not moves.any(move => move.from == home)))
+  // A note on a shared helper may have thousands of homes, so neither list is searched.
+  old_homes = Set.of(homes)
+  var found = copy old_homes
+  for done, move in moves {
+    invariant every home: Signature {
+      found.has(home) == (homes.has(home) and every it in moves[..done] { it.from != home })
+    }
+
+    found.swap_remove(move.from)
+  }
+
   for done, move in moves {
     invariant every it in moves[..done] {
       if homes.has(it.from) { found.has(it.to) }
@@ -177,7 +187,7 @@ fn successors(homes: [Signature], moves: [Move]) -> List<Signature> {
         or any it in moves { homes.has(it.from) and it.to == home }
     }
 
-    if homes.has(move.from) { found.add(move.to) }
+    if old_homes.has(move.from) { found.add(move.to) }
   }
 
   found.into_list()

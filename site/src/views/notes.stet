@@ -69,7 +69,8 @@ view NoteCard(note: Note, children: view(), shows_homes: Bool = false) {
 }
 
 view Homes(note: Note) {
-  live homes = desk.bugs.filter(it => note.homes.has(it.signature)).map(it => it.signature)
+  live all_homes = Set.of(note.homes)
+  live homes = desk.bugs.map(it => it.signature).filter(it => @all_homes.has(it))
 
   <small class="homes">
     if @homes.is_empty() { "No group has it, since its reports were removed." } else { "Now on" }
