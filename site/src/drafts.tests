@@ -88,6 +88,14 @@ test "if another tab splits their group, they reach each part" {
   expect noted_bugs(tab) == ["feed", "chat", "photo"] and tab.value("New note") == ""
 }
 
+test "if a split leaves one report behind in their group, they still reach the other parts" {
+  tab = open_with(crashes() + [crash("jo", "4.9", "free")])
+  tab.type("New note", "It loops")
+  click_verdict(open_tab("/"), "Needs its caller")
+  tab.press_in("New note", "enter")
+  expect noted_bugs(tab) == ["free ← chat", "free ← feed", "free ← photo", "free"]
+}
+
 test "they reach the reports that joined their group while they were in the field" {
   (tab, other) = (
     open_with([crash("ann", "4.9", "free feed chat"), crash("bo", "4.9", "feed photo")]),
