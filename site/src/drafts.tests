@@ -152,7 +152,10 @@ fn make_move(tab: BrowserTab, other: BrowserTab, edit rng: Rng) {
 
 test "after any move, the words are still in their group's field, or are a note on its reports" {
   set_time_limit(5m)
-  (tab, other) = (open_with(crashes()), open_tab("/"))
+
+  // A stack of one function can stay behind when its group splits.
+  all = crashes() + ["free", "abort", "feed", "chat"].map(stack => crash("jo", "4.9", stack))
+  (tab, other) = (open_with(all), open_tab("/"))
   var rng = random.new(each(1, 2, 3)), words = "", filed = 0
   for number in 0..60 {
     title = open_title(tab)
@@ -162,7 +165,7 @@ test "after any move, the words are still in their group's field, or are a note 
     }
 
     before = stored_work(tab).verdicts
-    reports = crashes().filter(it => title_of(signature_of(it.stack, before)) == title)
+    reports = all.filter(it => title_of(signature_of(it.stack, before)) == title)
     make_move(tab, other, edit rng)
     if words.is_empty() { continue }
 
@@ -170,6 +173,7 @@ test "after any move, the words are still in their group's field, or are a note 
     notes = work.notes.filter(it => it.text == words)
     if open_title(tab) is not none and tab.value("New note") != "" {
       expect tab.value("New note") == words and open_title(tab) == title and notes.is_empty()
+      expect reports.all(it => title_of(signature_of(it.stack, work.verdicts)) == title)
       continue
     }
 
