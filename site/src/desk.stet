@@ -56,11 +56,19 @@ live is_draft_left_behind = @draft is some(draft)
 task look_after_draft {
   restart on @verdicts, @is_draft_left_behind
 
-  if @is_draft_left_behind {
+  if @is_draft_left_behind or (@draft is some(draft) and has_lost_reports(draft)) {
     file_draft()
   } else if edit @draft is some(draft) {
     draft.verdicts = @verdicts
   }
+}
+
+// A group can split and still be there, if some of its reports stay behind.
+fn has_lost_reports(draft: Draft) -> Bool {
+  library.reports.any(it => {
+    signature_of(it.stack, draft.verdicts) == draft.signature
+      and signature_of(it.stack, @verdicts) != draft.signature
+  })
 }
 
 // The earlier steps were taken on other reports, so they no longer apply.
