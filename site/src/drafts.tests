@@ -132,6 +132,17 @@ test "if another tab removes the reports, they wait for their own group" {
   expect noted_bugs(tab) == ["login"] and tab.value("New note") == ""
 }
 
+test "a reload adds them to their group" {
+  tab = typing_on("login")
+  tab.reload()
+  expect noted_bugs(tab) == ["login"] and tab.value("New note") == ""
+}
+
+test "closing the tab adds them to their group" {
+  typing_on("login").close()
+  expect noted_bugs(open_tab("/")) == ["login"]
+}
+
 // The tests above name the ways that are known. This one mixes them, in two tabs at once.
 type Move = answer | undo | redo | next | previous | answer_elsewhere | undo_elsewhere
 
