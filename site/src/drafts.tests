@@ -144,7 +144,7 @@ test "closing the tab adds them to their group" {
 }
 
 // The tests above name the ways that are known. This one mixes them, in two tabs at once.
-type Move = answer | undo | redo | next | previous | answer_elsewhere | undo_elsewhere
+type Move = answer | undo | redo | next | previous | reload | answer_elsewhere | undo_elsewhere
 
 fn make_move(tab: BrowserTab, other: BrowserTab, edit rng: Rng) {
   verdict_key = "{1 + rng.below(3)}"
@@ -154,6 +154,7 @@ fn make_move(tab: BrowserTab, other: BrowserTab, edit rng: Rng) {
     :redo => press_shortcut(tab, "ctrl+shift+z")
     :next => press_shortcut(tab, "j")
     :previous => press_shortcut(tab, "k")
+    :reload => tab.reload()
     :answer_elsewhere => press_shortcut(other, verdict_key)
     :undo_elsewhere => press_shortcut(other, "ctrl+z")
   }
