@@ -110,6 +110,16 @@ test "clearing can be undone, and verdicts last through a reload" {
   expect question(tab) == "Is abort the culprit?"
 }
 
+test "one stray click on Clear loses nothing, even once Undo's history has ended" {
+  tab = open_with(crashes())
+  click_verdict(tab, "Culprit")
+  pick_from_menu(tab, "Clear verdicts and notes")
+  tab.press("escape")
+  tab.click("Sample app")
+  tab.click("Your reports")
+  expect tab.is_disabled("Undo") and question(tab) == "Is abort the culprit?"
+}
+
 test "the sample's verdicts and history are apart from your own" {
   tab = open_with(crashes())
   tab.click("Open abort")
