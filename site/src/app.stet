@@ -16,6 +16,9 @@ import ./views/notes { GroupNotes }
 // Undo can't bring reports back, so no handler may remove them without asking.
 claim before library.remove_own() { dialog.confirm returned true }
 
+// Undo's history is soon gone, so it isn't enough to guard all the verdicts and notes either.
+claim before desk.start_over() { dialog.confirm returned true }
+
 view Page() {
   <div class="app" on.keydown={keys.press(event)}>
     <Masthead/>
