@@ -103,7 +103,8 @@ test "Undo goes back to the group that was open, and Redo goes forward" {
 test "clearing can be undone, and verdicts last through a reload" {
   tab = open_with(crashes())
   click_verdict(tab, "Culprit")
-  pick_from_menu(tab, "Clear verdicts and notes")
+  pick_from_menu(tab, "Clear verdicts and notes…")
+  tab.click("Clear")
   expect question(tab) == "Is free the culprit?"
   tab.click("Undo")
   tab.reload()
@@ -113,7 +114,7 @@ test "clearing can be undone, and verdicts last through a reload" {
 test "one stray click on Clear loses nothing, even once Undo's history has ended" {
   tab = open_with(crashes())
   click_verdict(tab, "Culprit")
-  pick_from_menu(tab, "Clear verdicts and notes")
+  pick_from_menu(tab, "Clear verdicts and notes…")
   tab.press("escape")
   tab.click("Sample app")
   tab.click("Your reports")

@@ -64,7 +64,8 @@ test "they're cleared with the other notes, and Undo brings them back" {
   tab = open_with(crashes())
   click_verdict(tab, "Culprit")
   tab.type("New note", "It loops")
-  pick_from_menu(tab, "Clear verdicts and notes")
+  pick_from_menu(tab, "Clear verdicts and notes…")
+  tab.click("Clear")
   expect tab.value("New note") == "" and noted_bugs(tab).is_empty()
   tab.click("Undo")
   expect noted_bugs(tab) == ["abort"]

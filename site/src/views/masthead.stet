@@ -1,5 +1,6 @@
 // The bar along the top of the page.
 import icons { Icon }
+import widgets/dialog
 import widgets/menus
 import ../desk
 import ../keys
@@ -64,7 +65,9 @@ pub view Masthead() {
           </menus.MenuItem>
         }
         if desk.work != Triage() {
-          <menus.MenuItem on.click={desk.start_over()}>"Clear verdicts and notes"</menus.MenuItem>
+          <menus.MenuItem on.click={ask_to_start_over()}>
+            "Clear verdicts and notes…"
+          </menus.MenuItem>
         }
         if library.source == :own and not library.reports.is_empty() {
           <menus.MenuItem on.click={loader.ask_to_remove_own()}>
@@ -75,4 +78,14 @@ pub view Masthead() {
     </div>
   </header>
   if @is_loading_reports { <LoaderDialog on.close={@is_loading_reports = false}/> }
+}
+
+action ask_to_start_over() {
+  skip if running
+
+  question = "Clear every verdict and note?"
+  detail = "Undo can bring them back, but not after a reload or a change of reports."
+  if await dialog.confirm(question, detail, accept: "Clear", is_destructive: true) {
+    desk.start_over()
+  }
 }
