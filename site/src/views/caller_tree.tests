@@ -49,6 +49,26 @@ test "a long name loses its package, and keeps it in its tooltip" {
   expect tab.attribute(css(".face"), "title") == "com.example.feed.Timeline.load(Timeline.kt)"
 }
 
+test "callers whose names are alike can be told apart" {
+  callers = [
+    "Murmur.Feed.tableView(_:cellForRowAt:)",
+    "Murmur.Feed.tableView(_:didSelectRowAt:)",
+    "com.murmur.chat.Adapter.bind",
+    "com.murmur.feed.Adapter.bind",
+    "github.com/murmur/feed.(*Cache).Evict",
+    "github.com/murmur/feed.(*Store).Load",
+  ]
+  tab = open_with(callers.map(caller => crash("ann", "4.9", "free {caller}")))
+  expect tab.texts(css(".node .code")) == [
+    "tableView(_:cellForRowAt:)",
+    "tableView(_:didSelectRowAt:)",
+    "chat.Adapter.bind",
+    "feed.Adapter.bind",
+    "(*Cache).Evict",
+    "(*Store).Load",
+  ]
+}
+
 test "a tall box also gives its reports, which explains a crash loop's thick ribbon" {
   tab = open_with(crashes())
   tab.click("Open login")
