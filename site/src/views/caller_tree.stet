@@ -1,6 +1,7 @@
 // Draws a group's callers as boxes, joined by ribbons that are as thick as the reports they carry.
 import ../desk
 import ../rules/report { Report }
+import ../rules/short_names { short_name }
 import ../rules/tree_layout { Caller, Node, lay_out, trunk_height }
 import ./labels { Breakable, VerdictIcon }
 import ./verdict_menu { VerdictMenu }
@@ -33,6 +34,8 @@ fn ribbon_path(node: Node) -> Text {
 
 pub view CallerTree(leader: Str, trunk: [Report]) {
   live layout = lay_out(trunk)
+  live shown: List<Text> =
+    @layout.nodes.filter_map(it => if it.caller is :function(name) { name } else { none })
 
   <div class="scroller">
     <div
@@ -52,14 +55,14 @@ pub view CallerTree(leader: Str, trunk: [Report]) {
         <small>{trunk.size.with_noun("report", "reports")}</small>
       </div>
       for at, node in @layout.nodes key (at, node.caller) {
-        <NodeBox node={node} scale={100.0 / @layout.height}/>
+        <NodeBox node={node} shown={@shown} scale={100.0 / @layout.height}/>
       }
     </div>
   </div>
 }
 
 // `scale` turns the layout's heights into percentages.
-view NodeBox(node: Node, scale: F64) {
+view NodeBox(node: Node, shown: [Text], scale: F64) {
   <div
     class="node"
     data-limb={node.limb}
@@ -71,24 +74,18 @@ view NodeBox(node: Node, scale: F64) {
   >
     match node.caller {
       :function(name) => <VerdictMenu function={name} class="plain face" title={name}>
-        <Face node={node}/>
+        <Face node={node} shown={shown}/>
       </VerdictMenu>
-      else => <div class="face vague"><Face node={node}/></div>
+      else => <div class="face vague"><Face node={node} shown={shown}/></div>
     }
   </div>
 }
 
-// A box only has room for the class and the method. Its tooltip has the whole name.
-fn without_package(function: Str) -> Text {
-  parts = function.cut('(').0.split('.').list()
-  if parts.size <= 2 { function } else { "{parts[parts.size - 2]}.{parts[parts.size - 1]}" }
-}
-
-view Face(node: Node) {
+view Face(node: Node, shown: [Text]) {
   <span class="name">
     match node.caller {
       :function(name) => {
-        <span class="code">{without_package(name)}</span>
+        <span class="code">{short_name(name, shown)}</span>
         if desk.verdicts.get(name) is some(verdict) {
           <span class="ruling" data-verdict={verdict} role="img" aria-label={verdict.label}>
             <VerdictIcon verdict={verdict}/>
