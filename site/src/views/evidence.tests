@@ -1,4 +1,4 @@
-import test_tabs { css, role }
+import test_tabs { css, role, wait }
 import ../fixture { click_verdict, crashes, open_with }
 import ../rules/helpers { crash }
 import ../rules/report { Report }
@@ -43,4 +43,13 @@ test "the commonest errors are named, and the rest are counted" {
   }
 
   expect open_with(reports).texts(css(".error")) == ["SIGILL", "SIGSEGV", "1 more"]
+}
+
+test "the keyboard can find out an error's whole text, and how many reports have it" {
+  error = "NSInvalidArgumentException: unrecognized selector sent to instance"
+  tab = open_with(["ann", "bo"].map(phone => Report { ..crash(phone, "4.9", "free"), error }))
+  tab.focus("Called by")
+  tab.press("shift+tab")
+  wait(1s)
+  expect tab.texts(role(:tooltip)) == ["{error} (2 reports)"]
 }
