@@ -22,6 +22,16 @@ test "the page fits a phone, and opening a bug scrolls to its question" {
   expect 0.0 <= tab.bounding_box(css(".bench h2")).y < 400.0
 }
 
+test "no tooltip is for the mouse alone" {
+  tab = open_tab("/")
+  tab.press("2")
+  tab.click(
+    css("[role=tab]", showing: each("Called by", "Outline", "Stacks", "Releases", "Verdicts"))
+  )
+  expect tab.count(css("[data-tip]")) > 0
+  expect tab.texts(css("[data-tip]:not(button):not([tabindex='0'])")).is_empty()
+}
+
 test "random steps never break the page" {
   set_time_limit(2m)
   open_with(crashes()).run_random_steps(150)
