@@ -96,7 +96,8 @@ view Errors(group: Group) {
   live errors = common_errors(group.reports)
 
   for (error, count) in @errors.first_items(most_errors) key error {
-    <span class="badge error" data-tip={count.with_noun("report", "reports")}>{error}</span>
+    tip = "{error} ({count.with_noun("report", "reports")})"
+    <span class="badge error" tabindex="0" data-tip={tip}>{error}</span>
   }
   if @errors.size > most_errors {
     <span class="badge error">"{@errors.size - most_errors} more"</span>
