@@ -1,5 +1,6 @@
-import ./helpers { crash, judged }
-import ./verdicts { title_of }
+import random
+import ./helpers { Crash, Function, crash, judged, reports_from }
+import ./verdicts { Verdict, title_of }
 
 fn crashes() -> List<Report> {
   [
@@ -34,6 +35,17 @@ test "groups that tie are ranked by name, whichever was reported first" {
   reports = each(tied.list(), tied.reversed())
   expect summary(group(reports, judged(with_callers: "free")))
     == ["chat 1/1 4.9", "free 1/1 4.9", "free ← feed 1/1 4.9"]
+}
+
+test "the order of the reports makes no difference to the list" (
+  drawn: List<Crash>,
+  rulings: List<(Function, Verdict)>,
+  seed: u8,
+) {
+  var verdicts = Verdicts(), shuffled = reports_from(drawn), rng = random.new(seed)
+  for (function, verdict) in rulings { verdicts[function.name] = verdict }
+  rng.shuffle(edit shuffled)
+  expect summary(group(shuffled, verdicts)) == summary(group(reports_from(drawn), verdicts))
 }
 
 test "the queue skips groups that are settled, and takes the first of a tie" {
