@@ -63,20 +63,20 @@ task look_after_draft {
   }
 }
 
-// The draft is only in memory, which goes at a reload or when the tab is closed.
-task file_draft_on_leaving {
-  loop {
-    await Window.wait_for(["pagehide"])
-    file_draft()
-  }
-}
-
 // A group can split and still be there, if some of its reports stay behind.
 fn has_lost_reports(draft: Draft) -> Bool {
   library.reports.any(it => {
     signature_of(it.stack, draft.verdicts) == draft.signature
       and signature_of(it.stack, @verdicts) != draft.signature
   })
+}
+
+// The draft is only in memory, which goes at a reload or when the tab is closed.
+task file_draft_on_leaving {
+  loop {
+    await Window.wait_for(["pagehide"])
+    file_draft()
+  }
 }
 
 // The earlier steps were taken on other reports, so they no longer apply.

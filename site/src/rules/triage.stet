@@ -8,8 +8,7 @@ pub data Note {
   text: Text,
   written_at: Moment,
   written_on: Signature,
-  // The verdicts that made that group. They tell whether a report that's loaded later belongs to
-  // it.
+  // The verdicts that made that group. They tell which of the reports that come later belong to it.
   written_under: Verdicts = Map(),
   // The groups that show the note now: the one that it was written on, or else its successors.
   homes: List<Signature>,
