@@ -9,6 +9,12 @@ It runs in the browser, with no server. It's written in Stet, whose pages are ex
     stet test           # runs the tests, many of them in Chromium
     stet release        # writes the site to site/dist
 
+## Questions for the owner
+
+- **Should a note go back to just its own reports after a merge?** Write one on `photo`, withdraw the verdict that split it from `free`, and give that verdict again. The note is now on every caller of `free`, and can only be deleted from all of them at once. The alternative is to show a note only with the reports of the group that it was written on, so that a merged group wouldn't pass it to its other parts.
+- **Should Undo wait while a note is half typed?** If Undo leaves that group, the words become a note, which ends Redo. So what was just undone, even another note, can't be brought back. The alternative is for the first Undo to take back the typing.
+- **Should verdicts and notes be kept more safely?** They can't be exported and read back in. If two tabs save within a few milliseconds, one change is lost, and a browser that's killed can lose its last minute. Other storage would mend the last two, but saved work would have to be moved to it.
+
 ## Using it
 
 It opens on 5,084 made-up reports from a social app, with 17 bugs planted in them. When the queue is empty, it tells you how many you isolated.
@@ -39,12 +45,14 @@ These are proved of the functions in site/src/rules, for every call that returns
 - **The list is ranked by installations, then by the newest first release, and then by signature,** so no two groups tie.
 - **The queue picks the highest ranked group that's in doubt.** It never asks about a function that has a verdict, and is empty only when no report is waiting for one.
 - **Notes on a split group reach all its successors.** At each verdict, wherever a loaded report goes, the notes of the group that it was in go too. A note whose group has no loaded reports waits there. A verdict never loses or rewords a note, or leaves it on any other group. A note that's added after its group has split reaches the same successors.
+- **A note also reaches reports that are loaded later,** if they'd have been in the group that it was written on, however that group has split since. Loading takes it to no other group, so a note that a group only inherited doesn't reach that group's later successors.
 - **A group shows each of its notes once,** and no others.
+- **No two functions in the tree get the same short name.** A narrow box can still cut off the part that differs, and the Outline has the whole names.
 - **Of the reports in a file, each that's new is taken once,** and no others are. Reading the file is only tested.
 
-One rule is proved of every handler on the page, by Stet's experimental model of a page: **the function that removes your reports is only called after a yes** in a dialog.
+One rule is proved of every handler on the page, by Stet's experimental model of a page: **the functions that remove your reports, and that clear your verdicts and notes, are only called after a yes** in a dialog.
 
-All else that the page draws and does is only tested. That includes giving those functions the right reports, verdicts and group, and so which group a half-typed note goes to. It also includes the tree and its figures, the forecasts, the bar, the chart, the sample's score, files, saving, Undo, the keys, and two tabs at once. The page tests read figures back and compare them with answers that were worked out by hand. One makes random moves in two tabs, and checks after each where a half-typed note is.
+All else that the page draws and does is only tested. That includes giving those functions the right reports, verdicts and group, calling them when reports are loaded, and which group a half-typed note goes to. It also includes the tree and its figures, the forecasts, the bar, the chart, the sample's score, files, saving, Undo, the keys, and two tabs at once. The page tests read figures back and compare them with answers that were worked out by hand. One makes random moves in two tabs, and checks after each where a half-typed note is. Another loads, removes and judges at random, and looks for a note on all of its reports.
 
 ## Choices that the brief left open
 
@@ -53,10 +61,10 @@ All else that the page draws and does is only tested. That includes giving those
 - **Stacks that are all bystanders share one group,** which is ranked like any other.
 - **A recursive function counts once,** so the depth of a recursion doesn't split a bug.
 - **A note errs toward being seen.** If its group merges with another and then splits, it goes to every part, and says where it was written. So the order of the verdicts can affect where notes show, though never the groups. Undo puts them back exactly.
-- **A half-typed note is added to its own group** when you give a verdict, or when the page leaves that group for any reason, such as Undo, removing the reports or a change in another tab. If the group has just split or merged, the note goes where its reports went. Adding it is a step like any other, so it ends Redo. It's lost if you reload or close the tab first.
-- **Loading is all or nothing,** and a bad line is named. A report is skipped as a repeat only if every field matches.
-- **Undo's history ends** at a reload, when the reports change, or when another tab saves. If two tabs save within a few milliseconds, the browser may lose one change.
-- **Removing your reports keeps your verdicts and notes.** A note can only follow reports that are loaded, so one whose group has gone is found under Notes.
+- **A half-typed note is added to its own group** when you give a verdict, when the group splits, or when the page leaves it for any reason, such as Undo, removing the reports, a change in another tab, a reload or closing the tab. If the group has just split or merged, the note goes where its reports went. Adding it is a step like any other, so it ends Redo. It's lost if the browser crashes or discards the tab first.
+- **Loading is all or nothing,** and a bad line is named. A report is skipped as a repeat only if its id, installation, release, error and stack all match. Other fields are ignored.
+- **Undo's history ends** at a reload, when the reports change, or when another tab saves.
+- **Removing your reports keeps your verdicts and notes.** Once you've loaded others, a note that none of them belongs with is found under Notes. A note that was saved before notes kept their verdicts can only tell its later reports by the function that failed, so it may miss some, or reach too many.
 
 ## The code
 
