@@ -24,6 +24,11 @@ pub fn crashes() -> List<Report> {
   reports
 }
 
+// Three bugs that share a helper, with one report each.
+pub fn three_callers() -> List<Report> {
+  ["feed", "chat", "photo"].map(caller => crash(caller, "1.0", "free {caller} main"))
+}
+
 pub fn drop_file(tab: BrowserTab, name: Str, text: Str) {
   tab.add_file(name, "text/plain", text.bytes)
   tab.drop_files(css(".drop-zone"), [name])
@@ -58,6 +63,15 @@ pub fn question(tab: BrowserTab) -> Text { tab.texts(css(".bench h2")).join(" ")
 
 // The groups in the bug list that are marked as having notes.
 pub fn noted_bugs(tab: BrowserTab) -> List<Text> { tab.texts(css(".bug:has(.has-notes)")) }
+
+pub fn add_note(tab: BrowserTab, title: Str, text: Str) {
+  tab.click("Open {title}")
+  tab.type("New note", text)
+  tab.press("enter")
+}
+
+// The notes that can be read on the open group, from the top down.
+pub fn shown_notes(tab: BrowserTab) -> List<Text> { tab.texts(css(".group-notes .text")) }
 
 // The pause keeps two answers from counting as a double click.
 pub fn click_verdict(tab: BrowserTab, verdict: Str) {

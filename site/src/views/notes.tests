@@ -1,12 +1,10 @@
 import test_tabs { BrowserTab, css, open_tab, role }
 import ../fixture {
-  click_verdict, crashes, load_more, noted_bugs, open_with, question, remove_reports,
+  click_verdict, crashes, load_more, noted_bugs, open_with, question, remove_reports, shown_notes,
 }
 import ../rules/helpers { crash }
 
 with test_tabs
-
-fn shown_notes(tab: BrowserTab) -> List<Text> { tab.texts(css(".group-notes .text")) }
 
 fn open_with_note() -> BrowserTab {
   tab = open_with(crashes())
