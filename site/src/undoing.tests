@@ -1,9 +1,11 @@
 // Whatever one Undo takes away, Redo straight after it brings back.
-import test_tabs { open_tab }
+import random { Rng }
+import test_tabs { BrowserTab, open_tab, wait }
 import ./fixture {
-  add_note, click_verdict, noted_bugs, open_title, open_with, shown_notes, stored_work,
-  three_callers,
+  add_note, click_verdict, crashes, noted_bugs, open_title, open_with, press_shortcut, shown_notes,
+  stored_work, three_callers,
 }
+import ./rules/verdicts { title_of }
 
 with test_tabs
 
@@ -65,4 +67,52 @@ test "blanks in the field don't end Redo, even those that have no width" {
   tab.click("Undo")
   tab.click("Redo")
   expect stored_work(tab).notes.map(it => it.text) == ["Fixed in 4.11"]
+}
+
+type Move = answer | next | previous | add_note | delete_note | undo | redo
+
+fn make_move(tab: BrowserTab, number: Int, edit rng: Rng) {
+  match Move.all[rng.below(Move.all.size)] {
+    :answer => press_shortcut(tab, "{1 + rng.below(3)}")
+    :next => press_shortcut(tab, "j")
+    :previous => press_shortcut(tab, "k")
+    :add_note => add_note(tab, open_title(tab) else return, "note {number}")
+    :delete_note => tab.click("Delete the note “{shown_notes(tab).first() else return}”")
+    :undo => press_shortcut(tab, "ctrl+z")
+    :redo => press_shortcut(tab, "ctrl+shift+z")
+  }
+}
+
+test "after any moves, and whatever is in the field, Redo brings back all that Undo took" {
+  set_time_limit(5m)
+  tab = open_with(crashes())
+  var rng = random.new(each(1, 2, 3)), times_typed = 0
+  for number in 0..30 {
+    make_move(tab, number, edit rng)
+    wait(1s)
+    (title, before) = (open_title(tab), stored_work(tab))
+    typed = if title is none { "" } else { ["", " \u{200b}", "hm", " hm "][rng.below(4)] }
+    if not typed.is_empty() { tab.type("New note", typed) }
+    if typed.is_blank() and tab.is_disabled("Undo") { continue }
+
+    press_shortcut(tab, "ctrl+z")
+    if not typed.is_blank() {
+      expect tab.value("New note") == "" and open_title(tab) == title and stored_work(tab) == before
+    }
+
+    press_shortcut(tab, "ctrl+shift+z")
+    after = stored_work(tab)
+    expect open_title(tab) == title and after.verdicts == before.verdicts
+    expect after.notes.starts_with(before.notes)
+    added = after.notes[before.notes.size..]
+    if typed.is_blank() {
+      expect added.is_empty()
+    } else {
+      expect added.size == 1 and title_of(added[0].written_on) == title
+      expect added[0].text == "hm" and shown_notes(tab).first() == "hm"
+      times_typed += 1
+    }
+  }
+
+  expect times_typed >= 8
 }
