@@ -12,7 +12,6 @@ It runs in the browser, with no server. It's written in Stet, whose pages are ex
 ## Questions for the owner
 
 - **Should a note go back to just its own reports after a merge?** Write one on `photo`, withdraw the verdict that split it from `free`, and give that verdict again. The note is now on every caller of `free`, and can only be deleted from all of them at once. The alternative is to show a note only with the reports of the group that it was written on, so that a merged group wouldn't pass it to its other parts.
-- **Should Undo wait while a note is half typed?** If Undo leaves that group, the words become a note, which ends Redo. So what was just undone, even another note, can't be brought back. The alternative is for the first Undo to take back the typing.
 - **Should verdicts and notes be kept more safely?** They can't be exported and read back in. If two tabs save within a few milliseconds, one change is lost, and a browser that's killed can lose its last minute. Other storage would mend the last two, but saved work would have to be moved to it.
 
 ## Using it
@@ -61,7 +60,9 @@ All else that the page draws and does is only tested. That includes giving those
 - **Stacks that are all bystanders share one group,** which is ranked like any other.
 - **A recursive function counts once,** so the depth of a recursion doesn't split a bug.
 - **A note errs toward being seen.** If its group merges with another and then splits, it goes to every part, and says where it was written. So the order of the verdicts can affect where notes show, though never the groups. Undo puts them back exactly.
-- **A half-typed note is added to its own group** when you give a verdict, when the group splits, or when the page leaves it for any reason, such as Undo, removing the reports, a change in another tab, a reload or closing the tab. If the group has just split or merged, the note goes where its reports went. Adding it is a step like any other, so it ends Redo. It's lost if the browser crashes or discards the tab first.
+- **A half-typed note is added to its own group** when you give a verdict, when the group splits, or when the page leaves it for any reason, such as Redo, removing the reports, a change in another tab, a reload or closing the tab. If the group has just split or merged, the note goes where its reports went. Adding it is a step like any other, so it ends Redo. It's lost if the browser crashes or discards the tab first.
+- **While the note field holds more than blanks, Undo takes back the typing alone,** even if there's nothing else to undo. The field empties, its group stays open, and nothing that's saved changes. Redo brings the words back as a note on that group, and what could be redone before is forgotten. Inside the field, the keys for Undo and Redo are still the browser's own.
+- **Whatever one Undo takes away, Redo straight after it brings back,** unless the history has ended in between.
 - **Loading is all or nothing,** and a bad line is named. A report is skipped as a repeat only if its id, installation, release, error and stack all match. Other fields are ignored.
 - **Undo's history ends** at a reload, when the reports change, or when another tab saves.
 - **Removing your reports keeps your verdicts and notes.** Once you've loaded others, a note that none of them belongs with is found under Notes. A note that was saved before notes kept their verdicts can only tell its later reports by the function that failed, so it may miss some, or reach too many.

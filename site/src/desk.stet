@@ -7,7 +7,7 @@ import unicode
 import extra/undo
 import ./library { Source }
 import ./rules/groups { Group, group, largest_doubtful }
-import ./rules/report { count_installations }
+import ./rules/report { Report, count_installations }
 import ./rules/triage { Triage }
 import ./rules/verdicts { Signature, Verdict, Verdicts, signature_of, title_of }
 import ./rules/write_up { write_up }
@@ -25,6 +25,10 @@ data Step { work: Triage, opened: Signature? }
 // A note that's being typed. It remembers its group as the page last showed it, so the words can't
 // end up on another.
 data Draft { text: Text, source: Source, signature: Signature, verdicts: Verdicts }
+
+fn Draft.add_to(self, edit work: Triage, id: Str, now: Moment, reports: [Report]) {
+  work.add_note(id, @signature, unicode.trim(@text), now, reports, @verdicts)
+}
 
 live store = storage.slot("triage", Saved {}, on.outside_change: forget_steps())
 var history = undo.History<Step>.new()
@@ -44,15 +48,15 @@ pub live bugs = group(library.reports, @verdicts)
 pub live next_in_queue = largest_doubtful(@bugs)
 pub live position = @bugs.find_where(it => it.signature == @opened) else @next_in_queue
 pub live current: Group? = @position.map(at => @bugs[at])
-pub live can_undo = @history.can_undo()
+pub live can_undo = not @draft_text.is_blank() or @history.can_undo()
 pub live can_redo = @history.can_redo()
 pub live draft_text = @draft?.text else ""
 
 live is_draft_left_behind = @draft is some(draft)
   and (draft.source != library.source or @current?.signature != draft.signature)
 
-// Undo, Redo, a change of reports and another tab can each regroup the reports, or take the page
-// away from the group that's being typed on.
+// Redo, a change of reports and another tab can each regroup the reports, or take the page away
+// from the group that's being typed on.
 task look_after_draft {
   restart on @verdicts, @is_draft_left_behind
 
@@ -155,13 +159,16 @@ pub fn write_draft(text: Str) {
 // Turns the draft into a note on the group that it was typed on, or else on that group's
 // successors.
 pub fn file_draft() {
-  Draft { text: typed, source, signature, verdicts: earlier } = take (@draft.take() else return)
-  (text, id, now) = (unicode.trim(typed), page.uuid(), Clock.now())
-  if text.is_empty() { return }
+  typed = take_draft() else return
+  (id, now, reports) = (page.uuid(), Clock.now(), library.reports_of(typed.source))
+  change_on(typed.source, work => typed.add_to(edit work, id, now, reports))
+  if typed.source == library.source { @news = "The note was added to {title_of(typed.signature)}." }
+}
 
-  reports = library.reports_of(source)
-  change_on(source, work => work.add_note(id, signature, text, now, reports, earlier))
-  if source == library.source { @news = "The note was added to {title_of(signature)}." }
+// Empties the field, and returns its draft if that's more than blanks.
+fn take_draft() -> Draft? {
+  typed = try @draft.take()
+  if typed.text.is_blank() { none } else { typed }
 }
 
 pub fn delete_note(id: Str) {
@@ -180,7 +187,17 @@ fn change_on(source: Source, make_change: pure fn(edit Triage)) {
 
 pub fn undo_step() {
   var step = Step { work: @work, opened: @opened }
-  if @history.undo(edit step) { restore(step, "The last change was undone.") }
+  if take_draft() is some(typed) {
+    // The typing becomes a step that's undone before it's ever saved, so only Redo has the note.
+    @history.change(edit step, it => {
+      typed.add_to(edit it.work, page.uuid(), Clock.now(), library.reports)
+    })
+
+    @history.undo(edit step)
+    @news = "Your typing was undone. Redo brings it back as a note."
+  } else if @history.undo(edit step) {
+    restore(step, "The last change was undone.")
+  }
 }
 
 pub fn redo_step() {

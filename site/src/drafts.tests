@@ -18,26 +18,14 @@ fn typing_on(title: Str) -> BrowserTab {
   tab
 }
 
-test "Undo adds the words to the group that it leaves" {
-  tab = open_with([
-    crash("ann", "4.9", "free"), crash("bo", "4.9", "free"), crash("cy", "4.9", "login"),
-  ])
-  click_verdict(tab, "Culprit")
-  tab.type("New note", "login loops")
-  tab.click("Undo")
-  expect question(tab) == "Is free the culprit?" and tab.value("New note") == ""
-  click_verdict(tab, "Culprit")
-  expect noted_bugs(tab) == ["login"]
-  expect tab.texts(css(".group-notes .text")) == ["login loops"]
-}
-
-test "if Undo takes their group apart, they follow its reports" {
-  tab = open_with(crashes())
-  click_verdict(tab, "Bystander")
+test "if another tab's Undo takes their group apart, they follow its reports" {
+  (tab, other) = (open_with(crashes()), open_tab("/"))
+  click_verdict(other, "Bystander")
   expect question(tab) == "Is feed the culprit?"
   tab.type("New note", "It loops")
-  tab.click("Undo")
+  other.click("Undo")
   expect noted_bugs(tab) == ["free", "feed"]
+  tab.click("Open free")
   expect tab.has_text(css(".origin"), "Inherited from feed")
 }
 
@@ -49,15 +37,6 @@ test "if Redo splits their group, they reach each part" {
   tab.click("Redo")
   expect noted_bugs(tab) == ["free ← chat", "free ← feed", "free ← photo"]
   expect tab.value("New note") == ""
-}
-
-test "an Undo that stays on their group leaves them in the field" {
-  tab = typing_on("login")
-  tab.click("Add note")
-  tab.type("New note", "Ask Priya")
-  tab.click("Undo")
-  expect tab.value("New note") == "Ask Priya" and noted_bugs(tab).is_empty()
-  expect tab.is_enabled("Redo")
 }
 
 test "they're cleared with the other notes, and Undo brings them back" {
@@ -151,7 +130,12 @@ fn make_move(tab: BrowserTab, other: BrowserTab, edit rng: Rng) {
   verdict_key = "{1 + rng.below(3)}"
   match Move.all[rng.below(Move.all.size)] {
     :answer => press_shortcut(tab, verdict_key)
-    :undo => press_shortcut(tab, "ctrl+z")
+    :undo => {
+      // Undo takes the words back, so it's Redo that has to put them on their group.
+      is_typing = open_title(tab) is not none and tab.value("New note") != ""
+      press_shortcut(tab, "ctrl+z")
+      if is_typing { press_shortcut(tab, "ctrl+shift+z") }
+    }
     :redo => press_shortcut(tab, "ctrl+shift+z")
     :next => press_shortcut(tab, "j")
     :previous => press_shortcut(tab, "k")

@@ -90,8 +90,8 @@ test "after any moves, and whatever is in the field, Redo brings back all that U
   for number in 0..30 {
     make_move(tab, number, edit rng)
     wait(1s)
-    (title, before) = (open_title(tab), stored_work(tab))
-    typed = if title is none { "" } else { ["", " \u{200b}", "hm", " hm "][rng.below(4)] }
+    (title, before, words) = (open_title(tab), stored_work(tab), "words {number}")
+    typed = if title is none { "" } else { ["", " \u{200b}", words, " {words} "][rng.below(4)] }
     if not typed.is_empty() { tab.type("New note", typed) }
     if typed.is_blank() and tab.is_disabled("Undo") { continue }
 
@@ -109,7 +109,7 @@ test "after any moves, and whatever is in the field, Redo brings back all that U
       expect added.is_empty()
     } else {
       expect added.size == 1 and title_of(added[0].written_on) == title
-      expect added[0].text == "hm" and shown_notes(tab).first() == "hm"
+      expect added[0].text == words and shown_notes(tab).first() == words
       times_typed += 1
     }
   }
