@@ -1,0 +1,121 @@
+// A note is only marked and downloaded with the groups whose own it is. Others fold it away.
+import test_tabs { BrowserTab, css, role }
+import ./fixture {
+  add_note, click_verdict, load_more, noted_bugs, open_with, pick_from_menu, remove_reports,
+  shown_notes, three_callers,
+}
+import ./rules/helpers { crash }
+
+with test_tabs
+
+fn show_listing(tab: BrowserTab, name: Str) { tab.click(css(".ledger [role=tab]", showing: name)) }
+
+fn withdraw(tab: BrowserTab, function: Str) {
+  show_listing(tab, "Verdicts")
+  tab.click(css(".rulings [aria-label^='{function}:']"))
+  tab.click(role(:menuitemradio, "No verdict"))
+  show_listing(tab, "Bugs")
+}
+
+fn download(tab: BrowserTab) -> Text {
+  pick_from_menu(tab, "Download the bug list")
+  (tab.downloads().last() else panic("nothing was downloaded")).text()
+}
+
+fn downloaded_notes(tab: BrowserTab) -> List<Text> {
+  download(tab).lines().filter(line => line.starts_with("   Note")).map(line => Text(line.trim()))
+}
+
+// What each note says under Notes about where it is, newest first.
+fn whereabouts(tab: BrowserTab) -> List<Text> {
+  show_listing(tab, "Notes")
+  found = tab.texts(css(".homes"))
+  show_listing(tab, "Bugs")
+  found
+}
+
+fn fold_label(tab: BrowserTab) -> Text? { tab.texts(css(".fold")).first() }
+
+fn open_merged() -> BrowserTab {
+  tab = open_with(three_callers())
+  click_verdict(tab, "Bystander")
+  add_note(tab, "photo", "Fixed in 4.11")
+  add_note(tab, "chat", "Server side")
+  withdraw(tab, "free")
+  tab
+}
+
+fn open_split_again() -> BrowserTab {
+  tab = open_merged()
+  click_verdict(tab, "Bystander")
+  tab
+}
+
+test "a merged group owns the notes of its parts, and the download says where they're from" {
+  tab = open_merged()
+  expect shown_notes(tab) == ["Server side", "Fixed in 4.11"] and fold_label(tab) is none
+  expect downloaded_notes(tab)
+    == ["Note (from photo): Fixed in 4.11", "Note (from chat): Server side"]
+}
+
+test "when it splits again, each note is marked, downloaded and listed with its own part alone" {
+  tab = open_split_again()
+  if each(false, true) { tab.reload() }
+  expect noted_bugs(tab) == ["chat", "photo"]
+  expect whereabouts(tab) == ["Now on chat", "Now on photo"]
+  expect download(tab) == """
+    1. chat (in doubt)
+       1 installation, 1 report, first seen in 1.0
+       Note: Server side
+
+    2. feed (in doubt)
+       1 installation, 1 report, first seen in 1.0
+
+    3. photo (in doubt)
+       1 installation, 1 report, first seen in 1.0
+       Note: Fixed in 4.11
+
+    """
+}
+
+test "each successor owns a split group's note, even one that's loaded later" {
+  tab = open_with(three_callers())
+  add_note(tab, "free", "Heap damage")
+  click_verdict(tab, "Needs its caller")
+  load_more(tab, [crash("poll", "1.0", "free poll main")])
+  expect noted_bugs(tab) == ["free ← chat", "free ← feed", "free ← photo", "free ← poll"]
+  for title in noted_bugs(tab) {
+    tab.click("Open {title}")
+    expect shown_notes(tab) == ["Heap damage"] and fold_label(tab) is none
+  }
+
+  expect downloaded_notes(tab) == List.filled(4, Text("Note (from free): Heap damage"))
+}
+
+test "a group with the note's signature owns it, whether or not it has any of the note's reports" {
+  tab = open_with(three_callers())
+  click_verdict(tab, "Bystander")
+  add_note(tab, "photo", "Fixed in 4.11")
+  remove_reports(tab)
+  stack = each("photo main", "abort photo main")
+  load_more(tab, [crash("ann", "1.0", stack)])
+  if stack.starts_with("abort") { click_verdict(tab, "Bystander") }
+  expect shown_notes(tab) == ["Fixed in 4.11"] and noted_bugs(tab) == ["photo"]
+  expect downloaded_notes(tab) == ["Note: Fixed in 4.11"]
+}
+
+test "a note that's no group's own is still listed" {
+  tab = open_split_again()
+  remove_reports(tab)
+  load_more(tab, three_callers()[..2])
+  expect whereabouts(tab) == ["Now on chat", "None of its reports is loaded."]
+  expect downloaded_notes(tab) == ["Note: Server side"]
+}
+
+test "a note's later lines have the same indent, wherever it's from" {
+  tab = open_with(three_callers()[..1])
+  add_note(tab, "free", "Heap damage\nAsk Priya")
+  expect download(tab).ends_with("   Note: Heap damage\n         Ask Priya\n")
+  click_verdict(tab, "Bystander")
+  expect download(tab).ends_with("   Note (from free): Heap damage\n         Ask Priya\n")
+}
