@@ -4,18 +4,10 @@ import test_tabs { open_tab, wait }
 import ./fixture {
   load_more, noted_bugs, open_title, open_with, press_shortcut, remove_reports, stored_work,
 }
-import ./rules/helpers { Crash, Function, crash, reports_from }
-import ./rules/report { Report }
+import ./rules/helpers { crash, draw_reports }
 import ./rules/verdicts { signature_of, title_of }
 
 with test_tabs
-
-fn draw_reports(edit rng: random.Rng) -> List<Report> {
-  reports_from(List.filled_by(4, _ => {
-    stack = List.filled_by(3, _ => Function.all[rng.below(Function.all.size)])
-    Crash { phone: :ann, minor: 9, stack }
-  }))
-}
 
 test "after any loads, removals and verdicts, a note is with every report of its group" {
   set_time_limit(5m)

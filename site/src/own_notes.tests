@@ -1,10 +1,15 @@
 // A note is only marked and downloaded with the groups whose own it is. Others fold it away.
-import test_tabs { BrowserTab, css, role }
+import random
+import test_tabs { BrowserTab, css, role, wait }
 import ./fixture {
-  add_note, click_verdict, load_more, noted_bugs, open_with, pick_from_menu, remove_reports,
-  shown_notes, three_callers,
+  add_note, click_verdict, load_more, noted_bugs, open_with, pick_from_menu, press_shortcut,
+  remove_reports, shown_notes, stored_work, three_callers,
 }
-import ./rules/helpers { crash }
+import ./rules/groups { Group, group }
+import ./rules/helpers { crash, draw_reports }
+import ./rules/report { Report }
+import ./rules/triage { Note }
+import ./rules/verdicts { Verdicts, signature_of, title_of }
 
 with test_tabs
 
@@ -118,4 +123,64 @@ test "a note's later lines have the same indent, wherever it's from" {
   expect download(tab).ends_with("   Note: Heap damage\n         Ask Priya\n")
   click_verdict(tab, "Bystander")
   expect download(tab).ends_with("   Note (from free): Heap damage\n         Ask Priya\n")
+}
+
+// `times` has the verdicts that stood when each note was written, by the note's text.
+fn model_owns(bug: Group, note: Note, times: Map<Text, Verdicts>) -> Bool {
+  earlier = times.get(note.text) else panic("the walk wrote every note")
+  (bug.signature == note.written_on and note.homes.has(bug.signature))
+    or bug.reports.any(it => signature_of(it.stack, earlier) == note.written_on)
+}
+
+// Returns whether any note has reached a group whose own it isn't.
+fn check_notes(tab: BrowserTab, loaded: [Report], times: Map<Text, Verdicts>) -> Bool {
+  work = stored_work(tab)
+  bugs = group(loaded, work.verdicts)
+  (marked, entries) = (noted_bugs(tab), download(tab).split_text("\n\n").map(it => Text(it)))
+  for at, bug in bugs {
+    own = work.notes.filter(note => model_owns(bug, note, times))
+    expect marked.has(title_of(bug.signature)) == not own.is_empty()
+    expect entries[at].lines()[2..].map(it => Text(it)) == own.map(note => {
+      if note.written_on == bug.signature { return "   Note: {note.text}" }
+      "   Note (from {title_of(note.written_on)}): {note.text}"
+    })
+  }
+
+  expect whereabouts(tab) == work.notes.reversed().map(note => {
+    owners = bugs.filter(bug => model_owns(bug, note, times)).map(it => title_of(it.signature))
+    if owners.is_empty() { "None of its reports is loaded." } else { "Now on {owners.join(" ")}" }
+  })
+
+  bugs.any(bug => work.notes_on(bug.signature).any(note => not model_owns(bug, note, times)))
+}
+
+test "after any splits, merges and loads, a note is put on just the groups whose own it is" {
+  set_time_limit(5m)
+  var rng = random.new(each(1, 2, 3)), loaded = draw_reports(edit rng) + draw_reports(edit rng)
+  var times = Map<Text, Verdicts>(), times_strayed = 0
+  tab = open_with(loaded)
+  for number in 0..15 {
+    verdicts = stored_work(tab).verdicts
+    if number % 5 == 4 {
+      if rng.chance(0.3) {
+        remove_reports(tab)
+        loaded.clear()
+      }
+
+      loaded.append(draw_reports(edit rng))
+      load_more(tab, loaded)
+    } else if not verdicts.is_empty() and rng.chance(0.3) {
+      withdraw(tab, verdicts.keys()[rng.below(verdicts.size)])
+    } else {
+      stack = loaded[rng.below(loaded.size)].stack
+      add_note(tab, title_of(signature_of(stack, verdicts)), "note {number}")
+      times["note {number}"] = verdicts
+      press_shortcut(tab, "{1 + rng.below(3)}")
+    }
+
+    wait(10s)
+    if check_notes(tab, loaded, times) { times_strayed += 1 }
+  }
+
+  expect times_strayed >= 3
 }

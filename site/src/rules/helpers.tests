@@ -1,3 +1,4 @@
+import random
 import ./release { Release }
 import ./report { Report }
 import ./verdicts { Verdicts }
@@ -38,4 +39,11 @@ pub fn reports_from(crashes: [Crash]) -> List<Report> {
   }
 
   reports
+}
+
+pub fn draw_reports(edit rng: random.Rng) -> List<Report> {
+  reports_from(List.filled_by(4, _ => {
+    stack = List.filled_by(3, _ => Function.all[rng.below(Function.all.size)])
+    Crash { phone: :ann, minor: 9, stack }
+  }))
 }
