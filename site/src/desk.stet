@@ -7,6 +7,7 @@ import unicode
 import extra/undo
 import ./library { Source }
 import ./rules/groups { Group, group, largest_doubtful }
+import ./rules/ownership { place_notes }
 import ./rules/report { Report, count_installations }
 import ./rules/triage { Triage }
 import ./rules/verdicts { Signature, Verdict, Verdicts, signature_of, title_of }
@@ -45,6 +46,7 @@ pub live work: Triage = @store.value.work_on(library.source)
 pub live verdicts = @work.verdicts
 pub live installations = count_installations(library.reports)
 pub live bugs = group(library.reports, @verdicts)
+pub live placed_notes = place_notes(@work.notes, @bugs)
 pub live next_in_queue = largest_doubtful(@bugs)
 pub live position = @bugs.find_where(it => it.signature == @opened) else @next_in_queue
 pub live current: Group? = @position.map(at => @bugs[at])
@@ -219,5 +221,5 @@ pub fn start_over() {
 
 pub fn download_bug_list() {
   file_draft()
-  Files.download(File([write_up(@bugs, @work)], "bug-list.txt"))
+  Files.download(File([write_up(@bugs, @placed_notes)], "bug-list.txt"))
 }

@@ -1,6 +1,6 @@
 // A few reports whose groups are easy to work out by hand, and steps that the page tests share.
 import json { Json }
-import test_tabs { BrowserTab, css, open_tab, wait }
+import test_tabs { BrowserTab, css, open_tab, role, wait }
 import ./rules/helpers { crash }
 import ./rules/report { Report }
 import ./rules/report_file
@@ -43,7 +43,7 @@ pub fn open_with(reports: [Report]) -> BrowserTab {
 
 pub fn pick_from_menu(tab: BrowserTab, item: Str) {
   tab.click("More")
-  tab.click(item)
+  tab.click(role(:menuitem, item))
 }
 
 pub fn load_more(tab: BrowserTab, reports: [Report]) {

@@ -169,13 +169,18 @@ test "after any splits, merges and loads, a note is put on just the groups whose
 
       loaded.append(draw_reports(edit rng))
       load_more(tab, loaded)
-    } else if not verdicts.is_empty() and rng.chance(0.3) {
+    } else if number % 5 == 2 {
       withdraw(tab, verdicts.keys()[rng.below(verdicts.size)])
     } else {
-      stack = loaded[rng.below(loaded.size)].stack
-      add_note(tab, title_of(signature_of(stack, verdicts)), "note {number}")
-      times["note {number}"] = verdicts
-      press_shortcut(tab, "{1 + rng.below(3)}")
+      // A note only strays when a merged group splits, so this splits the one with the most
+      // reports.
+      largest = group(loaded, verdicts).max_by(it => it.reports.size) else panic("no reports")
+      stack = largest.reports[rng.below(largest.reports.size)].stack
+      tab.click("Open {title_of(largest.signature)}")
+      press_shortcut(tab, "{2 + rng.below(2)}")
+      now = stored_work(tab).verdicts
+      add_note(tab, title_of(signature_of(stack, now)), "note {number}")
+      times["note {number}"] = now
     }
 
     wait(10s)

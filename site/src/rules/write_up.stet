@@ -1,21 +1,23 @@
 // Writes the bug list as plain text, to paste into a tracker or a message.
 import ./groups { Group }
-import ./triage { Triage }
+import ./ownership { PlacedNote, own_notes }
 import ./verdicts { status_label, title_of }
 
-pub fn write_up(groups: [Group], work: Triage) -> Text {
+pub fn write_up(groups: [Group], notes: [PlacedNote]) -> Text {
   var entries = List<Text>()
-  for at, it in groups { entries.push("{at + 1}. {entry_for(it, work)}") }
+  for at, it in groups { entries.push("{at + 1}. {entry_for(it, notes)}") }
   entries.join("\n")
 }
 
-fn entry_for(group: Group, work: Triage) -> Text {
+fn entry_for(group: Group, notes: [PlacedNote]) -> Text {
   installations = group.installations.with_noun("installation", "installations")
   reports = group.reports.size.with_noun("report", "reports")
   var entry = "{title_of(group.signature)} ({status_label(group.status).lower_ascii()})\n"
   entry.add("   {installations}, {reports}, first seen in {group.first_seen.name()}\n")
-  for note in work.notes_on(group.signature) {
-    entry.add("   Note: {note.text.replace("\n", "\n         ")}\n")
+  for note in own_notes(notes, group.signature) {
+    entry.add("   Note")
+    if note.written_on != group.signature { entry.add(" (from {title_of(note.written_on)})") }
+    entry.add(": {note.text.replace("\n", "\n         ")}\n")
   }
 
   entry

@@ -4,6 +4,7 @@ import icons { Icon }
 import extra/data_table
 import ../desk
 import ../rules/groups { Group }
+import ../rules/ownership { own_notes }
 import ../rules/verdicts { Signature, Status, title_of }
 import ./labels { GroupName, StatusMark }
 
@@ -81,7 +82,7 @@ view BugLink(row: Row) {
   >
     <StatusMark status={row.status}/>
     <GroupName signature={row.signature}/>
-    if not desk.work.notes_on(row.signature).is_empty() {
+    if not own_notes(desk.placed_notes, row.signature).is_empty() {
       <span class="has-notes" role="img" aria-label="Has notes">
         <Icon name={icons.sticky_note}/>
       </span>

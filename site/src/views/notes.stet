@@ -3,7 +3,7 @@ import icons { Icon }
 import widgets/relative_time { RelativeTime }
 import ../desk
 import ../rules/triage { Note }
-import ../rules/verdicts { title_of }
+import ../rules/verdicts { Signature, title_of }
 import ./labels { GroupName }
 
 pub view GroupNotes(signature: [Text]) {
@@ -40,20 +40,20 @@ pub view GroupNotes(signature: [Text]) {
 pub view AllNotes() {
   if desk.work.notes.is_empty() {
     <p class="empty">
-      "There are no notes yet. Each will be listed here, with the groups that it has reached."
+      "There are no notes yet. Each will be listed here, with the groups that it's about."
     </p>
   }
   <ul class="all-notes" tabindex="-1">
-    for note in desk.work.notes.reversed() key note.id {
-      <NoteCard note={note} shows_homes={true}>
-        "Written on " <GroupName signature={note.written_on}/> " · "
+    for it in desk.placed_notes.reversed() key it.note.id {
+      <NoteCard note={it.note} owners={it.owners}>
+        "Written on " <GroupName signature={it.note.written_on}/> " · "
       </NoteCard>
     }
   </ul>
 }
 
 // The children say where the note came from.
-view NoteCard(note: Note, children: view(), shows_homes: Bool = false) {
+view NoteCard(note: Note, children: view(), owners: Set<Signature>? = none) {
   <li class="note">
     <p class="text">{note.text}</p>
     <button
@@ -64,19 +64,16 @@ view NoteCard(note: Note, children: view(), shows_homes: Bool = false) {
       <Icon name={icons.x}/>
     </button>
     <small class="origin">children() <RelativeTime at={note.written_at} is_past={true}/></small>
-    if shows_homes { <Homes note={note}/> }
+    if owners is some(groups) { <Owners owners={groups}/> }
   </li>
 }
 
-view Homes(note: Note) {
-  live all_homes = Set.of(note.homes)
-  live homes = desk.bugs.map(it => it.signature).filter(it => @all_homes.has(it))
-
+view Owners(owners: Set<Signature>) {
   <small class="homes">
-    if @homes.is_empty() { "No group has it, since its reports were removed." } else { "Now on" }
-    for home in @homes key home {
-      <button class="link" aria-label="Go to {title_of(home)}" on.click={desk.open(home)}>
-        <GroupName signature={home}/>
+    if owners.is_empty() { "None of its reports is loaded." } else { "Now on" }
+    for owner in owners key owner {
+      <button class="link" aria-label="Go to {title_of(owner)}" on.click={desk.open(owner)}>
+        <GroupName signature={owner}/>
       </button>
     }
   </small>
