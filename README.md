@@ -11,7 +11,6 @@ It runs in the browser, with no server. It's written in Stet, whose pages are ex
 
 ## Questions for the owner
 
-- **Should a note go back to just its own reports after a merge?** Write one on `photo`, withdraw the verdict that split it from `free`, and give that verdict again. The note is now on every caller of `free`, and can only be deleted from all of them at once. The alternative is to show a note only with the reports of the group that it was written on, so that a merged group wouldn't pass it to its other parts.
 - **Should verdicts and notes be kept more safely?** They can't be exported and read back in. If two tabs save within a few milliseconds, one change is lost, and a browser that's killed can lose its last minute. Other storage would mend the last two, but saved work would have to be moved to it.
 
 ## Using it
@@ -59,7 +58,9 @@ All else that the page draws and does is only tested. That includes giving those
 - **A verdict is about a function,** and applies in every group.
 - **Stacks that are all bystanders share one group,** which is ranked like any other.
 - **A recursive function counts once,** so the depth of a recursion doesn't split a bug.
-- **A note errs toward being seen.** If its group merges with another and then splits, it goes to every part, and says where it was written. So the order of the verdicts can affect where notes show, though never the groups. Undo puts them back exactly.
+- **A note errs toward being seen.** If its group merges with another and then splits, it reaches every part. So the order of the verdicts can affect where notes can be read, though never the groups. Undo puts them back exactly.
+- **A note that reaches a group is that group's own** if the group has the signature that the note was written on, or holds a loaded report that would have been in the note's group under the verdicts of that time. Only own notes mark a bug, go into the download and count for "Now on". The download says `Note (from free)` of one that was written on another signature. A note that's no group's own is still listed under Notes.
+- **The other notes that reach a group are folded away** beneath its own, and say where they were written. The fold closes whenever a group is opened, even the same one.
 - **A half-typed note is added to its own group** when you give a verdict, when the group splits, or when the page leaves it for any reason, such as Redo, removing the reports, a change in another tab, a reload or closing the tab. If the group has just split or merged, the note goes where its reports went. Adding it is a step like any other, so it ends Redo. It's lost if the browser crashes or discards the tab first.
 - **While the note field holds more than blanks, Undo takes back the typing alone,** even if there's nothing else to undo. The field empties, its group stays open, and nothing that's saved changes. Redo brings the words back as a note on that group, and what could be redone before is forgotten. Inside the field, the keys for Undo and Redo are still the browser's own.
 - **Whatever one Undo takes away, Redo straight after it brings back,** unless the history has ended in between.

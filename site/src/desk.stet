@@ -37,6 +37,9 @@ var history = undo.History<Step>.new()
 // The group that the person has opened. While it's none or has gone, the queue picks one.
 var opened: Signature? = none
 
+// This also counts the times that the open group was opened again.
+pub var times_opened = 0
+
 // A sentence about the latest change.
 pub var news = ""
 
@@ -112,6 +115,7 @@ fn forget_steps() {
 pub fn open(signature: [Text]) {
   if @current?.signature != signature.list() { file_draft() }
   @opened = signature.list()
+  @times_opened += 1
 }
 
 pub fn return_to_queue() {

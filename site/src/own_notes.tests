@@ -83,6 +83,36 @@ test "when it splits again, each note is marked, downloaded and listed with its 
     """
 }
 
+test "the other parts fold those notes away, and can still show where each was written" {
+  tab = open_split_again()
+  if each(false, true) { tab.reload() }
+  tab.click("Open feed")
+  expect shown_notes(tab).is_empty() and fold_label(tab) == "2 notes from other groups"
+  tab.click("2 notes from other groups")
+  expect shown_notes(tab) == ["Server side", "Fixed in 4.11"]
+  expect tab.texts(css(".origin .group-name")) == ["chat", "photo"]
+  tab.click("Open photo")
+  expect shown_notes(tab) == ["Fixed in 4.11"] and fold_label(tab) == "1 note from other groups"
+}
+
+test "the fold works by keyboard, and is closed however a group is opened" {
+  tab = open_split_again()
+  tab.press_in(css(".fold"), "enter")
+  expect shown_notes(tab) == ["Server side", "Fixed in 4.11"]
+  expect tab.attribute(css(".fold"), "aria-expanded") == "true"
+  tab.press("space")
+  expect shown_notes(tab) == ["Server side"]
+  tab.press("space")
+  tab.click("Open chat")
+  expect shown_notes(tab) == ["Server side"]
+  tab.press_in(css(".fold"), "enter")
+  tab.press("j")
+  expect shown_notes(tab).is_empty() and fold_label(tab) == "2 notes from other groups"
+  tab.press_in(css(".fold"), "enter")
+  tab.press("1")
+  expect shown_notes(tab) == ["Server side"]
+}
+
 test "each successor owns a split group's note, even one that's loaded later" {
   tab = open_with(three_callers())
   add_note(tab, "free", "Heap damage")

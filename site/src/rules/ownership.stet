@@ -45,3 +45,12 @@ fn owners_of(note: Note, groups: [Group]) -> Set<Signature> {
 pub fn own_notes(placed: [PlacedNote], signature: Signature) -> List<Note> {
   placed.filter(it => it.owners.has(signature)).map(it => it.note)
 }
+
+// Returns the rest of the notes that reach a group, so that each can still be read there.
+pub fn other_notes(work: Triage, signature: Signature, own: [Note]) -> List<Note> {
+  claim every note in work.notes {
+    result.has(note) == (note.homes.has(signature) and not own.has(note))
+  }
+
+  work.notes_on(signature).filter(note => not own.has(note))
+}

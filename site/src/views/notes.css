@@ -10,7 +10,7 @@
 
 h3 { font-family: inherit; font-size: .875rem; }
 
-ul {
+ul, .cards {
   display: grid;
   align-content: start;
   gap: .5rem;
@@ -21,7 +21,20 @@ ul {
   outline: none;
 }
 
-.group-notes ul { max-height: 24dvh; }
+.cards { max-height: 24dvh; }
+.cards ul { min-height: auto; overflow: visible; }
+
+.fold {
+  display: flex;
+  align-items: center;
+  justify-self: start;
+  gap: .25rem;
+  padding: .125rem .25rem;
+  font-size: .8125rem;
+  color: var(--muted-foreground);
+  outline-offset: -2px;
+}
+
 form { display: flex; flex-direction: row; align-items: end; gap: .5rem; max-width: none; }
 textarea { flex: 1; min-width: 0; min-height: 0; max-height: 8rem; resize: none; }
 
@@ -34,6 +47,7 @@ textarea { flex: 1; min-width: 0; min-height: 0; max-height: 8rem; resize: none;
   border-radius: .375rem;
 }
 
+.others .note { background: none; border: 1px dashed var(--input); }
 .text { align-self: center; white-space: pre-wrap; overflow-wrap: anywhere; }
 small { grid-column: 1 / -1; color: var(--muted-foreground); }
 

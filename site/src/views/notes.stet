@@ -2,25 +2,26 @@
 import icons { Icon }
 import widgets/relative_time { RelativeTime }
 import ../desk
+import ../library
+import ../rules/ownership { other_notes, own_notes }
 import ../rules/triage { Note }
 import ../rules/verdicts { Signature, title_of }
 import ./labels { GroupName }
 
-pub view GroupNotes(signature: [Text]) {
-  live notes = desk.work.notes_on(signature).reversed()
+pub view GroupNotes(signature: Signature) {
+  live own = own_notes(desk.placed_notes, signature)
+  live others = other_notes(desk.work, signature, @own)
 
   <section class="group-notes" aria-label="Notes on this group">
     <h3>"Notes on " <GroupName signature={signature}/></h3>
-    if not @notes.is_empty() {
-      <ul tabindex="-1">
-        for note in @notes key note.id {
-          <NoteCard note={note}>
-            if note.written_on != signature {
-              "Inherited from " <GroupName signature={note.written_on}/> " · "
-            }
-          </NoteCard>
+    if not @own.is_empty() or not @others.is_empty() {
+      <div class="cards" tabindex="-1">
+        if not @own.is_empty() { <OwnNotes notes={@own} signature={signature}/> }
+        if not @others.is_empty() {
+          // The key folds them away whenever a group is opened.
+          <OtherNotes notes={@others} key={(library.source, signature, desk.times_opened)}/>
         }
-      </ul>
+      </div>
     }
     <form on.submit={desk.file_draft()}>
       <textarea
@@ -35,6 +36,36 @@ pub view GroupNotes(signature: [Text]) {
       <button disabled={desk.draft_text.is_blank()}>"Add note"</button>
     </form>
   </section>
+}
+
+view OwnNotes(notes: [Note], signature: Signature) {
+  <ul>
+    for note in notes.reversed() key note.id {
+      <NoteCard note={note}>
+        if note.written_on != signature {
+          "Inherited from " <GroupName signature={note.written_on}/> " · "
+        }
+      </NoteCard>
+    }
+  </ul>
+}
+
+view OtherNotes(notes: [Note]) {
+  var is_open = false
+
+  <button class="link fold" aria-expanded={@is_open} on.click={@is_open = not @is_open}>
+    <Icon name={if @is_open { icons.chevron_down } else { icons.chevron_right }}/>
+    "{notes.size.with_noun("note", "notes")} from other groups"
+  </button>
+  if @is_open {
+    <ul class="others">
+      for note in notes.reversed() key note.id {
+        <NoteCard note={note}>
+          "Written on " <GroupName signature={note.written_on}/> " · "
+        </NoteCard>
+      }
+    </ul>
+  }
 }
 
 pub view AllNotes() {
