@@ -1,17 +1,20 @@
 // Of the groups that a note reaches, says which it's about.
 import ./groups { Group }
 import ./triage { Note, Triage }
-import ./verdicts { Signature, signature_of }
+import ./verdicts { Signature, Verdicts, examined, signature_of }
 
 // `owners` has the groups whose own note it is, in the order of the bug list.
 pub data PlacedNote { note: Note, owners: Set<Signature> }
 
 spec fn is_own(note: Note, group: Group) -> Bool {
-  has_its_report = any report in group.reports {
+  note.homes.has(group.signature)
+    and (group.signature == note.written_on or has_report_of(note, group))
+}
+
+spec fn has_report_of(note: Note, group: Group) -> Bool {
+  any report in group.reports {
     signature_of(report.stack, note.written_under) == note.written_on
   }
-
-  note.homes.has(group.signature) and (group.signature == note.written_on or has_its_report)
 }
 
 pub fn place_notes(notes: [Note], groups: [Group]) -> List<PlacedNote> {
@@ -20,7 +23,9 @@ pub fn place_notes(notes: [Note], groups: [Group]) -> List<PlacedNote> {
     identical(result[at].note, note) and are_owners(result[at].owners, note, groups)
   }
 
-  notes.map(note => PlacedNote { note, owners: owners_of(note, groups) })
+  passed = passed_by_any(notes)
+  sketches = groups.map(it => sketch_of(it, passed))
+  notes.map(note => PlacedNote { note, owners: owners_of(note, sketches) })
 }
 
 spec fn are_owners(owners: Set<Signature>, note: Note, groups: [Group]) -> Bool {
@@ -29,14 +34,68 @@ spec fn are_owners(owners: Set<Signature>, note: Note, groups: [Group]) -> Bool 
   }
 }
 
-fn owners_of(note: Note, groups: [Group]) -> Set<Signature> {
-  claim are_owners(result, note, groups)
+// Trying every note on every report would make a verdict slow. But no note looks further down a
+// stack than the functions that some note's verdicts pass, and those tops are mostly alike.
+type Sketch { signature: Signature, tops: List<List<Text>> }
 
+fn sketch_of(group: Group, passed: Verdicts) -> Sketch {
+  claim result.signature == group.signature
+  claim every note: Note {
+    if passes_all(passed, note.written_under) {
+      result.tops.any(top => belongs_to(top, note)) == has_report_of(note, group)
+    }
+  }
+
+  tops = Set.of(group.reports.map(it => top_of(it.stack, passed))).into_list()
+  Sketch { signature: group.signature, tops }
+}
+
+// Makes a bystander of every function that had a verdict when any of the notes was written.
+fn passed_by_any(notes: [Note]) -> Verdicts {
+  claim every note in notes { passes_all(result, note.written_under) }
+
+  var passed = Verdicts()
+  for note in notes {
+    for function in note.written_under.keys() { passed[function] = :bystander }
+  }
+
+  passed
+}
+
+spec fn passes_all(passed: Verdicts, verdicts: Verdicts) -> Bool {
+  every function: Text {
+    if verdicts.has(function) { passed.get(function) == :bystander }
+  }
+}
+
+fn top_of(stack: [Text], passed: Verdicts) -> List<Text> {
+  claim every verdicts: Verdicts {
+    if passes_all(passed, verdicts) {
+      signature_of(result, verdicts) == signature_of(stack, verdicts)
+    }
+  }
+
+  top = examined(stack, passed).list()
+  prove every verdicts: Verdicts {
+    if passes_all(passed, verdicts) { examined(top, verdicts) == examined(stack, verdicts) }
+  }
+
+  top
+}
+
+fn belongs_to(stack: [Text], note: Note) -> Bool {
+  claim result == (signature_of(stack, note.written_under) == note.written_on)
+
+  // The first test is much the quicker, and rules out most stacks.
+  note.written_on.all(function => stack.has(function))
+    and signature_of(stack, note.written_under) == note.written_on
+}
+
+fn owners_of(note: Note, sketches: [Sketch]) -> Set<Signature> {
   homes = Set.of(note.homes)
-  owners = groups.filter(group => {
-    homes.has(group.signature)
-      and (group.signature == note.written_on
-        or group.reports.any(it => signature_of(it.stack, note.written_under) == note.written_on))
+  owners = sketches.filter(it => {
+    homes.has(it.signature)
+      and (it.signature == note.written_on or it.tops.any(top => belongs_to(top, note)))
   })
 
   Set.of(owners.map(it => it.signature))
@@ -49,8 +108,10 @@ pub fn own_notes(placed: [PlacedNote], signature: Signature) -> List<Note> {
 // Returns the rest of the notes that reach a group, so that each can still be read there.
 pub fn other_notes(work: Triage, signature: Signature, own: [Note]) -> List<Note> {
   claim every note in work.notes {
-    result.has(note) == (note.homes.has(signature) and not own.has(note))
+    if note.homes.has(signature) { own.has(note) or result.has(note) }
   }
+
+  claim every note in result { note.homes.has(signature) and not own.has(note) }
 
   work.notes_on(signature).filter(note => not own.has(note))
 }
