@@ -13,6 +13,22 @@ pub fn installations_by_release(reports: [Report], all: [Report]) -> List<(Relea
 
 // Counts the reports that name each error, commonest first.
 pub fn common_errors(reports: [Report]) -> List<(Text, Int)> {
+  claim every report in reports {
+    report.error.is_blank() or any row in result { row.0 == report.error }
+  }
+
+  claim every row in result {
+    not row.0.is_blank() and row.1 > 0 and row.1 == reports.count(it => it.error == row.0)
+  }
+
+  // No two rows tie, so the order of the reports can't affect theirs.
+  claim every below in 0..result.size {
+    every above in 0..below {
+      result[above].1 > result[below].1
+        or (result[above].1 == result[below].1 and result[above].0 < result[below].0)
+    }
+  }
+
   tally(reports.map(it => it.error).filter(error => not error.is_blank()))
 }
 

@@ -1,3 +1,4 @@
+import random
 import test_tabs { BrowserTab, css, role }
 import ../fixture { open_with }
 import ../rules/helpers { crash }
@@ -49,4 +50,28 @@ test "a long error is shown in full, even on a phone" {
   expect error_rows(tab) == ["{error} 1"] and tab.bounding_box(css(".message")).height > 100.0
   expect not tab.overflows_horizontally(css("html"))
     and not tab.overflows_horizontally(css(".errors"))
+}
+
+test "however many errors there are, every report is counted in a row that can be reached" {
+  (kinds, names) = (each(1, 25, 70), List.filled_by(70, at => "error {at.zero_pad(2)}"))
+  var rng = random.new(1), errors: List<Text> = ["", " "], expected = List<Text>()
+  counts = List.filled_by(kinds, _ => 1 + rng.below(3))
+  for count in [3, 2, 1] {
+    for at in 0..kinds {
+      if counts[at] != count { continue }
+      errors.append(List.filled(count, names[at]))
+      expected.push("{names[at]} {count}")
+    }
+  }
+
+  rng.shuffle(edit errors)
+  tab = open_with(failing_with(errors))
+  tab.click(role(:tab, "Errors"))
+  var rows = error_rows(tab)
+  while tab.is_visible("Next page") and tab.is_enabled("Next page") {
+    tab.click("Next page")
+    rows.append(error_rows(tab))
+  }
+
+  expect rows == expected + ["No error given 2"]
 }
