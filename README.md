@@ -64,6 +64,7 @@ All else that the page draws and does is only tested. That includes giving those
 - **A half-typed note is added to its own group** when you give a verdict, when the group splits, or when the page leaves it for any reason, such as Redo, removing the reports, a change in another tab, a reload or closing the tab. If the group has just split or merged, the note goes where its reports went. Adding it is a step like any other, so it ends Redo. It's lost if the browser crashes or discards the tab first.
 - **While the note field holds more than blanks, Undo takes back the typing alone,** even if there's nothing else to undo. The field empties, its group stays open, and nothing that's saved changes. Redo brings the words back as a note on that group, and what could be redone before is forgotten. Inside the field, the keys for Undo and Redo are still the browser's own.
 - **Whatever one Undo takes away, Redo straight after it brings back,** unless the history has ended in between.
+- **The Errors tab lists each of a group's errors in full,** 25 to a page. The commonest come first, and ties go by Unicode code points. Reports with a missing or blank error share the last row, which gets no badge and doesn't count toward "2 more".
 - **Loading is all or nothing,** and a bad line is named. A report is skipped as a repeat only if its id, installation, release, error and stack all match. Other fields are ignored.
 - **Undo's history ends** at a reload, when the reports change, or when another tab saves.
 - **Removing your reports keeps your verdicts and notes.** Once you've loaded others, a note that none of them belongs with is found under Notes. A note that was saved before notes kept their verdicts can only tell its later reports by the function that failed, so it may miss some, or reach too many.

@@ -11,7 +11,7 @@ pub fn installations_by_release(reports: [Report], all: [Report]) -> List<(Relea
   })
 }
 
-// Counts the reports that name each error, commonest first.
+// Counts the reports that name each error, commonest first and then by text.
 pub fn common_errors(reports: [Report]) -> List<(Text, Int)> {
   claim every report in reports {
     report.error.is_blank() or any row in result { row.0 == report.error }
@@ -29,16 +29,24 @@ pub fn common_errors(reports: [Report]) -> List<(Text, Int)> {
     }
   }
 
-  tally(reports.map(it => it.error).filter(error => not error.is_blank()))
+  var counts = Map<Text, Int>()
+  for done, report in reports {
+    invariant every error: Text {
+      seen = reports[..done].count(it => it.error == error)
+      counts.get(error) == if error.is_blank() or seen == 0 { none } else { some(seen) }
+    }
+
+    if not report.error.is_blank() { counts.increment(report.error) }
+  }
+
+  var rows = counts.into_list()
+  rows.sort_with((a, b) => if a.1 != b.1 { a.1 > b.1 } else { a.0 < b.0 })
+  rows
 }
 
 // Counts the reports that have each stack, commonest first.
 pub fn common_stacks(reports: [Report]) -> List<(List<Text>, Int)> {
-  tally(reports.map(it => it.stack))
-}
-
-fn tally<T: Key + Copy>(items: [T]) -> List<(T, Int)> {
-  var counts = Map<T, Int>()
-  for item in items { counts.increment(item) }
+  var counts = Map<List<Text>, Int>()
+  for report in reports { counts.increment(report.stack) }
   counts.into_list().sorted_by(((_, count)) => -count)
 }

@@ -16,6 +16,7 @@ h2 { font-size: 1.75rem; font-weight: 500; line-height: 1.25; }
 dt { color: var(--muted-foreground); }
 dd { margin: 0; font-size: 1.5rem; font-weight: 600; font-variant-numeric: tabular-nums; }
 .error { display: block; max-width: 14rem; overflow: hidden; text-overflow: ellipsis; }
+.more { text-decoration: underline; }
 
 @media (width < 40rem) {
   .case > header { grid-template-columns: minmax(0, 1fr); }

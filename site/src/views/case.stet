@@ -5,13 +5,15 @@ import ../rules/callers { clue_from, trunk_of }
 import ../rules/forecast { count_others_affected }
 import ../rules/groups { Group }
 import ../rules/verdicts { status_label }
-import ./evidence { Evidence }
+import ./evidence { Evidence, Exhibit }
 import ./labels { Breakable, GroupName, StatusMark }
 import ./verdict_bar { VerdictBar }
 
 const most_errors = 2
 
 pub view Case(group: Group) {
+  var exhibit = Exhibit.tree
+
   // The next question has to be seen, wherever the page was scrolled to.
   task show_question {
     restart on group.signature
@@ -21,7 +23,7 @@ pub view Case(group: Group) {
 
   <article class="case">
     <header id="question">
-      <Place group={group}/>
+      <Place group={group} on.show_errors={@exhibit = :errors}/>
       <Question group={group}/>
       <dl class="figures">
         <div><dt>"Installations"</dt><dd>{group.installations.with_commas()}</dd></div>
@@ -29,13 +31,13 @@ pub view Case(group: Group) {
         <div><dt>"First seen"</dt><dd>{group.first_seen.name()}</dd></div>
       </dl>
     </header>
-    <Evidence group={group}/>
+    <Evidence group={group} exhibit={edit @exhibit}/>
     if group.signature.last() is some(function) { <VerdictBar group={group} function={function}/> }
   </article>
 }
 
 // Says how the page came to this group.
-view Place(group: Group) {
+view Place(group: Group, on.show_errors) {
   <p class="place">
     <StatusMark status={group.status}/>
     if desk.position == desk.next_in_queue {
@@ -44,7 +46,7 @@ view Place(group: Group) {
       <span>{status_label(group.status)}</span>
       <button class="link" on.click={desk.return_to_queue()}>"Back to the queue"</button>
     }
-    <Errors group={group}/>
+    <Errors group={group} on.more={on.show_errors()}/>
   </p>
 }
 
@@ -92,7 +94,7 @@ view Suspect(function: Str) {
 }
 
 // Unlike errors are a sign of unlike bugs.
-view Errors(group: Group) {
+view Errors(group: Group, on.more) {
   live errors = common_errors(group.reports)
 
   for (error, count) in @errors.first_items(most_errors) key error {
@@ -100,6 +102,8 @@ view Errors(group: Group) {
     <span class="badge error" tabindex="0" data-tip={tip}>{error}</span>
   }
   if @errors.size > most_errors {
-    <span class="badge error">"{@errors.size - most_errors} more"</span>
+    <button class="plain" on.click={on.more()}>
+      <span class="badge error more">"{@errors.size - most_errors} more"</span>
+    </button>
   }
 }

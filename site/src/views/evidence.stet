@@ -6,16 +6,17 @@ import ../rules/groups { Group }
 import ./breakdowns { ReleaseChart, Stacks }
 import ./caller_outline { CallerOutline }
 import ./caller_tree { CallerTree }
+import ./error_list { ErrorList }
 
-table Exhibit | label: Str {
-  tree        | "Called by"
-  outline     | "Outline"
-  stacks      | "Stacks"
-  releases    | "Releases"
+pub table Exhibit | label: Str {
+  tree            | "Called by"
+  outline         | "Outline"
+  stacks          | "Stacks"
+  releases        | "Releases"
+  errors          | "Errors"
 }
 
-pub view Evidence(group: Group) {
-  var exhibit = Exhibit.tree
+pub view Evidence(group: Group, edit exhibit: Exhibit) {
   var shows_bystanders = false
   live trunk = trunk_of(group, desk.verdicts, @shows_bystanders)
 
@@ -42,6 +43,7 @@ pub view Evidence(group: Group) {
         :outline => <CallerOutline trunk={@trunk}/>
         :stacks => <Stacks reports={group.reports}/>
         :releases => <ReleaseChart reports={group.reports}/>
+        :errors => <ErrorList reports={group.reports}/>
       }
     </tabs.Panel>
   </section>
