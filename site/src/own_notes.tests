@@ -113,6 +113,13 @@ test "the fold works by keyboard, and is closed however a group is opened" {
   expect shown_notes(tab) == ["Server side"]
 }
 
+test "unfolded notes come into sight, even below a full box of the group's own" {
+  tab = open_split_again()
+  for number in 0..5 { add_note(tab, "chat", "note {number}") }
+  tab.click("1 note from other groups")
+  expect tab.bounding_box(css(".others .text")).overlaps(tab.bounding_box(css(".cards")))
+}
+
 test "each successor owns a split group's note, even one that's loaded later" {
   tab = open_with(three_callers())
   add_note(tab, "free", "Heap damage")

@@ -22,6 +22,10 @@ ul, .cards {
 }
 
 .cards { max-height: 24dvh; }
+
+/* Without more room, the notes that were unfolded could all be out of sight. */
+.cards:has(.others) { max-height: 44dvh; }
+
 .cards ul { min-height: auto; overflow: visible; }
 
 .fold {
