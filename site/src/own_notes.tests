@@ -154,6 +154,14 @@ test "a note that's no group's own is still listed" {
   expect downloaded_notes(tab) == ["Note: Server side"]
 }
 
+test "a note that was saved without its verdicts, and had spread, is its signature's own" {
+  tab = open_with(three_callers())
+  note = `{"id":"1","text":"Fixed","written_at":"2027-01-01T00:00:00Z","written_on":["photo"],"homes":[["feed"],["chat"],["photo"]]}`
+  tab.store(:local, "triage", `{"own":{"verdicts":{"free":"bystander"},"notes":[` + note + "]}}")
+  tab.reload()
+  expect noted_bugs(tab) == ["photo"] and fold_label(tab) == "1 note from other groups"
+}
+
 test "a note's later lines have the same indent, wherever it's from" {
   tab = open_with(three_callers()[..1])
   add_note(tab, "free", "Heap damage\nAsk Priya")
