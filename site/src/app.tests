@@ -26,7 +26,10 @@ test "no tooltip is for the mouse alone" {
   tab = open_tab("/")
   tab.press("2")
   tab.click(
-    css("[role=tab]", showing: each("Called by", "Outline", "Stacks", "Releases", "Errors", "Verdicts"))
+    css(
+      "[role=tab]",
+      showing: each("Called by", "Outline", "Stacks", "Releases", "Errors", "Verdicts"),
+    )
   )
   expect tab.count(css("[data-tip]")) > 0
   expect tab.texts(css("[data-tip]:not(button):not([tabindex='0'])")).is_empty()

@@ -25,6 +25,13 @@ pub fn place_notes(notes: [Note], groups: [Group]) -> List<PlacedNote> {
 
   passed = passed_by_any(notes)
   sketches = groups.map(it => sketch_of(it, passed))
+  prove every note in notes {
+    every at, it in groups {
+      sketches[at].signature == it.signature
+        and sketches[at].tops.any(top => belongs_to(top, note)) == has_report_of(note, it)
+    }
+  }
+
   notes.map(note => PlacedNote { note, owners: owners_of(note, sketches) })
 }
 
@@ -92,6 +99,14 @@ fn belongs_to(stack: [Text], note: Note) -> Bool {
 }
 
 fn owners_of(note: Note, sketches: [Sketch]) -> Set<Signature> {
+  claim every signature: Signature {
+    result.has(signature) == any it in sketches {
+      it.signature == signature
+        and note.homes.has(signature)
+        and (signature == note.written_on or it.tops.any(top => belongs_to(top, note)))
+    }
+  }
+
   homes = Set.of(note.homes)
   owners = sketches.filter(it => {
     homes.has(it.signature)
@@ -103,6 +118,23 @@ fn owners_of(note: Note, sketches: [Sketch]) -> Set<Signature> {
 
 pub fn own_notes(placed: [PlacedNote], signature: Signature) -> List<Note> {
   placed.filter(it => it.owners.has(signature)).map(it => it.note)
+}
+
+// A bug gets every note that's about it, and never one that isn't.
+pub proof fn each_group_gets_just_its_own(notes: [Note], groups: [Group], at: Int) {
+  require 0 <= at < groups.size and groups.all_distinct(it => it.signature)
+
+  spec placed = place_notes(notes, groups)
+  spec own = own_notes(placed, groups[at].signature)
+  claim every note in notes {
+    if is_own(note, groups[at]) { own.has(note) }
+  }
+
+  claim every note in own { notes.has(note) and is_own(note, groups[at]) }
+
+  prove every number, note in notes {
+    placed[number].owners.has(groups[at].signature) == is_own(note, groups[at])
+  }
 }
 
 // Returns the rest of the notes that reach a group, so that each can still be read there.

@@ -19,7 +19,10 @@ pub view GroupNotes(signature: Signature) {
         if not @own.is_empty() { <OwnNotes notes={@own} signature={signature}/> }
         if not @others.is_empty() {
           // The key folds them away whenever a group is opened.
-          <OtherNotes notes={@others} key={(library.source, title_of(signature), desk.times_opened)}/>
+          <OtherNotes
+            notes={@others}
+            key={(library.source, title_of(signature), desk.times_opened)}
+          />
         }
       </div>
     }
