@@ -9,10 +9,6 @@ It runs in the browser, with no server. It's written in Stet, whose pages are ex
     stet test           # runs the tests, many of them in Chromium
     stet release        # writes the site to site/dist
 
-## Questions for the owner
-
-- **Should verdicts and notes be kept more safely?** They can't be exported and read back in. If two tabs save within a few milliseconds, one change is lost, and a browser that's killed can lose its last minute. Other storage would mend the last two, but saved work would have to be moved to it.
-
 ## Using it
 
 It opens on 5,084 made-up reports from a social app, with 17 bugs planted in them. When the queue is empty, it tells you how many you isolated.
@@ -29,7 +25,16 @@ To triage your own crashes, choose **Your reports** and drop in files with one r
 
     {"id": "r1", "installation": "phone-7", "release": "4.10", "error": "SIGABRT", "stack": ["abort", "Feed.load", "main"]}
 
-Reports, verdicts and notes are kept in the browser, and the sample's are apart from yours. With 20,000 reports of 26 functions each, loading took about 1.5 seconds and a verdict about 0.15.
+With 20,000 reports of 26 functions each, loading took about 1.5 seconds. With 100 notes as well, a verdict took 0.2 to 0.4 seconds. It took about 0.5 when every note had reached 2,000 groups, and 0.5 to 0.9 when it merged all the reports into one group.
+
+## The storage's limits
+
+Reports, verdicts and notes are kept in this browser alone, and the sample's are apart from yours.
+
+- Verdicts and notes can't be exported and read back in, so clearing the browser's data for the site loses them.
+- If two tabs save within a few milliseconds, one change can be lost.
+- A browser that's killed can lose its last minute of saves.
+- Verdicts and notes have about 5 MB, and a note takes more of it for each group that it reaches. If a save fails, the page says so.
 
 ## The rules, and what's proved
 
@@ -44,15 +49,17 @@ These are proved of the functions in site/src/rules, for every call that returns
 - **The queue picks the highest ranked group that's in doubt.** It never asks about a function that has a verdict, and is empty only when no report is waiting for one.
 - **Notes on a split group reach all its successors.** At each verdict, wherever a loaded report goes, the notes of the group that it was in go too. A note whose group has no loaded reports waits there. A verdict never loses or rewords a note, or leaves it on any other group. A note that's added after its group has split reaches the same successors.
 - **A note also reaches reports that are loaded later,** if they'd have been in the group that it was written on, however that group has split since. Loading takes it to no other group, so a note that a group only inherited doesn't reach that group's later successors.
-- **A group shows each of its notes once,** and no others.
+- **A group's own notes are just those that the rule below gives it.** The marks, the download and "Now on" all come from that one answer, though drawing them and writing the download are only tested.
+- **Each note that reaches a group is among its own or among those to fold away,** and never both. No other note is in either. That neither list repeats a note is only tested.
+- **Each error that isn't blank is listed once, with its number of reports,** commonest first and then by text. The row for reports with no error is only tested.
 - **No two functions in the tree get the same short name.** A narrow box can still cut off the part that differs, and the Outline has the whole names.
 - **Of the reports in a file, each that's new is taken once,** and no others are. Reading the file is only tested.
 
 One rule is proved of every handler on the page, by Stet's experimental model of a page: **the functions that remove your reports, and that clear your verdicts and notes, are only called after a yes** in a dialog.
 
-All else that the page draws and does is only tested. That includes giving those functions the right reports, verdicts and group, calling them when reports are loaded, and which group a half-typed note goes to. It also includes the tree and its figures, the forecasts, the bar, the chart, the sample's score, files, saving, Undo, the keys, and two tabs at once. The page tests read figures back and compare them with answers that were worked out by hand. One makes random moves in two tabs, and checks after each where a half-typed note is. Another loads, removes and judges at random, and looks for a note on all of its reports.
+All else that the page draws and does is only tested. That includes giving those functions the right reports, verdicts and group, calling them when reports are loaded, and which group a half-typed note goes to. It also includes the tree and its figures, the forecasts, the bar, the chart, the sample's score, files, saving, Undo, the fold, the keys, and two tabs at once. The page tests read figures back and compare them with answers that were worked out by hand. One makes random moves in two tabs, and checks after each where a half-typed note is. Another loads, removes and judges at random, and looks for a note on all of its reports. A third tries Undo and Redo after every move, and a fourth compares the marks, the download and "Now on" with a plain model as groups split and merge.
 
-## Choices that the brief left open
+## The other rules
 
 - **"Largest" means the most installations,** so a crash loop on a few phones doesn't jump the queue. Ribbons and the bar at the top are sized by reports, since those add up.
 - **A verdict is about a function,** and applies in every group.
@@ -67,7 +74,7 @@ All else that the page draws and does is only tested. That includes giving those
 - **The Errors tab lists each of a group's errors in full,** 25 to a page. The commonest come first, and ties go by Unicode code points. Reports with a missing or blank error share the last row, which gets no badge and doesn't count toward "2 more".
 - **Loading is all or nothing,** and a bad line is named. A report is skipped as a repeat only if its id, installation, release, error and stack all match. Other fields are ignored.
 - **Undo's history ends** at a reload, when the reports change, or when another tab saves.
-- **Removing your reports keeps your verdicts and notes.** Once you've loaded others, a note that none of them belongs with is found under Notes. A note that was saved before notes kept their verdicts can only tell its later reports by the function that failed, so it may miss some, or reach too many.
+- **Removing your reports keeps your verdicts and notes.** Once you've loaded others, a note that none of them belongs with is found under Notes. A note that was saved before notes kept their verdicts can only tell its later reports by the function that failed, so it may miss some, or reach too many. It tells whose own it is in the same way, and by its signature.
 
 ## The code
 
