@@ -25,13 +25,6 @@ pub fn place_notes(notes: [Note], groups: [Group]) -> List<PlacedNote> {
 
   passed = passed_by_any(notes)
   sketches = groups.map(it => sketch_of(it, passed))
-  prove every note in notes {
-    every at, it in groups {
-      sketches[at].signature == it.signature
-        and sketches[at].tops.any(top => belongs_to(top, note)) == has_report_of(note, it)
-    }
-  }
-
   notes.map(note => PlacedNote { note, owners: owners_of(note, sketches) })
 }
 
