@@ -25,7 +25,7 @@ To triage your own crashes, choose **Your reports** and drop in files with one r
 
     {"id": "r1", "installation": "phone-7", "release": "4.10", "error": "SIGABRT", "stack": ["abort", "Feed.load", "main"]}
 
-With 20,000 reports of 26 functions each, loading took about 1.5 seconds. With 100 notes as well, a verdict took 0.2 to 0.4 seconds. It took about 0.5 when every note had reached 2,000 groups, and 0.5 to 0.9 when it merged all the reports into one group.
+With 20,000 reports of 26 functions each, loading took about 1.5 seconds. With 100 notes as well, a verdict took 0.2 to 0.5 seconds, the most when every note had reached 2,000 groups. One that merged all the reports into a single group took up to 0.9.
 
 ## The storage's limits
 

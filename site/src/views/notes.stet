@@ -78,7 +78,9 @@ pub view AllNotes() {
     </p>
   }
   <ul class="all-notes" tabindex="-1">
-    for it in desk.placed_notes.reversed() key it.note.id {
+    // A note may list hundreds of groups, so drawing those that are out of sight would slow a
+    // verdict.
+    for it in desk.placed_notes.reversed() key it.note.id row_height 100 {
       <NoteCard note={it.note} owners={it.owners}>
         "Written on " <GroupName signature={it.note.written_on}/> " · "
       </NoteCard>

@@ -99,6 +99,6 @@ test "a double click doesn't also delete the note that moves under the pointer" 
   tab.type("New note", "Ask Priya")
   tab.press("enter")
   tab.click(role(:tab, "Notes 2"))
-  tab.double_click(css(".all-notes .note:first-child > button"))
+  tab.double_click(css(".all-notes [aria-label='Delete the note “Ask Priya”']"))
   expect shown_notes(tab) == ["Only on tablets"]
 }
