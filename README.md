@@ -62,7 +62,11 @@ All else that the page draws and does is only tested. That includes giving those
 ## The other rules
 
 - **"Largest" means the most installations,** so a crash loop on a few phones doesn't jump the queue. Ribbons and the bar at the top are sized by reports, since those add up.
-- **A verdict is about a function,** and applies in every group.
+- **A verdict is about a function or a family,** and applies in every group.
+- **A family is every function whose name begins with a text,** exactly as it was typed, including those that are loaded later. Its verdict acts as if each had been given it, so its culprits stay separate bugs.
+- **A function goes by its own verdict, or else by the longest judged family that it matches.** Giving it the verdict that it gets from a family makes that its own, and withdrawing one lets the next in line apply.
+- **A family's verdict is one verdict,** wherever they're counted, and one step for Undo. It's saved and cleared with the others, and moves notes as they do. A note remembers the families as they stood when it was written.
+- **The dialog for a family changes nothing until a verdict is chosen,** and a half-typed note stays in its field till then. While its field is blank, it lists no functions and offers no verdict.
 - **Stacks that are all bystanders share one group,** which is ranked like any other.
 - **A recursive function counts once,** so the depth of a recursion doesn't split a bug.
 - **A note errs toward being seen.** If its group merges with another and then splits, it reaches every part. So the order of the verdicts can affect where notes can be read, though never the groups. Undo puts them back exactly.
