@@ -46,7 +46,7 @@ pub var news = ""
 var draft: Draft? = none
 
 pub live work: Triage = @store.value.work_on(library.source)
-pub live verdicts = @work.verdicts
+pub live verdicts = @work.verdicts()
 pub live installations = count_installations(library.reports)
 pub live bugs = group(library.reports, @verdicts)
 pub live placed_notes = place_notes(@work.notes, @bugs)
@@ -130,11 +130,11 @@ pub fn switch_to(source: Source) {
 
 // Gives a function its verdict, or withdraws the verdict if that's none.
 pub fn judge(function: Str, verdict: Verdict?) {
-  if @verdicts.get(function) == verdict { return }
+  if @verdicts.given_to(:function(function)) == verdict { return }
 
   file_draft()
   (reports, before) = (library.reports, copy @verdicts)
-  change(work => work.judge(reports, function, verdict))
+  change(work => work.judge(reports, :function(function), verdict))
   moved = reports.count(it => signature_of(it.stack, before) != signature_of(it.stack, @verdicts))
   @news = "{function} {ruling_on(verdict)}."
   if moved > 0 {

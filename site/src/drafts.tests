@@ -161,7 +161,7 @@ test "after any move, the words are still in their group's field, or are a note 
       tab.type("New note", words)
     }
 
-    before = stored_work(tab).verdicts
+    before = stored_work(tab).verdicts()
     reports = all.filter(it => title_of(signature_of(it.stack, before)) == title)
     make_move(tab, other, edit rng)
     if words.is_empty() { continue }
@@ -170,13 +170,13 @@ test "after any move, the words are still in their group's field, or are a note 
     notes = work.notes.filter(it => it.text == words)
     if open_title(tab) is not none and tab.value("New note") != "" {
       expect tab.value("New note") == words and open_title(tab) == title and notes.is_empty()
-      expect reports.all(it => title_of(signature_of(it.stack, work.verdicts)) == title)
+      expect reports.all(it => title_of(signature_of(it.stack, work.verdicts())) == title)
       continue
     }
 
     expect notes.size == 1 and title_of(notes[0].written_on) == title
     expect Set.of(notes[0].homes)
-      == Set.of(reports.map(it => signature_of(it.stack, work.verdicts)))
+      == Set.of(reports.map(it => signature_of(it.stack, work.verdicts())))
     (words, filed) = ("", filed + 1)
   }
 

@@ -14,7 +14,7 @@ test "after any loads, removals and verdicts, a note is with every report of its
   var rng = random.new(each(1, 2, 3, 4)), loaded = draw_reports(edit rng)
   (tab, other) = (open_with(loaded), open_tab("/"))
   press_shortcut(tab, "{1 + rng.below(3)}")
-  (title, earlier) = (open_title(tab), stored_work(tab).verdicts)
+  (title, earlier) = (open_title(tab), stored_work(tab).verdicts())
   tab.type("New note", "Ask Priya")
   tab.press("enter")
   for _ in 0..12 {
@@ -35,7 +35,7 @@ test "after any loads, removals and verdicts, a note is with every report of its
     }
 
     wait(10s)
-    (shown, verdicts) = (noted_bugs(tab), stored_work(tab).verdicts)
+    (shown, verdicts) = (noted_bugs(tab), stored_work(tab).verdicts())
     for report in loaded {
       if title_of(signature_of(report.stack, earlier)) == title {
         expect shown.has(title_of(signature_of(report.stack, verdicts)))

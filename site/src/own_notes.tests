@@ -169,7 +169,7 @@ test "a long list of notes is drawn as it's scrolled, down to the oldest" {
   tab.resize(each(1280, 390), 800)
   var work = Triage()
   for at in 0..100 {
-    work.add_note("{at}", ["free"], "note {at}", Clock.now(), [], Map())
+    work.add_note("{at}", ["free"], "note {at}", Clock.now(), [], Verdicts {})
   }
 
   tab.store(:local, "triage", `{"own":` + json.encode(work) + "}")
@@ -199,7 +199,7 @@ fn model_owns(bug: Group, note: Note, times: Map<Text, Verdicts>) -> Bool {
 // Returns whether any note has reached a group whose own it isn't.
 fn check_notes(tab: BrowserTab, loaded: [Report], times: Map<Text, Verdicts>) -> Bool {
   work = stored_work(tab)
-  bugs = group(loaded, work.verdicts)
+  bugs = group(loaded, work.verdicts())
   (marked, entries) = (noted_bugs(tab), download(tab).split_text("\n\n").map(it => Text(it)))
   for at, bug in bugs {
     own = work.notes.filter(note => model_owns(bug, note, times))
@@ -224,7 +224,7 @@ test "after any splits, merges and loads, a note is put on just the groups whose
   var times = Map<Text, Verdicts>(), times_strayed = 0
   tab = open_with(loaded)
   for number in 0..15 {
-    verdicts = stored_work(tab).verdicts
+    verdicts = stored_work(tab).verdicts()
     if number % 5 == 4 {
       if rng.chance(0.3) {
         remove_reports(tab)
@@ -234,7 +234,7 @@ test "after any splits, merges and loads, a note is put on just the groups whose
       loaded.append(draw_reports(edit rng))
       load_more(tab, loaded)
     } else if number % 5 == 2 {
-      withdraw(tab, verdicts.keys()[rng.below(verdicts.size)])
+      withdraw(tab, verdicts.functions.keys()[rng.below(verdicts.count())])
     } else {
       // A note only strays when a merged group splits, so this splits the one with the most
       // reports.
@@ -242,7 +242,7 @@ test "after any splits, merges and loads, a note is put on just the groups whose
       stack = largest.reports[rng.below(largest.reports.size)].stack
       tab.click("Open {title_of(largest.signature)}")
       press_shortcut(tab, "{2 + rng.below(2)}")
-      now = stored_work(tab).verdicts
+      now = stored_work(tab).verdicts()
       add_note(tab, title_of(signature_of(stack, now)), "note {number}")
       times["note {number}"] = now
     }

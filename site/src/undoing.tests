@@ -102,7 +102,7 @@ test "after any moves, and whatever is in the field, Redo brings back all that U
 
     press_shortcut(tab, "ctrl+shift+z")
     after = stored_work(tab)
-    expect open_title(tab) == title and after.verdicts == before.verdicts
+    expect open_title(tab) == title and after.verdicts() == before.verdicts()
     expect after.notes.starts_with(before.notes)
     added = after.notes[before.notes.size..]
     if typed.is_blank() {

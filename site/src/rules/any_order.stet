@@ -2,28 +2,28 @@
 // place, so the ranks are the same too, and so is the queue's next question.
 import ./groups { Group, belongs_above, group, is_whole, largest_doubtful }
 import ./report { Report }
-import ./verdicts { Verdict, Verdicts, same_signature, signature_of, with_verdict }
+import ./verdicts { Subject, Verdict, Verdicts, same_signature, signature_of, with_verdict }
 
-pub data Ruling { function: Text, verdict: Verdict }
+pub data Ruling { subject: Subject, verdict: Verdict }
 
 // Gives the verdicts one after another, as an engineer would.
 pub fn give_in_turn(rulings: [Ruling]) -> Verdicts {
-  proved require rulings.all_distinct(it => it.function)
-  claim every it in rulings { result.get(it.function) == it.verdict }
-  claim every function, _ in result {
-    any it in rulings { it.function == function }
+  proved require rulings.all_distinct(it => it.subject)
+  claim every it in rulings { result.given_to(it.subject) == it.verdict }
+  claim every subject: Subject {
+    result.given_to(subject) is none or any it in rulings { it.subject == subject }
   }
 
-  var verdicts = Verdicts()
+  var verdicts = Verdicts {}
   for ruling in rulings {
-    verdicts = with_verdict(verdicts, ruling.function, ruling.verdict)
+    verdicts = with_verdict(verdicts, ruling.subject, ruling.verdict)
   }
 
   verdicts
 }
 
 pub proof fn order_makes_no_difference(reports: [Report], one_order: [Ruling], another: [Ruling]) {
-  require one_order.all_distinct(it => it.function), is_permutation(one_order, another)
+  require one_order.all_distinct(it => it.subject), is_permutation(one_order, another)
   claim group(reports, give_in_turn(one_order)) == group(reports, give_in_turn(another))
 
   history_makes_no_difference(reports, give_in_turn(one_order), give_in_turn(another))
@@ -31,7 +31,7 @@ pub proof fn order_makes_no_difference(reports: [Report], one_order: [Ruling], a
 
 // Only the verdicts that stand matter, and not those that were changed or withdrawn on the way.
 pub proof fn history_makes_no_difference(reports: [Report], a: Verdicts, b: Verdicts) {
-  require every function: Text { a.get(function) == b.get(function) }
+  require every subject: Subject { a.given_to(subject) == b.given_to(subject) }
   claim group(reports, a) == group(reports, b)
   claim largest_doubtful(group(reports, a)) == largest_doubtful(group(reports, b))
 

@@ -1,13 +1,13 @@
 import random
-import ./helpers { Crash, Function, reports_from }
+import ./helpers { Crash, Target, reports_from }
 
 test "shuffled verdicts and reports give the same list, in the same ranks" (
   crashes: List<Crash>,
-  chosen: List<(Function, Verdict)>,
+  chosen: List<(Target, Verdict)>,
   seed: u8,
 ) {
   var rulings =
-    Map.of_pairs(chosen).map((function, verdict) => Ruling { function: function.name, verdict })
+    Map.of_pairs(chosen).map((target, verdict) => Ruling { subject: target.subject(), verdict })
   var reports = reports_from(crashes)
   expected = group(reports, give_in_turn(rulings))
 

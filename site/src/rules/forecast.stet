@@ -9,7 +9,7 @@ pub data Forecast { parts: List<Int>, summary: Text }
 
 pub fn forecast(open: Group, all: [Group], verdicts: Verdicts, verdict: Verdict) -> Forecast {
   leader = open.signature.last() else panic("a group that blames nobody takes no verdict")
-  successors = group(open.reports, with_verdict(verdicts, leader, verdict))
+  successors = group(open.reports, with_verdict(verdicts, :function(leader), verdict))
   others = Set.of(all.map(it => it.signature).filter(it => it != open.signature))
   joining = successors.count(it => others.has(it.signature))
   summary = match successors {

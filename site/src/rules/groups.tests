@@ -42,8 +42,8 @@ test "the order of the reports makes no difference to the list" (
   rulings: List<(Function, Verdict)>,
   seed: u8,
 ) {
-  var verdicts = Verdicts(), shuffled = reports_from(drawn), rng = random.new(seed)
-  for (function, verdict) in rulings { verdicts[function.name] = verdict }
+  var verdicts = Verdicts {}, shuffled = reports_from(drawn), rng = random.new(seed)
+  for (function, verdict) in rulings { verdicts.functions[function.name] = verdict }
   rng.shuffle(edit shuffled)
   expect summary(group(shuffled, verdicts)) == summary(group(reports_from(drawn), verdicts))
 }

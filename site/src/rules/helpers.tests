@@ -1,7 +1,7 @@
 import random
 import ./release { Release }
 import ./report { Report }
-import ./verdicts { Verdicts }
+import ./verdicts { Subject, Verdict, Verdicts, with_verdict }
 
 // Builds a report from a stack that's written as "abort free Feed.load".
 pub fn crash(installation: Str, release: Str, stack: Str) -> Report {
@@ -16,12 +16,26 @@ pub fn crash(installation: Str, release: Str, stack: Str) -> Report {
 
 pub fn names(words: Str) -> List<Text> { words.words().list().map(word => Text(word)) }
 
-// Builds verdicts from three lists of names, such as `bystanders: "abort free"`.
+// In the tests' shorthand, "sys.*" is the family `sys.`, and a name with no star is a function.
+pub fn subject_of(word: Str) -> Subject {
+  :family(word.strip_suffix("*") else return :function(word))
+}
+
+// Builds verdicts from three lists of names, such as `bystanders: "abort free sys.*"`.
 pub fn judged(culprits: Str = "", bystanders: Str = "", with_callers: Str = "") -> Verdicts {
-  var verdicts = Verdicts()
-  for name in culprits.words() { verdicts[name] = :culprit }
-  for name in bystanders.words() { verdicts[name] = :bystander }
-  for name in with_callers.words() { verdicts[name] = :with_caller }
+  var verdicts = Verdicts {}
+  for name in culprits.words() {
+    verdicts = with_verdict(verdicts, subject_of(name), :culprit)
+  }
+
+  for name in bystanders.words() {
+    verdicts = with_verdict(verdicts, subject_of(name), :bystander)
+  }
+
+  for name in with_callers.words() {
+    verdicts = with_verdict(verdicts, subject_of(name), :with_caller)
+  }
+
   verdicts
 }
 
@@ -30,6 +44,32 @@ pub type Function = abort | free | index | feed | chat
 pub type Phone = ann | bo | cy
 pub type Minor = Int where 8 <= it <= 11
 pub data Crash { phone: Phone, minor: Minor, stack: List<Function> }
+
+// These families nest, and one has the same text as a function.
+pub type Family = a | f | fe | fre | free
+pub type Target = function(Function) | family(Family)
+
+pub fn Target.subject(self) -> Subject {
+  match self {
+    :function(it) => :function(it.name)
+    :family(it) => :family(it.name)
+  }
+}
+
+pub fn verdicts_from(rulings: [(Target, Verdict)]) -> Verdicts {
+  var verdicts = Verdicts {}
+  for (target, verdict) in rulings { verdicts = with_verdict(verdicts, target.subject(), verdict) }
+  verdicts
+}
+
+// Four functions of a system library, under three of an app's.
+pub fn library_crashes() -> List<Report> {
+  stacks = [
+    "sys.free sys.pool app.feed main", "sys.abort app.feed main", "sys.free app.chat main",
+    "sys.list.at app.chat main", "sys.list.at app.photo main", "sys.free sys.abort", "system main",
+  ]
+  stacks.map(stack => crash(stack, "1.0", stack))
+}
 
 pub fn reports_from(crashes: [Crash]) -> List<Report> {
   var reports = List<Report>()

@@ -13,7 +13,7 @@ spec fn is_own(note: Note, group: Group) -> Bool {
 
 spec fn has_report_of(note: Note, group: Group) -> Bool {
   any report in group.reports {
-    signature_of(report.stack, note.written_under) == note.written_on
+    signature_of(report.stack, note.written_under()) == note.written_on
   }
 }
 
@@ -41,7 +41,7 @@ type Sketch { signature: Signature, tops: List<List<Text>> }
 fn sketch_of(group: Group, passed: Verdicts) -> Sketch {
   claim result.signature == group.signature
   claim every note: Note {
-    if passes_all(passed, note.written_under) {
+    if passes_all(passed, note.written_under()) {
       result.tops.any(top => belongs_to(top, note)) == has_report_of(note, group)
     }
   }
@@ -50,13 +50,19 @@ fn sketch_of(group: Group, passed: Verdicts) -> Sketch {
   Sketch { signature: group.signature, tops }
 }
 
-// Makes a bystander of every function that had a verdict when any of the notes was written.
+// Makes a bystander of all that passed the blame on when any of the notes was written.
 fn passed_by_any(notes: [Note]) -> Verdicts {
-  claim every note in notes { passes_all(result, note.written_under) }
+  claim every note in notes { passes_all(result, note.written_under()) }
 
-  var passed = Verdicts()
+  var passed = Verdicts {}
   for note in notes {
-    for function in note.written_under.keys() { passed[function] = :bystander }
+    for name, verdict in note.functions_then {
+      if verdict != :culprit { passed.functions[name] = :bystander }
+    }
+
+    for text, verdict in note.families_then {
+      if verdict != :culprit { passed.families[text] = :bystander }
+    }
   }
 
   passed
@@ -64,7 +70,9 @@ fn passed_by_any(notes: [Note]) -> Verdicts {
 
 spec fn passes_all(passed: Verdicts, verdicts: Verdicts) -> Bool {
   every function: Text {
-    if verdicts.has(function) { passed.get(function) == :bystander }
+    if verdicts.get(function) is some(:bystander | :with_caller) {
+      passed.get(function) == :bystander
+    }
   }
 }
 
@@ -84,11 +92,11 @@ fn top_of(stack: [Text], passed: Verdicts) -> List<Text> {
 }
 
 fn belongs_to(stack: [Text], note: Note) -> Bool {
-  claim result == (signature_of(stack, note.written_under) == note.written_on)
+  claim result == (signature_of(stack, note.written_under()) == note.written_on)
 
   // The first test is much the quicker, and rules out most stacks.
   note.written_on.all(function => stack.has(function))
-    and signature_of(stack, note.written_under) == note.written_on
+    and signature_of(stack, note.written_under()) == note.written_on
 }
 
 fn owners_of(note: Note, sketches: [Sketch]) -> Set<Signature> {

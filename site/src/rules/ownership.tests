@@ -1,24 +1,24 @@
 import ./groups { group }
-import ./helpers { Crash, Function, crash, reports_from }
+import ./helpers { Crash, Target, crash, reports_from }
 import ./verdicts { Verdict }
 
 test "placing notes is quick, though each of them reaches all of 20,000 reports" {
   reports = List.filled_by(20_000, at => crash("ann", "4.9", "free caller{at % 200} main line{at}"))
   var work = Triage()
-  work.judge([], "free", :bystander)
+  work.judge([], :function("free"), :bystander)
   for at in 0..100 {
-    work.judge([], "other{at}", :bystander)
-    work.add_note("{at}", ["caller{at}"], "", Clock.now(), [], copy work.verdicts)
+    work.judge([], :function("other{at}"), :bystander)
+    work.add_note("{at}", ["caller{at}"], "", Clock.now(), [], work.verdicts())
   }
 
-  work.judge(reports, "free", none)
-  work.judge(reports, "free", :with_caller)
-  placed = place_notes(work.notes, group(reports, work.verdicts))
+  work.judge(reports, :function("free"), none)
+  work.judge(reports, :function("free"), :with_caller)
+  placed = place_notes(work.notes, group(reports, work.verdicts()))
   own = own_notes(placed, ["free", "caller7"])
   expect own.map(it => it.id) == ["7"] and other_notes(work, ["free", "caller7"], own).size == 99
 }
 
-type Step = judge(Function, Verdict?) | write(u8)
+type Step = judge(Target, Verdict?) | write(u8)
 type Steps = List<Step> where it.size <= 16
 
 // The model remembers which reports were in each note's group, and never looks at a stack.
@@ -27,16 +27,16 @@ test "notes are sorted as a plain model sorts them" (crashes: List<Crash>, steps
   var work = Triage(), subjects = Map<Text, Group>()
   for number, step in steps {
     match step {
-      :judge(function, verdict) => work.judge(reports, function.name, verdict)
+      :judge(target, verdict) => work.judge(reports, target.subject(), verdict)
       :write(at) => {
-        choices = group(reports, work.verdicts)
+        choices = group(reports, work.verdicts())
         chosen = choices.get(Int(at) % max(choices.size, 1)) else continue
-        work.add_note("{number}", chosen.signature, "", Clock.now(), reports, copy work.verdicts)
+        work.add_note("{number}", chosen.signature, "", Clock.now(), reports, work.verdicts())
         subjects["{number}"] = chosen
       }
     }
 
-    groups = group(reports, work.verdicts)
+    groups = group(reports, work.verdicts())
     placed = place_notes(work.notes, groups)
     for bug in groups {
       var own = List<Note>(), others = List<Note>()

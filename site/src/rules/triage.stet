@@ -1,7 +1,9 @@
 // An engineer's work: the verdicts, and the notes that follow the groups as those change.
 import json { Json }
 import ./report { Report }
-import ./verdicts { Signature, Verdict, Verdicts, passing_only, signature_of, with_verdict }
+import ./verdicts {
+  Signature, Subject, Verdict, Verdicts, signature_of, with_verdict, without_idle_culprits,
+}
 
 pub data Note {
   id: Text,
@@ -9,22 +11,40 @@ pub data Note {
   written_at: Moment,
   written_on: Signature,
   // The verdicts that made that group. They tell which of the reports that come later belong to it.
-  written_under: Verdicts = Map(),
+  functions_then: Map<Text, Verdict> = Map(),
+  families_then: Map<Text, Verdict> = Map(),
   // The groups that show the note now: the one that it was written on, or else its successors.
   homes: List<Signature>,
 }
 
+// The two kinds of verdict are saved side by side, so that work from before families still opens.
+pub Note is Json {
+  functions_then as "written_under"
+  families_then as "written_under_families"
+}
+
+pub fn Note.written_under(self) -> Verdicts {
+  Verdicts { functions: @functions_then, families: @families_then }
+}
+
 // Other files can only change a verdict by `judge`, so they can't leave a note behind.
-pub type Triage { pub readonly verdicts: Verdicts = Map(), pub readonly notes: List<Note> = [] }
-pub Triage is Json
+pub type Triage {
+  functions: Map<Text, Verdict> = Map(),
+  families: Map<Text, Verdict> = Map(),
+  pub readonly notes: List<Note> = [],
+}
+
+pub Triage is Json { functions as "verdicts" }
 
 pub fn Triage.new() -> Triage { Triage {} }
 
-// Gives a function its verdict, or withdraws the verdict if that's none.
-pub fn Triage.judge(edit self, reports: [Report], function: Str, verdict: Verdict?) {
-  claim @verdicts.get(function) == verdict
-  claim every other: Text {
-    other == function or @verdicts.get(other) == (old @verdicts).get(other)
+pub fn Triage.verdicts(self) -> Verdicts { Verdicts { functions: @functions, families: @families } }
+
+// Gives a function or a family its verdict, or withdraws the verdict if that's none.
+pub fn Triage.judge(edit self, reports: [Report], subject: Subject, verdict: Verdict?) {
+  claim @verdicts().given_to(subject) == verdict
+  claim every other: Subject {
+    other == subject or @verdicts().given_to(other) == (old @verdicts()).given_to(other)
   }
 
   // No note is lost or reworded.
@@ -32,28 +52,28 @@ pub fn Triage.judge(edit self, reports: [Report], function: Str, verdict: Verdic
   claim every at, was in old @notes { @notes[at] == Note { ..was, homes: @notes[at].homes } }
 
   claim every at, was in old @notes {
-    follows_reports(was.homes, @notes[at].homes, reports, old @verdicts, @verdicts)
+    follows_reports(was.homes, @notes[at].homes, reports, old @verdicts(), @verdicts())
   }
 
   // A note is never left without a home, whichever reports are loaded.
   claim every at, was in old @notes { was.homes.is_empty() or not @notes[at].homes.is_empty() }
 
   claim every at, was in old @notes {
-    if is_with_its_reports(was, reports, old @verdicts) {
-      is_with_its_reports(@notes[at], reports, @verdicts)
+    if is_with_its_reports(was, reports, old @verdicts()) {
+      is_with_its_reports(@notes[at], reports, @verdicts())
     }
   }
 
-  after = with_verdict(@verdicts, function, verdict)
-  moves = moves_between(reports, @verdicts, after)
+  after = with_verdict(@verdicts(), subject, verdict)
+  moves = moves_between(reports, @verdicts(), after)
   @notes = @notes.map(note => Note { ..note, homes: successors(note.homes, moves) })
-  @verdicts = after
+  (@functions, @families) = (after.functions, after.families)
 }
 
 // Every report of the group that the note was written on is now in a group that shows the note.
 spec fn is_with_its_reports(note: Note, reports: [Report], verdicts: Verdicts) -> Bool {
   every report in reports {
-    if signature_of(report.stack, note.written_under) == note.written_on {
+    if signature_of(report.stack, note.written_under()) == note.written_on {
       note.homes.has(signature_of(report.stack, verdicts))
     }
   }
@@ -61,8 +81,8 @@ spec fn is_with_its_reports(note: Note, reports: [Report], verdicts: Verdicts) -
 
 // Brings each note to the reports of its group that weren't loaded when the group split.
 pub fn Triage.catch_up(edit self, reports: [Report]) {
-  claim identical(@verdicts, old @verdicts)
-  claim every note in @notes { is_with_its_reports(note, reports, @verdicts) }
+  claim identical(@verdicts(), old @verdicts())
+  claim every note in @notes { is_with_its_reports(note, reports, @verdicts()) }
 
   // No note is lost or reworded, or leaves a home. Its new homes all have reports of its group.
   claim @notes.size == old @notes.size
@@ -71,14 +91,14 @@ pub fn Triage.catch_up(edit self, reports: [Report]) {
   claim every at, was in old @notes {
     every home in @notes[at].homes {
       was.homes.has(home) or any report in reports {
-        signature_of(report.stack, was.written_under) == was.written_on
-          and signature_of(report.stack, @verdicts) == home
+        signature_of(report.stack, was.written_under()) == was.written_on
+          and signature_of(report.stack, @verdicts()) == home
       }
     }
   }
 
   @notes = @notes.map(note => {
-    Note { ..note, homes: note.homes + missing_homes(note, reports, @verdicts) }
+    Note { ..note, homes: note.homes + missing_homes(note, reports, @verdicts()) }
   })
 }
 
@@ -86,12 +106,13 @@ fn missing_homes(note: Note, reports: [Report], verdicts: Verdicts) -> List<Sign
   claim every home: Signature {
     result.has(home)
       == (not note.homes.has(home) and any report in reports {
-        signature_of(report.stack, note.written_under) == note.written_on
+        signature_of(report.stack, note.written_under()) == note.written_on
           and signature_of(report.stack, verdicts) == home
       })
   }
 
-  own = reports.filter(it => signature_of(it.stack, note.written_under) == note.written_on)
+  earlier = note.written_under()
+  own = reports.filter(it => signature_of(it.stack, earlier) == note.written_on)
   Set.of(own.map(it => signature_of(it.stack, verdicts))).difference(Set.of(note.homes)).into_list()
 }
 
@@ -202,28 +223,36 @@ pub fn Triage.add_note(
   reports: [Report],
   earlier: Verdicts,
 ) {
-  claim identical(@verdicts, old @verdicts)
+  claim identical(@verdicts(), old @verdicts())
   claim @notes.size == old @notes.size + 1 and @notes.starts_with(old @notes)
   claim @notes.last() is some(note)
     and note.id == id
     and note.text == text
     and note.written_on == signature
-    and follows_reports([signature], note.homes, reports, earlier, @verdicts)
+    and follows_reports([signature], note.homes, reports, earlier, @verdicts())
 
   // The note knows its group's reports, even those that are yet to be loaded.
   claim @notes.last() is some(note) and every report: Report {
-    signature_of(report.stack, note.written_under) == signature_of(report.stack, earlier)
+    signature_of(report.stack, note.written_under()) == signature_of(report.stack, earlier)
   }
 
-  claim @notes.last() is some(note) and is_with_its_reports(note, reports, @verdicts)
+  claim @notes.last() is some(note) and is_with_its_reports(note, reports, @verdicts())
 
-  written_under = passing_only(earlier)
-  homes = successors([signature], moves_between(reports, earlier, @verdicts))
-  @notes.push(Note { id, text, written_at: now, written_on: signature, written_under, homes })
+  kept = without_idle_culprits(earlier)
+  homes = successors([signature], moves_between(reports, earlier, @verdicts()))
+  @notes.push(Note {
+    id,
+    text,
+    written_at: now,
+    written_on: signature,
+    functions_then: kept.functions,
+    families_then: kept.families,
+    homes,
+  })
 }
 
 pub fn Triage.delete_note(edit self, id: Str) {
-  claim identical(@verdicts, old @verdicts)
+  claim identical(@verdicts(), old @verdicts())
   claim @notes == (old @notes).filter(note => note.id != id)
 
   @notes.retain(note => note.id != id)

@@ -1,4 +1,4 @@
-// What an engineer has decided about each function, and how that names a crash.
+// What an engineer has decided about functions and their families, and how that names a crash.
 
 pub table Verdict | label: Str {
   culprit         | "Culprit"
@@ -6,9 +6,37 @@ pub table Verdict | label: Str {
   with_caller     | "Needs its caller"
 }
 
-// A function that isn't here hasn't been judged. Nothing records when a verdict was given, so the
-// order of the verdicts can't affect the groups.
-pub type Verdicts = Map<Text, Verdict>
+// What a verdict is about. A family is every function whose name begins with its text.
+pub type Subject = function(Text) | family(Text)
+
+// Nothing records when a verdict was given, so the order of the verdicts can't affect the groups.
+pub data Verdicts { functions: Map<Text, Verdict> = Map(), families: Map<Text, Verdict> = Map() }
+
+pub fn Verdicts.count(self) -> Int { @functions.size + @families.size }
+
+// Returns the verdict that this very function or family was given.
+pub fn Verdicts.given_to(self, subject: Subject) -> Verdict? {
+  match subject {
+    :function(name) => @functions.get(name)
+    :family(text) => @families.get(text)
+  }
+}
+
+// Returns the verdict that a function goes by, which is none if it's unjudged.
+pub fn Verdicts.get(self, function: Str) -> Verdict? {
+  if @functions.get(function) is some(own) { return own }
+  @families.get(try @family_of(function))
+}
+
+// Returns the judged family with the longest text that a function matches.
+pub fn Verdicts.family_of(self, function: Str) -> Text? {
+  var longest: Text? = none
+  for text, _ in @families {
+    if function.starts_with(text) and text.size > (longest?.size else -1) { longest = text }
+  }
+
+  longest
+}
 
 // The functions that a crash is blamed on, innermost first. Reports are grouped by it.
 pub type Signature = List<Text>
@@ -23,16 +51,18 @@ pub table status_label(status: Status) -> Str {
   :unblamed => "Nobody to blame"
 }
 
-// Returns the verdicts with this one in place of any that the function had. None withdraws it.
-pub fn with_verdict(take verdicts: Verdicts, function: Str, verdict: Verdict?) -> Verdicts {
-  claim result.get(function) == verdict
-  claim every other: Text {
-    other == function or result.get(other) == (old verdicts).get(other)
+// Returns the verdicts with this one in place of any that the subject had. None withdraws it.
+pub fn with_verdict(take verdicts: Verdicts, subject: Subject, verdict: Verdict?) -> Verdicts {
+  claim result.given_to(subject) == verdict
+  claim every other: Subject {
+    other == subject or result.given_to(other) == (old verdicts).given_to(other)
   }
 
-  match verdict {
-    some(given) => verdicts[function] = given
-    none => verdicts.swap_remove(function)
+  match (subject, verdict) {
+    (:function(name), some(given)) => verdicts.functions[name] = given
+    (:function(name), none) => verdicts.functions.swap_remove(name)
+    (:family(text), some(given)) => verdicts.families[text] = given
+    (:family(text), none) => verdicts.families.swap_remove(text)
   }
 
   verdicts
@@ -67,19 +97,20 @@ pub fn signature_of(stack: [Text], verdicts: Verdicts) -> Signature {
   without_repeats(examined(stack, verdicts).filter(it => verdicts.get(it) != :bystander))
 }
 
-// Leaves out the culprits, which take up room and make no difference to any signature.
-pub fn passing_only(verdicts: Verdicts) -> Verdicts {
+// Leaves out the culprits that take up room and make no difference to any signature. One that's in
+// a judged family has to stay, or it would go by that family.
+pub fn without_idle_culprits(verdicts: Verdicts) -> Verdicts {
   claim every stack: List<Text> { signature_of(stack, result) == signature_of(stack, verdicts) }
 
-  var passing = copy verdicts
-  passing.retain((_, verdict) => verdict != :culprit)
-  prove every stack: List<Text> {
-    signature_of(stack, passing) == signature_of(stack, verdicts)
-  } by {
-    same_signature(stack, passing, verdicts)
+  var kept = copy verdicts
+  kept.functions.retain(
+    (name, verdict) => verdict != :culprit or verdicts.family_of(name) is not none
+  )
+  prove every stack: List<Text> { signature_of(stack, kept) == signature_of(stack, verdicts) } by {
+    same_signature(stack, kept, verdicts)
   }
 
-  passing
+  kept
 }
 
 // A function that hasn't been judged is named just as a culprit is.
@@ -123,7 +154,7 @@ pub fn without_repeats(functions: [Text]) -> List<Text> {
 
 pub fn status_of(signature: [Text], verdicts: Verdicts) -> Status {
   last = signature.last() else return :unblamed
-  if verdicts.has(last) { :settled } else { :doubtful }
+  if verdicts.get(last) is none { :doubtful } else { :settled }
 }
 
 // Says what a group's status means for one of its stacks, without going by `status_of`.

@@ -11,7 +11,7 @@ pub view Finish() {
     <hgroup>
       <h2>"No group is in doubt."</h2>
       <p class="result">
-        "{desk.verdicts.size.with_noun("verdict", "verdicts")} sorted {library.reports.size.with_noun("report", "reports")} "
+        "{desk.verdicts.count().with_noun("verdict", "verdicts")} sorted {library.reports.size.with_noun("report", "reports")} "
         "into {desk.bugs.size.with_noun("group", "groups")}. Open any of them to think again."
       </p>
     </hgroup>

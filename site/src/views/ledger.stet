@@ -14,7 +14,7 @@ table Listing | label: Str {
 fn count_of(listing: Listing) -> Int {
   match listing {
     :bugs => desk.bugs.size
-    :verdicts => desk.verdicts.size
+    :verdicts => desk.verdicts.count()
     :notes => desk.work.notes.size
   }
 }

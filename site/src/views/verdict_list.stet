@@ -15,7 +15,7 @@ pub view VerdictList() {
     data_table.column("function", "Function", cell_class: "wrap"),
     data_table.column("verdict", "Verdict", searchable: false),
   ]
-  live rows = desk.verdicts.map((function, verdict) => Row { function, verdict })
+  live rows = desk.verdicts.functions.map((function, verdict) => Row { function, verdict })
   live table = data_table.table(@rows, row => row.function, @columns, default_sort: "function")
 
   <data_table.Search table={@table} label="Find a function"/>
