@@ -6,9 +6,11 @@ import storage
 import unicode
 import extra/undo
 import ./library { Source }
+import ./rules/forecast { count_regrouped }
 import ./rules/groups { Group, group, largest_doubtful }
 import ./rules/ownership { place_notes }
 import ./rules/report { Report, count_installations }
+import ./rules/spelling { spelled_out }
 import ./rules/triage { Triage }
 import ./rules/verdicts { Signature, Verdict, Verdicts, signature_of, title_of }
 import ./rules/write_up { write_up }
@@ -74,9 +76,11 @@ task look_after_draft {
 
 // A group can split and still be there, if some of its reports stay behind.
 fn has_lost_reports(draft: Draft) -> Bool {
-  library.reports.any(it => {
-    signature_of(it.stack, draft.verdicts) == draft.signature
-      and signature_of(it.stack, @verdicts) != draft.signature
+  reports = library.reports
+  (before, now) = (spelled_out(draft.verdicts, reports), spelled_out(@verdicts, reports))
+  reports.any(it => {
+    signature_of(it.stack, before) == draft.signature
+      and signature_of(it.stack, now) != draft.signature
   })
 }
 
@@ -135,7 +139,7 @@ pub fn judge(function: Str, verdict: Verdict?) {
   file_draft()
   (reports, before) = (library.reports, copy @verdicts)
   change(work => work.judge(reports, :function(function), verdict))
-  moved = reports.count(it => signature_of(it.stack, before) != signature_of(it.stack, @verdicts))
+  moved = count_regrouped(reports, before, @verdicts)
   @news = "{function} {ruling_on(verdict)}."
   if moved > 0 {
     @news += " {moved.with_noun("report", "reports")} regrouped."

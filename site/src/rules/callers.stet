@@ -14,10 +14,16 @@ pub fn trunk_of(group: Group, verdicts: Verdicts, shows_bystanders: Bool) -> Lis
   claim result.size == group.reports.size
 
   leader = group.signature.last() else return group.reports
+
+  // A function's family is slow to find, so each is only looked up once.
+  var is_shown = Map<Text, Bool>()
   group.reports.map(report => {
     functions = without_repeats(report.stack)
     at = functions.find(leader) else panic("a signature comes from its reports' stacks")
-    callers = functions[at + 1..].filter(it => shows_bystanders or verdicts.get(it) != :bystander)
+    callers = functions[at + 1..].filter(it => {
+      shows_bystanders or is_shown.get_or_insert_by(it, () => verdicts.get(it) != :bystander)
+    })
+
     Report { ..report, stack: callers }
   })
 }

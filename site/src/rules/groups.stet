@@ -1,6 +1,7 @@
 // Sorts reports into groups by their signatures, and ranks the groups.
 import ./release { Release }
 import ./report { Report, count_installations, first_release }
+import ./spelling { spelled_out }
 import ./verdicts {
   Signature, Status, Verdicts, blame_waits_at, signature_of, status_fits, status_fits_its_stack,
   status_of,
@@ -64,12 +65,13 @@ fn gather(reports: [Report], verdicts: Verdicts) -> List<Group> {
   claim every it in result { is_whole(it, reports, verdicts) }
   claim result.all_distinct(it => it.signature)
 
-  members = reports.group_by(report => signature_of(report.stack, verdicts))
+  spelled = spelled_out(verdicts, reports)
+  members = reports.group_by(report => signature_of(report.stack, spelled))
   groups =
     members.map((signature, those) => Group(signature, status_of(signature, verdicts), those))
 
   // The sizes of the groups add up, since `group_by` shares the reports out.
-  proof sum_by_groups(reports, report => signature_of(report.stack, verdicts), members, _ => 1)
+  proof sum_by_groups(reports, report => signature_of(report.stack, spelled), members, _ => 1)
   prove members.entry_list().sum(entry => entry.value.size) == reports.size
   prove groups.map(it => it.reports.size) == members.entry_list().map(entry => entry.value.size)
   prove every it in groups { is_whole(it, reports, verdicts) }

@@ -71,6 +71,14 @@ pub fn library_crashes() -> List<Report> {
   stacks.map(stack => crash(stack, "1.0", stack))
 }
 
+// Each stack has a function from each of ten libraries out of 30, and then one of 200 callers.
+pub fn deep_crashes(count: Int) -> List<Report> {
+  List.filled_by(count, at => {
+    top = List.filled_by(10, depth => "library{(at + depth) % 30}.function{at % 7}").join(" ")
+    crash("phone{at}", "1.0", "{top} caller{at % 200} main")
+  })
+}
+
 pub fn reports_from(crashes: [Crash]) -> List<Report> {
   var reports = List<Report>()
   for number, it in crashes {

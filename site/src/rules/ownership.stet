@@ -1,7 +1,8 @@
 // Of the groups that a note reaches, says which it's about.
 import ./groups { Group }
+import ./spelling { name_alike, spell_signature, spelled_out }
 import ./triage { Note, Triage }
-import ./verdicts { Signature, Verdicts, examined, signature_of }
+import ./verdicts { Signature, Verdicts, could_be_named, examined, signature_of }
 
 // `owners` has the groups whose own note it is, in the order of the bug list.
 pub data PlacedNote { note: Note, owners: Set<Signature> }
@@ -23,7 +24,7 @@ pub fn place_notes(notes: [Note], groups: [Group]) -> List<PlacedNote> {
     identical(result[at].note, note) and are_owners(result[at].owners, note, groups)
   }
 
-  passed = passed_by_any(notes)
+  passed = spelled_out(passed_by_any(notes), groups.flat_map(it => it.reports))
   sketches = groups.map(it => sketch_of(it, passed))
   notes.map(note => PlacedNote { note, owners: owners_of(note, sketches) })
 }
@@ -91,12 +92,21 @@ fn top_of(stack: [Text], passed: Verdicts) -> List<Text> {
   top
 }
 
-fn belongs_to(stack: [Text], note: Note) -> Bool {
-  claim result == (signature_of(stack, note.written_under()) == note.written_on)
+spec fn belongs_to(stack: [Text], note: Note) -> Bool {
+  signature_of(stack, note.written_under()) == note.written_on
+}
 
-  // The first test is much the quicker, and rules out most stacks.
-  note.written_on.all(function => stack.has(function))
-    and signature_of(stack, note.written_under()) == note.written_on
+fn any_is_named(stacks: [List<Text>], signature: [Text], edit verdicts: Verdicts) -> Bool {
+  claim name_alike(verdicts, old verdicts)
+  claim result == any stack in stacks { signature_of(stack, old verdicts) == signature }
+
+  for stack in stacks {
+    if could_be_named(stack, signature) and spell_signature(stack, edit verdicts) == signature {
+      return true
+    }
+  }
+
+  false
 }
 
 fn owners_of(note: Note, sketches: [Sketch]) -> Set<Signature> {
@@ -109,12 +119,15 @@ fn owners_of(note: Note, sketches: [Sketch]) -> Set<Signature> {
   }
 
   homes = Set.of(note.homes)
-  owners = sketches.filter(it => {
-    homes.has(it.signature)
-      and (it.signature == note.written_on or it.tops.any(top => belongs_to(top, note)))
-  })
+  var owners = Set<Signature>(), earlier = note.written_under()
+  for it in sketches {
+    if not homes.has(it.signature) { continue }
+    if it.signature == note.written_on or any_is_named(it.tops, note.written_on, edit earlier) {
+      owners.add(it.signature)
+    }
+  }
 
-  Set.of(owners.map(it => it.signature))
+  owners
 }
 
 pub fn own_notes(placed: [PlacedNote], signature: Signature) -> List<Note> {

@@ -1,8 +1,10 @@
 // An engineer's work: the verdicts, and the notes that follow the groups as those change.
 import json { Json }
 import ./report { Report }
+import ./spelling { signatures_of, spelled_out }
 import ./verdicts {
-  Signature, Subject, Verdict, Verdicts, signature_of, with_verdict, without_idle_culprits,
+  Signature, Subject, Verdict, Verdicts, could_be_named, signature_of, with_verdict,
+  without_idle_culprits,
 }
 
 pub data Note {
@@ -111,9 +113,10 @@ fn missing_homes(note: Note, reports: [Report], verdicts: Verdicts) -> List<Sign
       })
   }
 
-  earlier = note.written_under()
-  own = reports.filter(it => signature_of(it.stack, earlier) == note.written_on)
-  Set.of(own.map(it => signature_of(it.stack, verdicts))).difference(Set.of(note.homes)).into_list()
+  likely = reports.filter(it => could_be_named(it.stack, note.written_on))
+  earlier = spelled_out(note.written_under(), likely)
+  own = likely.filter(it => signature_of(it.stack, earlier) == note.written_on)
+  Set.of(signatures_of(own, verdicts)).difference(Set.of(note.homes)).into_list()
 }
 
 // Says exactly which homes a note has, once the verdicts have changed from `before` to `after`.
@@ -154,7 +157,7 @@ spec fn is_vacant(home: Signature, reports: [Report], verdicts: Verdicts) -> Boo
 // At least one report goes from the first group to the second, which may be the same group.
 type Move { from: Signature, to: Signature }
 
-fn move_of(report: Report, before: Verdicts, after: Verdicts) -> Move {
+spec fn move_of(report: Report, before: Verdicts, after: Verdicts) -> Move {
   Move { from: signature_of(report.stack, before), to: signature_of(report.stack, after) }
 }
 
@@ -164,7 +167,8 @@ fn moves_between(reports: [Report], before: Verdicts, after: Verdicts) -> List<M
     any report in reports { move == move_of(report, before, after) }
   }
 
-  Set.of(reports.map(report => move_of(report, before, after))).into_list()
+  (from, to) = (signatures_of(reports, before), signatures_of(reports, after))
+  Set.of(List.filled_by(reports.size, at => Move { from: from[at], to: to[at] })).into_list()
 }
 
 // A home that has no reports is kept, in case they're loaded later.

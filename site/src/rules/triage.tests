@@ -1,5 +1,5 @@
 import ./groups { group }
-import ./helpers { Crash, Target, crash, judged, names, reports_from }
+import ./helpers { Crash, Target, crash, deep_crashes, judged, names, reports_from }
 import ./verdicts { title_of }
 
 fn crashes() -> List<Report> {
@@ -144,4 +144,17 @@ test "work that was saved before families still reads, with the verdicts of its 
   triage = json.decode<Triage>(`{"verdicts":{"abort":"culprit"},"notes":[` + note + "]}")
   expect triage.verdicts() == judged(culprits: "abort")
   expect triage.notes[0].written_under() == judged(bystanders: "free")
+}
+
+test "a verdict is quick, though every stack begins deep in 30 families" {
+  reports = deep_crashes(20_000)
+  var triage = Triage()
+  for number in 0..30 { triage.judge([], :family("library{number}."), :bystander) }
+  for id in 0..100 {
+    triage.add_note("{id}", ["caller{id}"], "", Clock.now(), [], triage.verdicts())
+  }
+
+  triage.catch_up(reports)
+  triage.judge(reports, :family("caller7"), :with_caller)
+  expect triage.notes_on(["caller7", "main"]).map(it => it.id) == ["7"]
 }

@@ -97,6 +97,13 @@ pub fn signature_of(stack: [Text], verdicts: Verdicts) -> Signature {
   without_repeats(examined(stack, verdicts).filter(it => verdicts.get(it) != :bystander))
 }
 
+// Rules out most stacks much more quickly than working out their signatures would.
+pub fn could_be_named(stack: [Text], signature: [Text]) -> Bool {
+  claim every verdicts: Verdicts { result or signature_of(stack, verdicts) != signature }
+
+  signature.all(function => stack.has(function))
+}
+
 // Leaves out the culprits that take up room and make no difference to any signature. One that's in
 // a judged family has to stay, or it would go by that family.
 pub fn without_idle_culprits(verdicts: Verdicts) -> Verdicts {

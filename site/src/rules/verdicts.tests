@@ -1,3 +1,4 @@
+import ./spelling { spell_signature }
 import ./helpers { Function, Target, judged, names, verdicts_from }
 
 fn blame(stack: Str, verdicts: Verdicts) -> (Text, Status) {
@@ -81,5 +82,10 @@ test "a family's verdict acts as if each of its functions had been given it" (
   for name, verdict in verdicts.functions { handed_out.functions[name] = verdict }
   words = stack.map(it => Text(it.name)).join(" ")
   expect blame(words, verdicts) == blame(words, handed_out)
+  var spelled = copy verdicts
+  for _ in 0..2 {
+    expect spell_signature(names(words), edit spelled) == signature_of(names(words), handed_out)
+  }
+
   expect blame(words, without_idle_culprits(verdicts)).0 == blame(words, handed_out).0
 }
