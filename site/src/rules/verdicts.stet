@@ -28,6 +28,11 @@ pub fn Verdicts.get(self, function: Str) -> Verdict? {
   @families.get(try @family_of(function))
 }
 
+// Returns the family that a function goes by, which is none if it has a verdict of its own.
+pub fn Verdicts.deciding_family(self, function: Str) -> Text? {
+  if @functions.has(function) { none } else { @family_of(function) }
+}
+
 // Returns the judged family with the longest text that a function matches.
 pub fn Verdicts.family_of(self, function: Str) -> Text? {
   var longest: Text? = none
