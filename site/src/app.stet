@@ -5,6 +5,7 @@ import ./desk
 import ./keys
 import ./library
 import ./views/case { Case }
+import ./views/family_dialog { FamilyDialog }
 import ./views/finish { Finish }
 import ./views/help { Help }
 import ./views/ledger { Ledger }
@@ -44,6 +45,9 @@ view Page() {
       </main>
     }
     if keys.shows_help { <Help on.close={keys.set_help(false)}/> }
+    if keys.offered_family is some(text) {
+      <FamilyDialog offered={text} on.close={keys.offer_family(none)}/>
+    }
     <dialog.ConfirmDialog/>
     <toasts.ToastList/>
     <tooltips.Tooltips/>

@@ -12,7 +12,7 @@ import ./rules/ownership { place_notes }
 import ./rules/report { Report, count_installations }
 import ./rules/spelling { spelled_out }
 import ./rules/triage { Triage }
-import ./rules/verdicts { Signature, Verdict, Verdicts, signature_of, title_of }
+import ./rules/verdicts { Signature, Subject, Verdict, Verdicts, signature_of, title_of }
 import ./rules/write_up { write_up }
 
 // The sample has its own verdicts and notes, so trying it out doesn't affect real work.
@@ -132,31 +132,40 @@ pub fn switch_to(source: Source) {
   library.show(source)
 }
 
-// Gives a function its verdict, or withdraws the verdict if that's none.
-pub fn judge(function: Str, verdict: Verdict?) {
-  if @verdicts.given_to(:function(function)) == verdict { return }
+// Gives a function or a family its verdict, or withdraws the verdict if that's none.
+pub fn judge(subject: Subject, verdict: Verdict?) {
+  if @verdicts.given_to(subject) == verdict { return }
 
   file_draft()
   (reports, before) = (library.reports, copy @verdicts)
-  change(work => work.judge(reports, :function(function), verdict))
+  change(work => work.judge(reports, subject, verdict))
   moved = count_regrouped(reports, before, @verdicts)
-  @news = "{function} {ruling_on(verdict)}."
+  @news = news_of(subject, verdict)
   if moved > 0 {
     @news += " {moved.with_noun("report", "reports")} regrouped."
   }
 }
 
-// Judges the open group's leading function, and moves on to the next group in doubt.
-pub fn answer(function: Str, verdict: Verdict) {
-  judge(function, verdict)
+// Gives a verdict, and moves on to the next group in doubt.
+pub fn answer(subject: Subject, verdict: Verdict) {
+  judge(subject, verdict)
   return_to_queue()
 }
 
-table ruling_on(verdict: Verdict?) -> Str {
-  some(:culprit)     => "is a culprit"
-  some(:bystander)   => "is a bystander"
-  some(:with_caller) => "needs its caller"
-  none               => "is in doubt again"
+fn news_of(subject: Subject, verdict: Verdict?) -> Text {
+  match (subject, verdict) {
+    (:function(name), some(given)) => "{name} {ruling_on(given)}."
+    (:function(name), none) if @verdicts.get(name) is none => "{name} is in doubt again."
+    (:function(name), none) => "{name} now goes by its family."
+    (:family(text), some(given)) => "The family “{text}” {ruling_on(given)}."
+    (:family(text), none) => "The family “{text}” no longer has a verdict."
+  }
+}
+
+table ruling_on(verdict: Verdict) -> Str {
+  :culprit     => "is a culprit"
+  :bystander   => "is a bystander"
+  :with_caller => "needs its caller"
 }
 
 // Typing holds the group open, even if another tab reorders the queue.

@@ -91,3 +91,23 @@ pub fn open_title(tab: BrowserTab) -> Text? {
 
 // A key is only a shortcut while the focus is outside the field.
 pub fn press_shortcut(tab: BrowserTab, key: Str) { tab.press_in("Your reports", key) }
+
+pub const family_field = "Names that begin with"
+
+// Answers the dialog for a family.
+pub fn choose(tab: BrowserTab, verdict: Str) {
+  wait(1s)
+  tab.click(css(".choice[aria-label='{verdict}']"))
+}
+
+pub fn judge_family(tab: BrowserTab, text: Str, verdict: Str) {
+  press_shortcut(tab, "f")
+  tab.type(family_field, text)
+  choose(tab, verdict)
+}
+
+// Each group reads as its name and its number of reports.
+pub fn group_sizes(tab: BrowserTab) -> List<Text> {
+  (titles, sizes) = (tab.texts(css(".bug")), tab.texts(css(".bugs td:nth-child(4)")))
+  List.filled_by(titles.size, at => "{titles[at]} {sizes[at]}")
+}

@@ -1,9 +1,10 @@
 // The keyboard's shortcuts.
 import widgets/shortcuts { Command, Keys }
 import ./desk
+import ./rules/families { likely_family }
 import ./rules/verdicts { Verdict }
 
-pub type Action = answer(Verdict) | next | previous | write_note | undo | redo | help
+pub type Action = answer(Verdict) | judge_family | next | previous | write_note | undo | redo | help
 
 pub table key_for(verdict: Verdict) -> Keys {
   :culprit     => "1"
@@ -15,6 +16,7 @@ pub live commands: List<Command<Action>> = Verdict.all.map(verdict => {
   Command { id: Action.answer(verdict), label: verdict.label, keys: key_for(verdict) }
 })
   + [
+    Command { id: :judge_family, label: "Judge a family", keys: "f" },
     Command { id: :next, label: "Next group by rank", keys: "j" },
     Command { id: :previous, label: "Previous group by rank", keys: "k" },
     Command { id: :write_note, label: "Write a note", keys: "n" },
@@ -28,10 +30,23 @@ pub var shows_help = false
 
 pub fn set_help(is_shown: Bool) { @shows_help = is_shown }
 
+// What the dialog for a family opened with. It's none while that's closed.
+pub var offered_family: Text? = none
+
+pub fn offer_family(text: Text?) { @offered_family = text }
+
+pub fn offer_leading_family() {
+  offer_family(likely_family(desk.current?.signature.last() else ""))
+}
+
 pub fn press(event: KeyEvent) {
+  // A dialog keeps its keys to itself, but not once the control that had the focus has gone.
+  if @offered_family is not none { return }
+
   match @listener.press(event, @commands) else return {
     // A key that's held down would judge the whole queue unseen.
     :answer(verdict) => if not event.repeat { answer_open_group(verdict) }
+    :judge_family => offer_leading_family()
     :next => open_at((desk.position else -1) + 1)
     :previous => open_at((desk.position else desk.bugs.size) - 1)
     :write_note => Window.focus("note")
@@ -43,7 +58,7 @@ pub fn press(event: KeyEvent) {
 
 fn answer_open_group(verdict: Verdict) {
   group = desk.current else return
-  desk.answer(copy (group.signature.last() else return), verdict)
+  desk.answer(:function(group.signature.last() else return), verdict)
 }
 
 fn open_at(position: Int) {

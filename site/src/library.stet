@@ -2,6 +2,7 @@
 import json { Json }
 import page
 import storage
+import ./rules/families { functions_in }
 import ./rules/report { Report }
 import ./rules/report_file
 import ./sample/sample
@@ -22,6 +23,7 @@ pub live own_reports = report_file.new_among(@batches.all.values().flat_map(it =
 
 pub live source = @chosen_source.value
 pub live reports = reports_of(@source)
+pub live functions = functions_in(@reports)
 pub live is_loading = @source == :own and @batches.is_loading
 
 pub fn reports_of(chosen: Source) -> List<Report> {

@@ -13,3 +13,12 @@
 
 /* A name wraps between its functions before it wraps inside one. */
 .function { display: inline-block; text-decoration: inherit; }
+
+.family-name {
+  padding: 0 .125rem;
+  font-size: .92em;
+  white-space: break-spaces;
+  background: var(--accent);
+  border: 1px dashed var(--input);
+  border-radius: .25rem;
+}

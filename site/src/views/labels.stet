@@ -27,6 +27,9 @@ pub view GroupName(signature: [Text]) {
   </span>
 }
 
+// Spaces count in a family's text, so its box shows where that begins and ends.
+pub view FamilyName(text: Str) { <span class="code family-name">{text}</span> }
+
 // Lets a long name wrap at its dots, and not in the middle of a word.
 pub view Breakable(name: Str) {
   for at, part in name.split('.').list() key at {

@@ -1,7 +1,7 @@
 .verdicts {
   display: grid;
-  grid-template-columns: repeat(3, minmax(0, 1fr));
-  gap: .75rem;
+  grid-template-columns: repeat(3, minmax(0, 1fr)) min-content;
+  gap: .5rem;
   position: sticky;
   bottom: 0;
   margin: auto calc(-1 * var(--gutter)) 0;
@@ -58,8 +58,24 @@ strong {
 
 kbd { margin-left: auto; font-weight: 400; }
 
+.meaning { font-size: .8125rem; }
+
+.family {
+  flex-direction: column;
+  height: auto;
+  padding: .5rem .375rem;
+  white-space: normal;
+  border: 1px dashed var(--input);
+  border-radius: .625rem;
+}
+
+.family span { width: 4em; }
+.family kbd { margin: 0; }
+
 @media (width < 40rem) {
-  .verdicts { gap: .375rem; }
+  .verdicts { grid-template-columns: repeat(3, minmax(0, 1fr)); gap: .375rem; }
+  .family { grid-column: 1 / -1; padding: .25rem; }
+  .family span { width: auto; }
   .verdict { padding: .5rem; }
   .summary { max-height: 2lh; white-space: normal; }
   strong { font-size: .875rem; white-space: nowrap; }

@@ -21,7 +21,7 @@ pub view VerdictBar(group: Group, function: Str) {
         data-verdict={verdict}
         aria-label={verdict.label}
         aria-pressed={desk.verdicts.get(function) == verdict}
-        on.click={if event.click_count <= 1 { desk.answer(function, verdict) }}
+        on.click={if event.click_count <= 1 { desk.answer(:function(function), verdict) }}
       >
         <strong>
           <VerdictIcon verdict={verdict}/>{verdict.label}<kbd>{key_for(verdict)}</kbd>
@@ -30,6 +30,13 @@ pub view VerdictBar(group: Group, function: Str) {
         <Outlook group={group} verdict={verdict}/>
       </button>
     }
+    <button
+      class="ghost family"
+      aria-label="Judge a family…"
+      on.click={keys.offer_leading_family()}
+    >
+      <span>"Judge a family…"</span><kbd>"F"</kbd>
+    </button>
   </div>
 }
 

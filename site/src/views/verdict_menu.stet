@@ -9,11 +9,14 @@ pub view VerdictMenu(function: Str, children: view(), ...button) {
   <menus.Menu popup_label="Verdict on {function}" ...>
     view label() { children() }
     for verdict in Verdict.all {
-      <menus.RadioItem checked={@given == verdict} on.click={desk.judge(function, verdict)}>
+      <menus.RadioItem
+        checked={@given == verdict}
+        on.click={desk.judge(:function(function), verdict)}
+      >
         {verdict.label}
       </menus.RadioItem>
     }
-    <menus.RadioItem checked={@given is none} on.click={desk.judge(function, none)}>
+    <menus.RadioItem checked={@given is none} on.click={desk.judge(:function(function), none)}>
       "No verdict"
     </menus.RadioItem>
   </menus.Menu>
