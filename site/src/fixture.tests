@@ -111,3 +111,20 @@ pub fn group_sizes(tab: BrowserTab) -> List<Text> {
   (titles, sizes) = (tab.texts(css(".bug")), tab.texts(css(".bugs td:nth-child(4)")))
   List.filled_by(titles.size, at => "{titles[at]} {sizes[at]}")
 }
+
+pub fn show_listing(tab: BrowserTab, name: Str) {
+  tab.click(css(".ledger [role=tab]", showing: name))
+}
+
+// The label is a function's name, or else reads as "Family sys.".
+pub fn withdraw(tab: BrowserTab, label: Str) {
+  show_listing(tab, "Verdicts")
+  tab.click(css(".rulings [aria-label^='{label}:']"))
+  tab.click(role(:menuitemradio, "No verdict"))
+  show_listing(tab, "Bugs")
+}
+
+pub fn download(tab: BrowserTab) -> Text {
+  pick_from_menu(tab, "Download the bug list")
+  (tab.downloads().last() else panic("nothing was downloaded")).text()
+}

@@ -1,10 +1,10 @@
 // A note is only marked and downloaded with the groups whose own it is. Others fold it away.
 import json
 import random
-import test_tabs { BrowserTab, css, role, wait }
+import test_tabs { BrowserTab, css, wait }
 import ./fixture {
-  add_note, click_verdict, load_more, noted_bugs, open_with, pick_from_menu, press_shortcut,
-  remove_reports, shown_notes, stored_work, three_callers,
+  add_note, click_verdict, download, load_more, noted_bugs, open_with, press_shortcut,
+  remove_reports, show_listing, shown_notes, stored_work, three_callers, withdraw,
 }
 import ./rules/groups { Group, group }
 import ./rules/helpers { crash, draw_reports }
@@ -13,20 +13,6 @@ import ./rules/triage { Note, Triage }
 import ./rules/verdicts { Verdicts, signature_of, title_of }
 
 with test_tabs
-
-fn show_listing(tab: BrowserTab, name: Str) { tab.click(css(".ledger [role=tab]", showing: name)) }
-
-fn withdraw(tab: BrowserTab, function: Str) {
-  show_listing(tab, "Verdicts")
-  tab.click(css(".rulings [aria-label^='{function}:']"))
-  tab.click(role(:menuitemradio, "No verdict"))
-  show_listing(tab, "Bugs")
-}
-
-fn download(tab: BrowserTab) -> Text {
-  pick_from_menu(tab, "Download the bug list")
-  (tab.downloads().last() else panic("nothing was downloaded")).text()
-}
 
 fn downloaded_notes(tab: BrowserTab) -> List<Text> {
   download(tab).lines().filter(line => line.starts_with("   Note")).map(line => Text(line.trim()))

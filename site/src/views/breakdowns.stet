@@ -52,7 +52,7 @@ view Frames(stack: [Text]) {
     for at, function in stack key at {
       if at > 0 { <span class="muted" aria-hidden="true">"←"</span> }
       <VerdictMenu
-        function={function}
+        subject={:function(function)}
         class="plain frame"
         class.reached={at < @reached}
         data-verdict={desk.verdicts.get(function)}

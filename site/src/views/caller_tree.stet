@@ -73,7 +73,7 @@ view NodeBox(node: Node, shown: [Text], scale: F64) {
     style.height="{node.height * scale}%"
   >
     match node.caller {
-      :function(name) => <VerdictMenu function={name} class="plain face" title={name}>
+      :function(name) => <VerdictMenu subject={:function(name)} class="plain face" title={name}>
         <Face node={node} shown={shown}/>
       </VerdictMenu>
       else => <div class="face vague"><Face node={node} shown={shown}/></div>
