@@ -23,3 +23,8 @@ test "a culprit that's passed over scatters its bug" {
   expect misses(judged(bystanders: "{plumbing} ImageCache.evict", with_callers: shared))
     == [:scattered(4)]
 }
+
+test "the score goes by families too" {
+  families = "objc_* swift_* abort free Log.* CF* main"
+  expect misses(judged(bystanders: families, with_callers: "Array.* JSON.* Database.*")).is_empty()
+}

@@ -6,7 +6,7 @@ import ../rules/forecast { count_others_affected }
 import ../rules/groups { Group }
 import ../rules/verdicts { status_label }
 import ./evidence { Evidence, Exhibit }
-import ./labels { Breakable, GroupName, StatusMark }
+import ./labels { Breakable, FamilyName, GroupName, StatusMark }
 import ./verdict_bar { VerdictBar }
 
 const most_errors = 2
@@ -73,11 +73,25 @@ view Question(group: Group) {
 view Context(group: Group) {
   live oldest = desk.bugs.map(it => it.first_seen).min() else group.first_seen
   live clue = clue_from(trunk_of(group, desk.verdicts, false), @oldest)
+  live decided = group.signature.group_by(it => desk.verdicts.deciding_family(it))
   live others = count_others_affected(group, desk.bugs)
 
   <p class="muted">
     if group.signature.size > 1 {
       "This is the group " <GroupName signature={group.signature}/> ". "
+    }
+    for decider, functions in @decided key decider {
+      family = decider else continue
+      <span class="decider">
+        "The family " <FamilyName text={family}/> " decides "
+        if functions is [only] {
+          <span class="code">{only}</span>
+        } else {
+          "{functions.size} of its functions"
+        }
+        "."
+      </span>
+      " "
     }
     <span class="clue">{@clue}</span>
     if @others > 0 {
