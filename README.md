@@ -19,6 +19,8 @@ It opens on 5,084 made-up reports from a social app, with 17 bugs planted in the
 | 2 | Bystander | Passes over the function, so each report goes to its caller's group. |
 | 3 | Needs its caller | Joins the function to its caller, as in `Array.subscript ← Poll.showWinner`. |
 
+Press `F` to judge a whole family at once, such as every function whose name begins with `sys.`. The dialog shows which functions match, and what each verdict would do.
+
 Click a caller in the tree to judge it out of turn, or any bug to open it. Verdicts can be changed, withdrawn or undone, and the bug list can be downloaded with its notes. Press `?` for advice and the other keys.
 
 To triage your own crashes, choose **Your reports** and drop in files with one report on each line. The stack begins with the function that failed, `error` is optional, and a release is numbers with dots between them.

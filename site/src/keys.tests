@@ -46,3 +46,10 @@ test "keys that are meant for a note, a menu or the help give no verdict" {
   tab.click("Got it")
   expect bug_rows(tab)[0] == "1 free 4 6 4.9"
 }
+
+test "the help explains families, and lists their key" {
+  tab = open_with(crashes())
+  tab.press("?")
+  expect tab.has_text(css(".help .families"), "A family is every function whose name begins with")
+  expect tab.has_text(css(".shortcuts"), "Judge a family")
+}

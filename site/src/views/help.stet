@@ -3,7 +3,7 @@ import widgets/dialog
 import widgets/shortcuts
 import ../keys
 import ../rules/verdicts { Verdict }
-import ./labels { VerdictIcon }
+import ./labels { FamilyName, VerdictIcon }
 
 table advice_on(verdict: Verdict) -> Str {
   :culprit     => "Its group is settled as one bug. Choose this when all its callers began to crash in the same release, with the same error."
@@ -25,6 +25,12 @@ pub view Help(on.close) {
     </dl>
     <p>
       "In the tree, a ribbon is as thick as the reports that it carries. Click a caller to judge it out of turn. The order of your verdicts makes no difference to the groups."
+    </p>
+    <p class="families">
+      <b>"Judge a family…"</b>
+      " answers for a whole library at once. A family is every function whose name begins with a text, such as "
+      <FamilyName text="sys."/>
+      ", even one that's loaded later. Case and spaces count, and there are no wildcards. A function goes by its own verdict, or else by the longest judged family that it matches. Culprits in one family stay separate bugs."
     </p>
     <shortcuts.Sheet commands={keys.commands}/>
     <footer><button class="primary" on.click={on.close()}>"Got it"</button></footer>
