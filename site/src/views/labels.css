@@ -11,6 +11,9 @@
 .mark[data-status="unblamed"] { height: .2rem; border-radius: 0; }
 .group-name.code { font-size: .92em; }
 
+/* A link's underline doesn't reach into an inline block, so it has to be handed down. */
+.group-name { text-decoration: inherit; }
+
 /* A name wraps between its functions before it wraps inside one. */
 .function { display: inline-block; text-decoration: inherit; }
 
