@@ -35,6 +35,10 @@ pub proof fn history_makes_no_difference(reports: [Report], a: Verdicts, b: Verd
   claim group(reports, a) == group(reports, b)
   claim largest_doubtful(group(reports, a)) == largest_doubtful(group(reports, b))
 
+  prove every function: Text { a.get(function) == b.get(function) } by {
+    same_verdict(a, b, function)
+  }
+
   prove every it in group(reports, a) { group(reports, b).has(it) } by {
     has_twin(reports, a, b, it)
   }
@@ -46,6 +50,17 @@ pub proof fn history_makes_no_difference(reports: [Report], a: Verdicts, b: Verd
 
   // Both lists have the same groups, and there's only one way to rank those.
   same_members_sorted(group(reports, a), group(reports, b), belongs_above)
+}
+
+// Two families that a function matches are never as long, so it can't matter which came first.
+proof fn same_verdict(a: Verdicts, b: Verdicts, function: Str) {
+  require every subject: Subject { a.given_to(subject) == b.given_to(subject) }
+  claim a.get(function) == b.get(function)
+
+  prove a.given_to(:function(function)) == b.given_to(:function(function))
+  prove every text: Text { a.families.get(text) == b.families.get(text) } by {
+    prove a.given_to(:family(text)) == b.given_to(:family(text))
+  }
 }
 
 // A group's twin is the one that holds its first report under the other verdicts.

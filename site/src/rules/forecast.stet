@@ -1,7 +1,7 @@
 // Says what a verdict would do to a group, before it's given.
 import ./groups { Group, group }
 import ./report { Report }
-import ./spelling { spell_signature }
+import ./spelling { name_alike, spell_signature }
 import ./tree_layout { most_first_branches }
 import ./verdicts { Verdict, Verdicts, signature_of, title_of, with_verdict }
 
@@ -39,7 +39,12 @@ pub fn count_regrouped(reports: [Report], before: Verdicts, after: Verdicts) -> 
     == reports.count(it => signature_of(it.stack, before) != signature_of(it.stack, after))
 
   var from = copy before, to = copy after, regrouped = 0
-  for it in reports {
+  for done, it in reports {
+    invariant name_alike(from, before) and name_alike(to, after)
+    invariant regrouped == reports[..done].count(
+      report => signature_of(report.stack, before) != signature_of(report.stack, after)
+    )
+
     if spell_signature(it.stack, edit from) != spell_signature(it.stack, edit to) { regrouped += 1 }
   }
 

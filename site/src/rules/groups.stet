@@ -58,6 +58,48 @@ pub spec fn belongs_above(a: Group, b: Group) -> Bool {
       and a.signature < b.signature)
 }
 
+fn by_signature(reports: [Report], verdicts: Verdicts) -> Map<Signature, List<Report>> {
+  claim every report in reports { result.has(signature_of(report.stack, verdicts)) }
+  claim result.entry_list().sum(entry => entry.value.size) == reports.size
+  claim every signature, those in result {
+    not those.is_empty()
+      and identical(
+        those,
+        reports.filter(report => signature_of(report.stack, verdicts) == signature),
+      )
+  }
+
+  spelled = spelled_out(verdicts, reports)
+  members = reports.group_by(report => signature_of(report.stack, spelled))
+  prove every signature, those in members {
+    identical(those, reports.filter(report => signature_of(report.stack, verdicts) == signature))
+  } by {
+    filter_same(
+      reports,
+      report => signature_of(report.stack, spelled) == signature,
+      report => signature_of(report.stack, verdicts) == signature,
+    )
+  }
+
+  proof sizes_add_up(reports, report => signature_of(report.stack, spelled), members)
+  members
+}
+
+proof fn sizes_add_up(
+  reports: [Report],
+  key: fn(Report) -> Signature,
+  members: Map<Signature, List<Report>>,
+) {
+  require every report in reports { members.has(key(report)) }
+  require every signature, those in members {
+    identical(those, reports.filter(it => key(it) == signature))
+  }
+
+  claim members.entry_list().sum(entry => entry.value.size) == reports.size
+
+  sum_by_groups(reports, key, members, _ => 1)
+}
+
 // Makes the groups, in no useful order.
 fn gather(reports: [Report], verdicts: Verdicts) -> List<Group> {
   claim every report in reports { result.count(it => it.reports.has(report)) == 1 }
@@ -65,14 +107,10 @@ fn gather(reports: [Report], verdicts: Verdicts) -> List<Group> {
   claim every it in result { is_whole(it, reports, verdicts) }
   claim result.all_distinct(it => it.signature)
 
-  spelled = spelled_out(verdicts, reports)
-  members = reports.group_by(report => signature_of(report.stack, spelled))
+  members = by_signature(reports, verdicts)
   groups =
     members.map((signature, those) => Group(signature, status_of(signature, verdicts), those))
 
-  // The sizes of the groups add up, since `group_by` shares the reports out.
-  proof sum_by_groups(reports, report => signature_of(report.stack, spelled), members, _ => 1)
-  prove members.entry_list().sum(entry => entry.value.size) == reports.size
   prove groups.map(it => it.reports.size) == members.entry_list().map(entry => entry.value.size)
   prove every it in groups { is_whole(it, reports, verdicts) }
   prove every report in reports { groups.count(it => it.reports.has(report)) == 1 } by {

@@ -2,7 +2,7 @@
 import ./groups { Group }
 import ./spelling { name_alike, spell_signature, spelled_out }
 import ./triage { Note, Triage }
-import ./verdicts { Signature, Verdicts, could_be_named, examined, signature_of }
+import ./verdicts { Signature, Verdict, Verdicts, could_be_named, examined, signature_of }
 
 // `owners` has the groups whose own note it is, in the order of the bug list.
 pub data PlacedNote { note: Note, owners: Set<Signature> }
@@ -56,17 +56,51 @@ fn passed_by_any(notes: [Note]) -> Verdicts {
   claim every note in notes { passes_all(result, note.written_under()) }
 
   var passed = Verdicts {}
-  for note in notes {
-    for name, verdict in note.functions_then {
-      if verdict != :culprit { passed.functions[name] = :bystander }
+  for done, note in notes {
+    invariant every it in notes[..done] {
+      covers(passed.functions, it.functions_then) and covers(passed.families, it.families_then)
     }
 
-    for text, verdict in note.families_then {
-      if verdict != :culprit { passed.families[text] = :bystander }
-    }
+    invariant are_bystanders(passed.functions) and are_bystanders(passed.families)
+
+    pass_over(edit passed.functions, note.functions_then)
+    pass_over(edit passed.families, note.families_then)
+  }
+
+  prove every note in notes { passes_all(passed, note.written_under()) } by {
+    covering_passes_all(passed, note.written_under())
   }
 
   passed
+}
+
+fn pass_over(edit passed: Map<Text, Verdict>, given: Map<Text, Verdict>) {
+  proved require are_bystanders(passed)
+  claim are_bystanders(passed) and covers(passed, given)
+  claim every name: Text {
+    if (old passed).has(name) { passed.has(name) }
+  }
+
+  for name, verdict in given {
+    if verdict != :culprit { passed[name] = :bystander }
+  }
+}
+
+spec fn are_bystanders(given: Map<Text, Verdict>) -> Bool {
+  every name: Text { given.get(name) is (none | some(:bystander)) }
+}
+
+spec fn covers(passed: Map<Text, Verdict>, given: Map<Text, Verdict>) -> Bool {
+  every name: Text {
+    if given.get(name) is some(:bystander | :with_caller) { passed.has(name) }
+  }
+}
+
+proof fn covering_passes_all(passed: Verdicts, verdicts: Verdicts) {
+  require are_bystanders(passed.functions) and are_bystanders(passed.families)
+  require covers(passed.functions, verdicts.functions)
+    and covers(passed.families, verdicts.families)
+  claim passes_all(passed, verdicts)
 }
 
 spec fn passes_all(passed: Verdicts, verdicts: Verdicts) -> Bool {
@@ -96,12 +130,18 @@ spec fn belongs_to(stack: [Text], note: Note) -> Bool {
   signature_of(stack, note.written_under()) == note.written_on
 }
 
-fn any_is_named(stacks: [List<Text>], signature: [Text], edit verdicts: Verdicts) -> Bool {
-  claim name_alike(verdicts, old verdicts)
-  claim result == any stack in stacks { signature_of(stack, old verdicts) == signature }
+// `spelled` stands for the verdicts that the note was written under.
+fn any_belongs_to(stacks: [List<Text>], note: Note, edit spelled: Verdicts) -> Bool {
+  proved require name_alike(spelled, note.written_under())
+  claim name_alike(spelled, note.written_under())
+  claim result == stacks.any(top => belongs_to(top, note))
 
-  for stack in stacks {
-    if could_be_named(stack, signature) and spell_signature(stack, edit verdicts) == signature {
+  for done, stack in stacks {
+    invariant name_alike(spelled, note.written_under())
+    invariant every it in stacks[..done] { not belongs_to(it, note) }
+
+    if could_be_named(stack, note.written_on)
+        and spell_signature(stack, edit spelled) == note.written_on {
       return true
     }
   }
@@ -119,10 +159,19 @@ fn owners_of(note: Note, sketches: [Sketch]) -> Set<Signature> {
   }
 
   homes = Set.of(note.homes)
-  var owners = Set<Signature>(), earlier = note.written_under()
-  for it in sketches {
+  var owners = Set<Signature>(), spelled = note.written_under()
+  for done, it in sketches {
+    invariant name_alike(spelled, note.written_under())
+    invariant every signature: Signature {
+      owners.has(signature) == any seen in sketches[..done] {
+        seen.signature == signature
+          and note.homes.has(signature)
+          and (signature == note.written_on or seen.tops.any(top => belongs_to(top, note)))
+      }
+    }
+
     if not homes.has(it.signature) { continue }
-    if it.signature == note.written_on or any_is_named(it.tops, note.written_on, edit earlier) {
+    if it.signature == note.written_on or any_belongs_to(it.tops, note, edit spelled) {
       owners.add(it.signature)
     }
   }

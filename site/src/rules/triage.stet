@@ -49,6 +49,8 @@ pub fn Triage.judge(edit self, reports: [Report], subject: Subject, verdict: Ver
     other == subject or @verdicts().given_to(other) == (old @verdicts()).given_to(other)
   }
 
+  claim identical(@verdicts(), with_verdict(old @verdicts(), subject, verdict))
+
   // No note is lost or reworded.
   claim @notes.size == old @notes.size
   claim every at, was in old @notes { @notes[at] == Note { ..was, homes: @notes[at].homes } }

@@ -35,12 +35,34 @@ pub fn Verdicts.deciding_family(self, function: Str) -> Text? {
 
 // Returns the judged family with the longest text that a function matches.
 pub fn Verdicts.family_of(self, function: Str) -> Text? {
+  claim never panics
+  claim terminates
+  claim if result is some(family) { is_longest_match(family, function, @families) }
+  claim every family: Text {
+    if @families.has(family) and function.starts_with(family) { result is not none }
+  }
+
   var longest: Text? = none
   for text, _ in @families {
+    invariant if longest is some(it) { @families.has(it) and function.starts_with(it) }
+    invariant every other: Text {
+      if @families.has(other) and not _rest.has(other) and function.starts_with(other) {
+        longest is some(it) and other.size <= it.size
+      }
+    }
+
     if function.starts_with(text) and text.size > (longest?.size else -1) { longest = text }
   }
 
   longest
+}
+
+pub spec fn is_longest_match(family: Str, function: Str, families: Map<Text, Verdict>) -> Bool {
+  families.has(family) and function.starts_with(family) and every other: Text {
+    if families.has(other) and function.starts_with(other) and other != family {
+      other.size < family.size
+    }
+  }
 }
 
 // The functions that a crash is blamed on, innermost first. Reports are grouped by it.
@@ -73,6 +95,39 @@ pub fn with_verdict(take verdicts: Verdicts, subject: Subject, verdict: Verdict?
   verdicts
 }
 
+// A function goes by its own verdict, or else by its longest family's, and otherwise is unjudged.
+pub proof fn goes_by_the_nearest(verdicts: Verdicts, function: Str) {
+  spec own = verdicts.given_to(:function(function))
+  claim if own is not none { verdicts.get(function) == own }
+  claim every family: Text {
+    if own is none and is_longest_match(family, function, verdicts.families) {
+      verdicts.get(function) == verdicts.given_to(:family(family))
+    }
+  }
+
+  claim (verdicts.get(function) is none)
+    == (own is none and every family: Text {
+      not (verdicts.families.has(family) and function.starts_with(family))
+    })
+}
+
+// Giving, changing or withdrawing a family's verdict never overrules a function's own or a longer
+// family's, and never touches a function that's outside the family.
+pub proof fn family_overrules_nothing(
+  verdicts: Verdicts,
+  family: Str,
+  verdict: Verdict?,
+  function: Str,
+) {
+  spec has_longer = any other: Text {
+    verdicts.families.has(other) and function.starts_with(other) and other.size > family.size
+  }
+
+  claim if verdicts.functions.has(function) or has_longer or not function.starts_with(family) {
+    with_verdict(verdicts, :family(family), verdict).get(function) == verdicts.get(function)
+  }
+}
+
 // The blame stops at a culprit, and waits at a function that hasn't been judged.
 fn stops_blame(verdict: Verdict?) -> Bool { verdict is none or verdict == :culprit }
 
@@ -99,7 +154,10 @@ pub fn signature_of(stack: [Text], verdicts: Verdicts) -> Signature {
   // Blame only falls on nobody when there's nobody but bystanders.
   claim result.is_empty() == every function in stack { verdicts.get(function) == :bystander }
 
-  without_repeats(examined(stack, verdicts).filter(it => verdicts.get(it) != :bystander))
+  top = examined(stack, verdicts)
+  blamed = top.filter(it => verdicts.get(it) != :bystander)
+  prove is_in_order_of(without_repeats(blamed), top)
+  without_repeats(blamed)
 }
 
 // Rules out most stacks much more quickly than working out their signatures would.
@@ -165,6 +223,9 @@ pub fn without_repeats(functions: [Text]) -> List<Text> {
 }
 
 pub fn status_of(signature: [Text], verdicts: Verdicts) -> Status {
+  claim (result == :unblamed) == signature.is_empty()
+  claim (result == :doubtful) == (signature.last() is some(last) and verdicts.get(last) is none)
+
   last = signature.last() else return :unblamed
   if verdicts.get(last) is none { :doubtful } else { :settled }
 }
