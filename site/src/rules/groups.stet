@@ -135,6 +135,7 @@ pub fn group(reports: [Report], verdicts: Verdicts) -> List<Group> {
   claim result.sum(it => it.reports.size) == reports.size
   claim every it in result { is_whole(it, reports, verdicts) }
   claim is_ranked(result)
+  claim result.all_distinct(it => it.signature)
 
   // A group is in doubt just when its reports' blame waits at a function that hasn't been judged.
   claim every it in result {

@@ -180,6 +180,8 @@ fn owners_of(note: Note, sketches: [Sketch]) -> Set<Signature> {
 }
 
 pub fn own_notes(placed: [PlacedNote], signature: Signature) -> List<Note> {
+  claim if placed.all_distinct(it => it.note.id) { result.all_distinct(it => it.id) }
+
   placed.filter(it => it.owners.has(signature)).map(it => it.note)
 }
 
@@ -206,7 +208,31 @@ pub fn other_notes(work: Triage, signature: Signature, own: [Note]) -> List<Note
     if note.homes.has(signature) { own.has(note) or result.has(note) }
   }
 
-  claim every note in result { note.homes.has(signature) and not own.has(note) }
+  claim every note in result {
+    work.notes.has(note) and note.homes.has(signature) and not own.has(note)
+  }
+
+  claim if work.notes.all_distinct(it => it.id) { result.all_distinct(it => it.id) }
 
   work.notes_on(signature).filter(note => not own.has(note))
+}
+
+// Between its own notes and the folded ones, a group shows each note that reaches it exactly once.
+// That goes by the notes' ids, which are random and so don't repeat.
+pub proof fn each_note_shows_once(work: Triage, groups: [Group], signature: Signature) {
+  require work.notes.all_distinct(it => it.id)
+
+  spec own = own_notes(place_notes(work.notes, groups), signature)
+  spec folded = other_notes(work, signature, own)
+  claim own.all_distinct(it => it.id) and folded.all_distinct(it => it.id)
+  claim every note in own {
+    every other in folded { note.id != other.id }
+  }
+
+  claim every note in work.notes {
+    (own.has(note) or folded.has(note)) == note.homes.has(signature)
+  }
+
+  prove place_notes(work.notes, groups).all_distinct(it => it.note.id)
+  prove every note in own { work.notes.has(note) and note.homes.has(signature) }
 }

@@ -30,6 +30,11 @@ pub fn Verdicts.get(self, function: Str) -> Verdict? {
 
 // Returns the family that a function goes by, which is none if it has a verdict of its own.
 pub fn Verdicts.deciding_family(self, function: Str) -> Text? {
+  claim every family: Text {
+    (result == family)
+      == (not @functions.has(function) and is_longest_match(family, function, @families))
+  }
+
   if @functions.has(function) { none } else { @family_of(function) }
 }
 
