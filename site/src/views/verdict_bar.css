@@ -72,10 +72,15 @@ kbd { margin-left: auto; font-weight: 400; }
 .family span { width: 4em; }
 .family kbd { margin: 0; }
 
-@media (width < 40rem) {
-  .verdicts { grid-template-columns: repeat(3, minmax(0, 1fr)); gap: .375rem; }
-  .family { grid-column: 1 / -1; padding: .25rem; }
+/* Where the bench is narrow, a fourth column would crush the verdicts. */
+@media (width < 46rem), (60rem <= width < 74rem) {
+  .verdicts { grid-template-columns: repeat(3, minmax(0, 1fr)); }
+  .family { grid-column: 1 / -1; flex-direction: row; padding: .25rem; }
   .family span { width: auto; }
+}
+
+@media (width < 40rem) {
+  .verdicts { gap: .375rem; }
   .verdict { padding: .5rem; }
   .summary { max-height: 2lh; white-space: normal; }
   strong { font-size: .875rem; white-space: nowrap; }
