@@ -1,9 +1,12 @@
+import random
 import test_tabs { BrowserTab, becomes_true, css, open_tab, role }
 import ../fixture {
   choose, click_verdict, family_field, group_sizes, judge_family, open_with, press_shortcut,
   question, stored_work,
 }
-import ../rules/helpers { crash, deep_crashes, judged, library_crashes }
+import ../rules/helpers { Family, crash, deep_crashes, draw_reports, judged, library_crashes }
+import ../rules/report_file
+import ../rules/verdicts { Verdict, signature_of }
 
 with test_tabs
 
@@ -158,4 +161,39 @@ test "it fits a phone" {
   expect box.x >= 0.0 and box.x + box.width <= 360.0 and box.y + box.height <= 640.0
   expect not tab.overflows_horizontally(role(:dialog))
     and not tab.overflows_horizontally(css("html"))
+}
+
+test "the page's keys do nothing once the dialog's focused button has been disabled" {
+  tab = open_with(deep_crashes(30))
+  press_shortcut(tab, "f")
+  tab.type(family_field, "caller")
+  tab.click(css(".family-dialog [aria-label='Next page']"))
+  expect members(tab).size == 5
+  for key in ["2", "?"] { tab.press(key) }
+  expect tab.count(role(:dialog)) == 1 and stored_work(tab).verdicts() == judged()
+}
+
+test "after any verdicts, the dialog's figures are what choosing then gives" {
+  set_time_limit(5m)
+  var rng = random.new(each(1, 2)), times_regrouped = 0
+  reports = report_file.new_among(draw_reports(edit rng) + draw_reports(edit rng), [])
+  tab = open_with(reports)
+
+  // The families go from short to long, since one that's all exceptions would regroup nothing.
+  for number in 0..2 * Family.all.size {
+    if number == 6 { press_shortcut(tab, "{1 + rng.below(3)}") }
+    (before, chosen) = (stored_work(tab).verdicts(), rng.below(3))
+    press_shortcut(tab, "f")
+    tab.type(family_field, Family.all[number / 2].name)
+    promised = outcomes(tab)[chosen]
+    choose(tab, Verdict.all[chosen].label)
+
+    after = stored_work(tab).verdicts()
+    regrouped = reports.count(it => signature_of(it.stack, before) != signature_of(it.stack, after))
+    groups = group_sizes(tab).size.with_noun("group", "groups")
+    expect promised == "{regrouped.with_noun("report", "reports")} would regroup, leaving {groups}"
+    if regrouped > 0 { times_regrouped += 1 }
+  }
+
+  expect times_regrouped >= 3
 }
