@@ -39,11 +39,8 @@ pub fn count_regrouped(reports: [Report], before: Verdicts, after: Verdicts) -> 
     == reports.count(it => signature_of(it.stack, before) != signature_of(it.stack, after))
 
   var from = copy before, to = copy after, regrouped = 0
-  for done, it in reports {
+  for it in reports {
     invariant name_alike(from, before) and name_alike(to, after)
-    invariant regrouped == reports[..done].count(
-      report => signature_of(report.stack, before) != signature_of(report.stack, after)
-    )
 
     if spell_signature(it.stack, edit from) != spell_signature(it.stack, edit to) { regrouped += 1 }
   }

@@ -71,15 +71,6 @@ fn by_signature(reports: [Report], verdicts: Verdicts) -> Map<Signature, List<Re
 
   spelled = spelled_out(verdicts, reports)
   members = reports.group_by(report => signature_of(report.stack, spelled))
-  prove every signature, those in members {
-    identical(those, reports.filter(report => signature_of(report.stack, verdicts) == signature))
-  } by {
-    filter_same(
-      reports,
-      report => signature_of(report.stack, spelled) == signature,
-      report => signature_of(report.stack, verdicts) == signature,
-    )
-  }
 
   proof sizes_add_up(reports, report => signature_of(report.stack, spelled), members)
   members

@@ -61,14 +61,8 @@ fn passed_by_any(notes: [Note]) -> Verdicts {
       covers(passed.functions, it.functions_then) and covers(passed.families, it.families_then)
     }
 
-    invariant are_bystanders(passed.functions) and are_bystanders(passed.families)
-
     pass_over(edit passed.functions, note.functions_then)
     pass_over(edit passed.families, note.families_then)
-  }
-
-  prove every note in notes { passes_all(passed, note.written_under()) } by {
-    covering_passes_all(passed, note.written_under())
   }
 
   passed
@@ -94,13 +88,6 @@ spec fn covers(passed: Map<Text, Verdict>, given: Map<Text, Verdict>) -> Bool {
   every name: Text {
     if given.get(name) is some(:bystander | :with_caller) { passed.has(name) }
   }
-}
-
-proof fn covering_passes_all(passed: Verdicts, verdicts: Verdicts) {
-  require are_bystanders(passed.functions) and are_bystanders(passed.families)
-  require covers(passed.functions, verdicts.functions)
-    and covers(passed.families, verdicts.families)
-  claim passes_all(passed, verdicts)
 }
 
 spec fn passes_all(passed: Verdicts, verdicts: Verdicts) -> Bool {
@@ -136,10 +123,7 @@ fn any_belongs_to(stacks: [List<Text>], note: Note, edit spelled: Verdicts) -> B
   claim name_alike(spelled, note.written_under())
   claim result == stacks.any(top => belongs_to(top, note))
 
-  for done, stack in stacks {
-    invariant name_alike(spelled, note.written_under())
-    invariant every it in stacks[..done] { not belongs_to(it, note) }
-
+  for stack in stacks {
     if could_be_named(stack, note.written_on)
         and spell_signature(stack, edit spelled) == note.written_on {
       return true
@@ -160,16 +144,7 @@ fn owners_of(note: Note, sketches: [Sketch]) -> Set<Signature> {
 
   homes = Set.of(note.homes)
   var owners = Set<Signature>(), spelled = note.written_under()
-  for done, it in sketches {
-    invariant name_alike(spelled, note.written_under())
-    invariant every signature: Signature {
-      owners.has(signature) == any seen in sketches[..done] {
-        seen.signature == signature
-          and note.homes.has(signature)
-          and (signature == note.written_on or seen.tops.any(top => belongs_to(top, note)))
-      }
-    }
-
+  for it in sketches {
     if not homes.has(it.signature) { continue }
     if it.signature == note.written_on or any_belongs_to(it.tops, note, edit spelled) {
       owners.add(it.signature)

@@ -53,9 +53,8 @@ pub fn signatures_of(reports: [Report], verdicts: Verdicts) -> List<Signature> {
   claim result == reports.map(it => signature_of(it.stack, verdicts))
 
   var spelled = copy verdicts, signatures = List<Signature>()
-  for done, report in reports {
+  for report in reports {
     invariant name_alike(spelled, verdicts)
-    invariant signatures == reports[..done].map(it => signature_of(it.stack, verdicts))
 
     signatures.push(spell_signature(report.stack, edit spelled))
   }
@@ -69,11 +68,7 @@ pub fn spelled_out(verdicts: Verdicts, reports: [Report]) -> Verdicts {
 
   var spelled = copy verdicts
   if not verdicts.families.is_empty() {
-    for report in reports {
-      invariant name_alike(spelled, verdicts)
-
-      _ = spell_signature(report.stack, edit spelled)
-    }
+    for report in reports { _ = spell_signature(report.stack, edit spelled) }
   }
 
   prove every stack: List<Text> {

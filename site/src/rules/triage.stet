@@ -118,6 +118,12 @@ fn missing_homes(note: Note, reports: [Report], verdicts: Verdicts) -> List<Sign
   likely = reports.filter(it => could_be_named(it.stack, note.written_on))
   earlier = spelled_out(note.written_under(), likely)
   own = likely.filter(it => signature_of(it.stack, earlier) == note.written_on)
+
+  // Neither shortcut loses any of the note's reports.
+  prove every report in reports {
+    own.has(report) == (signature_of(report.stack, note.written_under()) == note.written_on)
+  }
+
   Set.of(signatures_of(own, verdicts)).difference(Set.of(note.homes)).into_list()
 }
 

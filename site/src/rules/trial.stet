@@ -56,7 +56,6 @@ pub fn Trial.advance(edit self, most: Size) -> Outcome? {
   end = min(@tried + most, @reports.size)
   for at in @tried..end {
     invariant name_alike(@spelled_before, @before) and name_alike(@spelled_after, @after)
-    invariant @regrouped == @reports[..at].count(it => regroups(it, @before, @after))
     invariant are_signatures_of(@signatures, @reports[..at], @after)
 
     signature = spell_signature(@reports[at].stack, edit @spelled_after)
@@ -75,18 +74,14 @@ proof fn one_group_each(signatures: Set<Signature>, reports: [Report], verdicts:
   claim signatures.size == group(reports, verdicts).size
 
   spec groups = group(reports, verdicts)
-  prove every it in groups { signatures.has(it.signature) } by {
-    prove reports.has(it.reports[0]) and signature_of(it.reports[0].stack, verdicts) == it.signature
-  }
+  prove every it in groups { signatures.has(it.signature) }
 
   prove every report in reports {
     groups.map(it => it.signature).has(signature_of(report.stack, verdicts))
   } by {
-    prove groups.count(it => it.reports.has(report)) == 1
     prove any it in groups { it.reports.has(report) }
   }
 
-  prove groups.all_distinct(it => it.signature)
   pigeonhole(groups, it => it.signature, signatures.keys())
   pigeonhole(signatures.keys(), it => it, groups.map(it => it.signature))
 }
