@@ -29,6 +29,8 @@ To triage your own crashes, choose **Your reports** and drop in files with one r
 
 With 20,000 reports of 26 functions each, loading took about 1.5 seconds. With 100 notes as well, a verdict took 0.2 to 0.5 seconds, the most when every note had reached 2,000 groups. One that merged all the reports into a single group took up to 0.9.
 
+With 30 families that pass over the top 12 to 20 functions of every stack, a verdict took 0.4 to 0.8 seconds, which is about what it takes if those functions are judged one by one. A key in the dialog took about 50 ms. Its figures are counted between keys, so they can read "Counting…" for about half a second.
+
 ## The storage's limits
 
 Reports, verdicts and notes are kept in this browser alone, and the sample's are apart from yours.
@@ -37,6 +39,7 @@ Reports, verdicts and notes are kept in this browser alone, and the sample's are
 - If two tabs save within a few milliseconds, one change can be lost.
 - A browser that's killed can lose its last minute of saves.
 - Verdicts and notes have about 5 MB, and a note takes more of it for each group that it reaches. If a save fails, the page says so.
+- A tab that still runs a version from before families drops them when it saves.
 
 ## The rules, and what's proved
 
@@ -45,21 +48,25 @@ These are proved of the functions in site/src/rules, for every call that returns
 - **Every report sits in exactly one group,** even if its stack is empty or all bystanders. A group holds all the reports with its signature, and no others.
 - **A signature names just the functions that the blame reaches,** once each, in the order in which the stack first has them, and never a bystander. It's empty only if the stack has nothing else.
 - **A group is in doubt just when the blame has reached a function with no verdict,** and that function is the last in its signature. It has nobody to blame just when its stacks are empty or all bystanders.
-- **The same verdicts give the same list in any order,** whatever was changed or withdrawn on the way: the same groups, the same ranks and the same next question. That the order of the reports doesn't affect the ranks is only tested.
+- **A function goes by its own verdict, or else by the longest judged family that it matches,** and is unjudged only with neither. All the rules here go by that verdict.
+- **A family never overrules a function's own verdict, or a longer family's,** and never affects a function that it doesn't match.
+- **The dialog's figures are what choosing then gives:** the number of reports whose signatures would change, and the number of groups. Starting the count again when the text, the verdicts or the reports change is only tested.
+- **A family's matches are the loaded functions that begin with its text,** once each and in code point order. The exceptions are just those that it wouldn't decide, and under Verdicts it counts just those that it does. What the field opens with, and which verdict is named for an exception, are only tested.
+- **The same verdicts, on functions and families, give the same list in any order,** whatever was changed or withdrawn on the way: the same groups, the same ranks and the same next question. The list comes from the reports and the verdicts alone, so it doesn't matter whether a report was loaded before a verdict or after. That the order of the reports doesn't affect the ranks is only tested.
 - **An installation counts once per group,** and a group's first release is the oldest among its reports. Reading a release, so that 4.9 comes before 4.10, is only tested.
 - **The list is ranked by installations, then by the newest first release, and then by signature,** so no two groups tie.
 - **The queue picks the highest ranked group that's in doubt.** It never asks about a function that has a verdict, and is empty only when no report is waiting for one.
 - **Notes on a split group reach all its successors.** At each verdict, wherever a loaded report goes, the notes of the group that it was in go too. A note whose group has no loaded reports waits there. A verdict never loses or rewords a note, or leaves it on any other group. A note that's added after its group has split reaches the same successors.
 - **A note also reaches reports that are loaded later,** if they'd have been in the group that it was written on, however that group has split since. Loading takes it to no other group, so a note that a group only inherited doesn't reach that group's later successors.
 - **A group's own notes are just those that the rule below gives it.** The marks, the download and "Now on" all come from that one answer, though drawing them and writing the download are only tested.
-- **Each note that reaches a group is among its own or among those to fold away,** and never both. No other note is in either. That neither list repeats a note is only tested.
+- **A group shows each note that reaches it exactly once,** among its own or among those that are folded away, and shows no other. That takes for granted that no two notes have the same id, which is a random UUID.
 - **Each error that isn't blank is listed once, with its number of reports,** commonest first and then by text. The row for reports with no error is only tested.
 - **No two functions in the tree get the same short name.** A narrow box can still cut off the part that differs, and the Outline has the whole names.
 - **Of the reports in a file, each that's new is taken once,** and no others are. Reading the file is only tested.
 
 One rule is proved of every handler on the page, by Stet's experimental model of a page: **the functions that remove your reports, and that clear your verdicts and notes, are only called after a yes** in a dialog.
 
-All else that the page draws and does is only tested. That includes giving those functions the right reports, verdicts and group, calling them when reports are loaded, and which group a half-typed note goes to. It also includes the tree and its figures, the forecasts, the bar, the chart, the sample's score, files, saving, Undo, the fold, the keys, and two tabs at once. The page tests read figures back and compare them with answers that were worked out by hand. One makes random moves in two tabs, and checks after each where a half-typed note is. Another loads, removes and judges at random, and looks for a note on all of its reports. A third tries Undo and Redo after every move, and a fourth compares the marks, the download and "Now on" with a plain model as groups split and merge.
+All else that the page draws and does is only tested. That includes giving those functions the right reports, verdicts and group, calling them when reports are loaded, and which group a half-typed note goes to. It also includes the tree and its figures, the forecasts, the bar, the chart, the sample's score, files, saving, Undo, the fold, the search, the keys, and two tabs at once. The page tests read figures back and compare them with answers that were worked out by hand. One makes random moves in two tabs, and checks after each where a half-typed note is. Another loads, removes and judges at random, and looks for a note on all of its reports. A third tries Undo and Redo after every move, a fourth compares the marks, the download and "Now on" with a plain model as groups split and merge, and a fifth compares the dialog's figures with what happens.
 
 ## The other rules
 
@@ -68,7 +75,9 @@ All else that the page draws and does is only tested. That includes giving those
 - **A family is every function whose name begins with a text,** exactly as it was typed, including those that are loaded later. Its verdict acts as if each had been given it, so its culprits stay separate bugs.
 - **A function goes by its own verdict, or else by the longest judged family that it matches.** Giving it the verdict that it gets from a family makes that its own, and withdrawing one lets the next in line apply.
 - **A family's verdict is one verdict,** wherever they're counted, and one step for Undo. It's saved and cleared with the others, and moves notes as they do. A note remembers the families as they stood when it was written.
-- **The dialog for a family changes nothing until a verdict is chosen,** and a half-typed note stays in its field till then. While its field is blank, it lists no functions and offers no verdict.
+- **The dialog for a family changes nothing until a verdict is chosen,** and a half-typed note stays in its field till then. While its field is blank, it lists no functions and offers no verdict. `F` opens it even with no reports loaded.
+- **An open group names each family that decides a function in its signature.** In a function's menu, the tick is on its own verdict, or else on "As its family".
+- **Under Verdicts, the families stay on top in code point order,** 25 to a page, however the functions are sorted.
 - **Stacks that are all bystanders share one group,** which is ranked like any other.
 - **A recursive function counts once,** so the depth of a recursion doesn't split a bug.
 - **A note errs toward being seen.** If its group merges with another and then splits, it reaches every part. So the order of the verdicts can affect where notes can be read, though never the groups. Undo puts them back exactly.
