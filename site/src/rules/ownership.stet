@@ -175,6 +175,12 @@ pub proof fn each_group_gets_just_its_own(notes: [Note], groups: [Group], at: In
   prove every number, note in notes {
     placed[number].owners.has(groups[at].signature) == is_own(note, groups[at])
   }
+
+  prove every note in own {
+    any it in placed {
+      identical(it.note, note) and it.owners.has(groups[at].signature)
+    }
+  }
 }
 
 // Returns the rest of the notes that reach a group, so that each can still be read there.

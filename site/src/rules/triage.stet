@@ -124,7 +124,14 @@ fn missing_homes(note: Note, reports: [Report], verdicts: Verdicts) -> List<Sign
     own.has(report) == (signature_of(report.stack, note.written_under()) == note.written_on)
   }
 
-  Set.of(signatures_of(own, verdicts)).difference(Set.of(note.homes)).into_list()
+  now = Set.of(signatures_of(own, verdicts))
+  prove every report in own { now.has(signature_of(report.stack, verdicts)) }
+  missing = now.difference(Set.of(note.homes))
+  prove every home: Signature {
+    missing.has(home) == (now.has(home) and not note.homes.has(home))
+  }
+
+  missing.into_list()
 }
 
 // Says exactly which homes a note has, once the verdicts have changed from `before` to `after`.
