@@ -29,7 +29,7 @@ To triage your own crashes, choose **Your reports** and drop in files with one r
 
 With 20,000 reports of 26 functions each, loading took about 1.5 seconds. With 100 notes as well, a verdict took 0.2 to 0.5 seconds, the most when every note had reached 2,000 groups. One that merged all the reports into a single group took up to 0.9.
 
-With 30 families that pass over the top 12 to 20 functions of every stack, a verdict took 0.4 to 0.8 seconds, which is about what it takes if those functions are judged one by one. A key in the dialog took about 50 ms. Its figures are counted between keys, so they can read "Counting…" for about half a second.
+With 30 families that pass over the top 12 to 20 functions of every stack, a verdict took 0.4 to 0.8 seconds, which is about what it takes if those functions are judged one by one. One that split the reports into thousands of groups took about 1. A key in the dialog took about 50 ms. Its figures are counted between keys, so they can read "Counting…" for about half a second.
 
 ## The storage's limits
 
