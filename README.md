@@ -21,6 +21,8 @@ It opens on 5,084 made-up reports from a social app, with 17 bugs planted in the
 
 Press `F` to judge a whole family at once, such as every function whose name begins with `sys.`. The dialog shows which functions match, and what each verdict would do.
 
+**Count from,** at the top, leaves the reports from older releases out of the figures, so that a bug that was fixed long ago doesn't rank by its old crashes.
+
 Click a caller in the tree to judge it out of turn, or any bug to open it. Verdicts can be changed, withdrawn or undone, and the bug list can be downloaded with its notes. Press `?` for advice and the other keys.
 
 To triage your own crashes, choose **Your reports** and drop in files with one report on each line. The stack begins with the function that failed, `error` is optional, and a release is numbers with dots between them.
@@ -71,6 +73,10 @@ All else that the page draws and does is only tested. That includes giving those
 ## The other rules
 
 - **"Largest" means the most installations,** so a crash loop on a few phones doesn't jump the queue. Ribbons and the bar at the top are sized by reports, since those add up.
+- **With a release chosen under Count from, only the reports from it onward are counted.** The totals, the list, the queue, the bar, the open group and its tabs, the forecasts, the numbers of reports that regroup, the dialog's figures and the download go by those. A group or a caller that has none isn't shown, and the Releases tab begins at the chosen release. The sample's score needs All releases.
+- **Every first release goes by all the loaded reports,** a caller's and the clue's too. So do the functions that a family matches and decides, where notes go, and whose own they are. "Now on" only names the groups that are listed.
+- **Choosing a release returns to the queue,** and isn't a step for Undo. It doesn't end Undo or Redo, in any tab. But if it takes the page away from a half-typed note, that's added as usual, which is a step.
+- **The choice is saved,** and the sample has its own. It outlasts loading more reports and clearing the verdicts, and removing your reports puts yours back to All releases. A saved release that no loaded report has counts as All releases.
 - **A verdict is about a function or a family,** and applies in every group.
 - **A family is every function whose name begins with a text,** exactly as it was typed, including those that are loaded later. Its verdict acts as if each had been given it, so its culprits stay separate bugs.
 - **A function goes by its own verdict, or else by the longest judged family that it matches.** Giving it the verdict that it gets from a family makes that its own, and withdrawing one lets the next in line apply.
@@ -88,7 +94,7 @@ All else that the page draws and does is only tested. That includes giving those
 - **Whatever one Undo takes away, Redo straight after it brings back,** unless the history has ended in between.
 - **The Errors tab lists each of a group's errors in full,** 25 to a page. The commonest come first, and ties go by Unicode code points. Reports with a missing or blank error share the last row, which gets no badge and doesn't count toward "2 more".
 - **Loading is all or nothing,** and a bad line is named. A report is skipped as a repeat only if its id, installation, release, error and stack all match. Other fields are ignored.
-- **Undo's history ends** at a reload, when the reports change, or when another tab saves.
+- **Undo's history ends** at a reload, when the reports change, or when another tab saves verdicts or notes.
 - **Removing your reports keeps your verdicts and notes.** Once you've loaded others, a note that none of them belongs with is found under Notes. A note that was saved before notes kept their verdicts can only tell its later reports by the function that failed, so it may miss some, or reach too many. It tells whose own it is in the same way, and by its signature.
 
 ## The code
