@@ -83,6 +83,6 @@ kbd { margin-left: auto; font-weight: 400; }
   .verdicts { gap: .375rem; }
   .verdict { padding: .5rem; }
   .summary { max-height: 2lh; white-space: normal; }
-  strong { font-size: .875rem; white-space: nowrap; }
+  strong { min-height: 2lh; font-size: .875rem; line-height: 1.1; }
   strong :global(svg), kbd, .meaning { display: none; }
 }

@@ -24,3 +24,11 @@ test "the question warns when its verdict reaches other groups" {
   tab.click("Open feed")
   expect tab.texts(css(".reach")) == ["The verdict also applies to 1 other group."]
 }
+
+test "on a phone, each verdict's name fits its button, in the family dialog too" {
+  tab = open_with(crashes())
+  tab.resize(each(320, 360, 390), 800)
+  expect not tab.overflows_horizontally(css(".verdict, .verdict strong"))
+  tab.click("Judge a family…")
+  expect not tab.overflows_horizontally(css(".choice, .choice strong"))
+}
