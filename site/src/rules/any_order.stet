@@ -1,6 +1,7 @@
 // The proof that the same verdicts give the same groups in any order. The lists are equal place by
 // place, so the ranks are the same too, and so is the queue's next question.
 import ./groups { Group, belongs_above, group, is_whole, largest_doubtful }
+import ./release { Release }
 import ./report { Report }
 import ./verdicts { Subject, Verdict, Verdicts, same_signature, signature_of, with_verdict }
 
@@ -22,34 +23,44 @@ pub fn give_in_turn(rulings: [Ruling]) -> Verdicts {
   verdicts
 }
 
-pub proof fn order_makes_no_difference(reports: [Report], one_order: [Ruling], another: [Ruling]) {
+pub proof fn order_makes_no_difference(
+  reports: [Report],
+  one_order: [Ruling],
+  another: [Ruling],
+  from: Release?,
+) {
   require one_order.all_distinct(it => it.subject), is_permutation(one_order, another)
-  claim group(reports, give_in_turn(one_order)) == group(reports, give_in_turn(another))
+  claim group(reports, give_in_turn(one_order), from) == group(reports, give_in_turn(another), from)
 
-  history_makes_no_difference(reports, give_in_turn(one_order), give_in_turn(another))
+  history_makes_no_difference(reports, give_in_turn(one_order), give_in_turn(another), from)
 }
 
 // Only the verdicts that stand matter, and not those that were changed or withdrawn on the way.
-pub proof fn history_makes_no_difference(reports: [Report], a: Verdicts, b: Verdicts) {
+pub proof fn history_makes_no_difference(
+  reports: [Report],
+  a: Verdicts,
+  b: Verdicts,
+  from: Release?,
+) {
   require every subject: Subject { a.given_to(subject) == b.given_to(subject) }
-  claim group(reports, a) == group(reports, b)
-  claim largest_doubtful(group(reports, a)) == largest_doubtful(group(reports, b))
+  claim group(reports, a, from) == group(reports, b, from)
+  claim largest_doubtful(group(reports, a, from)) == largest_doubtful(group(reports, b, from))
 
   prove every function: Text { a.get(function) == b.get(function) } by {
     same_verdict(a, b, function)
   }
 
-  prove every it in group(reports, a) { group(reports, b).has(it) } by {
-    has_twin(reports, a, b, it)
+  prove every it in group(reports, a, from) { group(reports, b, from).has(it) } by {
+    has_twin(reports, a, b, from, it)
   }
 
   // The same holds the other way round.
-  prove every it in group(reports, b) { group(reports, a).has(it) } by {
-    has_twin(reports, b, a, it)
+  prove every it in group(reports, b, from) { group(reports, a, from).has(it) } by {
+    has_twin(reports, b, a, from, it)
   }
 
   // Both lists have the same groups, and there's only one way to rank those.
-  same_members_sorted(group(reports, a), group(reports, b), belongs_above)
+  same_members_sorted(group(reports, a, from), group(reports, b, from), belongs_above)
 }
 
 // Two families that a function matches are never as long, so it can't matter which came first.
@@ -64,10 +75,10 @@ proof fn same_verdict(a: Verdicts, b: Verdicts, function: Str) {
 }
 
 // A group's twin is the one that holds its first report under the other verdicts.
-proof fn has_twin(reports: [Report], a: Verdicts, b: Verdicts, original: Group) {
+proof fn has_twin(reports: [Report], a: Verdicts, b: Verdicts, from: Release?, original: Group) {
   require every function: Text { a.get(function) == b.get(function) }
-  require is_whole(original, reports, a)
-  claim group(reports, b).has(original)
+  require is_whole(original, reports, a, from)
+  claim group(reports, b, from).has(original)
 
   prove every report in reports {
     signature_of(report.stack, a) == signature_of(report.stack, b)
@@ -79,9 +90,9 @@ proof fn has_twin(reports: [Report], a: Verdicts, b: Verdicts, original: Group) 
   prove reports.has(first) and signature_of(first.stack, b) == original.signature
 
   // Some group holds that report, so the search below finds one.
-  prove group(reports, b).count(it => it.reports.has(first)) == 1
-  if group(reports, b).first_where(it => it.reports.has(first)) is some(twin) {
-    prove is_whole(twin, reports, b)
+  prove group(reports, b, from).count(it => it.reports.has(first)) == 1
+  if group(reports, b, from).first_where(it => it.reports.has(first)) is some(twin) {
+    prove is_whole(twin, reports, b, from)
     prove twin.signature == original.signature
     filter_same(
       reports,

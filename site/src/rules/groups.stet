@@ -1,30 +1,41 @@
 // Sorts reports into groups by their signatures, and ranks the groups.
 import ./release { Release }
-import ./report { Report, count_installations, first_release }
+import ./report { Report, count_installations, first_release, is_counted }
 import ./spelling { spelled_out }
 import ./verdicts {
   Signature, Status, Verdicts, blame_waits_at, signature_of, status_fits, status_fits_its_stack,
   status_of,
 }
 
+// `reports` has those that are counted. The `older` ones are from before the chosen release, and of
+// the figures they only affect `first_seen`.
 pub type Group {
   pub readonly signature: Signature,
   pub readonly status: Status,
   pub readonly reports: List<Report>,
+  pub readonly older: List<Report>,
   pub readonly installations: Int,
   pub readonly first_seen: Release,
 }
   claim not @reports.is_empty()
   claim @installations == count_installations(@reports)
-  claim @first_seen == first_release(@reports)
 
-fn Group.new(take signature: Signature, status: Status, take reports: List<Report>) -> Group {
-  require not reports.is_empty()
+fn Group.new(take signature: Signature, status: Status, loaded: [Report], from: Release?) -> Group {
+  require any it in loaded { is_counted(it, from) }
   claim result.signature == old signature and result.status == status
-  claim result.reports == old reports
+  claim is_made_of(result, loaded, from)
 
-  (installations, first_seen) = (count_installations(reports), first_release(reports))
-  Group { signature, status, reports, installations, first_seen }
+  reports = loaded.filter(it => is_counted(it, from))
+  older = loaded.filter(it => not is_counted(it, from))
+  (installations, first_seen) = (count_installations(reports), first_release(loaded))
+  Group { signature, status, reports, older, installations, first_seen }
+}
+
+spec fn is_made_of(group: Group, loaded: [Report], from: Release?) -> Bool {
+  group.reports == loaded.filter(it => is_counted(it, from))
+    and group.older == loaded.filter(it => not is_counted(it, from))
+    and not loaded.is_empty()
+    and group.first_seen == first_release(loaded)
 }
 
 // Of two bugs that affect as many installations, the newer comes first, since it has had less time
@@ -92,39 +103,41 @@ proof fn sizes_add_up(
 }
 
 // Makes the groups, in no useful order.
-fn gather(reports: [Report], verdicts: Verdicts) -> List<Group> {
-  claim every report in reports { result.count(it => it.reports.has(report)) == 1 }
-  claim result.sum(it => it.reports.size) == reports.size
-  claim every it in result { is_whole(it, reports, verdicts) }
+fn gather(reports: [Report], verdicts: Verdicts, from: Release?) -> List<Group> {
+  claim every report in reports {
+    if is_counted(report, from) { result.count(it => it.reports.has(report)) == 1 }
+  }
+
+  claim result.sum(it => it.reports.size) == reports.count(it => is_counted(it, from))
+  claim every it in result { is_whole(it, reports, verdicts, from) }
   claim result.all_distinct(it => it.signature)
 
   members = by_signature(reports, verdicts)
-  groups =
-    members.map((signature, those) => Group(signature, status_of(signature, verdicts), those))
-
-  prove groups.map(it => it.reports.size) == members.entry_list().map(entry => entry.value.size)
-  prove every it in groups { is_whole(it, reports, verdicts) }
-  prove every report in reports { groups.count(it => it.reports.has(report)) == 1 } by {
-    spec at = members.position(signature_of(report.stack, verdicts)) else 0
-    prove groups[at].reports.has(report)
-    count_differs_at(groups, at, it => it.reports.has(report), _ => false)
+  var groups = List<Group>()
+  for signature, those in members {
+    if those.any(it => is_counted(it, from)) {
+      groups.push(Group(signature, status_of(signature, verdicts), those, from))
+    }
   }
 
   groups
 }
 
-// The group has all the reports with its signature, and only those.
-pub spec fn is_whole(group: Group, reports: [Report], verdicts: Verdicts) -> Bool {
-  group.reports == reports.filter(report => signature_of(report.stack, verdicts) == group.signature)
-    and group.status == status_of(group.signature, verdicts)
+// The group is made of all the reports with its signature, and only those.
+pub spec fn is_whole(group: Group, reports: [Report], verdicts: Verdicts, from: Release?) -> Bool {
+  loaded = reports.filter(report => signature_of(report.stack, verdicts) == group.signature)
+  is_made_of(group, loaded, from) and group.status == status_of(group.signature, verdicts)
 }
 
-// Returns the bug list, with the worst first.
-pub fn group(reports: [Report], verdicts: Verdicts) -> List<Group> {
-  // Every report sits in exactly one group, and the groups hold nothing else.
-  claim every report in reports { result.count(it => it.reports.has(report)) == 1 }
-  claim result.sum(it => it.reports.size) == reports.size
-  claim every it in result { is_whole(it, reports, verdicts) }
+// Returns the bug list, with the worst first. It leaves out the groups that have no counted report.
+pub fn group(reports: [Report], verdicts: Verdicts, from: Release? = none) -> List<Group> {
+  // Every counted report sits in exactly one group, and the groups count nothing else.
+  claim every report in reports {
+    if is_counted(report, from) { result.count(it => it.reports.has(report)) == 1 }
+  }
+
+  claim result.sum(it => it.reports.size) == reports.count(it => is_counted(it, from))
+  claim every it in result { is_whole(it, reports, verdicts, from) }
   claim is_ranked(result)
   claim result.all_distinct(it => it.signature)
 
@@ -133,7 +146,7 @@ pub fn group(reports: [Report], verdicts: Verdicts) -> List<Group> {
     every report in it.reports { status_fits(it.status, it.signature, report.stack, verdicts) }
   }
 
-  var groups = gather(reports, verdicts)
+  var groups = gather(reports, verdicts, from)
   rank(edit groups)
   prove every it in groups {
     every report in it.reports { status_fits(it.status, it.signature, report.stack, verdicts) }
@@ -164,21 +177,26 @@ pub fn largest_doubtful(groups: [Group]) -> Int? {
   if groups[largest].status == :doubtful { largest } else { none }
 }
 
-// The queue never asks a question that's been answered, and never ends while a report waits on one.
-pub proof fn queue_asks_just_what_is_open(reports: [Report], verdicts: Verdicts) {
-  spec groups = group(reports, verdicts)
+// The queue never asks a question that's been answered, and ends just when no counted report waits
+// on one.
+pub proof fn queue_asks_just_what_is_open(reports: [Report], verdicts: Verdicts, from: Release?) {
+  spec groups = group(reports, verdicts, from)
   claim if largest_doubtful(groups) is some(at) {
     groups[at].signature.last() is some(function) and verdicts.get(function) is none
   }
 
   claim (largest_doubtful(groups) is none) == every report in reports {
-    every at in 0..report.stack.size { not blame_waits_at(report.stack, at, verdicts) }
+    not is_counted(report, from)
+      or every at in 0..report.stack.size { not blame_waits_at(report.stack, at, verdicts) }
   }
 
   prove every report in reports {
-    any it in groups { status_fits(it.status, it.signature, report.stack, verdicts) }
+    not is_counted(report, from)
+      or any it in groups { status_fits(it.status, it.signature, report.stack, verdicts) }
   } by {
-    prove groups.count(it => it.reports.has(report)) == 1
-    prove any it in groups { it.reports.has(report) }
+    if is_counted(report, from) {
+      prove groups.count(it => it.reports.has(report)) == 1
+      prove any it in groups { it.reports.has(report) }
+    }
   }
 }

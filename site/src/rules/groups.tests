@@ -1,5 +1,8 @@
 import random
-import ./helpers { Crash, Function, crash, judged, reports_from }
+import ./helpers {
+  Crash, Function, Minor, Target, aging_crashes, crash, judged, reports_from, verdicts_from,
+  version,
+}
 import ./verdicts { Verdict, title_of }
 
 fn crashes() -> List<Report> {
@@ -56,4 +59,27 @@ test "the queue skips groups that are settled, and takes the first of a tie" {
 
 test "no reports make no groups" {
   expect group([], judged()).is_empty() and largest_doubtful([]) is none
+}
+
+test "from a chosen release, a group counts only the later reports, but keeps its first release" {
+  expect summary(group(aging_crashes(), judged(), version("4.10")))
+    == ["login 2/2 4.9", "poll 1/1 5.0", "free 1/2 4.9"]
+  expect summary(group(aging_crashes(), judged(bystanders: "free"), version("5.0")))
+    == ["poll 1/1 5.0", "chat 1/1 4.10", "login 1/1 4.9"]
+  expect group(aging_crashes(), judged(), version("4.9")) == group(aging_crashes(), judged())
+  expect group(aging_crashes(), judged(), version("5.1")).is_empty()
+}
+
+test "choosing a release is like removing the older crashes, except for the first releases" (
+  drawn: List<Crash>,
+  rulings: List<(Target, Verdict)>,
+  minor: Minor,
+) {
+  verdicts = verdicts_from(rulings)
+  firsts = Map.of(group(reports_from(drawn), verdicts), it => (it.signature, it.first_seen))
+  expected = group(reports_from(drawn.filter(it => it.minor >= minor)), verdicts)
+    .map(it => (it.signature, it.status, it.installations, it.reports.size, firsts[it.signature]))
+  found = group(reports_from(drawn), verdicts, version("4.{minor}"))
+    .map(it => (it.signature, it.status, it.installations, it.reports.size, it.first_seen))
+  expect found.sorted_by(it => it.0) == expected.sorted_by(it => it.0)
 }

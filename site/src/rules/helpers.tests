@@ -8,11 +8,13 @@ pub fn crash(installation: Str, release: Str, stack: Str) -> Report {
   Report {
     id: "{installation} {release} {stack}",
     installation,
-    release: Release.parse(release) else panic("not a release"),
+    release: version(release),
     error: "SIGABRT",
     stack: names(stack),
   }
 }
+
+pub fn version(text: Str) -> Release { Release.parse(text) else panic("not a release") }
 
 pub fn names(words: Str) -> List<Text> { words.words().list().map(word => Text(word)) }
 
@@ -69,6 +71,21 @@ pub fn library_crashes() -> List<Report> {
     "sys.list.at app.chat main", "sys.list.at app.photo main", "sys.free sys.abort", "system main",
   ]
   stacks.map(stack => crash(stack, "1.0", stack))
+}
+
+// Feed was fixed in 4.10, login has always crashed, and poll is new.
+pub fn aging_crashes() -> List<Report> {
+  [
+    crash("ann", "4.9", "free feed main"),
+    crash("bo", "4.9", "free feed main"),
+    crash("cy", "4.9", "free feed main"),
+    crash("ann", "4.10", "free chat main"),
+    crash("ann", "5.0", "free chat main"),
+    crash("di", "4.9", "login main"),
+    crash("fay", "4.10.0", "login main"),
+    crash("ed", "5.0", "login main"),
+    crash("gil", "5.0", "poll main"),
+  ]
 }
 
 // Each stack has a function from each of ten libraries out of 30, and then one of 200 callers.

@@ -12,8 +12,9 @@ spec fn is_own(note: Note, group: Group) -> Bool {
     and (group.signature == note.written_on or has_report_of(note, group))
 }
 
+// The older reports are still loaded, so choosing a release doesn't take a note from its bug.
 spec fn has_report_of(note: Note, group: Group) -> Bool {
-  any report in group.reports {
+  any report in group.reports + group.older {
     signature_of(report.stack, note.written_under()) == note.written_on
   }
 }
@@ -24,7 +25,7 @@ pub fn place_notes(notes: [Note], groups: [Group]) -> List<PlacedNote> {
     identical(result[at].note, note) and are_owners(result[at].owners, note, groups)
   }
 
-  passed = spelled_out(passed_by_any(notes), groups.flat_map(it => it.reports))
+  passed = spelled_out(passed_by_any(notes), groups.flat_map(it => it.reports + it.older))
   sketches = groups.map(it => sketch_of(it, passed))
   notes.map(note => PlacedNote { note, owners: owners_of(note, sketches) })
 }
@@ -47,7 +48,7 @@ fn sketch_of(group: Group, passed: Verdicts) -> Sketch {
     }
   }
 
-  tops = Set.of(group.reports.map(it => top_of(it.stack, passed))).into_list()
+  tops = Set.of((group.reports + group.older).map(it => top_of(it.stack, passed))).into_list()
   Sketch { signature: group.signature, tops }
 }
 

@@ -1,5 +1,5 @@
 import ./groups { group }
-import ./helpers { Crash, Target, crash, reports_from }
+import ./helpers { Crash, Target, crash, judged, reports_from, version }
 import ./verdicts { Verdict }
 
 test "placing notes is quick, though each of them reaches all of 20,000 reports" {
@@ -53,4 +53,12 @@ test "notes are sorted as a plain model sorts them" (crashes: List<Crash>, steps
       expect other_notes(work, bug.signature, own) == others
     }
   }
+}
+
+test "a note stays its group's own when the reports that it's about aren't counted" {
+  reports = [crash("ann", "4.9", "free feed"), crash("bo", "5.0", "free chat")]
+  var work = Triage()
+  work.add_note("1", ["feed"], "", Clock.now(), reports, judged(bystanders: "free"))
+  placed = place_notes(work.notes, group(reports, work.verdicts(), version("5.0")))
+  expect own_notes(placed, ["free"]).map(it => it.id) == ["1"]
 }

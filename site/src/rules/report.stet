@@ -44,3 +44,8 @@ pub fn first_release(reports: [Report]) -> Release {
   oldest = reports.min_by(report => report.release) else panic("there's at least one report")
   oldest.release
 }
+
+// Reports are counted from a chosen release onward. With none chosen, they all are.
+pub fn is_counted(report: Report, from: Release?) -> Bool {
+  report.release >= (from else return true)
+}
