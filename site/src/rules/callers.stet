@@ -5,19 +5,41 @@ import ./report { Report, first_release }
 import ./verdicts { Verdicts, without_repeats }
 
 // The reports that came through one caller, each with only the callers beyond it left in its stack.
-// The function is none for the reports whose stacks have run out.
-pub data Branch { function: Text?, reports: List<Report> }
+// The function is none for the reports whose stacks have run out. As in a group, the `older`
+// reports aren't counted.
+pub data Branch { function: Text?, reports: List<Report>, older: List<Report> }
+
+// An old caller mustn't pass for a new one, so this goes by the older reports too.
+pub fn Branch.first_seen(self) -> Release {
+  require not @reports.is_empty()
+
+  first = first_release(@reports)
+  if @older.is_empty() { first } else { min(first, first_release(@older)) }
+}
 
 // Returns the group's reports, each with only the callers of the leading function in its stack. A
 // group that blames nobody has no such function, so it keeps its whole stacks.
-pub fn trunk_of(group: Group, verdicts: Verdicts, shows_bystanders: Bool) -> List<Report> {
-  claim result.size == group.reports.size
+pub fn trunk_of(group: Group, verdicts: Verdicts, shows_bystanders: Bool) -> Branch {
+  claim result.reports.size == group.reports.size and result.older.size == group.older.size
 
-  leader = group.signature.last() else return group.reports
+  leader = group.signature.last()
+    else return Branch { function: none, reports: group.reports, older: group.older }
+  Branch {
+    function: leader,
+    reports: cut_to_callers(group.reports, leader, verdicts, shows_bystanders),
+    older: cut_to_callers(group.older, leader, verdicts, shows_bystanders),
+  }
+}
 
+fn cut_to_callers(
+  reports: [Report],
+  leader: Str,
+  verdicts: Verdicts,
+  shows_bystanders: Bool,
+) -> List<Report> {
   // A function's family is slow to find, so each is only looked up once.
   var is_shown = Map<Text, Bool>()
-  group.reports.map(report => {
+  reports.map(report => {
     functions = without_repeats(report.stack)
     at = functions.find(leader) else panic("a signature comes from its reports' stacks")
     callers = functions[at + 1..].filter(it => {
@@ -28,21 +50,31 @@ pub fn trunk_of(group: Group, verdicts: Verdicts, shows_bystanders: Bool) -> Lis
   })
 }
 
-// Puts each report on one branch. The branch with the most reports comes first.
-pub fn fork(reports: [Report]) -> List<Branch> {
-  reports.group_by(nearest_caller)
-    .map((function, those) => Branch { function, reports: those.map(without_nearest_caller) })
+// Puts each report on one branch, and leaves out the callers that have only older ones. The branch
+// with the most reports comes first.
+pub fn fork(trunk: Branch) -> List<Branch> {
+  older = trunk.older.group_by(nearest_caller)
+  trunk.reports.group_by(nearest_caller)
+    .map((function, those) => Branch {
+      function,
+      reports: those.map(without_nearest_caller),
+      older: if older.get(function) is some(found) {
+        found.map(without_nearest_caller)
+      } else {
+        []
+      },
+    })
     .sorted_by(branch => (-branch.reports.size, branch.function else ""))
 }
 
 // Every stack ends somewhere, so further from the trunk it isn't worth showing where.
-pub fn Branch.twigs(self) -> List<Branch> { fork(@reports).filter(it => it.function is not none) }
+pub fn Branch.twigs(self) -> List<Branch> { fork(self).filter(it => it.function is not none) }
 
 // Callers that all began to crash in one release probably share a bug, and others probably don't.
 // The reports only go back to `oldest`, so to share that release says nothing.
-pub fn clue_from(trunk: [Report], oldest: Release) -> Text {
+pub fn clue_from(trunk: Branch, oldest: Release) -> Text {
   callers = fork(trunk).filter(it => it.function is not none)
-  starts = Set.of(callers.map(it => first_release(it.reports))).into_list()
+  starts = Set.of(callers.map(it => it.first_seen())).into_list()
   match (callers.size, starts.size) {
     (0, _) => ""
     (1, _) => "It has only one caller."

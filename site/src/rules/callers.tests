@@ -1,5 +1,5 @@
 import ./groups { group }
-import ./helpers { Crash, crash, judged, reports_from }
+import ./helpers { Crash, Minor, aging_crashes, crash, judged, reports_from, trunk_with, version }
 
 fn summary(branches: [Branch]) -> List<Text> {
   branches.map(it => "{it.function else "none"} {it.reports.size}")
@@ -47,10 +47,42 @@ test "the first branches are the groups that a verdict would split into" (crashe
 test "the clue compares the releases in which the callers were first seen" {
   oldest = crash("di", "4.8", "").release
   together = [crash("ann", "4.9", "feed"), crash("bo", "4.9", "chat"), crash("cy", "5.0", "chat")]
-  expect clue_from(together, oldest)
+  expect clue_from(trunk_with(together), oldest)
     == "Its 2 callers all began to crash in 4.9, which suggests one bug."
-  expect clue_from(together[1..], oldest) == "It has only one caller."
-  expect clue_from([crash("ann", "4.9", "")], oldest) == ""
-  expect clue_from(together, together[0].release)
+  expect clue_from(trunk_with(together[1..]), oldest) == "It has only one caller."
+  expect clue_from(trunk_with([crash("ann", "4.9", "")]), oldest) == ""
+  expect clue_from(trunk_with(together), together[0].release)
     == "Its 2 callers were all crashing in the oldest release here."
+}
+
+test "from a chosen release, the clue is about the callers that are left, and when they began" {
+  reports = aging_crashes() + [crash("jo", "5.0", "free photo main")]
+  free = group(reports, judged(), version("5.0"))[0]
+  expect summary(fork(trunk_of(free, judged(), false))) == ["chat 1", "photo 1"]
+  expect clue_from(trunk_of(free, judged(), false), version("4.9"))
+    == "Its 2 callers began to crash in 2 different releases, which suggests several bugs."
+}
+
+// `whole` is the same branch with no release chosen.
+fn check_branch(branch: Branch, whole: Branch, from: Release) {
+  expect branch.first_seen() == first_release(whole.reports)
+  expect branch.reports == whole.reports.filter(it => it.release >= from)
+  left = whole.twigs().filter(twig => twig.reports.any(it => it.release >= from))
+  twigs = Map.of(branch.twigs(), it => (it.function, it))
+  expect twigs.size == left.size
+  for it in left { check_branch(twigs[it.function], it, from) }
+}
+
+test "at any depth, a caller counts the later reports, and keeps its first release" (
+  crashes: List<Crash>,
+  minor: Minor,
+  shows_bystanders: Bool,
+) {
+  (reports, verdicts, from) =
+    (reports_from(crashes), judged(bystanders: "abort"), version("4.{minor}"))
+  wholes =
+    Map.of(group(reports, verdicts), it => (it.signature, trunk_of(it, verdicts, shows_bystanders)))
+  for it in group(reports, verdicts, from) {
+    check_branch(trunk_of(it, verdicts, shows_bystanders), wholes[it.signature], from)
+  }
 }

@@ -1,4 +1,5 @@
 import random
+import ./callers { Branch }
 import ./release { Release }
 import ./report { Report }
 import ./verdicts { Subject, Verdict, Verdicts, with_verdict }
@@ -17,6 +18,9 @@ pub fn crash(installation: Str, release: Str, stack: Str) -> Report {
 pub fn version(text: Str) -> Release { Release.parse(text) else panic("not a release") }
 
 pub fn names(words: Str) -> List<Text> { words.words().list().map(word => Text(word)) }
+
+// A trunk whose reports are all counted.
+pub fn trunk_with(reports: [Report]) -> Branch { Branch { function: none, reports, older: [] } }
 
 // In the tests' shorthand, "sys.*" is the family `sys.`, and a name with no star is a function.
 pub fn subject_of(word: Str) -> Subject {

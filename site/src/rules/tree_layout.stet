@@ -1,7 +1,7 @@
 // Lays out a tree of callers from left to right. Heights are in pixels.
 import ./callers { Branch, fork }
 import ./release { Release }
-import ./report { Report, count_installations, first_release }
+import ./report { count_installations }
 
 pub const columns = 3
 pub const most_first_branches = 7
@@ -33,8 +33,9 @@ pub data Layout { nodes: List<Node> = [], height: F64 = 0.0 }
 
 type Shoot { caller: Caller, branch: Branch }
 
-pub fn lay_out(trunk: [Report]) -> Layout {
-  lay_out_fork(prune(fork(trunk), most_first_branches), trunk.size, trunk.size, 0)
+pub fn lay_out(trunk: Branch) -> Layout {
+  total = trunk.reports.size
+  lay_out_fork(prune(fork(trunk), most_first_branches), total, total, 0)
 }
 
 // Stacks the shoots that leave one box, which has `through` reports out of the tree's `total`.
@@ -69,7 +70,7 @@ fn lay_out_shoot(shoot: Shoot, total: Int, column: Int) -> Layout {
     caller: shoot.caller,
     reports: reports.size,
     installations: count_installations(reports),
-    first_seen: first_release(reports),
+    first_seen: shoot.branch.first_seen(),
     column,
     limb: 0,
     middle: layout.height / 2.0,
@@ -85,7 +86,12 @@ fn prune(branches: [Branch], room: Int) -> List<Shoot> {
   kept = if branches.size <= room { branches.size } else { room - 1 }
   var shoots = branches[..kept].map(branch => Shoot { caller: caller_of(branch), branch })
   if kept < branches.size {
-    rest = Branch { function: none, reports: branches[kept..].flat_map(it => it.reports) }
+    rest = Branch {
+      function: none,
+      reports: branches[kept..].flat_map(it => it.reports),
+      older: branches[kept..].flat_map(it => it.older),
+    }
+
     shoots.push(Shoot { caller: :others(branches.size - kept), branch: rest })
   }
 

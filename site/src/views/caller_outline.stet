@@ -2,7 +2,7 @@
 import extra/tree_view
 import extra/viewers/trees { Item }
 import ../rules/callers { Branch, fork }
-import ../rules/report { Report, count_installations, first_release }
+import ../rules/report { count_installations }
 
 // Only the open branches are worked out, since stacks can be long.
 fn items_of(branches: [Branch], parent: Str, open: [Text]) -> List<Item> {
@@ -13,14 +13,14 @@ fn items_of(branches: [Branch], parent: Str, open: [Text]) -> List<Item> {
     Item {
       id,
       label: branch.function else "No caller left",
-      detail: "{installs} · {reports.size.with_noun("report", "reports")} · since {first_release(reports).name()}",
+      detail: "{installs} · {reports.size.with_noun("report", "reports")} · since {branch.first_seen().name()}",
       is_branch: reports.any(it => not it.stack.is_empty()),
       children: if open.has(id) { items_of(branch.twigs(), id, open) } else { [] },
     }
   })
 }
 
-pub view CallerOutline(trunk: [Report]) {
+pub view CallerOutline(trunk: Branch) {
   var open = List<Text>()
   live items = items_of(fork(trunk), "", @open)
 

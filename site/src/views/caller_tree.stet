@@ -1,6 +1,6 @@
 // Draws a group's callers as boxes, joined by ribbons that are as thick as the reports they carry.
 import ../desk
-import ../rules/report { Report }
+import ../rules/callers { Branch }
 import ../rules/short_names { short_name }
 import ../rules/tree_layout { Caller, Node, lay_out, trunk_height }
 import ./labels { Breakable, VerdictIcon }
@@ -32,7 +32,7 @@ fn ribbon_path(node: Node) -> Text {
     + "V{end + half} C{bend} {end + half} {bend} {start + half} {from} {start + half} Z"
 }
 
-pub view CallerTree(leader: Str, trunk: [Report]) {
+pub view CallerTree(leader: Str, trunk: Branch) {
   live layout = lay_out(trunk)
   live shown: List<Text> =
     @layout.nodes.filter_map(it => if it.caller is :function(name) { name } else { none })
@@ -52,7 +52,7 @@ pub view CallerTree(leader: Str, trunk: [Report]) {
         style.height="{100.0 * trunk_height / @layout.height}%"
       >
         <span class="code"><Breakable name={leader}/></span>
-        <small>{trunk.size.with_noun("report", "reports")}</small>
+        <small>{trunk.reports.size.with_noun("report", "reports")}</small>
       </div>
       for at, node in @layout.nodes key (at, node.caller) {
         <NodeBox node={node} shown={@shown} scale={100.0 / @layout.height}/>
