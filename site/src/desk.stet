@@ -9,6 +9,7 @@ import ./library { Source }
 import ./rules/forecast { count_regrouped }
 import ./rules/groups { Group, group, largest_doubtful }
 import ./rules/ownership { place_notes }
+import ./rules/release { Release }
 import ./rules/report { Report, count_installations }
 import ./rules/spelling { spelled_out }
 import ./rules/triage { Triage }
@@ -49,8 +50,8 @@ var draft: Draft? = none
 
 pub live work: Triage = @store.value.work_on(library.source)
 pub live verdicts = @work.verdicts()
-pub live installations = count_installations(library.reports)
-pub live bugs = group(library.reports, @verdicts)
+pub live installations = count_installations(library.counted)
+pub live bugs = group(library.reports, @verdicts, library.counted_from)
 pub live placed_notes = place_notes(@work.notes, @bugs)
 pub live next_in_queue = largest_doubtful(@bugs)
 pub live position = @bugs.find_where(it => it.signature == @opened) else @next_in_queue
@@ -132,6 +133,12 @@ pub fn switch_to(source: Source) {
   library.show(source)
 }
 
+// Counts the reports from a release onward, or all of them if that's none.
+pub fn count_from(release: Release?) {
+  library.count_from(release)
+  (@opened, @news) = (none, "")
+}
+
 // Gives a function or a family its verdict, or withdraws the verdict if that's none.
 pub fn judge(subject: Subject, verdict: Verdict?) {
   if @verdicts.given_to(subject) == verdict { return }
@@ -139,7 +146,7 @@ pub fn judge(subject: Subject, verdict: Verdict?) {
   file_draft()
   (reports, before) = (library.reports, copy @verdicts)
   change(work => work.judge(reports, subject, verdict))
-  moved = count_regrouped(reports, before, @verdicts)
+  moved = count_regrouped(library.counted, before, @verdicts)
   @news = news_of(subject, verdict)
   if moved > 0 {
     @news += " {moved.with_noun("report", "reports")} regrouped."

@@ -128,3 +128,11 @@ pub fn download(tab: BrowserTab) -> Text {
   pick_from_menu(tab, "Download the bug list")
   (tab.downloads().last() else panic("nothing was downloaded")).text()
 }
+
+pub fn count_from(tab: BrowserTab, release: Str) {
+  wait(1s)
+  tab.click(css(".count-from"))
+  tab.click(role(:menuitemradio, release))
+}
+
+pub fn totals(tab: BrowserTab) -> Text { tab.texts(css(".totals")).join(" ") }

@@ -3,7 +3,8 @@ import json { Json }
 import page
 import storage
 import ./rules/families { functions_in }
-import ./rules/report { Report }
+import ./rules/release { Release }
+import ./rules/report { Report, is_counted, releases_in }
 import ./rules/report_file
 import ./sample/sample
 
@@ -12,8 +13,18 @@ pub Source is Json
 
 data Batch is Json { reports: List<Report> }
 
+// The release that each source is counted from. None stands for all releases.
+data Starts is Json { sample: Release? = none, own: Release? = none }
+
+fn Starts.of(self, source: Source) -> Release? {
+  if source == :sample { @sample } else { @own }
+}
+
 live batches = storage.records<Batch>("reports")
 live chosen_source = storage.slot("source", Source.sample)
+
+// This is saved apart from the verdicts, so that choosing doesn't end Undo in another tab.
+live starts = storage.slot("count_from", Starts {})
 
 pub live planted = sample.plant_bugs()
 pub live sample_reports = @planted.flat_map(bug => bug.reports)
@@ -24,6 +35,11 @@ pub live own_reports = report_file.new_among(@batches.all.values().flat_map(it =
 pub live source = @chosen_source.value
 pub live reports = reports_of(@source)
 pub live functions = functions_in(@reports)
+pub live releases = releases_in(@reports)
+
+// The reports are saved separately, so the chosen release may no longer be among them.
+pub live counted_from: Release? = @releases.first_where(it => it == @starts.value.of(@source))
+pub live counted = @reports.filter(it => is_counted(it, @counted_from))
 pub live is_loading = @source == :own and @batches.is_loading
 
 pub fn reports_of(chosen: Source) -> List<Report> {
@@ -31,6 +47,13 @@ pub fn reports_of(chosen: Source) -> List<Report> {
 }
 
 pub fn show(chosen: Source) { @chosen_source.set(chosen) }
+
+pub fn count_from(release: Release?) {
+  match @source {
+    :sample => @starts.change(it => it.sample = release)
+    :own => @starts.change(it => it.own = release)
+  }
+}
 
 // Returns how many of the reports were new.
 pub fn add(incoming: [Report]) -> Int {
@@ -42,4 +65,5 @@ pub fn add(incoming: [Report]) -> Int {
 
 pub fn remove_own() {
   for batch in @batches.all.keys() { @batches.remove(batch) }
+  @starts.change(it => it.own = none)
 }

@@ -49,3 +49,16 @@ pub fn first_release(reports: [Report]) -> Release {
 pub fn is_counted(report: Report, from: Release?) -> Bool {
   report.release >= (from else return true)
 }
+
+// Returns each release that any of the reports came from once, newest first.
+pub fn releases_in(reports: [Report]) -> List<Release> {
+  claim every release: Release {
+    result.has(release) == any it in reports { it.release == release }
+  }
+
+  claim every later in 0..result.size {
+    every earlier in 0..later { result[earlier] > result[later] }
+  }
+
+  Set.of(reports.map(it => it.release)).into_list().sorted().reversed()
+}

@@ -9,7 +9,7 @@ import ./verdict_menu { VerdictMenu }
 const most_stacks = 20
 
 pub view ReleaseChart(reports: [Report]) {
-  live counts = installations_by_release(reports, library.reports)
+  live counts = installations_by_release(reports, library.counted)
   live highest = @counts.map(((_, count)) => count).max() else 1
 
   <p class="muted">

@@ -1,5 +1,6 @@
 // The group that's open, and the question about its leading function.
 import ../desk
+import ../library
 import ../rules/breakdown { common_errors }
 import ../rules/callers { clue_from, trunk_of }
 import ../rules/forecast { count_others_affected }
@@ -71,7 +72,7 @@ view Question(group: Group) {
 }
 
 view Context(group: Group) {
-  live oldest = desk.bugs.map(it => it.first_seen).min() else group.first_seen
+  live oldest = library.releases.last() else group.first_seen
   live clue = clue_from(trunk_of(group, desk.verdicts, false), @oldest)
   live decided = group.signature.group_by(it => desk.verdicts.deciding_family(it))
   live others = count_others_affected(group, desk.bugs)

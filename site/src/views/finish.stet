@@ -11,7 +11,7 @@ pub view Finish() {
     <hgroup>
       <h2>"No group is in doubt."</h2>
       <p class="result">
-        "{desk.verdicts.count().with_noun("verdict", "verdicts")} sorted {library.reports.size.with_noun("report", "reports")} "
+        "{desk.verdicts.count().with_noun("verdict", "verdicts")} sorted {library.counted.size.with_noun("report", "reports")} "
         "into {desk.bugs.size.with_noun("group", "groups")}. Open any of them to think again."
       </p>
     </hgroup>
@@ -20,7 +20,15 @@ pub view Finish() {
         <Icon name={icons.download}/>"Download the bug list"
       </button>
     </p>
-    if library.source == :sample { <Scorecard/> }
+    if library.source == :sample {
+      if library.counted_from is none {
+        <Scorecard/>
+      } else {
+        <p class="no-score">
+          "The sample's score needs All releases, under Count from at the top."
+        </p>
+      }
+    }
   </article>
 }
 

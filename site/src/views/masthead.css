@@ -8,13 +8,15 @@
 
 h1 { display: flex; align-items: center; gap: .5rem; font-size: 1.375rem; }
 h1 :global(svg) { color: var(--primary-text); }
+.count-from { white-space: nowrap; }
+.start { max-width: 9rem; overflow: hidden; text-overflow: ellipsis; }
 .tools { display: flex; gap: .125rem; margin-left: auto; }
 
 @media (width < 60rem) {
   h1 { font-size: 1.125rem; }
   .masthead { gap: .375rem .5rem; }
-  .segmented, .totals { order: 1; }
-  .totals { font-size: .8125rem; }
+  .segmented, .count-from, .totals { order: 1; }
+  .totals { flex: 1 1 7rem; font-size: .8125rem; line-height: 1.25; }
 }
 
 @media (width < 40rem) {

@@ -8,6 +8,8 @@ import ../library
 import ../rules/triage { Triage }
 import ./loader { LoaderDialog }
 
+const all_releases = "All releases"
+
 pub view Masthead() {
   var is_loading_reports = false
 
@@ -21,7 +23,9 @@ pub view Masthead() {
         "Your reports"
       </button>
     </div>
+    <CountFrom/>
     <p class="totals muted">
+      if library.counted_from is not none { "{library.counted.size.with_commas()} of " }
       "{library.reports.size.with_noun("report", "reports")} from {desk.installations.with_noun("installation", "installations")}"
     </p>
     <div class="tools">
@@ -78,6 +82,27 @@ pub view Masthead() {
     </div>
   </header>
   if @is_loading_reports { <LoaderDialog on.close={@is_loading_reports = false}/> }
+}
+
+// A select takes what's typed even while it's closed, so after a choice it would swallow the keys
+// for the verdicts.
+view CountFrom() {
+  <menus.Menu class="count-from" popup_label="Count from">
+    view label() {
+      <span class="muted">"Count from"</span>
+      " "
+      <span class="start">{library.counted_from.map(it => it.name()) else all_releases}</span>
+      <Icon name={icons.chevron_down}/>
+    }
+    <menus.RadioItem checked={library.counted_from is none} on.click={desk.count_from(none)}>
+      {all_releases}
+    </menus.RadioItem>
+    for release in library.releases key release {
+      <menus.RadioItem checked={library.counted_from == release} on.click={desk.count_from(release)}>
+        {release.name()}
+      </menus.RadioItem>
+    }
+  </menus.Menu>
 }
 
 action ask_to_start_over() {

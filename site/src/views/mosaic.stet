@@ -1,4 +1,5 @@
-// A bar that holds every report, cut into its groups. It fills with green as they're settled.
+// A bar that holds every counted report, cut into its groups. It fills with green as they're
+// settled.
 import ../desk
 import ../library
 import ../rules/progress { Tile, count_reports, status_order, tiles_of }
@@ -35,7 +36,7 @@ pub view Mosaic() {
   </section>
 }
 
-fn percent(reports: Int) -> F64 { 100.0 * F64(reports) / F64(library.reports.size) }
+fn percent(reports: Int) -> F64 { 100.0 * F64(reports) / F64(library.counted.size) }
 
 view TileBox(tile: Tile) {
   live name = if tile.signature is some(signature) { title_of(signature) } else { "Small groups" }

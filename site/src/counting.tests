@@ -1,0 +1,188 @@
+// Reports from before the chosen release stay loaded, but aren't counted.
+import test_tabs { BrowserTab, css, open_tab, role, wait }
+import ./fixture {
+  bug_rows, click_verdict, count_from, load_more, open_title, open_with, pick_from_menu, question,
+  remove_reports, stored_work, totals,
+}
+import ./rules/helpers { aging_crashes, crash }
+
+with test_tabs
+
+fn open_from(release: Str) -> BrowserTab {
+  tab = open_with(aging_crashes())
+  count_from(tab, release)
+  tab
+}
+
+fn choice(tab: BrowserTab) -> Text { tab.texts(css(".count-from .start")).join(" ") }
+
+fn offered(tab: BrowserTab) -> List<Text> {
+  tab.click(css(".count-from"))
+  options = tab.texts(role(:menuitemradio))
+  expect tab.texts(css("[role=menuitemradio][aria-checked=true]")) == [choice(tab)]
+  tab.press("escape")
+  options
+}
+
+test "each release is offered once, newest first, and the oldest counts everything" {
+  tab = open_with(aging_crashes())
+  list: List<Text> = ["1 free 3 5 4.9", "2 login 3 3 4.9", "3 poll 1 1 5.0"]
+  expect offered(tab) == ["All releases", "5.0", "4.10", "4.9"] and choice(tab) == "All releases"
+  expect totals(tab) == "9 reports from 7 installations" and bug_rows(tab) == list
+  count_from(tab, "4.9")
+  expect totals(tab) == "9 of 9 reports from 7 installations" and bug_rows(tab) == list
+}
+
+test "the totals, the bar, the list and the queue go by the counted reports" {
+  tab = open_from("4.10")
+  expect totals(tab) == "5 of 9 reports from 4 installations"
+  expect tab.texts(css(".legend li")) == ["Settled 0", "In doubt 5"]
+  expect bug_rows(tab) == ["1 login 2 2 4.9", "2 poll 1 1 5.0", "3 free 1 2 4.9"]
+  expect question(tab) == "Is login the culprit?"
+  wait(1s)
+  report = tab.bounding_box(css(".tiles")).width / 5.0
+  expect tab.bounding_boxes(css(".tile")).map(it => (it.width / report).round()) == [2.0, 1.0, 2.0]
+}
+
+test "so do the open group, its tabs and its forecasts, but not their first releases" {
+  tab = open_from("4.10")
+  expect tab.texts(css(".figures dd")) == ["2", "2", "4.9"]
+  expect tab.texts(css(".node")) == ["main 2 installs · since 4.9 2 reports"]
+  tab.click("Outline")
+  expect tab.texts(role(:treeitem)) == ["main 2 installs · 2 reports · since 4.9"]
+  tab.click("Open free")
+  expect tab.texts(css(".summary")) == ["Stays together", "Becomes chat", "Becomes free ← chat"]
+  tab.click("Called by")
+  expect tab.texts(css(".trunk")) == ["free 2 reports"]
+  expect tab.texts(css(".node[data-column='0']")) == ["chat 1 install · since 4.10 2 reports"]
+  tab.click("Stacks")
+  expect tab.texts(css(".stacks li")) == ["2 reports free ← chat ← main"]
+  tab.click("Releases")
+  expect tab.texts(css(".releases li")) == ["1 4.10", "1 5.0"]
+  tab.click("Errors")
+  expect tab.texts(css(".errors tbody tr")) == ["SIGABRT 2"]
+}
+
+test "the clue knows of the oldest release, even if no listed group has it" {
+  stacks = ["free feed", "free chat"]
+  tab = open_with(stacks.map(it => crash("ann", "5.0", it)) + [crash("bo", "4.9", "login")])
+  count_from(tab, "5.0")
+  expect tab.texts(css(".clue"))
+    == ["Its 2 callers all began to crash in 5.0, which suggests one bug."]
+}
+
+// Makes a bystander of free, and culprits of all that's left from 4.10.
+fn open_sorted() -> BrowserTab {
+  tab = open_from("4.10")
+  tab.click("Open free")
+  click_verdict(tab, "Bystander")
+  expect tab.texts(css(".news")) == ["free is a bystander. 2 reports regrouped."]
+  expect bug_rows(tab) == ["1 login 2 2 4.9", "2 poll 1 1 5.0", "3 chat 1 2 4.10"]
+  for _ in 0..3 { click_verdict(tab, "Culprit") }
+  tab
+}
+
+test "a group with no counted report isn't listed or asked about" {
+  expect open_sorted().texts(css(".result"))
+    == ["4 verdicts sorted 5 reports into 3 groups. Open any of them to think again."]
+}
+
+test "choosing returns to the queue, is no step, and ends neither Undo nor Redo" {
+  tab = open_sorted()
+  tab.click("Open login")
+  count_from(tab, "All releases")
+  expect bug_rows(tab) == ["1 feed 3 3 4.9", "2 login 3 3 4.9", "3 poll 1 1 5.0", "4 chat 1 2 4.10"]
+  expect question(tab) == "Is feed the culprit?"
+  tab.click("Undo")
+  expect stored_work(tab).verdicts().functions.keys() == ["free", "login", "poll"]
+  expect choice(tab) == "All releases"
+  count_from(tab, "5.0")
+  tab.click("Redo")
+  expect stored_work(tab).verdicts().get("chat") == :culprit and choice(tab) == "5.0"
+}
+
+test "another tab follows the choice, and can still undo" {
+  (tab, other) = (open_with(aging_crashes()), open_tab("/"))
+  click_verdict(other, "Bystander")
+  before = stored_work(tab)
+  count_from(tab, "5.0")
+  expect choice(other) == "5.0" and question(other) == "Is poll the culprit?"
+  expect stored_work(tab) == before
+  other.click("Undo")
+  expect bug_rows(tab) == ["1 poll 1 1 5.0", "2 free 1 1 4.9", "3 login 1 1 4.9"]
+}
+
+test "the choice outlasts a reload and more reports, until the reports are removed" {
+  tab = open_from("5.0")
+  tab.reload()
+  load_more(tab, [crash("hal", "5.1", "poll main"), crash("ivy", "4.8", "poll main")])
+  expect choice(tab) == "5.0" and totals(tab) == "4 of 11 reports from 4 installations"
+  expect bug_rows(tab)[0] == "1 poll 2 2 4.8"
+  expect offered(tab) == ["All releases", "5.1", "5.0", "4.10", "4.9", "4.8"]
+  tab.click("Sample app")
+  expect choice(tab) == "All releases"
+  count_from(tab, "4.12")
+  tab.click("Your reports")
+  expect choice(tab) == "5.0"
+  remove_reports(tab)
+  expect offered(tab) == ["All releases"]
+  load_more(tab, aging_crashes())
+  expect choice(tab) == "All releases" and totals(tab) == "9 reports from 7 installations"
+  tab.click("Sample app")
+  expect choice(tab) == "4.12"
+}
+
+test "the choice outlasts clearing the verdicts" {
+  tab = open_sorted()
+  pick_from_menu(tab, "Clear verdicts and notes…")
+  tab.click("Clear")
+  expect choice(tab) == "4.10" and question(tab) == "Is login the culprit?"
+}
+
+test "a saved release that no report has counts as All releases" {
+  tab = open_with(aging_crashes())
+  tab.store(:local, "count_from", `{"own":"5.0"}`)
+  expect choice(tab) == "5.0"
+  tab.store(:local, "count_from", `{"own":"6.0"}`)
+  expect choice(tab) == "All releases" and totals(tab) == "9 reports from 7 installations"
+}
+
+test "the sample's score needs All releases" {
+  tab = open_tab("/")
+  count_from(tab, each("5.0", "4.8"))
+  while open_title(tab) is not none { click_verdict(tab, "Culprit") }
+  expect tab.count(css(".finish h3")) == 0
+  expect tab.texts(css(".no-score"))
+    == ["The sample's score needs All releases, under Count from at the top."]
+  count_from(tab, "All releases")
+  while open_title(tab) is not none { click_verdict(tab, "Culprit") }
+  expect tab.count(css(".no-score")) == 0
+  expect tab.texts(css(".finish h3"))
+    == ["You isolated 1 of the 17 bugs that were planted in the sample."]
+}
+
+test "a release can be typed without giving a verdict, and the keys work straight after" {
+  tab = open_with(aging_crashes())
+  tab.focus("Your reports")
+  for key in ["tab", "enter", "4", ".", "1", "enter"] { tab.press(key) }
+  expect tab.is_focused("Count from 4.10") and tab.is_disabled("Undo")
+  tab.press("1")
+  expect question(tab) == "Is poll the culprit?" and choice(tab) == "4.10"
+  for key in ["space", "home", "down", "enter"] { tab.press(key) }
+  expect choice(tab) == "5.0"
+}
+
+test "it fits a phone, however many releases there are and however long" {
+  long = "5.1{".20270109".repeat(6)}"
+  reports = List.filled_by(200, at => crash("ann", "4.{at}", "free")) + [crash("bo", long, "free")]
+  tab = open_with(reports)
+  tab.resize(360, 640)
+  tab.click(css(".count-from"))
+  list = tab.bounding_box(css("[role=menu]"))
+  expect list.x >= 0.0 and list.x + list.width <= 360.0 and list.y + list.height <= 640.0
+  for key in ["end", "enter"] { tab.press(key) }
+  expect choice(tab) == "4.0"
+  count_from(tab, long)
+  expect totals(tab) == "1 of 201 reports from 1 installation"
+  expect not tab.overflows_horizontally(css("html"))
+}
