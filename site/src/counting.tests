@@ -1,8 +1,8 @@
 // Reports from before the chosen release stay loaded, but aren't counted.
 import test_tabs { BrowserTab, css, open_tab, role, wait }
 import ./fixture {
-  bug_rows, click_verdict, count_from, load_more, open_title, open_with, pick_from_menu, question,
-  remove_reports, stored_work, totals,
+  bug_rows, choose, click_verdict, count_from, download, family_field, load_more, open_title,
+  open_with, pick_from_menu, question, remove_reports, show_listing, stored_work, totals,
 }
 import ./rules/helpers { aging_crashes, crash }
 
@@ -71,9 +71,40 @@ test "the clue knows of the oldest release, even if no listed group has it" {
     == ["Its 2 callers all began to crash in 5.0, which suggests one bug."]
 }
 
+test "a family matches and decides among all the functions, but regroups only counted reports" {
+  tab = open_from("4.10")
+  tab.press("f")
+  tab.type(family_field, "f")
+  expect tab.texts(css(".members tbody tr")) == ["feed", "free"]
+  expect tab.texts(css(".outcome"))[1] == "2 reports would regroup, leaving 3 groups"
+  count_from(open_tab("/"), "5.0")
+  expect tab.texts(css(".outcome"))[1] == "1 report would regroup, leaving 3 groups"
+  choose(tab, "Bystander")
+  expect tab.texts(css(".news")) == ["The family “f” is a bystander. 1 report regrouped."]
+  show_listing(tab, "Verdicts")
+  expect tab.texts(css(".families small")) == ["Family that decides 2 functions"]
+}
+
+test "the download says which release it's counted from" {
+  expect download(open_from("5.0")) == """
+    Counted from release 5.0
+
+    1. poll (in doubt)
+       1 installation, 1 report, first seen in 5.0
+
+    2. free (in doubt)
+       1 installation, 1 report, first seen in 4.9
+
+    3. login (in doubt)
+       1 installation, 1 report, first seen in 4.9
+
+    """
+}
+
 // Makes a bystander of free, and culprits of all that's left from 4.10.
 fn open_sorted() -> BrowserTab {
   tab = open_from("4.10")
+  for key in ["f", "escape"] { tab.press(key) }
   tab.click("Open free")
   click_verdict(tab, "Bystander")
   expect tab.texts(css(".news")) == ["free is a bystander. 2 reports regrouped."]

@@ -245,5 +245,5 @@ pub fn start_over() {
 
 pub fn download_bug_list() {
   file_draft()
-  Files.download(File([write_up(@bugs, @placed_notes)], "bug-list.txt"))
+  Files.download(File([write_up(@bugs, @placed_notes, library.counted_from)], "bug-list.txt"))
 }

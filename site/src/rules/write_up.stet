@@ -1,10 +1,12 @@
 // Writes the bug list as plain text, to paste into a tracker or a message.
 import ./groups { Group }
 import ./ownership { PlacedNote, own_notes }
+import ./release { Release }
 import ./verdicts { status_label, title_of }
 
-pub fn write_up(groups: [Group], notes: [PlacedNote]) -> Text {
+pub fn write_up(groups: [Group], notes: [PlacedNote], from: Release?) -> Text {
   var entries = List<Text>()
+  if from is some(release) { entries.push("Counted from release {release.name()}\n") }
   for at, it in groups { entries.push("{at + 1}. {entry_for(it, notes)}") }
   entries.join("\n")
 }

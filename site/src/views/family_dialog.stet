@@ -69,12 +69,12 @@ view Choice(family: Str, verdict: Verdict, on.chosen) {
   var outcome: Outcome? = none
 
   task try_verdict {
-    restart on family, desk.verdicts, library.reports
+    restart on family, desk.verdicts, library.counted
 
     @outcome = none
     if family.is_blank() { return }
     after = with_verdict(desk.verdicts, :family(family), verdict)
-    var trial = Trial(library.reports, desk.verdicts, after)
+    var trial = Trial(library.counted, desk.verdicts, after)
     loop {
       @outcome = trial.advance(reports_at_a_time)
       if @outcome is not none { return }
