@@ -136,7 +136,11 @@ pub fn switch_to(source: Source) {
 // Counts the reports from a release onward, or all of them if that's none.
 pub fn count_from(release: Release?) {
   library.count_from(release)
-  (@opened, @news) = (none, "")
+  @news = ""
+
+  // Adding a half-typed note would end Redo, so it stays in its field if its group stays open.
+  if @draft?.signature != @next_in_queue.map(at => @bugs[at].signature) { file_draft() }
+  @opened = @draft?.signature
 }
 
 // Gives a function or a family its verdict, or withdraws the verdict if that's none.

@@ -116,6 +116,14 @@ pub fn show_listing(tab: BrowserTab, name: Str) {
   tab.click(css(".ledger [role=tab]", showing: name))
 }
 
+// What each note says under Notes about where it is, newest first.
+pub fn whereabouts(tab: BrowserTab) -> List<Text> {
+  show_listing(tab, "Notes")
+  found = tab.texts(css(".homes"))
+  show_listing(tab, "Bugs")
+  found
+}
+
 // The label is a function's name, or else reads as "Family sys.".
 pub fn withdraw(tab: BrowserTab, label: Str) {
   show_listing(tab, "Verdicts")

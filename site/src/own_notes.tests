@@ -4,7 +4,7 @@ import random
 import test_tabs { BrowserTab, css, wait }
 import ./fixture {
   add_note, click_verdict, download, load_more, noted_bugs, open_with, press_shortcut,
-  remove_reports, show_listing, shown_notes, stored_work, three_callers, withdraw,
+  remove_reports, show_listing, shown_notes, stored_work, three_callers, whereabouts, withdraw,
 }
 import ./rules/groups { Group, group }
 import ./rules/helpers { crash, draw_reports }
@@ -16,14 +16,6 @@ with test_tabs
 
 fn downloaded_notes(tab: BrowserTab) -> List<Text> {
   download(tab).lines().filter(line => line.starts_with("   Note")).map(line => Text(line.trim()))
-}
-
-// What each note says under Notes about where it is, newest first.
-fn whereabouts(tab: BrowserTab) -> List<Text> {
-  show_listing(tab, "Notes")
-  found = tab.texts(css(".homes"))
-  show_listing(tab, "Bugs")
-  found
 }
 
 fn fold_label(tab: BrowserTab) -> Text? { tab.texts(css(".fold")).first() }

@@ -106,7 +106,13 @@ view NoteCard(note: Note, children: view(), owners: Set<Signature>? = none) {
 
 view Owners(owners: Set<Signature>) {
   <small class="homes">
-    if owners.is_empty() { "None of its reports is loaded." } else { "Now on" }
+    if not owners.is_empty() {
+      "Now on"
+    } else if library.counted_from is some(release) {
+      "None of its reports is from {release.name()} or later."
+    } else {
+      "None of its reports is loaded."
+    }
     for owner in owners key owner {
       <button class="link" aria-label="Go to {title_of(owner)}" on.click={desk.open(owner)}>
         <GroupName signature={owner}/>
