@@ -53,3 +53,9 @@ test "the help explains families, and lists their key" {
   expect tab.has_text(css(".help .families"), "A family is every function whose name begins with")
   expect tab.has_text(css(".shortcuts"), "Judge a family")
 }
+
+test "the help explains Count from" {
+  tab = open_with(crashes())
+  tab.press("?")
+  expect tab.has_text(css(".help .counting"), "Count from, at the top, leaves out the reports")
+}

@@ -32,6 +32,10 @@ pub view Help(on.close) {
       <FamilyName text="sys."/>
       ", even one that's loaded later. Case and spaces count, and there are no wildcards. A function goes by its own verdict, or else by the longest judged family that it matches. Culprits in one family stay separate bugs."
     </p>
+    <p class="counting">
+      <b>"Count from"</b>
+      ", at the top, leaves out the reports from before a release, so that a bug that's been fixed doesn't rank by its old crashes. They stay loaded, and every first release still goes by them, so an old bug can't pass for a new one."
+    </p>
     <shortcuts.Sheet commands={keys.commands}/>
     <footer><button class="primary" on.click={on.close()}>"Got it"</button></footer>
   </dialog.Dialog>
