@@ -135,6 +135,12 @@ pub fn switch_to(source: Source) {
 
 // Counts the reports from a release onward, or all of them if that's none.
 pub fn count_from(release: Release?) {
+  // Choosing changes no verdict and removes no report.
+  claim never uses Triage.judge
+  claim never uses restore
+  claim never uses start_over
+  claim never uses library.remove_own
+
   library.count_from(release)
   @news = ""
 

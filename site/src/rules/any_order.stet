@@ -2,7 +2,7 @@
 // place, so the ranks are the same too, and so is the queue's next question.
 import ./groups { Group, belongs_above, group, is_whole, largest_doubtful }
 import ./release { Release }
-import ./report { Report }
+import ./report { Report, is_counted }
 import ./verdicts { Subject, Verdict, Verdicts, same_signature, signature_of, with_verdict }
 
 pub data Ruling { subject: Subject, verdict: Verdict }
@@ -87,17 +87,54 @@ proof fn has_twin(reports: [Report], a: Verdicts, b: Verdicts, from: Release?, o
   }
 
   first = original.reports[0]
-  prove reports.has(first) and signature_of(first.stack, b) == original.signature
+  prove reports.has(first) and is_counted(first, from)
+  prove signature_of(first.stack, b) == original.signature
 
   // Some group holds that report, so the search below finds one.
   prove group(reports, b, from).count(it => it.reports.has(first)) == 1
   if group(reports, b, from).first_where(it => it.reports.has(first)) is some(twin) {
     prove is_whole(twin, reports, b, from)
-    prove twin.signature == original.signature
-    filter_same(
-      reports,
-      it => signature_of(it.stack, a) == original.signature,
-      it => signature_of(it.stack, b) == twin.signature,
-    )
+    holds_its_signature(twin, reports, b, from, first)
+    same_group(reports, a, b, from, original, twin)
   }
+}
+
+proof fn holds_its_signature(
+  bug: Group,
+  reports: [Report],
+  verdicts: Verdicts,
+  from: Release?,
+  report: Report,
+) {
+  require is_whole(bug, reports, verdicts, from), bug.reports.has(report)
+  claim signature_of(report.stack, verdicts) == bug.signature
+}
+
+proof fn same_group(
+  reports: [Report],
+  a: Verdicts,
+  b: Verdicts,
+  from: Release?,
+  original: Group,
+  twin: Group,
+) {
+  require every function: Text { a.get(function) == b.get(function) }
+  require every report in reports {
+    signature_of(report.stack, a) == signature_of(report.stack, b)
+  }
+
+  require is_whole(original, reports, a, from), is_whole(twin, reports, b, from)
+  require twin.signature == original.signature
+  claim twin == original
+
+  filter_same(
+    reports.filter(it => is_counted(it, from)),
+    it => signature_of(it.stack, a) == original.signature,
+    it => signature_of(it.stack, b) == twin.signature,
+  )
+  filter_same(
+    reports.filter(it => not is_counted(it, from)),
+    it => signature_of(it.stack, a) == original.signature,
+    it => signature_of(it.stack, b) == twin.signature,
+  )
 }

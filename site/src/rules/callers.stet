@@ -1,7 +1,7 @@
 // Sorts a group's reports by who called its leading function, who called those, and so on.
 import ./groups { Group }
 import ./release { Release }
-import ./report { Report, first_release }
+import ./report { Report, first_seen_in }
 import ./verdicts { Verdicts, without_repeats }
 
 // The reports that came through one caller, each with only the callers beyond it left in its stack.
@@ -9,13 +9,7 @@ import ./verdicts { Verdicts, without_repeats }
 // reports aren't counted.
 pub data Branch { function: Text?, reports: List<Report>, older: List<Report> }
 
-// An old caller mustn't pass for a new one, so this goes by the older reports too.
-pub fn Branch.first_seen(self) -> Release {
-  require not @reports.is_empty()
-
-  first = first_release(@reports)
-  if @older.is_empty() { first } else { min(first, first_release(@older)) }
-}
+pub fn Branch.first_seen(self) -> Release { first_seen_in(@reports, @older) }
 
 // Returns the group's reports, each with only the callers of the leading function in its stack. A
 // group that blames nobody has no such function, so it keeps its whole stacks.

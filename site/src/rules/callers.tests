@@ -1,5 +1,6 @@
 import ./groups { group }
 import ./helpers { Crash, Minor, aging_crashes, crash, judged, reports_from, trunk_with, version }
+import ./report { first_release }
 
 fn summary(branches: [Branch]) -> List<Text> {
   branches.map(it => "{it.function else "none"} {it.reports.size}")

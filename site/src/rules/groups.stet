@@ -1,6 +1,6 @@
 // Sorts reports into groups by their signatures, and ranks the groups.
 import ./release { Release }
-import ./report { Report, count_installations, first_release, is_counted }
+import ./report { Report, count_installations, first_seen_in, is_counted }
 import ./spelling { spelled_out }
 import ./verdicts {
   Signature, Status, Verdicts, blame_waits_at, signature_of, status_fits, status_fits_its_stack,
@@ -19,23 +19,20 @@ pub type Group {
 }
   claim not @reports.is_empty()
   claim @installations == count_installations(@reports)
+  claim @first_seen == first_seen_in(@reports, @older)
 
-fn Group.new(take signature: Signature, status: Status, loaded: [Report], from: Release?) -> Group {
-  require any it in loaded { is_counted(it, from) }
+fn Group.new(
+  take signature: Signature,
+  status: Status,
+  take reports: List<Report>,
+  take older: List<Report>,
+) -> Group {
+  require not reports.is_empty()
   claim result.signature == old signature and result.status == status
-  claim is_made_of(result, loaded, from)
+  claim result.reports == old reports and result.older == old older
 
-  reports = loaded.filter(it => is_counted(it, from))
-  older = loaded.filter(it => not is_counted(it, from))
-  (installations, first_seen) = (count_installations(reports), first_release(loaded))
+  (installations, first_seen) = (count_installations(reports), first_seen_in(reports, older))
   Group { signature, status, reports, older, installations, first_seen }
-}
-
-spec fn is_made_of(group: Group, loaded: [Report], from: Release?) -> Bool {
-  group.reports == loaded.filter(it => is_counted(it, from))
-    and group.older == loaded.filter(it => not is_counted(it, from))
-    and not loaded.is_empty()
-    and group.first_seen == first_release(loaded)
 }
 
 // Of two bugs that affect as many installations, the newer comes first, since it has had less time
@@ -102,31 +99,40 @@ proof fn sizes_add_up(
   sum_by_groups(reports, key, members, _ => 1)
 }
 
-// Makes the groups, in no useful order.
-fn gather(reports: [Report], verdicts: Verdicts, from: Release?) -> List<Group> {
-  claim every report in reports {
-    if is_counted(report, from) { result.count(it => it.reports.has(report)) == 1 }
-  }
-
-  claim result.sum(it => it.reports.size) == reports.count(it => is_counted(it, from))
-  claim every it in result { is_whole(it, reports, verdicts, from) }
+// Makes the groups, in no useful order. The older reports only join those that are there already.
+fn gather(reports: [Report], older: [Report], verdicts: Verdicts) -> List<Group> {
+  claim every report in reports { result.count(it => it.reports.has(report)) == 1 }
+  claim result.sum(it => it.reports.size) == reports.size
+  claim every it in result { is_made_from(it, reports, older, verdicts) }
   claim result.all_distinct(it => it.signature)
 
-  members = by_signature(reports, verdicts)
-  var groups = List<Group>()
-  for signature, those in members {
-    if those.any(it => is_counted(it, from)) {
-      groups.push(Group(signature, status_of(signature, verdicts), those, from))
-    }
+  (members, past) = (by_signature(reports, verdicts), by_signature(older, verdicts))
+  groups = members.map((signature, those) => {
+    Group(signature, status_of(signature, verdicts), those, past.get(signature) else [])
+  })
+
+  prove groups.map(it => it.reports.size) == members.entry_list().map(entry => entry.value.size)
+  prove every it in groups { is_made_from(it, reports, older, verdicts) }
+  prove every report in reports { groups.count(it => it.reports.has(report)) == 1 } by {
+    spec at = members.position(signature_of(report.stack, verdicts)) else 0
+    prove groups[at].reports.has(report)
+    count_differs_at(groups, at, it => it.reports.has(report), _ => false)
   }
 
   groups
 }
 
-// The group is made of all the reports with its signature, and only those.
+spec fn is_made_from(group: Group, reports: [Report], older: [Report], verdicts: Verdicts) -> Bool {
+  group.reports == reports.filter(report => signature_of(report.stack, verdicts) == group.signature)
+    and group.older
+      == older.filter(report => signature_of(report.stack, verdicts) == group.signature)
+    and group.status == status_of(group.signature, verdicts)
+}
+
+// The group has all the reports with its signature, and only those. It counts the right ones.
 pub spec fn is_whole(group: Group, reports: [Report], verdicts: Verdicts, from: Release?) -> Bool {
-  loaded = reports.filter(report => signature_of(report.stack, verdicts) == group.signature)
-  is_made_of(group, loaded, from) and group.status == status_of(group.signature, verdicts)
+  counted = reports.filter(it => is_counted(it, from))
+  is_made_from(group, counted, reports.filter(it => not is_counted(it, from)), verdicts)
 }
 
 // Returns the bug list, with the worst first. It leaves out the groups that have no counted report.
@@ -146,7 +152,8 @@ pub fn group(reports: [Report], verdicts: Verdicts, from: Release? = none) -> Li
     every report in it.reports { status_fits(it.status, it.signature, report.stack, verdicts) }
   }
 
-  var groups = gather(reports, verdicts, from)
+  counted = reports.filter(it => is_counted(it, from))
+  var groups = gather(counted, reports.filter(it => not is_counted(it, from)), verdicts)
   rank(edit groups)
   prove every it in groups {
     every report in it.reports { status_fits(it.status, it.signature, report.stack, verdicts) }
@@ -198,5 +205,11 @@ pub proof fn queue_asks_just_what_is_open(reports: [Report], verdicts: Verdicts,
       prove groups.count(it => it.reports.has(report)) == 1
       prove any it in groups { it.reports.has(report) }
     }
+  }
+
+  if largest_doubtful(groups) is some(next) {
+    spec waiting = groups[next].reports[0]
+    prove reports.has(waiting) and is_counted(waiting, from)
+    prove any at in 0..waiting.stack.size { blame_waits_at(waiting.stack, at, verdicts) }
   }
 }

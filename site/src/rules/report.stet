@@ -45,6 +45,16 @@ pub fn first_release(reports: [Report]) -> Release {
   oldest.release
 }
 
+// An old bug mustn't pass for a new one, so this goes by the reports that aren't counted too.
+pub fn first_seen_in(counted: [Report], older: [Report]) -> Release {
+  require not counted.is_empty()
+  claim counted.any(it => it.release == result) or older.any(it => it.release == result)
+  claim counted.all(it => result <= it.release) and older.all(it => result <= it.release)
+
+  first = first_release(counted)
+  if older.is_empty() { first } else { min(first, first_release(older)) }
+}
+
 // Reports are counted from a chosen release onward. With none chosen, they all are.
 pub fn is_counted(report: Report, from: Release?) -> Bool {
   report.release >= (from else return true)
@@ -60,5 +70,18 @@ pub fn releases_in(reports: [Report]) -> List<Release> {
     every earlier in 0..later { result[earlier] > result[later] }
   }
 
-  Set.of(reports.map(it => it.release)).into_list().sorted().reversed()
+  var releases = Set.of(reports.map(it => it.release)).into_list()
+  put_newest_first(edit releases)
+  releases
+}
+
+fn put_newest_first(edit releases: List<Release>) {
+  proved require releases.all_distinct(it => it)
+  claim is_permutation(releases, old releases)
+  claim every later in 0..releases.size {
+    every earlier in 0..later { releases[earlier] > releases[later] }
+  }
+
+  prove is_strict_weak_order(releases, (a, b) => a > b)
+  releases.sort_with((a, b) => a > b)
 }

@@ -98,7 +98,10 @@ view CountFrom() {
       {all_releases}
     </menus.RadioItem>
     for release in library.releases key release {
-      <menus.RadioItem checked={library.counted_from == release} on.click={desk.count_from(release)}>
+      <menus.RadioItem
+        checked={library.counted_from == release}
+        on.click={desk.count_from(release)}
+      >
         {release.name()}
       </menus.RadioItem>
     }
