@@ -56,6 +56,7 @@ pub proof fn history_makes_no_difference(
 
   // The same holds the other way round.
   prove every it in group(reports, b, from) { group(reports, a, from).has(it) } by {
+    // Here it's the second list's group that has a twin.
     has_twin(reports, b, a, from, it)
   }
 

@@ -108,7 +108,6 @@ proof fn no_more_groups(
   claim some_groups.size <= others.size
 
   prove every bug in some_groups { others.map(it => it.signature).has(bug.signature) } by {
-    prove counted.has(bug.reports[0])
     prove any it in others { it.reports.has(bug.reports[0]) }
   }
 

@@ -48,7 +48,15 @@ fn sketch_of(group: Group, passed: Verdicts) -> Sketch {
     }
   }
 
-  tops = Set.of((group.reports + group.older).map(it => top_of(it.stack, passed))).into_list()
+  loaded = group.reports + group.older
+  tops = Set.of(loaded.map(it => top_of(it.stack, passed))).into_list()
+
+  // Each report has a top and each top has a report, which keeps the search short.
+  prove every it in loaded { tops.has(top_of(it.stack, passed)) }
+  prove every top in tops {
+    any it in loaded { top == top_of(it.stack, passed) }
+  }
+
   Sketch { signature: group.signature, tops }
 }
 
