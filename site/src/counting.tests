@@ -5,6 +5,7 @@ import ./fixture {
   open_with, pick_from_menu, question, remove_reports, show_listing, stored_work, totals,
 }
 import ./rules/helpers { aging_crashes, crash }
+import ./rules/report { Report }
 
 with test_tabs
 
@@ -216,4 +217,15 @@ test "it fits a phone, however many releases there are and however long" {
   count_from(tab, long)
   expect totals(tab) == "1 of 201 reports from 1 installation"
   expect not tab.overflows_horizontally(css("html"))
+}
+
+test "a choice that shortens a list doesn't leave it on an empty page" {
+  old_reports = List.filled_by(60, at => Report { ..crash("ann", "4.9", "free"), error: "E{at}" })
+  others = List.filled_by(60, at => crash("bo", "4.9", "other{at}"))
+  tab = open_with(old_reports + others + [crash("cy", "5.0", "free")])
+  tab.click("Errors")
+  tab.click(css(".exhibit [aria-label='Next page']"))
+  tab.click(css(".ledger [aria-label='Next page']"))
+  count_from(tab, "5.0")
+  expect tab.texts(css(".errors tbody tr")) == ["SIGABRT 1"] and bug_rows(tab) == ["1 free 1 1 4.9"]
 }
