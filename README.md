@@ -29,13 +29,13 @@ To triage your own crashes, choose **Your reports** and drop in files with one r
 
     {"id": "r1", "installation": "phone-7", "release": "4.10", "error": "SIGABRT", "stack": ["abort", "Feed.load", "main"]}
 
-With 20,000 reports of 26 functions each, loading took about 1.5 seconds. With 100 notes as well, a verdict took 0.2 to 0.5 seconds, the most when every note had reached 2,000 groups. One that merged all the reports into a single group took up to 0.9.
+With 20,000 reports of 26 functions each, loading took about 1.5 seconds. With 100 notes as well, a verdict took 0.2 to 0.5 seconds, the most when every note had reached 2,000 groups. One that merged all the reports into a single group took up to 0.9. Choosing a release took 0.1 to 0.4 seconds.
 
 With 30 families that pass over the top 12 to 20 functions of every stack, a verdict took 0.4 to 0.8 seconds, which is about what it takes if those functions are judged one by one. One that split the reports into thousands of groups took about 1. A key in the dialog took about 50 ms. Its figures are counted between keys, so they can read "Counting…" for about half a second.
 
 ## The storage's limits
 
-Reports, verdicts and notes are kept in this browser alone, and the sample's are apart from yours.
+Reports, verdicts, notes and the chosen release are kept in this browser alone, and the sample's are apart from yours.
 
 - Verdicts and notes can't be exported and read back in, so clearing the browser's data for the site loses them.
 - If two tabs save within a few milliseconds, one change can be lost.
@@ -47,17 +47,20 @@ Reports, verdicts and notes are kept in this browser alone, and the sample's are
 
 These are proved of the functions in site/src/rules, for every call that returns.
 
-- **Every report sits in exactly one group,** even if its stack is empty or all bystanders. A group holds all the reports with its signature, and no others.
+- **Every counted report sits in exactly one group,** even if its stack is empty or all bystanders. Under All releases that's every report. A group holds all the reports with its signature, and no others.
+- **A group's installations and reports are just those from the chosen release onward,** and a group with none isn't listed.
+- **A group's first release doesn't depend on the choice.** It's the oldest among all its loaded reports, so an old bug can't pass for a new one. That a caller's goes by all of them too is only tested, and so is reading a release, so that 4.9 comes before 4.10.
+- **Count from offers each release among the loaded reports once,** newest first.
 - **A signature names just the functions that the blame reaches,** once each, in the order in which the stack first has them, and never a bystander. It's empty only if the stack has nothing else.
 - **A group is in doubt just when the blame has reached a function with no verdict,** and that function is the last in its signature. It has nobody to blame just when its stacks are empty or all bystanders.
 - **A function goes by its own verdict, or else by the longest judged family that it matches,** and is unjudged only with neither. All the rules here go by that verdict.
 - **A family never overrules a function's own verdict, or a longer family's,** and never affects a function that it doesn't match.
-- **The dialog's figures are what choosing then gives:** the number of reports whose signatures would change, and the number of groups. Starting the count again when the text, the verdicts or the reports change is only tested.
+- **The dialog's figures are what choosing then gives:** the number of counted reports whose signatures would change, and the number of groups. Starting the count again when the text, the verdicts, the reports or the chosen release change is only tested.
 - **A family's matches are the loaded functions that begin with its text,** once each and in code point order. The exceptions are just those that it wouldn't decide, and under Verdicts it counts just those that it does. What the field opens with, and which verdict is named for an exception, are only tested.
-- **The same verdicts, on functions and families, give the same list in any order,** whatever was changed or withdrawn on the way: the same groups, the same ranks and the same next question. The list comes from the reports and the verdicts alone, so it doesn't matter whether a report was loaded before a verdict or after. That the order of the reports doesn't affect the ranks is only tested.
-- **An installation counts once per group,** and a group's first release is the oldest among its reports. Reading a release, so that 4.9 comes before 4.10, is only tested.
+- **The same verdicts, on functions and families, give the same list in any order,** whatever was changed or withdrawn on the way: the same groups, the same ranks and the same next question. The list comes from the reports, the verdicts and the chosen release alone, so it doesn't matter whether a report was loaded before a verdict or after. That the order of the reports doesn't affect the ranks is only tested.
+- **An installation counts once per group.**
 - **The list is ranked by installations, then by the newest first release, and then by signature,** so no two groups tie.
-- **The queue picks the highest ranked group that's in doubt.** It never asks about a function that has a verdict, and is empty only when no report is waiting for one.
+- **The queue picks the highest ranked group that's in doubt.** It never asks about a function that has a verdict, and is empty only when no counted report is waiting for one.
 - **Notes on a split group reach all its successors.** At each verdict, wherever a loaded report goes, the notes of the group that it was in go too. A note whose group has no loaded reports waits there. A verdict never loses or rewords a note, or leaves it on any other group. A note that's added after its group has split reaches the same successors.
 - **A note also reaches reports that are loaded later,** if they'd have been in the group that it was written on, however that group has split since. Loading takes it to no other group, so a note that a group only inherited doesn't reach that group's later successors.
 - **A group's own notes are just those that the rule below gives it.** The marks, the download and "Now on" all come from that one answer, though drawing them and writing the download are only tested.
@@ -66,16 +69,16 @@ These are proved of the functions in site/src/rules, for every call that returns
 - **No two functions in the tree get the same short name.** A narrow box can still cut off the part that differs, and the Outline has the whole names.
 - **Of the reports in a file, each that's new is taken once,** and no others are. Reading the file is only tested.
 
-One rule is proved of every handler on the page, by Stet's experimental model of a page: **the functions that remove your reports, and that clear your verdicts and notes, are only called after a yes** in a dialog.
+One rule is proved of every handler on the page, by Stet's experimental model of a page: **the functions that remove your reports, and that clear your verdicts and notes, are only called after a yes** in a dialog. The compiler also checks that **choosing a release never reaches the functions that give, undo or clear verdicts, or that remove reports.**
 
-All else that the page draws and does is only tested. That includes giving those functions the right reports, verdicts and group, calling them when reports are loaded, and which group a half-typed note goes to. It also includes the tree and its figures, the forecasts, the bar, the chart, the sample's score, files, saving, Undo, the fold, the search, the keys, and two tabs at once. The page tests read figures back and compare them with answers that were worked out by hand. One makes random moves in two tabs, and checks after each where a half-typed note is. Another loads, removes and judges at random, and looks for a note on all of its reports. A third tries Undo and Redo after every move, a fourth compares the marks, the download and "Now on" with a plain model as groups split and merge, and a fifth compares the dialog's figures with what happens.
+All else that the page draws and does is only tested. That includes giving those functions the right reports, verdicts, release and group, calling them when reports are loaded, and which group a half-typed note goes to. It also includes the totals, the tree and its figures, the forecasts, the bar, the chart, the sample's score, files, saving, Undo, the fold, the search, the keys, and two tabs at once. The page tests read figures back and compare them with answers that were worked out by hand. One makes random moves in two tabs, and checks after each where a half-typed note is. Another loads, removes and judges at random, and looks for a note on all of its reports. A third tries Undo and Redo after every move, a fourth compares the marks, the download and "Now on" with a plain model as groups split and merge, and a fifth compares the dialog's figures with what happens.
 
 ## The other rules
 
 - **"Largest" means the most installations,** so a crash loop on a few phones doesn't jump the queue. Ribbons and the bar at the top are sized by reports, since those add up.
 - **With a release chosen under Count from, only the reports from it onward are counted.** The totals, the list, the queue, the bar, the open group and its tabs, the forecasts, the numbers of reports that regroup, the dialog's figures and the download go by those. A group or a caller that has none isn't shown, and the Releases tab begins at the chosen release. The sample's score needs All releases.
-- **Every first release goes by all the loaded reports,** a caller's and the clue's too. So do the functions that a family matches and decides, where notes go, and whose own they are. "Now on" only names the groups that are listed.
-- **Choosing a release returns to the queue,** and isn't a step for Undo. It doesn't end Undo or Redo, in any tab. But if it takes the page away from a half-typed note, that's added as usual, which is a step.
+- **Every first release goes by all the loaded reports,** a caller's and the clue's too. So do the functions that a family matches and decides, where notes go, and whose own they are. "Now on" only names the groups that are listed, and a note that has none says that none of its reports is from that release or later.
+- **Choosing a release returns to the queue,** and isn't a step for Undo. It doesn't end Undo or Redo, in any tab. But if it takes the page away from a half-typed note, that's added as usual, which is a step. If the queue asks about the same group, the words stay in their field.
 - **The choice is saved,** and the sample has its own. It outlasts loading more reports and clearing the verdicts, and removing your reports puts yours back to All releases. A saved release that no loaded report has counts as All releases.
 - **A verdict is about a function or a family,** and applies in every group.
 - **A family is every function whose name begins with a text,** exactly as it was typed, including those that are loaded later. Its verdict acts as if each had been given it, so its culprits stay separate bugs.
@@ -105,4 +108,5 @@ It uses Stet's look, data_table, tree_view, code_view, uploads, undo, icons, dia
 
 - **tree_view, for the main tree.** Its indented rows can't show how the reports divide among the callers, so that's drawn by hand. The Outline tab uses it.
 - **code_view, for stacks.** Each function there is a button that takes a verdict.
+- **The Select in menus, for Count from.** Like the browser's own, it takes what's typed while it's closed, so the keys for verdicts wouldn't work after a choice. That's a plain menu instead.
 - **panes.** The columns have to become one scrolling column on a phone, and panes keep their direction.
