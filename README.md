@@ -45,33 +45,35 @@ Reports, verdicts, notes and the chosen release are kept in this browser alone, 
 
 ## The rules, and what's proved
 
-These are proved of the functions in site/src/rules, for every call that returns.
+A report's *signature* is the functions that it's blamed on, such as `Array.subscript ← Poll.showWinner`, and reports are grouped by it. A report is *counted* if it's from the release that's chosen under Count from, or a later one.
 
-- **Every counted report sits in exactly one group,** even if its stack is empty or all bystanders. Under All releases that's every report. A group holds all the reports with its signature, and no others.
+These rules are proved of the functions in site/src/rules, for every call that returns. What the page gives those functions, and how it draws and saves their answers, is only tested. Reading a file is only tested too, and so is reading a release's numbers, which puts 4.9 before 4.10.
+
+- **Every counted report sits in exactly one group,** even if its stack is empty or all bystanders. Under All releases that's every report. A group has all the counted reports with its signature, and no others.
 - **A group's installations and reports are just those from the chosen release onward,** and a group with none isn't listed.
-- **A group's first release doesn't depend on the choice.** It's the oldest among all its loaded reports, so an old bug can't pass for a new one. That a caller's goes by all of them too is only tested, and so is reading a release, so that 4.9 comes before 4.10.
+- **A group's first release doesn't depend on the choice.** It's the oldest among all its loaded reports, so an old bug can't pass for a new one. The same rule for a caller's first release is only tested.
 - **Count from offers each release among the loaded reports once,** newest first.
-- **A signature names just the functions that the blame reaches,** once each, in the order in which the stack first has them, and never a bystander. It's empty only if the stack has nothing else.
+- **A signature names just the functions that the blame reaches,** leaving out bystanders. The blame starts at the function that failed, and goes from caller to caller until it reaches a culprit or a function with no verdict. Each is named once, in the order in which the stack first has them.
 - **A group is in doubt just when the blame has reached a function with no verdict,** and that function is the last in its signature. It has nobody to blame just when its stacks are empty or all bystanders.
 - **A function goes by its own verdict, or else by the longest judged family that it matches,** and is unjudged only with neither. All the rules here go by that verdict.
 - **A family never overrules a function's own verdict, or a longer family's,** and never affects a function that it doesn't match.
-- **The dialog's figures are what choosing then gives:** the number of counted reports whose signatures would change, and the number of groups. Starting the count again when the text, the verdicts, the reports or the chosen release change is only tested.
-- **A family's matches are the loaded functions that begin with its text,** once each and in code point order. The exceptions are just those that it wouldn't decide, and under Verdicts it counts just those that it does. What the field opens with, and which verdict is named for an exception, are only tested.
+- **The family dialog's figures are what its verdict then gives:** how many counted reports change their signature, and how many groups are left. Keeping the figures up to date while the dialog is open is only tested.
+- **A family's matches are the loaded functions that begin with its text,** once each and in code point order. The dialog marks as exceptions just those that the family wouldn't decide, and the Verdicts list counts just those that it does. What the field opens with, and which verdict is named for an exception, are only tested.
 - **The same verdicts, on functions and families, give the same list in any order,** whatever was changed or withdrawn on the way: the same groups, the same ranks and the same next question. The list comes from the reports, the verdicts and the chosen release alone, so it doesn't matter whether a report was loaded before a verdict or after. That the order of the reports doesn't affect the ranks is only tested.
 - **An installation counts once per group.**
 - **The list is ranked by installations, then by the newest first release, and then by signature,** so no two groups tie.
 - **The queue picks the highest ranked group that's in doubt.** It never asks about a function that has a verdict, and is empty only when no counted report is waiting for one.
-- **Notes on a split group reach all its successors.** At each verdict, wherever a loaded report goes, the notes of the group that it was in go too. A note whose group has no loaded reports waits there. A verdict never loses or rewords a note, or leaves it on any other group. A note that's added after its group has split reaches the same successors.
+- **Notes on a split group reach all its successors.** At each verdict, wherever a loaded report goes, the notes of the group that it was in go too. A note whose group has no loaded reports waits there. A verdict never loses or rewords a note, or leaves it on any other group. If a group splits while a note on it is being typed, the note goes where the group's reports went.
 - **A note also reaches reports that are loaded later,** if they'd have been in the group that it was written on, however that group has split since. Loading takes it to no other group, so a note that a group only inherited doesn't reach that group's later successors.
-- **A group's own notes are just those that the rule below gives it.** The marks, the download and "Now on" all come from that one answer, though drawing them and writing the download are only tested.
+- **A note that reaches a group is that group's own just when it's about that group:** it was written on the same signature, or on a group that one of this group's loaded reports would have been in.
 - **A group shows each note that reaches it exactly once,** among its own or among those that are folded away, and shows no other. That takes for granted that no two notes have the same id, which is a random UUID.
 - **Each error that isn't blank is listed once, with its number of reports,** commonest first and then by text. The row for reports with no error is only tested.
 - **No two functions in the tree get the same short name.** A narrow box can still cut off the part that differs, and the Outline has the whole names.
-- **Of the reports in a file, each that's new is taken once,** and no others are. Reading the file is only tested.
+- **Of the reports in a file, each that's new is taken once,** and no others are.
 
-One rule is proved of every handler on the page, by Stet's experimental model of a page: **the functions that remove your reports, and that clear your verdicts and notes, are only called after a yes** in a dialog. The compiler also checks that **choosing a release never reaches the functions that give, undo or clear verdicts, or that remove reports.**
+One rule is proved of every handler on the page, by Stet's experimental model of a page: **the functions that remove your reports, and that clear your verdicts and notes, are only called after a yes** in a dialog. That doesn't prove that what's cleared is what you were asked about: if another tab switches between the sample and your reports while the question is open, the other one's work is cleared. The compiler also checks that **choosing a release never reaches the functions that give, undo or clear verdicts, or that remove reports.**
 
-All else that the page draws and does is only tested. That includes giving those functions the right reports, verdicts, release and group, calling them when reports are loaded, and which group a half-typed note goes to. It also includes the totals, the tree and its figures, the forecasts, the bar, the chart, the sample's score, files, saving, Undo, the fold, the search, the keys, and two tabs at once. The page tests read figures back and compare them with answers that were worked out by hand. One makes random moves in two tabs, and checks after each where a half-typed note is. Another loads, removes and judges at random, and looks for a note on all of its reports. A third tries Undo and Redo after every move, a fourth compares the marks, the download and "Now on" with a plain model as groups split and merge, and a fifth compares the dialog's figures with what happens.
+All else that the page draws and does is only tested. That includes remembering to update the notes after each load, and which group a half-typed note goes to. It also includes the totals, the tree and its figures, the forecasts, the bar, the chart, the sample's score, the marks for notes, "Now on", the download, saving, Undo, the fold, the search, the keys, and two tabs at once. The page tests read figures back and compare them with answers that were worked out by hand. One makes random moves in two tabs, and checks after each where a half-typed note is. Another loads, removes and judges at random, and looks for a note on all of its reports. A third tries Undo and Redo after every move, a fourth compares the marks, the download and "Now on" with a plain model as groups split and merge, and a fifth compares the dialog's figures with what happens.
 
 ## The other rules
 
