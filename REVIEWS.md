@@ -47,3 +47,40 @@ I saw each of these. README.md names the first four.
 - **The Stacks tab is slow on stack overflows.** With 25 different stacks it took 1.7 seconds at 1,024 functions each, and 8 at 5,000.
 
 I didn't try two tabs saving within milliseconds, a killed browser, or work saved by older versions.
+
+## 2027-01-09, a second review, at c8b3cf0
+
+I drove the released site in Chromium, and looked where the first review didn't. The code hasn't changed since, and I didn't repeat its three bugs.
+
+- The tree, the Outline's first level, the counts under Stacks, Releases and Errors, and the forecasts agreed with a separate model on 109 random groups, with a release chosen. The one exception was a forecast, which is below.
+- I found nothing wrong with Objective-C, C++ and non-Latin names, code point order with emoji, the search, sorting by Since, pages of families, odd JSON, a dropped folder or UTF-16 file, loading the downloaded sample, other keyboard layouts, 250 Undos, or closing a frozen tab that has a half-typed note.
+- The page warns when its storage is blocked, and when there's no room for reports. Work that was saved by 53f20ac, 81a60b1 and 1c33109 opens.
+- Nothing took over 5 seconds with 10,000 stacks of 202 functions, 4,000 stack overflows, or 20,000 stacks of raw addresses.
+
+### Bug
+
+**1. A long signature pushes the bug list, and the Bugs, Verdicts and Notes tabs, out of sight.**
+
+Make the window 1366 by 650, as on a small laptop. Load 40 reports, where report `i` has the installation `i{i}` and a stack of 26 functions: `com.example.social.feed.Screen{i}.load`, then `androidx.recyclerview.widget.Class0.method` to `androidx.recyclerview.widget.Class23.method`, and `main`. Give the families `androidx.` and `com.` Needs its caller.
+
+- Right: the ranked list can still be read, if only by scrolling, since it's what SPEC.md says the page yields. Verdicts can still be clicked, since that's where a family is withdrawn.
+- Seen: the heading "Notes on …" fills the whole right column. The list is 0 pixels high, the three tabs can't be seen, and the column has no scroll bar. The search field and the page buttons are drawn over the heading's words. At 1440 by 790 the list is 10 pixels high. All 40 groups have signatures as long. No work is lost.
+
+### For the owner to decide
+
+I saw each of these. README.md names the first three.
+
+- **Two tabs can lose a change that's made 150 ms from another,** where README.md speaks of "a few milliseconds". With 20,000 reports in 500 groups and 100 notes, I had timers click Culprit in one window and Add note in another. At 0, 20, 50, 100 and 150 ms apart, the verdict or the note was lost with no warning. At 250 and 400 both were kept. I couldn't lose anything by working in one tab while the other sat idle, even with a half-typed note in it.
+- **A note from the first version can drop out of the download.** At 53f20ac, load `free feed main`, `free chat main` and `free photo main`, make `free` a bystander, write "Fixed" on `photo`, and say that `photo` needs its caller. Today's page folds that note away as another group's, gives no bug a mark, and says "None of its reports is loaded", though its report is.
+- **A killed browser lost its latest verdict without a word,** though it kept the reports that were loaded after that verdict.
+- **In a recursion, "Called by" names functions that never call the one that's asked about.** Load `parse visit parse feed` in 1.0 and `parse visit parse chat` in 2.0, and say that `parse` needs its caller. Only `parse` calls `visit`, but its tree shows `chat` and `feed`, and the clue says "Its 2 callers began to crash in 2 different releases, which suggests several bugs."
+- **A forecast misses a merge with a group that the same verdict renames.** Load `lock at feed` and `at lock feed`, say that `at` needs its caller, and open `lock`. Bystander reads "Becomes at ← feed" and not "Joins", but it merges the two groups. In the random run, one read "joins 4 groups" and joined 5.
+- **After a click in the Outline, the keys 1, 2, 3, F, J, K, N and ? do nothing** until the focus leaves it. README.md turns down the Select for just that reason.
+- **On a phone that's held sideways, the verdict buttons cover the question.** In the sample at 844 by 340, I answered three times, and "Is … the culprit?" never came into view. It takes a scroll by hand.
+- **The releases 1.05 and 1.5 are taken as one.** A report from 1.05 is listed as since 1.5, and ranks as newer than one from 1.1.
+- **The number of verdicts makes notes fill the storage too,** though README.md only names the groups that they reach. After 400 bystanders with names of about 60 characters, the 176th two-word note filled it, each on a single group. The page warned.
+- **Long signatures slow every reload.** With 20,000 reports like those of the first review's bug 2, but in 20 groups, and 100 notes on `abort`, a reload took 1 second before the family's verdict and 7 after it. Loading one more report took 14.
+
+README.md says that a tab from before families drops them when it saves. A development build of 81a60b1 didn't: it said that its own change couldn't be saved, and the family stayed.
+
+I didn't try another browser, a real phone or a screen reader.
