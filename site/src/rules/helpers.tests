@@ -116,3 +116,10 @@ pub fn draw_reports(edit rng: random.Rng) -> List<Report> {
     Crash { phone: :ann, minor: 9, stack }
   }))
 }
+
+// Each report has its own phone. Its stack is `abort`, one of the screens, and then the `rest`.
+pub fn screen_crashes(count: Int, screens: Int, rest: Str) -> List<Report> {
+  List.filled_by(count, at => {
+    Report { ..crash("i{at}", "1.0", "abort com.app.Screen{at % screens}.load {rest}"), id: "{at}" }
+  })
+}
