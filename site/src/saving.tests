@@ -1,7 +1,10 @@
 // While any change is unsaved, the page says so.
-import test_tabs { BrowserTab, role, wait }
-import ./fixture { add_note, click_verdict, count_from, download, open_with, stored_work }
-import ./rules/helpers { aging_crashes, screen_crashes }
+import random
+import test_tabs { BrowserTab, css, open_tab, role, wait }
+import ./fixture {
+  add_note, click_verdict, count_from, download, load_more, open_with, press_shortcut, stored_work,
+}
+import ./rules/helpers { aging_crashes, crash, screen_crashes }
 
 with test_tabs
 
@@ -59,4 +62,54 @@ test "a verdict that's saved doesn't end the warning about a release that wasn't
   tab.set_storage_full(false)
   click_verdict(tab, "Culprit")
   expect stored_work(tab).verdicts().count() == 1 and warns(tab)
+}
+
+// There's a case for each thing that the page saves.
+type Change = verdict | note | undo | reports | release | source
+
+fn make(tab: BrowserTab, change: Change, number: Int) {
+  match change {
+    :verdict => press_shortcut(tab, "{1 + number % 3}")
+    :note => {
+      press_shortcut(tab, "j")
+      tab.type("New note", "note {number}")
+      tab.press("enter")
+    }
+    :undo => press_shortcut(tab, "ctrl+z")
+    :reports => load_more(tab, [crash("jo", "5.0", "new{number} main")])
+    :release =>
+      count_from(tab, if tab.has_text(css(".start"), "All") { "4.10" } else { "All releases" })
+    :source => tab.click(css(".segmented [aria-pressed=false]"))
+  }
+}
+
+fn state_of(tab: BrowserTab) -> List<Text> {
+  tab.texts(css(".segmented [aria-pressed=true], .start, .totals, .ledger [role=tab], .legend"))
+}
+
+// A new tab shows what a reload would.
+fn would_outlast_reload(tab: BrowserTab) -> Bool {
+  fresh = open_tab("/")
+  is_same = state_of(fresh) == state_of(tab)
+  fresh.close()
+  is_same
+}
+
+test "whichever saves fail, and whatever is dismissed, the page warns if a reload would lose anything" {
+  set_time_limit(5m)
+  var rng = random.new(each(1, 2, 3)), changes = Change.all.list() + Change.all.list()
+  var times_at_risk = 0
+  rng.shuffle(edit changes)
+  tab = open_with(aging_crashes())
+  for number, change in changes {
+    tab.set_storage_full(rng.chance(0.5))
+    make(tab, change, number)
+    dismiss(tab)
+    if not would_outlast_reload(tab) {
+      expect warns(tab)
+      times_at_risk += 1
+    }
+  }
+
+  expect times_at_risk >= 3
 }
