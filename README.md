@@ -40,7 +40,9 @@ Reports, verdicts, notes and the chosen release are kept in this browser alone, 
 - Verdicts and notes can't be exported and read back in, so clearing the browser's data for the site loses them.
 - If two tabs save within a few milliseconds, one change can be lost.
 - A browser that's killed can lose its last minute of saves.
-- Verdicts and notes have about 5 MB, and a note takes more of it for each group that it reaches. If a save fails, the page says so.
+- Verdicts and notes have about 5 MB, and a note takes more of it for each group that it reaches.
+- If a save fails, a strip along the top of the window says so until every change is saved. It can't be dismissed, and you can go on working and download the bug list. Verdicts and notes, reports, the chosen release and the choice between the sample and your reports are saved apart, each with the next change of its kind. **Try again** saves them all.
+- If another tab saves verdicts or notes while this one's are unsaved, this one can't save its own any more, and goes on warning until it's reloaded. So it is with the chosen release.
 - A tab that still runs a version from before families drops them when it saves.
 
 ## The rules, and what's proved
@@ -94,7 +96,7 @@ All else that the page draws and does is only tested. That includes remembering 
 - **A note errs toward being seen.** If its group merges with another and then splits, it reaches every part. So the order of the verdicts can affect where notes can be read, though never the groups. Undo puts them back exactly.
 - **A note that reaches a group is that group's own** if the group has the signature that the note was written on, or holds a loaded report that would have been in the note's group under the verdicts of that time. Only own notes mark a bug, go into the download and count for "Now on". The download says `Note (from free)` of one that was written on another signature. A note that's no group's own is still listed under Notes.
 - **The other notes that reach a group are folded away** beneath its own, and say where they were written. The fold closes whenever a group is opened, even the same one.
-- **A half-typed note is added to its own group** when you give a verdict, when the group splits, or when the page leaves it for any reason, such as Redo, removing the reports, a change in another tab, a reload or closing the tab. If the group has just split or merged, the note goes where its reports went. Adding it is a step like any other, so it ends Redo. It's lost if the browser crashes or discards the tab first.
+- **A half-typed note is added to its own group** when you give a verdict, when the group splits, or when the page leaves it for any reason, such as Redo, removing the reports, a change in another tab, a reload or closing the tab. If the group has just split or merged, the note goes where its reports went. Adding it is a step like any other, so it ends Redo. It's lost if the browser crashes or discards the tab first, or can't save it as the tab reloads or closes.
 - **While the note field holds more than blanks, Undo takes back the typing alone,** even if there's nothing else to undo. The field empties, its group stays open, and nothing that's saved changes. Redo brings the words back as a note on that group, and what could be redone before is forgotten. Inside the field, the keys for Undo and Redo are still the browser's own.
 - **Whatever one Undo takes away, Redo straight after it brings back,** unless the history has ended in between.
 - **The Errors tab lists each of a group's errors in full,** 25 to a page. The commonest come first, and ties go by Unicode code points. Reports with a missing or blank error share the last row, which gets no badge and doesn't count toward "2 more".

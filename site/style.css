@@ -6,6 +6,7 @@
   --font-heading: "Iowan Old Style", Charter, Georgia, "Liberation Serif", serif;
   --font-code: ui-monospace, "SF Mono", Menlo, Consolas, "Liberation Mono", monospace;
   --gutter: 1.5rem;
+  --warning-height: 0rem;
   --paper: light-dark(#faf7f2, #171513);
   --doubtful: light-dark(#e09b1a, #e0a43a);
   --settled: light-dark(#1f8a70, #43b597);
@@ -55,8 +56,17 @@ h1, h2 { font-family: var(--font-heading); }
 [data-limb="5"] { --limb: #869a35; }
 [data-limb="6"] { --limb: #99806a; }
 
+/* The warning about unsaved changes has the top of the window to itself. */
+:root:has(.unsaved) {
+  --warning-height: 2.75rem;
+  scroll-padding-top: calc(var(--warning-height) + .25rem);
+}
+
+dialog, dialog::backdrop { top: var(--warning-height); }
+.app.has-unsaved dialog { max-height: calc(90dvh - var(--warning-height)); }
+
 /* In their usual corner, toasts would cover the button that adds a note. */
-.toasts { --toasts-inset: 3rem 1rem auto auto; }
+.toasts { --toasts-inset: calc(var(--warning-height) + 3rem) 1rem auto auto; }
 
 /* A narrow window has one column, and scrolls as a whole. */
 @media (width < 60rem) {

@@ -13,6 +13,7 @@ import ./views/loader { Loader }
 import ./views/masthead { Masthead }
 import ./views/mosaic { Mosaic }
 import ./views/notes { GroupNotes }
+import ./views/unsaved_warning { UnsavedWarning }
 
 // Undo can't bring reports back, so no handler may remove them without asking.
 claim before library.remove_own() { dialog.confirm returned true }
@@ -21,7 +22,8 @@ claim before library.remove_own() { dialog.confirm returned true }
 claim before desk.start_over() { dialog.confirm returned true }
 
 view Page() {
-  <div class="app" on.keydown={keys.press(event)}>
+  <div class="app" class.has-unsaved={desk.has_unsaved} on.keydown={keys.press(event)}>
+    if desk.has_unsaved { <UnsavedWarning/> }
     <Masthead/>
     if library.is_loading {
       <main class="welcome muted">"Reading your reports…"</main>

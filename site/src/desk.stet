@@ -34,7 +34,7 @@ fn Draft.add_to(self, edit work: Triage, id: Str, now: Moment, reports: [Report]
   work.add_note(id, @signature, unicode.trim(@text), now, reports, @verdicts)
 }
 
-live store = storage.slot("triage", Saved {}, on.outside_change: forget_steps())
+live store = storage.slot("triage", Saved {}, shows_notice: false, on.outside_change: forget_steps())
 var history = undo.History<Step>.new()
 
 // The group that the person has opened. While it's none or has gone, the queue picks one.
@@ -59,6 +59,9 @@ pub live current: Group? = @position.map(at => @bugs[at])
 pub live can_undo = not @draft_text.is_blank() or @history.can_undo()
 pub live can_redo = @history.can_redo()
 pub live draft_text = @draft?.text else ""
+
+// Whatever the page saves has to count here, since only this shows the warning.
+pub live has_unsaved = @store.has_failed or library.has_unsaved
 
 live is_draft_left_behind = @draft is some(draft)
   and (draft.source != library.source or @current?.signature != draft.signature)
@@ -251,6 +254,11 @@ pub fn start_over() {
   file_draft()
   change(work => work = Triage())
   (@opened, @news) = (none, "Every verdict and note was cleared. Undo brings them back.")
+}
+
+pub fn save_again() {
+  if @store.has_failed { @store.change(_ => {}) }
+  library.save_again()
 }
 
 pub fn download_bug_list() {

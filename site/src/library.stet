@@ -20,11 +20,11 @@ fn Starts.of(self, source: Source) -> Release? {
   if source == :sample { @sample } else { @own }
 }
 
-live batches = storage.records<Batch>("reports")
-live chosen_source = storage.slot("source", Source.sample)
+live batches = storage.records<Batch>("reports", shows_notice: false)
+live chosen_source = storage.slot("source", Source.sample, shows_notice: false)
 
 // This is saved apart from the verdicts, so that choosing doesn't end Undo in another tab.
-live starts = storage.slot("count_from", Starts {})
+live starts = storage.slot("count_from", Starts {}, shows_notice: false)
 
 pub live planted = sample.plant_bugs()
 pub live sample_reports = @planted.flat_map(bug => bug.reports)
@@ -41,6 +41,7 @@ pub live releases = releases_in(@reports)
 pub live counted_from: Release? = @releases.first_where(it => it == @starts.value.of(@source))
 pub live counted = @reports.filter(it => is_counted(it, @counted_from))
 pub live is_loading = @source == :own and @batches.is_loading
+pub live has_unsaved = @batches.has_failed or @chosen_source.has_failed or @starts.has_failed
 
 pub fn reports_of(chosen: Source) -> List<Report> {
   if chosen == :sample { @sample_reports } else { @own_reports }
@@ -61,6 +62,13 @@ pub fn add(incoming: [Report]) -> Int {
   if not fresh.is_empty() { @batches.set(page.uuid(), Batch { reports: fresh }) }
   show(:own)
   fresh.size
+}
+
+// Any save takes along the changes that are waiting, even one that changes nothing itself.
+pub fn save_again() {
+  if @batches.has_failed { @batches.remove("no such batch") }
+  if @chosen_source.has_failed { show(@source) }
+  if @starts.has_failed { @starts.change(_ => {}) }
 }
 
 pub fn remove_own() {

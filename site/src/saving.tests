@@ -113,3 +113,32 @@ test "whichever saves fail, and whatever is dismissed, the page warns if a reloa
 
   expect times_at_risk >= 3
 }
+
+test "Try again saves a change of any kind, and only then does the warning go" {
+  set_time_limit(2m)
+  tab = open_with(aging_crashes())
+  click_verdict(tab, "Culprit")
+  tab.set_storage_full(true)
+  make(tab, each(Change.all), 0)
+  tab.click("Try again")
+  expect warns(tab) and not would_outlast_reload(tab)
+  tab.set_storage_full(false)
+  tab.click("Try again")
+  expect not warns(tab) and would_outlast_reload(tab)
+}
+
+test "the warning stays in the window, and neither covers the work nor is covered by a dialog" {
+  (width, height) = each((1440, 900), (360, 700))
+  tab = open_with(aging_crashes())
+  tab.resize(width, height)
+  tab.set_storage_full(true)
+  click_verdict(tab, "Culprit")
+  tab.scroll_by(css(".bugs"), 0.0, 2000.0)
+  warning = tab.bounding_box(css(".unsaved"))
+  expect warning.y == 0.0 and warning.width <= F64(width) and warning.height < 50.0
+  tab.click("Open poll")
+  expect tab.bounding_box(css("#question")).y >= warning.height
+  expect download(tab).starts_with("1. free (settled)")
+  tab.click("How it works")
+  expect tab.bounding_box(role(:dialog)).y >= warning.height
+}
