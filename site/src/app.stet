@@ -10,7 +10,7 @@ import ./views/finish { Finish }
 import ./views/help { Help }
 import ./views/ledger { Ledger }
 import ./views/loader { Loader }
-import ./views/masthead { Masthead }
+import ./views/masthead { Masthead, confirm_clearing }
 import ./views/mosaic { Mosaic }
 import ./views/notes { GroupNotes }
 import ./views/unsaved_warning { UnsavedWarning }
@@ -19,7 +19,13 @@ import ./views/unsaved_warning { UnsavedWarning }
 claim before library.remove_own() { dialog.confirm returned true }
 
 // Undo's history is soon gone, so it isn't enough to guard all the verdicts and notes either.
-claim before desk.start_over() { dialog.confirm returned true }
+claim before desk.start_over(_) { dialog.confirm returned true }
+
+// Another tab can switch between the sample and your reports while the question is open. A yes
+// only counts for the work that was asked about, and only while that's still showing.
+claim before desk.start_over(source) {
+  confirm_clearing(source) returned true and source == library.source
+}
 
 view Page() {
   <div class="app" class.has-unsaved={desk.has_unsaved} on.keydown={keys.press(event)}>

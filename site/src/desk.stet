@@ -34,7 +34,9 @@ fn Draft.add_to(self, edit work: Triage, id: Str, now: Moment, reports: [Report]
   work.add_note(id, @signature, unicode.trim(@text), now, reports, @verdicts)
 }
 
-live store = storage.slot("triage", Saved {}, shows_notice: false, on.outside_change: forget_steps())
+live store =
+  storage.slot("triage", Saved {}, shows_notice: false, on.outside_change: forget_steps())
+
 var history = undo.History<Step>.new()
 
 // The group that the person has opened. While it's none or has gone, the queue picks one.
@@ -250,14 +252,17 @@ fn restore(step: Step, message: Str) {
   (@opened, @news) = (step.opened, message)
 }
 
-pub fn start_over() {
+pub fn start_over(source: Source) {
   file_draft()
-  change(work => work = Triage())
+  change_on(source, work => work = Triage())
   (@opened, @news) = (none, "Every verdict and note was cleared. Undo brings them back.")
 }
 
 pub fn save_again() {
-  if @store.has_failed { @store.change(_ => {}) }
+  if @store.has_failed {
+    @store.change(_ => {})
+  }
+
   library.save_again()
 }
 

@@ -68,7 +68,9 @@ pub fn add(incoming: [Report]) -> Int {
 pub fn save_again() {
   if @batches.has_failed { @batches.remove("no such batch") }
   if @chosen_source.has_failed { show(@source) }
-  if @starts.has_failed { @starts.change(_ => {}) }
+  if @starts.has_failed {
+    @starts.change(_ => {})
+  }
 }
 
 pub fn remove_own() {

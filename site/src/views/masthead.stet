@@ -4,7 +4,7 @@ import widgets/dialog
 import widgets/menus
 import ../desk
 import ../keys
-import ../library
+import ../library { Source }
 import ../rules/triage { Triage }
 import ./loader { LoaderDialog }
 
@@ -111,9 +111,11 @@ view CountFrom() {
 action ask_to_start_over() {
   skip if running
 
+  if await confirm_clearing(library.source) { desk.start_over(library.source) }
+}
+
+pub fn confirm_clearing(source: Source) -> Bool {
   question = "Clear every verdict and note?"
   detail = "Undo can bring them back, but not after a reload or a change of reports."
-  if await dialog.confirm(question, detail, accept: "Clear", is_destructive: true) {
-    desk.start_over()
-  }
+  await dialog.confirm(question, detail, accept: "Clear", is_destructive: true)
 }
