@@ -73,7 +73,7 @@ These rules are proved of the functions in site/src/rules, for every call that r
 - **No two functions in the tree get the same short name.** A narrow box can still cut off the part that differs, and the Outline has the whole names.
 - **Of the reports in a file, each that's new is taken once,** and no others are.
 
-One rule is proved of every handler on the page, by Stet's experimental model of a page: **the functions that remove your reports, and that clear your verdicts and notes, are only called after a yes** in a dialog. That doesn't prove that what's cleared is what you were asked about: if another tab switches between the sample and your reports while the question is open, the other one's work is cleared. The compiler also checks that **choosing a release never reaches the functions that give, undo or clear verdicts, or that remove reports.**
+Two rules are proved of every handler on the page, by Stet's experimental model of a page. **The functions that remove your reports, and that clear your verdicts and notes, are only called after a yes** in a dialog. And **clearing is only called for the reports that the question was about, while the page is still on them.** The question's words, and that clearing leaves the other reports' work alone, are only tested. The compiler also checks that **choosing a release never reaches the functions that give, undo or clear verdicts, or that remove reports.**
 
 All else that the page draws and does is only tested. That includes remembering to update the notes after each load, and which group a half-typed note goes to. It also includes the totals, the tree and its figures, the forecasts, the bar, the chart, the sample's score, the marks for notes, "Now on", the download, saving, Undo, the fold, the search, the keys, and two tabs at once. The page tests read figures back and compare them with answers that were worked out by hand. One makes random moves in two tabs, and checks after each where a half-typed note is. Another loads, removes and judges at random, and looks for a note on all of its reports. A third tries Undo and Redo after every move, a fourth compares the marks, the download and "Now on" with a plain model as groups split and merge, and a fifth compares the dialog's figures with what happens.
 
@@ -102,6 +102,7 @@ All else that the page draws and does is only tested. That includes remembering 
 - **The Errors tab lists each of a group's errors in full,** 25 to a page. The commonest come first, and ties go by Unicode code points. Reports with a missing or blank error share the last row, which gets no badge and doesn't count toward "2 more".
 - **Loading is all or nothing,** and a bad line is named. A report is skipped as a repeat only if its id, installation, release, error and stack all match. Other fields are ignored.
 - **Undo's history ends** at a reload, when the reports change, or when another tab saves verdicts or notes.
+- **The question before clearing names the sample or your reports.** If another tab has switched away from those by the time of the yes, the page says that nothing was cleared.
 - **Removing your reports keeps your verdicts and notes.** Once you've loaded others, a note that none of them belongs with is found under Notes. A note that was saved before notes kept their verdicts can only tell its later reports by the function that failed, so it may miss some, or reach too many. It tells whose own it is in the same way, and by its signature.
 
 ## The code

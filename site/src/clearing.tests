@@ -27,6 +27,7 @@ test "a yes clears nothing once another tab has switched to the other reports" {
   pick_from_menu(tab, "Clear verdicts and notes…")
   open_tab("/").click(other)
   tab.click("Clear")
+  expect tab.has_text(css(".toasts"), "Nothing was cleared")
   expect work_on(tab, "Your reports") == "Verdicts 1, Notes 1"
   expect work_on(tab, "Sample app") == "Verdicts 1, Notes 0"
 }

@@ -2,6 +2,7 @@
 import icons { Icon }
 import widgets/dialog
 import widgets/menus
+import widgets/toasts
 import ../desk
 import ../keys
 import ../library { Source }
@@ -111,11 +112,22 @@ view CountFrom() {
 action ask_to_start_over() {
   skip if running
 
-  if await confirm_clearing(library.source) { desk.start_over(library.source) }
+  asked = library.source
+  if not await confirm_clearing(asked) { return }
+  if library.source == asked {
+    desk.start_over(asked)
+  } else {
+    toasts.show("Nothing was cleared, since another tab switched away from {name_of(asked)}.")
+  }
+}
+
+table name_of(source: Source) -> Str {
+  :sample => "the sample app"
+  :own    => "your reports"
 }
 
 pub fn confirm_clearing(source: Source) -> Bool {
-  question = "Clear every verdict and note?"
+  question = "Clear every verdict and note on {name_of(source)}?"
   detail = "Undo can bring them back, but not after a reload or a change of reports."
   await dialog.confirm(question, detail, accept: "Clear", is_destructive: true)
 }
