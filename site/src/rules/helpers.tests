@@ -123,3 +123,8 @@ pub fn screen_crashes(count: Int, screens: Int, rest: Str) -> List<Report> {
     Report { ..crash("i{at}", "1.0", "abort com.app.Screen{at % screens}.load {rest}"), id: "{at}" }
   })
 }
+
+// A run of a stack, with one function from each of a package's classes.
+pub fn methods_in(package: Str, count: Int) -> Text {
+  List.filled_by(count, at => "{package}.Class{at}.method").join(" ")
+}

@@ -1,0 +1,50 @@
+// However long a signature is, the right column stays usable.
+import test_tabs { BrowserTab, css }
+import ./fixture { download, judge_family, open_with, withdraw }
+import ./rules/helpers { crash, methods_in }
+
+with test_tabs
+
+// From the top down, each part is in the window and clear of the one before it.
+fn expect_usable(tab: BrowserTab, window_height: Int) {
+  var bottom = 0.0
+  for part in [
+    ".news",
+    ".ledger [role=tablist]",
+    ".ledger input",
+    ".bugs",
+    ".ledger .pages",
+    ".group-notes h3",
+    "#note",
+  ] {
+    box = tab.bounding_box(css(part))
+    expect box.y >= bottom
+    bottom = box.y + box.height
+  }
+
+  expect bottom <= F64(window_height)
+  expect tab.bounding_box(css(".bugs")).height >= 100.0
+}
+
+test "forty signatures of 26 functions can be told apart, downloaded whole and taken apart again" {
+  set_time_limit(2m)
+  (width, height) = each((1366, 650), (1440, 790))
+  rest = "{methods_in("androidx.recyclerview.widget", 24)} main"
+  tab = open_with(List.filled_by(40, at => {
+    crash("i{at}", "1.0", "com.example.social.feed.Screen{at}.load {rest}")
+  }))
+
+  tab.resize(width, height)
+  for family in ["androidx.", "com."] { judge_family(tab, family, "Needs its caller") }
+  expect_usable(tab, height)
+  first_page = tab.texts(css(".bug"))
+  tab.click("Next page")
+  expect Set.of(first_page + tab.texts(css(".bug"))).size == 40
+  tab.click(css(".bug", showing: "Screen9.load"))
+  expect tab.has_text(css("#question"), "Screen9.load ← {rest.replace(" ", " ← ")}")
+  expect download(tab).lines().count(it => it.split_text(" ← ").list().size == 26) == 40
+
+  withdraw(tab, "Family com.")
+  expect tab.texts(css(".bug"))[0] == "com.example.social.feed.Screen0.load"
+  expect tab.texts(css(".ledger [role=tab]"))[0] == "Bugs 40"
+}
