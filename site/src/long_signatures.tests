@@ -48,3 +48,35 @@ test "forty signatures of 26 functions can be told apart, downloaded whole and t
   expect tab.texts(css(".bug"))[0] == "com.example.social.feed.Screen0.load"
   expect tab.texts(css(".ledger [role=tab]"))[0] == "Bugs 40"
 }
+
+// A signature can be long by its number of functions, or by one function's name.
+fn stack_of(shape: Str) -> Text {
+  match shape {
+    "short" => "app.feed"
+    "deep" => methods_in("app.library", 200)
+    "dotted" => "app{".Outer".repeat(300)}"
+    else => "app.{"Vector".repeat(300)}"
+  }
+}
+
+test "no signature, and no amount of notes on it, crowds out the list or the note field" {
+  set_time_limit(5m)
+  stack = stack_of(each("short", "deep", "dotted", "unbroken"))
+  tab = open_with(List.filled_by(30, at => crash("i{at}", "1.0", "{stack} screen{at}")))
+  tab.resize(1366, 650)
+  judge_family(tab, "app", "Needs its caller")
+  expect_usable(tab, 650)
+
+  // The warning, the news of a note, the notes and the typing all take room from the list.
+  tab.set_storage_full(true)
+  for number in 0..4 {
+    tab.paste("New note", "note {number}")
+    tab.press("enter")
+  }
+
+  tab.paste("New note", "and so on ".repeat(60))
+  for (width, height) in [(1366, 650), (1024, 700), (1440, 790)] {
+    tab.resize(width, height)
+    expect_usable(tab, height)
+  }
+}
