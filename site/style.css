@@ -17,6 +17,7 @@ body { background: var(--paper); }
 h1, h2, h3, p { margin: 0; }
 h1, h2 { font-family: var(--font-heading); }
 .code { font-family: var(--font-code); overflow-wrap: anywhere; }
+.two-lines { display: -webkit-box; -webkit-box-orient: vertical; -webkit-line-clamp: 2; overflow: hidden; }
 
 [data-status="doubtful"] { --status: var(--doubtful); }
 [data-status="settled"] { --status: var(--settled); }
@@ -25,11 +26,14 @@ h1, h2 { font-family: var(--font-heading); }
 /* The frame fills the window, and its two columns scroll by themselves. */
 .app { display: flex; flex-direction: column; height: 100dvh; }
 
+/* The list keeps its room, and the notes beneath it make do with what's left. */
 .workbench {
   flex: 1;
   min-height: 0;
   display: grid;
-  grid-template: "bench ledger" minmax(0, 1fr) "bench notes" auto / minmax(0, 1fr) minmax(27rem, 35%);
+  grid-template:
+    "bench ledger" minmax(min(17.5rem, 43dvh), 1fr)
+    "bench notes" minmax(0, auto) / minmax(0, 1fr) minmax(27rem, 35%);
 }
 
 .welcome { max-width: 40rem; width: 100%; margin: 2rem auto; padding: 0 1rem; }

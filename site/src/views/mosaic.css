@@ -54,4 +54,8 @@
 .legend { display: flex; flex-wrap: wrap; gap: 0 1rem; margin: 0; padding: 0; }
 li { display: flex; align-items: center; gap: .35rem; }
 
+.news { overflow-wrap: anywhere; }
+
+/* In one column, the page scrolls as a whole, so the news takes no room from anything. */
+@media (width < 60rem) { .news { -webkit-line-clamp: none; } }
 @media (width < 40rem) { .mosaic { grid-template-columns: minmax(0, 1fr); } }

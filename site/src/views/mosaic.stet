@@ -14,7 +14,7 @@ pub view Mosaic() {
     <div class="tiles" aria-hidden="true">
       for tile in @tiles key identity_of(tile) { <TileBox tile={tile}/> }
     </div>
-    <p class="news" role="status">
+    <p class="news two-lines" role="status">
       if not desk.news.is_empty() {
         {desk.news}
       } else if library.source == :sample {

@@ -4,11 +4,15 @@
   flex-direction: column;
   gap: .5rem;
   padding: .75rem 1rem;
+  overflow-y: auto;
   background: var(--background);
   border-top: 1px solid var(--border);
 }
 
-h3 { font-family: inherit; font-size: .875rem; }
+h3 { flex: none; font-family: inherit; font-size: .875rem; }
+
+/* An inline block would count as one line, however many it has. */
+h3 :global(.function) { display: inline; }
 
 ul, .cards {
   display: grid;
@@ -40,7 +44,7 @@ ul, .cards {
 }
 
 form { display: flex; flex-direction: row; align-items: end; gap: .5rem; max-width: none; }
-textarea { flex: 1; min-width: 0; min-height: 0; max-height: 8rem; resize: none; }
+textarea { flex: 1; min-width: 0; min-height: 0; max-height: min(8rem, 12dvh); resize: none; }
 
 .note {
   display: grid;

@@ -13,7 +13,7 @@ pub view GroupNotes(signature: Signature) {
   live others = other_notes(desk.work, signature, @own)
 
   <section class="group-notes" aria-label="Notes on this group">
-    <h3>"Notes on " <GroupName signature={signature}/></h3>
+    <h3 class="two-lines">"Notes on " <GroupName signature={signature}/></h3>
     if not @own.is_empty() or not @others.is_empty() {
       <div class="cards" tabindex="-1">
         if not @own.is_empty() { <OwnNotes notes={@own} signature={signature}/> }
