@@ -11,9 +11,10 @@ import ./rules/groups { Group, group, largest_doubtful }
 import ./rules/ownership { place_notes }
 import ./rules/release { Release }
 import ./rules/report { Report, count_installations }
+import ./rules/short_signatures { short_title }
 import ./rules/spelling { spelled_out }
 import ./rules/triage { Triage }
-import ./rules/verdicts { Signature, Subject, Verdict, Verdicts, signature_of, title_of }
+import ./rules/verdicts { Signature, Subject, Verdict, Verdicts, signature_of }
 import ./rules/write_up { write_up }
 
 // The sample has its own verdicts and notes, so trying it out doesn't affect real work.
@@ -203,7 +204,9 @@ pub fn file_draft() {
   typed = take_draft() else return
   (id, now, reports) = (page.uuid(), Clock.now(), library.reports_of(typed.source))
   change_on(typed.source, work => typed.add_to(edit work, id, now, reports))
-  if typed.source == library.source { @news = "The note was added to {title_of(typed.signature)}." }
+  if typed.source == library.source {
+    @news = "The note was added to {short_title(typed.signature)}."
+  }
 }
 
 // Empties the field, and returns its draft if that's more than blanks.

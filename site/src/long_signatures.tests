@@ -37,6 +37,7 @@ test "forty signatures of 26 functions can be told apart, downloaded whole and t
   tab.resize(width, height)
   for family in ["androidx.", "com."] { judge_family(tab, family, "Needs its caller") }
   expect_usable(tab, height)
+  expect tab.texts(css(".bug"))[0] == "com.example.social.feed.Screen0.load ← (24 more) ← main"
   first_page = tab.texts(css(".bug"))
   tab.click("Next page")
   expect Set.of(first_page + tab.texts(css(".bug"))).size == 40
@@ -79,4 +80,14 @@ test "no signature, and no amount of notes on it, crowds out the list or the not
     tab.resize(width, height)
     expect_usable(tab, height)
   }
+}
+
+test "signatures that only differ in the middle can be told apart in the list" {
+  (above, below) = (methods_in("app.upper", 5), methods_in("app.lower", 5))
+  tab = open_with(["app.feed", "app.chat"].map(it => crash(it, "1.0", "{above} {it} {below} main")))
+  judge_family(tab, "app.", "Needs its caller")
+  expect tab.texts(css(".bug")) == [
+    "app.upper.Class0.method ← (4 more) ← app.chat ← (5 more) ← main",
+    "app.upper.Class0.method ← (4 more) ← app.feed ← (5 more) ← main",
+  ]
 }

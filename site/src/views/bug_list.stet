@@ -50,6 +50,7 @@ pub view BugList() {
     data_table.column("release_order", "Since", searchable: false),
   ]
   live rows = rows_of(desk.bugs)
+  live signatures = desk.bugs.map(it => it.signature)
   live table = data_table.table(@rows, row => "{row.rank}", @columns, default_sort: "rank")
 
   <data_table.Search table={@table} label="Find a function"/>
@@ -62,7 +63,7 @@ pub view BugList() {
   >
     view cell(row, field) {
       match field {
-        "title" => <BugLink row={row}/>
+        "title" => <BugLink row={row} among={@signatures}/>
         "installations" => "{row.installations.with_commas()}"
         "reports" => "{row.reports.with_commas()}"
         "release_order" => "{row.first_seen}"
@@ -73,7 +74,7 @@ pub view BugList() {
   if @table.page_count > 1 { <data_table.Footer table={@table} class="pages"/> }
 }
 
-view BugLink(row: Row) {
+view BugLink(row: Row, among: [Signature]) {
   <button
     class="plain row-link bug"
     aria-label="Open {row.title}"
@@ -81,7 +82,7 @@ view BugLink(row: Row) {
     on.click={desk.open(row.signature)}
   >
     <StatusMark status={row.status}/>
-    <GroupName signature={row.signature}/>
+    <GroupName signature={row.signature} among={among}/>
     if not own_notes(desk.placed_notes, row.signature).is_empty() {
       <span class="has-notes" role="img" aria-label="Has notes">
         <Icon name={icons.sticky_note}/>

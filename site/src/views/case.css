@@ -12,6 +12,18 @@
 hgroup { grid-row: 2; }
 h2 { font-size: 1.75rem; font-weight: 500; line-height: 1.25; }
 .suspect { font-size: .85em; font-weight: 700; color: var(--primary-text); }
+
+/* It scrolls, so that the tree stays in sight. */
+.whole-signature {
+  display: block;
+  max-height: 4.6lh;
+  margin-block: .25rem;
+  padding-inline: .5rem;
+  overflow-y: auto;
+  border: 1px solid var(--border);
+  border-radius: .375rem;
+}
+
 .figures { grid-area: 1 / 2 / 3; display: flex; gap: 1.5rem; align-self: start; margin: 0; }
 dt { color: var(--muted-foreground); }
 dd { margin: 0; font-size: 1.5rem; font-weight: 600; font-variant-numeric: tabular-nums; }

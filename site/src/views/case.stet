@@ -5,9 +5,10 @@ import ../rules/breakdown { common_errors }
 import ../rules/callers { clue_from, trunk_of }
 import ../rules/forecast { count_others_affected }
 import ../rules/groups { Group }
+import ../rules/short_signatures { is_long }
 import ../rules/verdicts { status_label }
 import ./evidence { Evidence, Exhibit }
-import ./labels { Breakable, FamilyName, GroupName, StatusMark }
+import ./labels { Breakable, FamilyName, StatusMark, WholeName }
 import ./verdict_bar { VerdictBar }
 
 const most_errors = 2
@@ -78,8 +79,19 @@ view Context(group: Group) {
   live others = count_others_affected(group, desk.bugs)
 
   <p class="muted">
-    if group.signature.size > 1 {
-      "This is the group " <GroupName signature={group.signature}/> ". "
+    if group.signature.size > 1 and is_long(group.signature) {
+      "This is the group of these {group.signature.size.with_commas()} functions: "
+      <span
+        class="whole-signature"
+        role="group"
+        aria-label="Signature"
+        tabindex="0"
+        key={group.signature}
+      >
+        <WholeName signature={group.signature}/>
+      </span>
+    } else if group.signature.size > 1 {
+      "This is the group " <WholeName signature={group.signature}/> ". "
     }
     for decider, functions in @decided key decider {
       family = decider else continue

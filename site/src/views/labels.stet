@@ -1,6 +1,7 @@
 // The small pieces that name a group and its state wherever it's shown.
 import icons { Icon }
-import ../rules/verdicts { Status, Verdict, status_label, title_of }
+import ../rules/short_signatures { short_signature }
+import ../rules/verdicts { Signature, Status, Verdict, status_label, title_of }
 
 // The style sheet gives each status a shape as well as a color.
 pub view StatusMark(status: Status) {
@@ -15,8 +16,18 @@ pub view VerdictIcon(verdict: Verdict) {
   }
 }
 
-pub view GroupName(signature: [Text]) {
-  <span class="group-name" class.code={not signature.is_empty()}>
+// A long signature is shortened, but not so far that it reads like one that it's listed `among`.
+pub view GroupName(signature: [Text], among: [Signature] = []) {
+  live parts = short_signature(signature, among)
+
+  <WholeName
+    signature={@parts}
+    title={if @parts != signature { title_of(signature) } else { none }}
+  />
+}
+
+pub view WholeName(signature: [Text], ...span) {
+  <span class="group-name" class.code={not signature.is_empty()} ...>
     if signature.is_empty() { "{title_of(signature)}" }
     for at, function in signature key at {
       if at > 0 { " " }

@@ -3,7 +3,8 @@
 import ../desk
 import ../library
 import ../rules/progress { Tile, count_reports, status_order, tiles_of }
-import ../rules/verdicts { Signature, Status, status_label, title_of }
+import ../rules/short_signatures { short_title }
+import ../rules/verdicts { Signature, Status, status_label }
 import ./labels { StatusMark }
 
 pub view Mosaic() {
@@ -39,7 +40,11 @@ pub view Mosaic() {
 fn percent(reports: Int) -> F64 { 100.0 * F64(reports) / F64(library.counted.size) }
 
 view TileBox(tile: Tile) {
-  live name = if tile.signature is some(signature) { title_of(signature) } else { "Small groups" }
+  live name = if tile.signature is some(signature) {
+    short_title(signature)
+  } else {
+    "Small groups"
+  }
 
   <button
     tabindex="-1"

@@ -105,6 +105,8 @@ view NoteCard(note: Note, children: view(), owners: Set<Signature>? = none) {
 }
 
 view Owners(owners: Set<Signature>) {
+  live named = owners.keys()
+
   <small class="homes">
     if not owners.is_empty() {
       "Now on"
@@ -113,9 +115,9 @@ view Owners(owners: Set<Signature>) {
     } else {
       "None of its reports is loaded."
     }
-    for owner in owners key owner {
+    for owner in @named key owner {
       <button class="link" aria-label="Go to {title_of(owner)}" on.click={desk.open(owner)}>
-        <GroupName signature={owner}/>
+        <GroupName signature={owner} among={@named}/>
       </button>
     }
   </small>
