@@ -24,3 +24,16 @@ test "ten notes on 2,000 long signatures are quick to draw, at Undo and Redo too
     expect_quick_to_draw(tab)
   }
 }
+
+test "what's drawn for a note doesn't grow with its groups, their functions or the names of those" {
+  set_time_limit(5m)
+  (groups, rest) =
+    each((300, "main"), (10, methods_in("com.app.lib", 300)), (10, "com{".Outer".repeat(300)}"))
+
+  tab = open_with(screen_crashes(groups, groups, rest))
+  add_note(tab, "abort", "Ask Priya")
+  click_verdict(tab, "Bystander")
+  judge_family(tab, "com.", "Needs its caller")
+  show_listing(tab, "Notes")
+  expect_quick_to_draw(tab)
+}
