@@ -33,6 +33,8 @@ With 20,000 reports of 26 functions each, loading took about 1.5 seconds. With 1
 
 With 30 families that pass over the top 12 to 20 functions of every stack, a verdict took 0.4 to 0.8 seconds, which is about what it takes if those functions are judged one by one. One that split the reports into thousands of groups took about 1. A key in the dialog took about 50 ms. Its figures are counted between keys, so they can read "Counting…" for about half a second.
 
+With 5,000 reports, and ten notes that are each on 2,000 signatures of 25 functions, Notes opened in 0.2 seconds. With that showing, Undo and Redo of the verdict that made those signatures took up to 0.8. With 100 such notes it opened as quickly, but that verdict and its Redo took 5 to 7 seconds.
+
 ## The storage's limits
 
 Reports, verdicts, notes and the chosen release are kept in this browser alone, and the sample's are apart from yours.
@@ -97,6 +99,7 @@ All else that the page draws and does is only tested. That includes remembering 
 - **A recursive function counts once,** so the depth of a recursion doesn't split a bug.
 - **A note errs toward being seen.** If its group merges with another and then splits, it reaches every part. So the order of the verdicts can affect where notes can be read, though never the groups. Undo puts them back exactly.
 - **A note that reaches a group is that group's own** if the group has the signature that the note was written on, or holds a loaded report that would have been in the note's group under the verdicts of that time. Only own notes mark a bug, go into the download and count for "Now on". The download says `Note (from free)` of one that was written on another signature. A note that's no group's own is still listed under Notes.
+- **Under Notes, a note that's on more than ten groups says how many, and names the ten highest ranked.** "Show all" lists every one in a dialog, with the bug list's search and pages.
 - **The other notes that reach a group are folded away** beneath its own, and say where they were written. The fold closes whenever a group is opened, even the same one.
 - **A half-typed note is added to its own group** when you give a verdict, when the group splits, or when the page leaves it for any reason, such as Redo, removing the reports, a change in another tab, a reload or closing the tab. If the group has just split or merged, the note goes where its reports went. Adding it is a step like any other, so it ends Redo. It's lost if the browser crashes or discards the tab first, or can't save it as the tab reloads or closes.
 - **While the note field holds more than blanks, Undo takes back the typing alone,** even if there's nothing else to undo. The field empties, its group stays open, and nothing that's saved changes. Redo brings the words back as a note on that group, and what could be redone before is forgotten. Inside the field, the keys for Undo and Redo are still the browser's own.

@@ -13,6 +13,7 @@ import ./views/loader { Loader }
 import ./views/masthead { Masthead, confirm_clearing }
 import ./views/mosaic { Mosaic }
 import ./views/notes { GroupNotes }
+import ./views/owner_dialog { OwnerDialog }
 import ./views/unsaved_warning { UnsavedWarning }
 
 // Undo can't bring reports back, so no handler may remove them without asking.
@@ -55,6 +56,9 @@ view Page() {
     if keys.shows_help { <Help on.close={keys.set_help(false)}/> }
     if keys.offered_family is some(text) {
       <FamilyDialog offered={text} on.close={keys.offer_family(none)}/>
+    }
+    if keys.listed_note is some(placed) {
+      <OwnerDialog placed={placed} on.close={keys.list_groups_of(none)}/>
     }
     <dialog.ConfirmDialog/>
     <toasts.ToastList/>

@@ -39,9 +39,15 @@ pub fn offer_leading_family() {
   offer_family(likely_family(desk.current?.signature.last() else ""))
 }
 
+// The note whose groups are listed in a dialog.
+var listed_id: Text? = none
+pub live listed_note = desk.placed_notes.first_where(it => it.note.id == @listed_id)
+
+pub fn list_groups_of(note_id: Text?) { @listed_id = note_id }
+
 pub fn press(event: KeyEvent) {
   // A dialog keeps its keys to itself, but not once the control that had the focus has gone.
-  if @offered_family is not none { return }
+  if @offered_family is not none or @listed_note is not none { return }
 
   match @listener.press(event, @commands) else return {
     // A key that's held down would judge the whole queue unseen.

@@ -1,7 +1,9 @@
 // Under Notes, a note is quick to draw and leads to all its groups, however many those are.
-import test_tabs { BrowserTab, css }
-import ./fixture { add_note, click_verdict, judge_family, open_with, show_listing }
-import ./rules/helpers { methods_in, screen_crashes }
+import test_tabs { BrowserTab, css, in_row }
+import ./fixture {
+  add_note, click_verdict, judge_family, open_title, open_with, show_listing, stored_work,
+}
+import ./rules/helpers { crash, methods_in, screen_crashes }
 
 with test_tabs
 
@@ -19,10 +21,18 @@ test "ten notes on 2,000 long signatures are quick to draw, at Undo and Redo too
   judge_family(tab, "com.", "Needs its caller")
   show_listing(tab, "Notes")
   expect_quick_to_draw(tab)
+  expect tab.texts(css(".homes")).all(it => it.starts_with("Now on 2,000 groups"))
   for step in ["Undo", "Redo"] {
     tab.click(step)
     expect_quick_to_draw(tab)
   }
+
+  tab.click(in_row("note 9", "Show all 2,000…"))
+  tab.click(css("dialog nav button", text: "80"))
+  expect tab.texts(css("dialog .bug")).last()
+    == "com.app.Screen1999.load ← (23 more) ← com.app.lib.Class23.method"
+  tab.click(css("dialog .bug", showing: "Screen1999."))
+  expect tab.has_text(css("#question"), "com.app.Screen1999.load ← com.app.lib.Class0.method")
 }
 
 test "what's drawn for a note doesn't grow with its groups, their functions or the names of those" {
@@ -36,4 +46,49 @@ test "what's drawn for a note doesn't grow with its groups, their functions or t
   judge_family(tab, "com.", "Needs its caller")
   show_listing(tab, "Notes")
   expect_quick_to_draw(tab)
+  expect not tab.overflows_horizontally(css(".all-notes"))
+}
+
+// The note is on all the screens, and not on `login`, which ranks first.
+fn open_with_note_on(screens: Int) -> BrowserTab {
+  logins = ["ann", "bo"].map(it => crash(it, "1.0", "login"))
+  tab = open_with(logins + screen_crashes(screens, screens, "main"))
+  add_note(tab, "abort", "Ask Priya")
+  click_verdict(tab, "Bystander")
+  show_listing(tab, "Notes")
+  tab
+}
+
+test "a note names its ten highest groups, and leads to each of its groups and no other" {
+  set_time_limit(2m)
+  screens = each(10, 11, 27)
+  tab = open_with_note_on(screens)
+  ranked = List.filled_by(screens, at => "com.app.Screen{at}.load").sorted()
+  expect tab.texts(css(".homes .group-name")) == ranked[..10]
+  if screens == 10 {
+    expect tab.texts(css(".homes")) == ["Now on {ranked.join(" ")}"]
+    return
+  }
+
+  tab.click("Show all {screens}…")
+  var listed = tab.texts(css("dialog .bug"))
+  if screens > 25 {
+    tab.click("Next page")
+    listed.append(tab.texts(css("dialog .bug")))
+  }
+
+  expect listed == ranked
+  tab.click("Open com.app.Screen9.load")
+  expect open_title(tab) == "com.app.Screen9.load" and tab.count(css("dialog")) == 0
+}
+
+test "the page's keys do nothing while a note's groups are listed, even with the focus lost" {
+  tab = open_with_note_on(27)
+  tab.click("Show all 27…")
+  tab.click("Next page")
+  tab.press("2")
+  expect stored_work(tab).verdicts().count() == 1
+  tab.press("escape")
+  tab.press("2")
+  expect stored_work(tab).verdicts().count() == 2
 }

@@ -41,7 +41,8 @@ fn rows_of(groups: [Group]) -> List<Row> {
   rows
 }
 
-pub view BugList() {
+// Lists every group, or `only` some, which keep their ranks.
+pub view BugList(only: read Set<Signature>? = none, on.open) {
   live columns = [
     data_table.column("rank", "#", searchable: false),
     data_table.column("title", "Blamed on", cell_class: "wrap"),
@@ -49,7 +50,7 @@ pub view BugList() {
     data_table.column("reports", "Reports", cell_class: "muted", searchable: false),
     data_table.column("release_order", "Since", searchable: false),
   ]
-  live rows = rows_of(desk.bugs)
+  live rows = rows_of(desk.bugs).filter(row => only?.has(row.signature) else true)
   live signatures = desk.bugs.map(it => it.signature)
   live table = data_table.table(@rows, row => "{row.rank}", @columns, default_sort: "rank")
 
@@ -63,7 +64,7 @@ pub view BugList() {
   >
     view cell(row, field) {
       match field {
-        "title" => <BugLink row={row} among={@signatures}/>
+        "title" => <BugLink row={row} among={@signatures} on.open={on.open()}/>
         "installations" => "{row.installations.with_commas()}"
         "reports" => "{row.reports.with_commas()}"
         "release_order" => "{row.first_seen}"
@@ -74,12 +75,15 @@ pub view BugList() {
   if @table.page_count > 1 { <data_table.Footer table={@table} class="pages"/> }
 }
 
-view BugLink(row: Row, among: [Signature]) {
+view BugLink(row: Row, among: [Signature], on.open) {
   <button
     class="plain row-link bug"
     aria-label="Open {row.title}"
     aria-current={if desk.position == row.rank - 1 { "true" } else { none }}
-    on.click={desk.open(row.signature)}
+    on.click={
+      desk.open(row.signature)
+      on.open()
+    }
   >
     <StatusMark status={row.status}/>
     <GroupName signature={row.signature} among={among}/>

@@ -3,6 +3,9 @@ import icons { Icon }
 import ../rules/short_signatures { short_signature }
 import ../rules/verdicts { Signature, Status, Verdict, status_label, title_of }
 
+// Each dot takes an element, so a name of more bytes than this just wraps at the end of the line.
+const longest_breakable = 200
+
 // The style sheet gives each status a shape as well as a color.
 pub view StatusMark(status: Status) {
   <span class="mark" data-status={status} role="img" aria-label={status_label(status)}></span>
@@ -43,6 +46,10 @@ pub view FamilyName(text: Str) { <span class="code family-name">{text}</span> }
 
 // Lets a long name wrap at its dots, and not in the middle of a word.
 pub view Breakable(name: Str) {
+  if name.size > longest_breakable {
+    {name}
+    return
+  }
   for at, part in name.split('.').list() key at {
     if at > 0 { <wbr/> "." }
     {part}

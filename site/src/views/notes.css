@@ -63,6 +63,8 @@ small { grid-column: 1 / -1; color: var(--muted-foreground); }
   display: flex;
   flex-wrap: wrap;
   align-items: baseline;
-  gap: .125rem .75rem;
+  gap: .375rem .75rem;
   margin-top: .25rem;
 }
+
+.homes .link { max-width: 100%; text-align: start; white-space: normal; }

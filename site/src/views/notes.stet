@@ -2,11 +2,15 @@
 import icons { Icon }
 import widgets/relative_time { RelativeTime }
 import ../desk
+import ../keys
 import ../library
 import ../rules/ownership { other_notes, own_notes }
 import ../rules/triage { Note }
 import ../rules/verdicts { Signature, title_of }
 import ./labels { GroupName }
+
+// A note on a shared helper may be on thousands of groups, and naming them all would take minutes.
+const most_named = 10
 
 pub view GroupNotes(signature: Signature) {
   live own = own_notes(desk.placed_notes, signature)
@@ -78,8 +82,7 @@ pub view AllNotes() {
     </p>
   }
   <ul class="all-notes" tabindex="-1">
-    // A note may list hundreds of groups, so drawing those that are out of sight would slow a
-    // verdict.
+    // There may be hundreds of notes, so drawing those that are out of sight would slow a verdict.
     for it in desk.placed_notes.reversed() key it.note.id row_height 100 {
       <NoteCard note={it.note} owners={it.owners}>
         "Written on " <GroupName signature={it.note.written_on}/> " · "
@@ -100,15 +103,19 @@ view NoteCard(note: Note, children: view(), owners: Set<Signature>? = none) {
       <Icon name={icons.x}/>
     </button>
     <small class="origin">children() <RelativeTime at={note.written_at} is_past={true}/></small>
-    if owners is some(groups) { <Owners owners={groups}/> }
+    if owners is some(groups) {
+      <Owners owners={groups} on.show_all={keys.list_groups_of(note.id)}/>
+    }
   </li>
 }
 
-view Owners(owners: Set<Signature>) {
-  live named = owners.keys()
+view Owners(owners: Set<Signature>, on.show_all) {
+  live named = owners.keys().first_items(most_named).list()
 
   <small class="homes">
-    if not owners.is_empty() {
+    if owners.size > most_named {
+      "Now on {owners.size.with_commas()} groups, led by"
+    } else if not owners.is_empty() {
       "Now on"
     } else if library.counted_from is some(release) {
       "None of its reports is from {release.name()} or later."
@@ -118,6 +125,11 @@ view Owners(owners: Set<Signature>) {
     for owner in @named key owner {
       <button class="link" aria-label="Go to {title_of(owner)}" on.click={desk.open(owner)}>
         <GroupName signature={owner} among={@named}/>
+      </button>
+    }
+    if owners.size > most_named {
+      <button class="small" on.click={on.show_all()}>
+        "Show all {owners.size.with_commas()}…"
       </button>
     }
   </small>

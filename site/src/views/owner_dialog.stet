@@ -1,0 +1,15 @@
+// Lists all of a note's groups, where its card only has room for the first few.
+import widgets/dialog
+import ../rules/ownership { PlacedNote }
+import ./bug_list { BugList }
+
+pub view OwnerDialog(placed: PlacedNote, on.close) {
+  <dialog.Dialog aria-label="This note's groups" class="owner-dialog" on.close={on.close()}>
+    <header>
+      <h2>"This note's groups"</h2>
+      <button class="ghost" on.click={on.close()}>"Close"</button>
+    </header>
+    <p class="muted two-lines">{placed.note.text}</p>
+    <BugList only={placed.owners} on.open={on.close()}/>
+  </dialog.Dialog>
+}
