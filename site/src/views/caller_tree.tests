@@ -74,3 +74,16 @@ test "a tall box also gives its reports, which explains a crash loop's thick rib
   tab.click("Open login")
   expect tab.texts(css(".node")) == ["main 1 install · since 4.9 7 reports"]
 }
+
+test "long names that only differ at one end show both ends" {
+  (width, height) = each((1400, 900), (360, 800))
+  callers: List<Text> = [
+    "NotificationPreferencesViewController.load",
+    "NotificationPreferencesViewController.save",
+    "SubscriptionPreferencesViewController.load",
+  ]
+  tab = open_with(callers.map(caller => crash("ann", "1.0", "free {caller} main")))
+  tab.resize(width, height)
+  expect tab.texts(css(".node[data-column='0'] .code")) == callers
+  expect not tab.overflows_horizontally(css(".node .code"))
+}
