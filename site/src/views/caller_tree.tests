@@ -1,5 +1,5 @@
-import test_tabs { css, role }
-import ../fixture { bug_rows, crashes, open_with, question }
+import test_tabs { BoundingBox, css, role }
+import ../fixture { bug_rows, crashes, judge_family, open_with, question }
 import ../rules/helpers { crash }
 
 with test_tabs
@@ -86,4 +86,31 @@ test "long names that only differ at one end show both ends" {
   tab.resize(width, height)
   expect tab.texts(css(".node[data-column='0'] .code")) == callers
   expect not tab.overflows_horizontally(css(".node .code"))
+}
+
+fn is_inside(inner: BoundingBox, outer: BoundingBox) -> Bool {
+  inner.x >= outer.x
+    and inner.x + inner.width <= outer.x + outer.width
+    and inner.y >= outer.y
+    and inner.y + inner.height <= outer.y + outer.height
+}
+
+test "no name runs out of its box, whatever its length, its script or the window" {
+  set_time_limit(5m)
+  letters = each("Wide", "io.x", "Экран", "通知設定")
+  names = [1, 4, 5, 6, 10, 11, 80].map(times => "{letters.repeat(times)}.load")
+  tab = open_with(names.flat_map(it => [crash("ann", "1.0", "free {it}"), crash("bo", "1.0", it)]))
+
+  // A verdict's icon takes room from the name.
+  judge_family(tab, letters, "Culprit")
+  for width in [360, 1400] {
+    tab.resize(width, 900)
+    tab.click("Open free")
+    expect tab.count(css(".node .ruling")) == names.size
+    expect not tab.overflows_horizontally(css(".node .code"))
+    for name in names {
+      tab.click("Open {name}")
+      expect is_inside(tab.bounding_box(css(".trunk .code")), tab.bounding_box(css(".trunk")))
+    }
+  }
 }
