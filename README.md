@@ -72,7 +72,7 @@ These rules are proved of the functions in site/src/rules, for every call that r
 - **A note that reaches a group is that group's own just when it's about that group:** it was written on the same signature, or on a group that one of this group's loaded reports would have been in.
 - **A group shows each note that reaches it exactly once,** among its own or among those that are folded away, and shows no other. That takes for granted that no two notes have the same id, which is a random UUID.
 - **Each error that isn't blank is listed once, with its number of reports,** commonest first and then by text. The row for reports with no error is only tested.
-- **No two functions in the tree get the same short name.** A narrow box can still cut off the part that differs, and the Outline has the whole names.
+- **No two functions in the tree get the same short name.** How much of that fits a box is only tested.
 - **Two signatures that are shortened for the same list still differ,** in their length or in a function that both show at the same place, and each keeps its first function and its last. Writing the rest as "(24 more)" is only tested.
 - **Of the reports in a file, each that's new is taken once,** and no others are.
 
@@ -95,6 +95,7 @@ All else that the page draws and does is only tested. That includes remembering 
 - **An open group names each family that decides a function in its signature.** In a function's menu, the tick is on its own verdict, or else on "As its family".
 - **Under Verdicts, the families stay on top in code point order,** 25 to a page, however the functions are sorted.
 - **A signature of more than 120 bytes is shortened,** as in `Feed.load ← (24 more) ← main`. In a list, it also keeps each function at which it parts from another there. The open group's is whole under its question, and the search and the download go by whole signatures. The heading over the notes stops at two lines, and so does the news under the bar, unless the page has one column.
+- **A name that doesn't fit its box in the tree loses its middle.** It keeps its last nine characters, or fewer outside ASCII, and as much of its beginning as fits, which on a phone is five to eight. So two names that only differ in the middle can still read the same. The Outline has the whole names.
 - **Stacks that are all bystanders share one group,** which is ranked like any other.
 - **A recursive function counts once,** so the depth of a recursion doesn't split a bug.
 - **A note errs toward being seen.** If its group merges with another and then splits, it reaches every part. So the order of the verdicts can affect where notes can be read, though never the groups. Undo puts them back exactly.

@@ -22,9 +22,18 @@ path { fill: var(--limb); opacity: .45; }
   overflow: hidden;
   font-size: .8125rem;
   font-weight: 700;
+  line-height: 1.25;
   color: var(--background);
   background: var(--foreground);
   border-radius: .5rem 0 0 .5rem;
+}
+
+.trunk .beginning {
+  display: -webkit-box;
+  -webkit-box-orient: vertical;
+  -webkit-line-clamp: 3;
+  overflow: hidden;
+  word-break: break-all;
 }
 
 .trunk small { color: inherit; font-weight: 400; opacity: .75; }
@@ -66,7 +75,17 @@ button.face:hover, button.face[aria-expanded="true"] {
   font-size: .78rem;
 }
 
-.name .code, .face small { overflow: hidden; text-overflow: ellipsis; white-space: nowrap; }
+.name .code { flex: 1; min-width: 0; white-space: pre; }
+
+.name .beginning {
+  display: inline-block;
+  max-width: calc(100% - var(--ending-width));
+  overflow: hidden;
+  text-overflow: ellipsis;
+  vertical-align: bottom;
+}
+
+.face small { overflow: hidden; text-overflow: ellipsis; white-space: nowrap; }
 [data-column="0"] .code { font-weight: 700; }
 .face small { font-size: .72rem; color: var(--muted-foreground); }
 .ruling { flex: none; display: flex; color: var(--verdict); }

@@ -17,6 +17,10 @@ const most_stretch = 1.8
 // A box that's this many pixels high has room for a third line.
 const tall_box = 60.0
 
+// These count bytes, since no character is wider than as many letters as it has bytes.
+const ending_size = 9
+const longest_in_trunk = 40
+
 fn left_of(column: Int) -> F64 {
   trunk_width + ribbon_width + F64(column) * (box_width + ribbon_width)
 }
@@ -51,7 +55,11 @@ pub view CallerTree(leader: Str, trunk: Branch) {
         style.width="{trunk_width}%"
         style.height="{100.0 * trunk_height / @layout.height}%"
       >
-        <span class="code"><Breakable name={leader}/></span>
+        if leader.size > longest_in_trunk {
+          <BothEnds name={leader}/>
+        } else {
+          <span class="code"><Breakable name={leader}/></span>
+        }
         <small>{trunk.reports.size.with_noun("report", "reports")}</small>
       </div>
       for at, node in @layout.nodes key (at, node.caller) {
@@ -85,7 +93,7 @@ view Face(node: Node, shown: [Text]) {
   <span class="name">
     match node.caller {
       :function(name) => {
-        <span class="code">{short_name(name, shown)}</span>
+        <BothEnds name={short_name(name, shown)}/>
         if desk.verdicts.get(name) is some(verdict) {
           <span class="ruling" data-verdict={verdict} role="img" aria-label={verdict.label}>
             <VerdictIcon verdict={verdict}/>
@@ -102,4 +110,14 @@ view Face(node: Node, shown: [Text]) {
   if node.height >= tall_box {
     <small>{node.reports.with_noun("report", "reports")}</small>
   }
+}
+
+// If the name doesn't fit, the style sheet cuts its beginning short, so what's lost is the middle.
+view BothEnds(name: Str) {
+  ending = name.last_bytes(ending_size)
+
+  <span class="code" style.--ending-width="{ending_size}ch">
+    <span class="beginning">{name.first_bytes(name.size - ending.size)}</span>
+    <span class="ending">{ending}</span>
+  </span>
 }

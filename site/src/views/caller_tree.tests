@@ -86,6 +86,11 @@ test "long names that only differ at one end show both ends" {
   tab.resize(width, height)
   expect tab.texts(css(".node[data-column='0'] .code")) == callers
   expect not tab.overflows_horizontally(css(".node .code"))
+  expect tab.texts(css("[data-column='0'] .ending")) == ["ller.load", "ller.save", "ller.load"]
+
+  // Each beginning has room for four letters and the ellipsis.
+  letter = tab.bounding_boxes(css("[data-column='0'] .ending"))[0].width / 9.0
+  expect tab.bounding_boxes(css("[data-column='0'] .beginning")).all(it => it.width >= 5.0 * letter)
 }
 
 fn is_inside(inner: BoundingBox, outer: BoundingBox) -> Bool {
