@@ -40,12 +40,13 @@ With 5,000 reports, and ten notes that are each on 2,000 signatures of 25 functi
 Reports, verdicts, notes and the chosen release are kept in this browser alone, and the sample's are apart from yours.
 
 - Verdicts and notes can't be exported and read back in, so clearing the browser's data for the site loses them.
-- If two tabs save within a few milliseconds, one change can be lost.
+- If two tabs save at nearly the same moment, one change can be lost without a warning. With many reports the gap can be longer than a few milliseconds: with 20,000 it was up to 150.
 - A browser that's killed can lose its last minute of saves.
-- Verdicts and notes have about 5 MB, and a note takes more of it for each group that it reaches.
+- Verdicts and notes have about 5 MB, and a note takes more of it for each group that it reaches. The more verdicts there are, and the longer the signatures, the sooner notes fill it. Long signatures also slow a reload.
 - If a save fails, a strip along the top of the window says so until every change is saved. It can't be dismissed, and you can go on working and download the bug list. Verdicts and notes, reports, the chosen release and the choice between the sample and your reports are saved apart, each with the next change of its kind. **Try again** saves them all.
 - If another tab saves verdicts or notes while this one's are unsaved, this one can't save its own any more, and goes on warning until it's reloaded. So it is with the chosen release.
-- A tab that still runs a version from before families drops them when it saves.
+- Saved work that can't be read opens as blank, with no message.
+- A tab that still runs a version from before families refuses to save over them, and says that its change couldn't be saved.
 
 ## The rules, and what's proved
 
@@ -78,7 +79,7 @@ These rules are proved of the functions in site/src/rules, for every call that r
 
 Two rules are proved of every handler on the page, by Stet's experimental model of a page. **The functions that remove your reports, and that clear your verdicts and notes, are only called after a yes** in a dialog. And **clearing is only called for the reports that the question was about, while the page is still on them.** The question's words, and that clearing leaves the other reports' work alone, are only tested. The compiler also checks that **choosing a release never reaches the functions that give, undo or clear verdicts, or that remove reports.**
 
-All else that the page draws and does is only tested. That includes remembering to update the notes after each load, and which group a half-typed note goes to. It also includes the totals, the tree and its figures, the forecasts, the bar, the chart, the sample's score, the marks for notes, "Now on", the download, saving, Undo, the fold, the search, the keys, and two tabs at once. The page tests read figures back and compare them with answers that were worked out by hand. One makes random moves in two tabs, and checks after each where a half-typed note is. Another loads, removes and judges at random, and looks for a note on all of its reports. A third tries Undo and Redo after every move, a fourth compares the marks, the download and "Now on" with a plain model as groups split and merge, and a fifth compares the dialog's figures with what happens.
+All else that the page draws and does is only tested. That includes remembering to update the notes after each load, and which group a half-typed note goes to. It also includes the totals, the tree and its figures, the forecasts, the bar, the chart, the sample's score, the marks for notes, "Now on" and the dialog of a note's groups, the download, saving and its warning, the layout, Undo, the fold, the search, the keys, and two tabs at once. The page tests read figures back and compare them with answers that were worked out by hand. One makes random moves in two tabs, and checks after each where a half-typed note is. Another loads, removes and judges at random, and looks for a note on all of its reports. A third tries Undo and Redo after every move, a fourth compares the marks, the download and "Now on" with a plain model as groups split and merge, a fifth compares the dialog's figures with what happens, and a sixth makes saves fail at random, and looks for the warning whenever a reload would lose something. The times above were measured by hand, and the tests only limit how much is drawn under Notes.
 
 ## The other rules
 
@@ -97,7 +98,9 @@ All else that the page draws and does is only tested. That includes remembering 
 - **A signature of more than 120 bytes is shortened,** as in `Feed.load ← (24 more) ← main`. In a list, it also keeps each function at which it parts from another there. The open group's is whole under its question, and the search and the download go by whole signatures. The heading over the notes stops at two lines, and so does the news under the bar, unless the page has one column.
 - **A name that doesn't fit its box in the tree loses its middle.** It keeps its last nine characters, or fewer outside ASCII, and as much of its beginning as fits, which on a phone is five to eight. So two names that only differ in the middle can still read the same. The Outline has the whole names.
 - **Stacks that are all bystanders share one group,** which is ranked like any other.
-- **A recursive function counts once,** so the depth of a recursion doesn't split a bug.
+- **A recursive function counts once,** so the depth of a recursion doesn't split a bug. The tree and its clue skip the repeats too, so they can name a caller that only reaches the function through one of those.
+- **A forecast only counts the groups that it joins under their present signatures,** so it misses a merge with a group that the same verdict renames.
+- **A release goes by its numbers,** so 1.05 and 1.5 are the same.
 - **A note errs toward being seen.** If its group merges with another and then splits, it reaches every part. So the order of the verdicts can affect where notes can be read, though never the groups. Undo puts them back exactly.
 - **A note that reaches a group is that group's own** if the group has the signature that the note was written on, or holds a loaded report that would have been in the note's group under the verdicts of that time. Only own notes mark a bug, go into the download and count for "Now on". The download says `Note (from free)` of one that was written on another signature. A note that's no group's own is still listed under Notes.
 - **Under Notes, a note that's on more than ten groups says how many, and names the ten highest ranked.** "Show all" lists every one in a dialog, with the bug list's search and pages.
@@ -120,4 +123,5 @@ It uses Stet's look, data_table, tree_view, code_view, uploads, undo, icons, dia
 - **tree_view, for the main tree.** Its indented rows can't show how the reports divide among the callers, so that's drawn by hand. The Outline tab uses it.
 - **code_view, for stacks.** Each function there is a button that takes a verdict.
 - **The Select in menus, for Count from.** Like the browser's own, it takes what's typed while it's closed, so the keys for verdicts wouldn't work after a choice. That's a plain menu instead.
+- **toasts, for the warning about unsaved changes.** A toast can be dismissed, and lies over the page's controls.
 - **panes.** The columns have to become one scrolling column on a phone, and panes keep their direction.
