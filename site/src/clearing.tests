@@ -1,6 +1,6 @@
 // A yes clears the work that the question named, and no other.
 import test_tabs { BrowserTab, css, open_tab }
-import ./fixture { add_note, click_verdict, open_with, pick_from_menu, stored_work }
+import ./fixture { add_note, ask_to_clear, clear_work, click_verdict, open_with, stored_work }
 import ./rules/helpers { aging_crashes }
 
 with test_tabs
@@ -24,7 +24,7 @@ fn work_on(tab: BrowserTab, source: Str) -> Text {
 test "a yes clears nothing once another tab has switched to the other reports" {
   (asked, other) = each(("Sample app", "Your reports"), ("Your reports", "Sample app"))
   tab = open_with_work(asked)
-  pick_from_menu(tab, "Clear verdicts and notes…")
+  ask_to_clear(tab)
   open_tab("/").click(other)
   tab.click("Clear")
   expect tab.has_text(css(".toasts"), "Nothing was cleared")
@@ -35,14 +35,13 @@ test "a yes clears nothing once another tab has switched to the other reports" {
 test "the question says whose verdicts and notes it means" {
   (asked, words) = each(("Sample app", "the sample"), ("Your reports", "your reports"))
   tab = open_with_work(asked)
-  pick_from_menu(tab, "Clear verdicts and notes…")
+  ask_to_clear(tab)
   expect tab.has_text(css("dialog"), words)
 }
 
 test "a yes in the sample clears its verdict alone, and Undo brings it back" {
   tab = open_with_work("Sample app")
-  pick_from_menu(tab, "Clear verdicts and notes…")
-  tab.click("Clear")
+  clear_work(tab)
   expect work_on(tab, "Sample app") == "Verdicts 0, Notes 0"
   expect stored_work(tab).verdicts().count() == 1 and stored_work(tab).notes.size == 1
   tab.click("Undo")

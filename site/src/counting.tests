@@ -1,8 +1,8 @@
 // Reports from before the chosen release stay loaded, but aren't counted.
 import test_tabs { BrowserTab, css, open_tab, role, wait }
 import ./fixture {
-  bug_rows, choose, click_verdict, count_from, download, family_field, load_more, open_title,
-  open_with, pick_from_menu, question, remove_reports, show_listing, stored_work, totals,
+  bug_rows, choose, clear_work, click_verdict, count_from, download, family_field, load_more,
+  open_title, open_with, question, remove_reports, show_listing, stored_work, totals,
 }
 import ./rules/helpers { aging_crashes, crash }
 import ./rules/report { Report }
@@ -166,8 +166,7 @@ test "the choice outlasts a reload and more reports, until the reports are remov
 
 test "the choice outlasts clearing the verdicts" {
   tab = open_sorted()
-  pick_from_menu(tab, "Clear verdicts and notes…")
-  tab.click("Clear")
+  clear_work(tab)
   expect choice(tab) == "4.10" and question(tab) == "Is login the culprit?"
 }
 

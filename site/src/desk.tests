@@ -1,5 +1,7 @@
 import test_tabs { css, open_tab }
-import ./fixture { click_verdict, bug_rows, crashes, open_with, pick_from_menu, question }
+import ./fixture {
+  ask_to_clear, bug_rows, clear_work, click_verdict, crashes, download, open_with, question, warns,
+}
 import ./rules/helpers { crash }
 
 with test_tabs
@@ -103,8 +105,7 @@ test "Undo goes back to the group that was open, and Redo goes forward" {
 test "clearing can be undone, and verdicts last through a reload" {
   tab = open_with(crashes())
   click_verdict(tab, "Culprit")
-  pick_from_menu(tab, "Clear verdicts and notes…")
-  tab.click("Clear")
+  clear_work(tab)
   expect question(tab) == "Is free the culprit?"
   tab.click("Undo")
   tab.reload()
@@ -114,7 +115,7 @@ test "clearing can be undone, and verdicts last through a reload" {
 test "one stray click on Clear loses nothing, even once Undo's history has ended" {
   tab = open_with(crashes())
   click_verdict(tab, "Culprit")
-  pick_from_menu(tab, "Clear verdicts and notes…")
+  ask_to_clear(tab)
   tab.press("escape")
   tab.click("Sample app")
   tab.click("Your reports")
@@ -142,8 +143,7 @@ test "the downloaded list has the ranks, the figures and the notes" {
   tab = open_with(crashes()[..8])
   click_verdict(tab, "Culprit")
   tab.type("New note", "Ask Priya")
-  pick_from_menu(tab, "Download the bug list")
-  expect tab.downloads()[0].text() == """
+  expect download(tab) == """
     1. free (settled)
        4 installations, 6 reports, first seen in 4.9
 
@@ -160,5 +160,5 @@ test "when the browser can't save, the page says so and the work goes on" {
   tab.type("New note", "Ask Priya")
   click_verdict(tab, "Bystander")
   expect question(tab) == "Is feed the culprit?" and tab.is_visible("Ask Priya")
-  expect tab.screen().contains("couldn't be saved")
+  expect warns(tab)
 }

@@ -2,7 +2,7 @@
 import random { Rng }
 import test_tabs { BrowserTab, css, open_tab, wait }
 import ./fixture {
-  click_verdict, crashes, drop_file, noted_bugs, open_title, open_with, pick_from_menu,
+  clear_work, click_verdict, crashes, drop_file, load_more, noted_bugs, open_title, open_with,
   press_shortcut, question, remove_reports, stored_work,
 }
 import ./rules/helpers { crash }
@@ -43,8 +43,7 @@ test "they're cleared with the other notes, and Undo brings them back" {
   tab = open_with(crashes())
   click_verdict(tab, "Culprit")
   tab.type("New note", "It loops")
-  pick_from_menu(tab, "Clear verdicts and notes…")
-  tab.click("Clear")
+  clear_work(tab)
   expect tab.value("New note") == "" and noted_bugs(tab).is_empty()
   tab.click("Undo")
   expect noted_bugs(tab) == ["abort"]
@@ -57,8 +56,7 @@ test "when the reports are removed, they wait for their own group" {
   expect tab.value("New note") == ""
   click_verdict(tab, "Culprit")
   expect noted_bugs(tab).is_empty()
-  pick_from_menu(tab, "Load reports…")
-  drop_file(tab, "rest.jsonl", report_file.write(crashes()))
+  load_more(tab, crashes())
   expect noted_bugs(tab) == ["login"]
 }
 
@@ -99,8 +97,7 @@ test "if another tab switches to the sample, they stay out of it" {
 
 test "if another tab loads more reports, they stay on their group" {
   (tab, other) = (typing_on("login"), open_tab("/"))
-  pick_from_menu(other, "Load reports…")
-  drop_file(other, "more.jsonl", report_file.write([crash("jo", "4.9", "free")]))
+  load_more(other, [crash("jo", "4.9", "free")])
   expect question(tab) == "Is free the culprit?" and tab.value("New note") == ""
   expect noted_bugs(tab) == ["login"]
 }

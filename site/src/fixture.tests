@@ -56,6 +56,13 @@ pub fn remove_reports(tab: BrowserTab) {
   tab.click("Remove")
 }
 
+pub fn ask_to_clear(tab: BrowserTab) { pick_from_menu(tab, "Clear verdicts and notes…") }
+
+pub fn clear_work(tab: BrowserTab) {
+  ask_to_clear(tab)
+  tab.click("Clear")
+}
+
 // Each row reads as its rank, its name, its installations, its reports and its first release.
 pub fn bug_rows(tab: BrowserTab) -> List<Text> { tab.texts(css(".bugs tbody tr:has(.bug)")) }
 
@@ -144,3 +151,5 @@ pub fn count_from(tab: BrowserTab, release: Str) {
 }
 
 pub fn totals(tab: BrowserTab) -> Text { tab.texts(css(".totals")).join(" ") }
+
+pub fn warns(tab: BrowserTab) -> Bool { tab.screen().contains("couldn't be saved") }

@@ -1,14 +1,10 @@
 // While any change is unsaved, the page says so.
 import random
 import test_tabs { BrowserTab, css, open_tab, role, wait }
-import ./fixture {
-  add_note, click_verdict, count_from, download, load_more, open_with, press_shortcut, stored_work,
-}
+import ./fixture { add_note, click_verdict, count_from, download, load_more, open_with, press_shortcut, stored_work, warns }
 import ./rules/helpers { aging_crashes, crash, screen_crashes }
 
 with test_tabs
-
-fn warns(tab: BrowserTab) -> Bool { tab.screen().contains("couldn't be saved") }
 
 // The toast about the loaded reports has such a button too, so it's given time to go.
 fn dismiss(tab: BrowserTab) {

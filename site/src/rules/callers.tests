@@ -46,7 +46,7 @@ test "the first branches are the groups that a verdict would split into" (crashe
 }
 
 test "the clue compares the releases in which the callers were first seen" {
-  oldest = crash("di", "4.8", "").release
+  oldest = version("4.8")
   together = [crash("ann", "4.9", "feed"), crash("bo", "4.9", "chat"), crash("cy", "5.0", "chat")]
   expect clue_from(trunk_with(together), oldest)
     == "Its 2 callers all began to crash in 4.9, which suggests one bug."

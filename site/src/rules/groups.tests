@@ -5,7 +5,8 @@ import ./helpers {
 }
 import ./verdicts { Verdict, title_of }
 
-fn crashes() -> List<Report> {
+// Abort and free reach as many phones. Login has as many reports as free, but all from one phone.
+fn tied_crashes() -> List<Report> {
   [
     crash("ann", "4.10", "free feed main"),
     crash("ann", "4.10", "abort free feed main"),
@@ -25,11 +26,12 @@ fn summary(groups: [Group]) -> List<Text> {
 }
 
 test "with no verdicts, reports are grouped by their top function" {
-  expect summary(group(crashes(), judged())) == ["abort 2/2 4.9", "free 2/3 4.9", "login 1/3 4.9"]
+  expect summary(group(tied_crashes(), judged()))
+    == ["abort 2/2 4.9", "free 2/3 4.9", "login 1/3 4.9"]
 }
 
 test "bystanders give way to their callers, and no report is left out" {
-  expect summary(group(crashes(), judged(bystanders: "abort free main")))
+  expect summary(group(tied_crashes(), judged(bystanders: "abort free main")))
     == ["feed 2/3 4.9", "chat 1/1 5.0", "Only bystanders 1/1 4.9", "login 1/3 4.9"]
 }
 
@@ -52,9 +54,9 @@ test "the order of the reports makes no difference to the list" (
 }
 
 test "the queue skips groups that are settled, and takes the first of a tie" {
-  expect largest_doubtful(group(crashes(), judged())) == 0
-  expect largest_doubtful(group(crashes(), judged(culprits: "abort"))) == 1
-  expect largest_doubtful(group(crashes(), judged(culprits: "abort free login"))) is none
+  expect largest_doubtful(group(tied_crashes(), judged())) == 0
+  expect largest_doubtful(group(tied_crashes(), judged(culprits: "abort"))) == 1
+  expect largest_doubtful(group(tied_crashes(), judged(culprits: "abort free login"))) is none
 }
 
 test "no reports make no groups" {

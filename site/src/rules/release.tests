@@ -1,15 +1,15 @@
-fn release(text: Str) -> Release { Release.parse(text) else panic("not a release") }
+import ./helpers { version }
 
 test "releases are ordered by their numbers, and not as text" {
-  expect release("4.9") < release("4.10")
-  expect release("4.10") < release("4.10.1")
-  expect release("4.10.1") < release("5")
+  expect version("4.9") < version("4.10")
+  expect version("4.10") < version("4.10.1")
+  expect version("4.10.1") < version("5")
 }
 
 test "zeros at the end make no difference" {
-  expect release("4.10.0") == release("4.10")
-  expect release("5.0.0").name() == "5.0" and release("0").name() == "0.0"
-  expect release("412.0.0.22").name() == "412.0.0.22"
+  expect version("4.10.0") == version("4.10")
+  expect version("5.0.0").name() == "5.0" and version("0").name() == "0.0"
+  expect version("412.0.0.22").name() == "412.0.0.22"
 }
 
 test "anything else is refused" {
@@ -18,7 +18,7 @@ test "anything else is refused" {
 }
 
 test "a name reads back as the same release" (first: u8, rest: List<u8>) {
-  original = release(([first] + rest).map(number => "{number}").join("."))
+  original = version(([first] + rest).map(number => "{number}").join("."))
   expect Release.parse(original.name()) == original
 }
 
@@ -29,7 +29,7 @@ test "releases compare as their numbers do, with zeros for any that are missing"
   a: Numbers,
   b: Numbers,
 ) {
-  (first, second) = (release(a.map(it => "{it}").join(".")), release(b.map(it => "{it}").join(".")))
+  (first, second) = (version(a.map(it => "{it}").join(".")), version(b.map(it => "{it}").join(".")))
   (left, right) =
     (List.filled_by(4, at => a.get(at) else 0), List.filled_by(4, at => b.get(at) else 0))
   expect (first < second, first == second) == (left < right, left == right)

@@ -2,7 +2,8 @@ import ./groups { group }
 import ./helpers { Crash, Target, crash, deep_crashes, judged, names, reports_from }
 import ./verdicts { title_of }
 
-fn crashes() -> List<Report> {
+// Each stack has one report. Free has three callers, though abort hides one of them.
+fn four_stacks() -> List<Report> {
   [
     crash("ann", "4.9", "free feed main"),
     crash("bo", "4.9", "free chat main"),
@@ -13,12 +14,12 @@ fn crashes() -> List<Report> {
 
 fn noted(signature: Str) -> Triage {
   var triage = Triage()
-  triage.add_note("1", names(signature), "Only on tablets", Clock.now(), crashes(), Verdicts {})
+  triage.add_note("1", names(signature), "Only on tablets", Clock.now(), four_stacks(), Verdicts {})
   triage
 }
 
 fn groups_with_notes(triage: Triage) -> List<Text> {
-  group(crashes(), triage.verdicts())
+  group(four_stacks(), triage.verdicts())
     .filter(it => not triage.notes_on(it.signature).is_empty())
     .map(it => title_of(it.signature))
     .sorted()
@@ -26,24 +27,24 @@ fn groups_with_notes(triage: Triage) -> List<Text> {
 
 test "a note goes to each part of a group that splits, and to no other group" {
   var triage = noted("free")
-  triage.judge(crashes(), :function("free"), :bystander)
+  triage.judge(four_stacks(), :function("free"), :bystander)
   expect groups_with_notes(triage) == ["chat", "feed"]
   expect triage.notes[0].written_on == ["free"]
 }
 
 test "it reaches a successor whose reports joined the group after it was written" {
   var triage = noted("free")
-  triage.judge(crashes(), :function("abort"), :bystander)
-  triage.judge(crashes(), :function("free"), :with_caller)
+  triage.judge(four_stacks(), :function("abort"), :bystander)
+  triage.judge(four_stacks(), :function("free"), :with_caller)
   expect groups_with_notes(triage) == ["free ← chat", "free ← feed", "free ← photo"]
 }
 
 test "it follows its reports to the group of bystanders, and back" {
   var triage = noted("login")
-  triage.judge(crashes(), :function("login"), :bystander)
-  triage.judge(crashes(), :function("main"), :bystander)
+  triage.judge(four_stacks(), :function("login"), :bystander)
+  triage.judge(four_stacks(), :function("main"), :bystander)
   expect groups_with_notes(triage) == ["Only bystanders"]
-  triage.judge(crashes(), :function("login"), none)
+  triage.judge(four_stacks(), :function("login"), none)
   expect groups_with_notes(triage) == ["login"]
 }
 
@@ -55,16 +56,16 @@ test "a note waits for reports that haven't been loaded" {
 
 test "a note keeps a home that has no reports, while its other homes split" {
   var triage = noted("free")
-  triage.judge(crashes(), :function("free"), :bystander)
-  triage.judge(crashes()[..1], :function("feed"), :with_caller)
+  triage.judge(four_stacks(), :function("free"), :bystander)
+  triage.judge(four_stacks()[..1], :function("feed"), :with_caller)
   expect groups_with_notes(triage) == ["chat", "feed ← main"]
 }
 
 test "a note doesn't stay behind in a group that has split, or reach reports that were never in it" {
   var triage = noted("free")
-  triage.judge(crashes(), :function("free"), :bystander)
-  triage.judge(crashes(), :function("abort"), :bystander)
-  triage.judge(crashes(), :function("free"), :with_caller)
+  triage.judge(four_stacks(), :function("free"), :bystander)
+  triage.judge(four_stacks(), :function("abort"), :bystander)
+  triage.judge(four_stacks(), :function("free"), :with_caller)
   expect triage.notes_on(["free"]).is_empty()
   expect groups_with_notes(triage) == ["free ← chat", "free ← feed"]
 }
@@ -72,7 +73,7 @@ test "a note doesn't stay behind in a group that has split, or reach reports tha
 test "a note shows once on a group that its successors merge into" {
   var triage = noted("free")
   for function in ["free", "feed", "chat"] {
-    triage.judge(crashes(), :function(function), :bystander)
+    triage.judge(four_stacks(), :function(function), :bystander)
   }
 
   expect triage.notes_on(["main"]).map(note => note.id) == ["1"]
@@ -84,7 +85,7 @@ test "a note catches up with the reports that were in its group, by the verdicts
   triage.add_note("1", ["free"], "Only on tablets", Clock.now(), [], triage.verdicts())
   triage.judge([], :function("abort"), :with_caller)
   triage.judge([], :function("free"), :bystander)
-  triage.catch_up(crashes())
+  triage.catch_up(four_stacks())
   expect groups_with_notes(triage) == ["abort ← photo", "chat", "feed"]
 }
 
@@ -135,7 +136,7 @@ test "a note remembers the families of its time, and the culprits that were exce
   triage.judge([], each(Subject.function("feed"), Subject.family("fe")), :culprit)
   triage.add_note("1", ["feed"], "Only on tablets", Clock.now(), [], triage.verdicts())
   triage.judge([], :family("f"), :with_caller)
-  triage.catch_up(crashes())
+  triage.catch_up(four_stacks())
   expect groups_with_notes(triage) == ["free ← feed"]
 }
 

@@ -1,6 +1,8 @@
 import json
 import test_tabs { css, open_tab, role }
-import ../fixture { bug_rows, crashes, drop_file, open_with, pick_from_menu }
+import ../fixture {
+  bug_rows, crashes, drop_file, load_more, open_with, pick_from_menu, remove_reports, totals,
+}
 import ../rules/report_file
 
 with test_tabs
@@ -11,31 +13,29 @@ test "loaded reports are ranked by installations, and are still there after a re
   expect bug_rows(tab) == expected
   tab.reload()
   expect bug_rows(tab) == expected
-  expect tab.texts(css(".totals")) == ["16 reports from 8 installations"]
+  expect totals(tab) == "16 reports from 8 installations"
 }
 
 test "a file that overlaps the last adds only what's new" {
   tab = open_with(crashes()[..9])
-  pick_from_menu(tab, "Load reports…")
-  drop_file(tab, "more.jsonl", report_file.write(crashes()[6..]))
+  load_more(tab, crashes()[6..])
   expect tab.is_visible("Added 7 reports, and skipped 3 repeats.")
-  expect tab.texts(css(".totals")) == ["16 reports from 8 installations"]
+  expect totals(tab) == "16 reports from 8 installations"
   expect tab.count(role(:dialog)) == 0
 }
 
 test "a file that's loaded again adds nothing, and one that repeats itself counts once" {
   tab = open_with(crashes() + crashes())
   expect tab.is_visible("Added 16 reports, and skipped 16 repeats.")
-  pick_from_menu(tab, "Load reports…")
-  drop_file(tab, "again.jsonl", report_file.write(crashes()))
+  load_more(tab, crashes())
   expect tab.is_visible("Added 0 reports, and skipped 16 repeats.")
-  expect tab.texts(css(".totals")) == ["16 reports from 8 installations"]
+  expect totals(tab) == "16 reports from 8 installations"
 }
 
 test "reports that two tabs have both saved count once" {
   tab = open_with(crashes()[..9])
   tab.store_file("reports/other-tab", "\{\"reports\":{json.encode(crashes()[6..].list())}}".bytes)
-  expect tab.texts(css(".totals")) == ["16 reports from 8 installations"]
+  expect totals(tab) == "16 reports from 8 installations"
   expect bug_rows(tab)
     == ["1 free 4 6 4.9", "2 abort 2 2 4.10", "3 feed 1 1 5.0", "4 login 1 7 4.9"]
 }
@@ -50,7 +50,7 @@ test "a file with a bad line or no reports adds nothing, and says why" {
   drop_file(tab, "empty.jsonl", "\n")
   expect tab.texts(css(".alert"))
     == ["Nothing was loaded, because of empty.jsonl. It has no reports."]
-  expect tab.texts(css(".totals")) == ["0 reports from 0 installations"]
+  expect totals(tab) == "0 reports from 0 installations"
 }
 
 test "reports are only removed after a yes" {
@@ -58,8 +58,7 @@ test "reports are only removed after a yes" {
   pick_from_menu(tab, "Remove your reports…")
   tab.press("escape")
   expect bug_rows(tab).size == 4
-  pick_from_menu(tab, "Remove your reports…")
-  tab.click("Remove")
+  remove_reports(tab)
   tab.reload()
   expect tab.is_visible("Bring your own crashes")
 }
@@ -71,10 +70,10 @@ test "of several files, either all are loaded or none is" {
   tab.add_file("two.jsonl", "text/plain", report_file.write(crashes()[9..]).bytes)
   tab.add_file("photo.png", "image/png", [0xff, 0xfe])
   tab.drop_files(css(".drop-zone"), ["one.jsonl", "photo.png"])
-  expect tab.texts(css(".totals")) == ["0 reports from 0 installations"]
+  expect totals(tab) == "0 reports from 0 installations"
   expect tab.has_text(css(".alert"), "It isn't UTF-8 text.")
   tab.drop_files(css(".drop-zone"), ["one.jsonl", "two.jsonl"])
-  expect tab.texts(css(".totals")) == ["16 reports from 8 installations"]
+  expect totals(tab) == "16 reports from 8 installations"
 }
 
 test "the sample can be downloaded, and loads as the same groups" {

@@ -1,7 +1,7 @@
 import test_tabs { BrowserTab, css, role }
 import ../fixture {
-  bug_rows, choose, click_verdict, crashes, family_field, group_sizes, judge_family, load_more,
-  open_with, pick_from_menu, question, show_listing,
+  bug_rows, choose, clear_work, click_verdict, crashes, family_field, group_sizes, judge_family,
+  load_more, open_with, question, show_listing,
 }
 import ../rules/helpers { crash, library_crashes }
 
@@ -62,8 +62,7 @@ test "a family that matches nothing is listed once, and is cleared with the othe
     expect rulings(tab) == ["net. Family that decides 0 functions {verdict}"]
   }
 
-  pick_from_menu(tab, "Clear verdicts and notes…")
-  tab.click("Clear")
+  clear_work(tab)
   expect tab.is_visible("Nothing has been judged yet.")
   tab.click("Undo")
   expect rulings(tab) == ["net. Family that decides 0 functions Culprit"]
