@@ -77,6 +77,14 @@ pub fn add_note(tab: BrowserTab, title: Str, text: Str) {
   tab.press("enter")
 }
 
+// The note is on `free`.
+pub fn open_with_note() -> BrowserTab {
+  tab = open_with(crashes())
+  tab.type("New note", "  Only on tablets ")
+  tab.click("Add note")
+  tab
+}
+
 // The notes that can be read on the open group, from the top down.
 pub fn shown_notes(tab: BrowserTab) -> List<Text> { tab.texts(css(".group-notes .text")) }
 

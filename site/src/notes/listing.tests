@@ -1,11 +1,52 @@
-// Under Notes, a note is quick to draw and leads to all its groups, however many those are.
-import test_tabs { BrowserTab, css, in_row }
-import ./fixture {
-  add_note, click_verdict, judge_family, open_title, open_with, show_listing, stored_work,
+// The Notes tab lists every note, and leads to all its groups. It's quick to draw, however many
+// notes or groups there are.
+import json
+import test_tabs { BrowserTab, css, in_row, role }
+import ../fixture {
+  add_note, click_verdict, count_from, judge_family, noted_bugs, open_title, open_with,
+  open_with_note, question, show_listing, stored_work, three_callers, whereabouts,
 }
-import ./rules/helpers { crash, methods_in, screen_crashes }
+import ../rules/helpers { aging_crashes, crash, methods_in, screen_crashes }
+import ../rules/triage { Triage }
+import ../rules/verdicts { Verdicts }
 
 with test_tabs
+
+test "the list of notes leads to the groups that a note has reached" {
+  tab = open_with_note()
+  click_verdict(tab, "Bystander")
+  tab.click(role(:tab, "Notes 1"))
+  expect tab.texts(css(".homes button")) == ["feed", "chat", "photo"]
+  tab.click("Go to photo")
+  expect question(tab) == "Is photo the culprit?"
+}
+
+test "a note on a group that isn't listed is still under Notes" {
+  tab = open_with(aging_crashes())
+  click_verdict(tab, "Bystander")
+  add_note(tab, "feed", "Fixed")
+  count_from(tab, "4.10")
+  expect noted_bugs(tab).is_empty()
+  expect whereabouts(tab) == ["None of its reports is from 4.10 or later."]
+}
+
+test "a long list of notes is drawn as it's scrolled, down to the oldest" {
+  set_time_limit(5m)
+  tab = open_with(three_callers())
+  tab.resize(each(1280, 390), 800)
+  var work = Triage()
+  for at in 0..100 {
+    work.add_note("{at}", ["free"], "note {at}", Clock.now(), [], Verdicts {})
+  }
+
+  tab.store(:local, "triage", `{"own":` + json.encode(work) + "}")
+  show_listing(tab, "Notes")
+  drawn = tab.texts(css(".all-notes .text"))
+  expect drawn.first() == "note 99" and drawn.size < 50
+  tab.focus(css(".all-notes [aria-label='Delete the note “note 99”']"))
+  for _ in 0..2 * 99 { tab.press("tab") }
+  expect tab.is_focused(css(".all-notes [aria-label='Delete the note “note 0”']"))
+}
 
 // A test's clock stands still while the page draws, so this counts what there is to draw. Chromium
 // takes about a second for 30,000 of these elements.

@@ -1,16 +1,15 @@
 // A note is only marked and downloaded with the groups whose own it is. Others fold it away.
-import json
 import random
 import test_tabs { BrowserTab, css, wait }
-import ./fixture {
+import ../fixture {
   add_note, click_verdict, download, load_more, noted_bugs, open_with, press_shortcut,
-  remove_reports, show_listing, shown_notes, stored_work, three_callers, whereabouts, withdraw,
+  remove_reports, shown_notes, stored_work, three_callers, whereabouts, withdraw,
 }
-import ./rules/groups { Group, group }
-import ./rules/helpers { crash, draw_reports }
-import ./rules/report { Report }
-import ./rules/triage { Note, Triage }
-import ./rules/verdicts { Verdicts, signature_of, title_of }
+import ../rules/groups { Group, group }
+import ../rules/helpers { crash, draw_reports }
+import ../rules/report { Report }
+import ../rules/triage { Note }
+import ../rules/verdicts { Verdicts, signature_of, title_of }
 
 with test_tabs
 
@@ -139,24 +138,6 @@ test "a note that was saved without its verdicts, and had spread, is its signatu
   tab.store(:local, "triage", `{"own":{"verdicts":{"free":"bystander"},"notes":[` + note + "]}}")
   tab.reload()
   expect noted_bugs(tab) == ["photo"] and fold_label(tab) == "1 note from other groups"
-}
-
-test "a long list of notes is drawn as it's scrolled, down to the oldest" {
-  set_time_limit(5m)
-  tab = open_with(three_callers())
-  tab.resize(each(1280, 390), 800)
-  var work = Triage()
-  for at in 0..100 {
-    work.add_note("{at}", ["free"], "note {at}", Clock.now(), [], Verdicts {})
-  }
-
-  tab.store(:local, "triage", `{"own":` + json.encode(work) + "}")
-  show_listing(tab, "Notes")
-  drawn = tab.texts(css(".all-notes .text"))
-  expect drawn.first() == "note 99" and drawn.size < 50
-  tab.focus(css(".all-notes [aria-label='Delete the note “note 99”']"))
-  for _ in 0..2 * 99 { tab.press("tab") }
-  expect tab.is_focused(css(".all-notes [aria-label='Delete the note “note 0”']"))
 }
 
 test "a note's later lines have the same indent, wherever it's from" {
