@@ -2,7 +2,7 @@
 import test_tabs { BrowserTab, css, open_tab, role, wait }
 import ./fixture {
   bug_rows, choose, clear_work, click_verdict, count_from, download, family_field, load_more,
-  open_title, open_with, question, remove_reports, show_listing, stored_work, totals,
+  news_line, open_title, open_with, question, remove_reports, show_listing, stored_work, totals,
 }
 import ./rules/helpers { aging_crashes, crash }
 import ./rules/report { Report }
@@ -81,7 +81,7 @@ test "a family matches and decides among all the functions, but regroups only co
   count_from(open_tab("/"), "5.0")
   expect tab.texts(css(".outcome"))[1] == "1 report would regroup, leaving 3 groups"
   choose(tab, "Bystander")
-  expect tab.texts(css(".news")) == ["The family “f” is a bystander. 1 report regrouped."]
+  expect news_line(tab) == "The family “f” is a bystander. 1 report regrouped."
   show_listing(tab, "Verdicts")
   expect tab.texts(css(".families small")) == ["Family that decides 2 functions"]
 }
@@ -108,7 +108,7 @@ fn open_sorted() -> BrowserTab {
   for key in ["f", "escape"] { tab.press(key) }
   tab.click("Open free")
   click_verdict(tab, "Bystander")
-  expect tab.texts(css(".news")) == ["free is a bystander. 2 reports regrouped."]
+  expect news_line(tab) == "free is a bystander. 2 reports regrouped."
   expect bug_rows(tab) == ["1 login 2 2 4.9", "2 poll 1 1 5.0", "3 chat 1 2 4.10"]
   for _ in 0..3 { click_verdict(tab, "Culprit") }
   tab

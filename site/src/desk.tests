@@ -1,6 +1,7 @@
 import test_tabs { css, open_tab }
 import ./fixture {
-  ask_to_clear, bug_rows, clear_work, click_verdict, crashes, download, open_with, question, warns,
+  ask_to_clear, bug_rows, clear_work, click_verdict, crashes, download, news_line, open_with,
+  question, warns,
 }
 import ./rules/helpers { crash }
 
@@ -25,7 +26,7 @@ test "a bystander's reports go to its callers, and join a group that's already t
   expect bug_rows(tab) == [
     "1 feed 3 4 4.9", "2 abort 2 2 4.10", "3 chat 2 2 4.10", "4 photo 1 1 4.11", "5 login 1 7 4.9",
   ]
-  expect tab.texts(css(".news")) == ["free is a bystander. 6 reports regrouped."]
+  expect news_line(tab) == "free is a bystander. 6 reports regrouped."
 }
 
 test "a function that needs its caller stays in the names of its successors" {

@@ -1,8 +1,8 @@
 // How a family's verdict works with the functions' own, and with the rest of the page.
 import test_tabs { BrowserTab, css, role }
 import ./fixture {
-  click_verdict, family_field, group_sizes, judge_family, load_more, open_with, press_shortcut,
-  question, show_listing, withdraw,
+  click_verdict, family_field, group_sizes, judge_family, load_more, news_line, open_with,
+  press_shortcut, question, show_listing, withdraw,
 }
 import ./rules/helpers { crash, library_crashes }
 
@@ -66,7 +66,7 @@ test "a function can go back to its family, or make the family's verdict its own
   tab.click(role(:menuitemradio, "As its family"))
   expect group_sizes(tab)[..2] == ["app.feed 2", "Only bystanders 1"]
   expect tab.is_visible(role(:tab, "Verdicts 2"))
-  expect tab.texts(css(".news")) == ["sys.abort now goes by its family. 2 reports regrouped."]
+  expect news_line(tab) == "sys.abort now goes by its family. 2 reports regrouped."
 
   before = group_sizes(tab)
   open_frame_menu(tab, "Only bystanders", "sys.free")

@@ -161,3 +161,5 @@ pub fn count_from(tab: BrowserTab, release: Str) {
 pub fn totals(tab: BrowserTab) -> Text { tab.texts(css(".totals")).join(" ") }
 
 pub fn warns(tab: BrowserTab) -> Bool { tab.screen().contains("couldn't be saved") }
+
+pub fn news_line(tab: BrowserTab) -> Text { tab.texts(css(".news")).join(" ") }

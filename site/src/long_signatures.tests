@@ -91,3 +91,17 @@ test "signatures that only differ in the middle can be told apart in the list" {
     "app.upper.Class0.method ← (4 more) ← app.feed ← (5 more) ← main",
   ]
 }
+
+test "a signature is whole up to 120 bytes, and a longer one is still found by what it leaves out" {
+  (fits, too_long) = ("a".repeat(93), "a".repeat(94))
+  stacks: List<Text> = ["{fits} mid1 mid2 main", "{too_long} mid1 mid2 main", "login"]
+  tab = open_with(List.filled_by(3, at => crash("i{at}", "1.0", stacks[at])))
+  for family in ["a", "mid"] { judge_family(tab, family, "Needs its caller") }
+  tab.type("Find a function", "mid2")
+  found = tab.texts(css(".bug"))
+  expect found == ["{fits} ← mid1 ← mid2 ← main", "{too_long} ← (2 more) ← main"]
+  expect found[0].size == 120
+  tab.click("Open {too_long} ← mid1 ← mid2 ← main")
+  expect tab.has_text(css("#question"), "This is the group of these 4 functions:")
+  expect tab.texts(css(".decider")).last() == "The family mid decides 2 of its functions."
+}

@@ -1,8 +1,12 @@
 // While any change is unsaved, the page says so.
 import random
 import test_tabs { BrowserTab, css, open_tab, role, wait }
-import ./fixture { add_note, click_verdict, count_from, download, load_more, open_with, press_shortcut, stored_work, warns }
+import ./fixture {
+  add_note, click_verdict, count_from, download, drop_file, load_more, open_title, open_with,
+  press_shortcut, stored_work, totals, warns,
+}
 import ./rules/helpers { aging_crashes, crash, screen_crashes }
+import ./rules/report_file
 
 with test_tabs
 
@@ -123,6 +127,35 @@ test "Try again saves a change of any kind, and only then does the warning go" {
   expect not warns(tab) and would_outlast_reload(tab)
 }
 
+test "one Try again saves every kind of change at once" {
+  tab = open_tab("/")
+  tab.click("Your reports")
+  tab.set_storage_full(true)
+  drop_file(tab, "nine.jsonl", report_file.write(aging_crashes()))
+  add_note(tab, "free", "Ask Priya")
+  click_verdict(tab, "Culprit")
+  count_from(tab, "4.10")
+  expect warns(tab)
+  tab.set_storage_full(false)
+  tab.click("Try again")
+  expect not warns(tab)
+  tab.reload()
+  expect tab.texts(css(".ledger [role=tab]")) == ["Bugs 3", "Verdicts 1", "Notes 1"]
+  expect totals(tab) == "5 of 9 reports from 4 installations"
+}
+
+test "once another tab has saved the same thing, Try again only saves the choice of reports" {
+  change = each(Change.verdict, Change.release, Change.source)
+  (tab, other) = (open_with(aging_crashes()), open_tab("/"))
+  tab.set_storage_full(true)
+  make(tab, change, 0)
+  tab.set_storage_full(false)
+  make(other, change, 1)
+  before = state_of(other)
+  tab.click("Try again")
+  expect warns(tab) == (change != :source) and state_of(other) == before
+}
+
 test "the warning stays in the window, and neither covers the work nor is covered by a dialog" {
   (width, height) = each((1440, 900), (360, 700))
   tab = open_with(aging_crashes())
@@ -137,4 +170,30 @@ test "the warning stays in the window, and neither covers the work nor is covere
   expect download(tab).starts_with("1. free (settled)")
   tab.click("How it works")
   expect tab.bounding_box(role(:dialog)).y >= warning.height
+}
+
+test "saved work opens with its families, and with the verdicts that its notes were written under" {
+  tab = open_with(aging_crashes())
+  tab.store(
+    :local,
+    "triage",
+    `{"own":{"verdicts":{"login":"culprit"},"families":{"fr":"with_caller"},"notes":[{"id":"1","text":"Ask Priya","written_at":"2027-01-01T00:00:00Z","written_on":["chat"],"written_under":{},"written_under_families":{"fr":"bystander"},"homes":[["free","chat"],["free","feed"]]}]}}`,
+  )
+  tab.reload()
+  expect open_title(tab) == "free ← feed" and tab.is_visible("1 note from other groups")
+  expect download(tab) == """
+    1. free ← feed (in doubt)
+       3 installations, 3 reports, first seen in 4.9
+
+    2. login (settled)
+       3 installations, 3 reports, first seen in 4.9
+
+    3. poll (in doubt)
+       1 installation, 1 report, first seen in 5.0
+
+    4. free ← chat (in doubt)
+       1 installation, 2 reports, first seen in 4.10
+       Note (from chat): Ask Priya
+
+    """
 }

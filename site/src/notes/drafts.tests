@@ -4,8 +4,8 @@ import random { Rng }
 import test_tabs { BrowserTab, css, open_tab, role, wait }
 import ../fixture {
   choose, clear_work, click_verdict, count_from, crashes, download, drop_file, judge_family,
-  load_more, noted_bugs, open_title, open_with, press_shortcut, question, remove_reports,
-  shown_notes, stored_work,
+  load_more, noted_bugs, open_title, open_with, pick_from_menu, press_shortcut, question,
+  remove_reports, shown_notes, stored_work,
 }
 import ../rules/helpers { aging_crashes, crash, library_crashes }
 import ../rules/report_file
@@ -200,6 +200,25 @@ test "a draft stays in its field if a chosen release brings up its group, so Red
   count_from(tab, "4.10")
   expect open_title(tab) == "login" and tab.value("New note") == "It loops"
   expect stored_work(tab).notes.is_empty() and tab.is_enabled("Redo")
+}
+
+test "a draft is added as the dialog for loading opens, and not as the help does" {
+  tab = typing_on("login")
+  tab.click("How it works")
+  tab.click("Got it")
+  expect noted_bugs(tab).is_empty() and tab.value("New note") == "It loops"
+  pick_from_menu(tab, "Load reports…")
+  expect stored_work(tab).notes.map(it => it.written_on) == [["login"]]
+}
+
+test "a draft stays in its field if its own group is opened again, but not on a return to the queue" {
+  tab = typing_on("login")
+  tab.click("Open login")
+  expect noted_bugs(tab).is_empty() and tab.value("New note") == "It loops"
+  tab.click("Back to the queue")
+  expect noted_bugs(tab) == ["login"] and tab.value("New note") == ""
+  tab.click("Undo")
+  expect open_title(tab) == "login" and noted_bugs(tab).is_empty()
 }
 
 test "a reload adds a draft to its group" {

@@ -1,9 +1,9 @@
 // The Notes tab lists every note, and leads to all its groups. It's quick to draw, however many
 // notes or groups there are.
 import json
-import test_tabs { BrowserTab, css, in_row, role }
+import test_tabs { BrowserTab, css, in_row, open_tab, role }
 import ../fixture {
-  add_note, click_verdict, count_from, judge_family, noted_bugs, open_title, open_with,
+  add_note, click_verdict, count_from, judge_family, news_line, noted_bugs, open_title, open_with,
   open_with_note, question, show_listing, stored_work, three_callers, whereabouts,
 }
 import ../rules/helpers { aging_crashes, crash, methods_in, screen_crashes }
@@ -132,4 +132,34 @@ test "the page's keys do nothing while a note's groups are listed, even with the
   tab.press("escape")
   tab.press("2")
   expect stored_work(tab).verdicts().count() == 2
+}
+
+// Each row reads as its rank and its name.
+fn listed_groups(tab: BrowserTab) -> List<Text> {
+  (ranks, titles) = (tab.texts(css("dialog td:first-child")), tab.texts(css("dialog .bug")))
+  List.filled_by(titles.size, at => "{ranks[at]} {titles[at]}")
+}
+
+test "a note's groups keep their ranks, and their dialog closes when another tab deletes the note" {
+  screens =
+    List.filled_by(12, at => crash("i{at}", if at == 11 { "1.0" } else { "2.0" }, "abort s{at}"))
+  tab = open_with(screens + ["ann", "bo"].map(it => crash(it, "2.0", "login")))
+  add_note(tab, "abort", "Ask Priya")
+  click_verdict(tab, "Bystander")
+  expect whereabouts(tab)[0].starts_with("Now on 12 groups")
+  count_from(tab, "2.0")
+  expect whereabouts(tab)[0].starts_with("Now on 11 groups")
+
+  show_listing(tab, "Notes")
+  tab.click("Show all 11…")
+  expect tab.texts(css("dialog td:first-child")) == List.filled_by(11, at => "{at + 2}")
+  tab.type("Find a function", "s1")
+  expect listed_groups(tab) == ["3 s1", "4 s10"]
+
+  other = open_tab("/")
+  show_listing(other, "Notes")
+  other.click("Delete the note “Ask Priya”")
+  expect tab.count(css("dialog")) == 0
+  tab.press("1")
+  expect news_line(tab) == "login is a culprit."
 }

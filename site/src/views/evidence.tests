@@ -53,3 +53,25 @@ test "the keyboard can find out an error's whole text, and how many reports have
   wait(1s)
   expect tab.texts(role(:tooltip)) == ["{error} (2 reports)"]
 }
+
+test "the tree and the stacks count what they have no room for" {
+  called = List.filled_by(22, at => crash("i{at}", "1.0", "free c{at}"))
+  tab = open_with(called + [crash("i22", "1.0", "free")])
+  (names, boxes) = (tab.texts(css(".node .name")), tab.bounding_boxes(css(".node")))
+  expect names == ["No caller left", "c0", "c1", "c10", "c11", "c12", "17 small branches"]
+  expect every at in 1..boxes.size { boxes[at - 1].y < boxes[at].y }
+  tab.click("Stacks")
+  expect tab.count(css(".stacks li")) == 20 and tab.texts(css(".rarer")) == ["And 3 rarer stacks."]
+}
+
+test "a group of only bystanders shows its whole stacks, and takes no verdict" {
+  tab = open_with([crash("i0", "1.0", ""), crash("i1", "1.0", "free main")])
+  expect tab.count(css(".verdict")) == 3 and tab.count(role(:switch)) == 1
+  for _ in 0..2 { click_verdict(tab, "Bystander") }
+  tab.click("Open Only bystanders")
+  expect tab.texts(css(".trunk")) == ["The crash 2 reports"]
+  expect tab.texts(css(".node .name")) == ["No caller left", "free", "main"]
+  expect tab.count(css(".verdict")) == 0 and tab.count(role(:switch)) == 0
+  tab.click("Stacks")
+  expect tab.texts(css(".frames")) == ["This stack is empty.", "free ← main"]
+}

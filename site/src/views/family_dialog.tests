@@ -1,8 +1,8 @@
 import random
 import test_tabs { BrowserTab, becomes_true, css, open_tab, role }
 import ../fixture {
-  choose, click_verdict, family_field, group_sizes, judge_family, open_with, press_shortcut,
-  question, stored_work,
+  choose, click_verdict, family_field, group_sizes, judge_family, news_line, open_with,
+  press_shortcut, question, stored_work,
 }
 import ../rules/helpers { Family, crash, deep_crashes, draw_reports, judged, library_crashes }
 import ../rules/report_file
@@ -38,7 +38,7 @@ test "the dialog says what each verdict would do, and choosing one does that in 
     == ["app.chat 2", "app.feed 2", "Only bystanders 1", "app.photo 1", "system 1"]
   expect tab.count(role(:dialog)) == 0 and question(tab) == "Is app.chat the culprit?"
   expect tab.is_visible(role(:tab, "Verdicts 1"))
-  expect tab.texts(css(".news")) == ["The family “sys.” is a bystander. 6 reports regrouped."]
+  expect news_line(tab) == "The family “sys.” is a bystander. 6 reports regrouped."
   tab.click("Undo")
   expect before.size == 4 and group_sizes(tab) == before and tab.is_disabled("Undo")
 }
