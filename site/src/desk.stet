@@ -6,15 +6,14 @@ import storage
 import unicode
 import extra/undo
 import ./library { Source }
-import ./rules/forecast { count_regrouped }
 import ./rules/groups { Group, group, largest_doubtful }
 import ./rules/ownership { place_notes }
+import ./rules/regrouping { count_regrouped, has_lost_reports }
 import ./rules/release { Release }
 import ./rules/report { Report, count_installations }
 import ./rules/short_signatures { short_title }
-import ./rules/spelling { spelled_out }
 import ./rules/triage { Triage }
-import ./rules/verdicts { Signature, Subject, Verdict, Verdicts, signature_of }
+import ./rules/verdicts { Signature, Subject, Verdict, Verdicts }
 import ./rules/write_up { write_up }
 
 // The sample has its own verdicts and notes, so trying it out doesn't affect real work.
@@ -74,21 +73,13 @@ live is_draft_left_behind = @draft is some(draft)
 task look_after_draft {
   restart on @verdicts, @is_draft_left_behind
 
-  if @is_draft_left_behind or (@draft is some(draft) and has_lost_reports(draft)) {
+  if @is_draft_left_behind
+      or (@draft is some(draft)
+        and has_lost_reports(draft.signature, library.reports, draft.verdicts, @verdicts)) {
     file_draft()
   } else if edit @draft is some(draft) {
     draft.verdicts = @verdicts
   }
-}
-
-// A group can split and still be there, if some of its reports stay behind.
-fn has_lost_reports(draft: Draft) -> Bool {
-  reports = library.reports
-  (before, now) = (spelled_out(draft.verdicts, reports), spelled_out(@verdicts, reports))
-  reports.any(it => {
-    signature_of(it.stack, before) == draft.signature
-      and signature_of(it.stack, now) != draft.signature
-  })
 }
 
 // The draft is only in memory, which goes at a reload or when the tab is closed.

@@ -1,9 +1,7 @@
 // Says what a verdict would do to a group, before it's given.
 import ./groups { Group, group }
-import ./report { Report }
-import ./spelling { name_alike, spell_signature }
 import ./tree_layout { most_first_branches }
-import ./verdicts { Verdict, Verdicts, signature_of, title_of, with_verdict }
+import ./verdicts { Verdict, Verdicts, title_of, with_verdict }
 
 // `parts` has the number of the group's reports that would go to each successor, largest first.
 // The smallest share a part, as they share a box in the tree.
@@ -32,18 +30,4 @@ pub fn forecast(open: Group, all: [Group], verdicts: Verdicts, verdict: Verdict)
 pub fn count_others_affected(open: Group, all: [Group]) -> Int {
   leader = open.signature.last() else return 0
   all.count(it => it.signature != open.signature and it.signature.has(leader))
-}
-
-pub fn count_regrouped(reports: [Report], before: Verdicts, after: Verdicts) -> Int {
-  claim result
-    == reports.count(it => signature_of(it.stack, before) != signature_of(it.stack, after))
-
-  var from = copy before, to = copy after, regrouped = 0
-  for it in reports {
-    invariant name_alike(from, before) and name_alike(to, after)
-
-    if spell_signature(it.stack, edit from) != spell_signature(it.stack, edit to) { regrouped += 1 }
-  }
-
-  regrouped
 }

@@ -1,7 +1,7 @@
 // Sorts reports into groups by their signatures, and ranks the groups.
 import ./release { Release }
 import ./report { Report, count_installations, first_seen_in, is_counted }
-import ./spelling { spelled_out }
+import ./signature_cache { SignatureCache }
 import ./verdicts {
   Signature, Status, Verdicts, blame_waits_at, signature_of, status_fits, status_fits_its_stack,
   status_of,
@@ -77,10 +77,14 @@ fn by_signature(reports: [Report], verdicts: Verdicts) -> Map<Signature, List<Re
       )
   }
 
-  spelled = spelled_out(verdicts, reports)
-  members = reports.group_by(report => signature_of(report.stack, spelled))
+  var cache = SignatureCache(verdicts)
+  members = reports.group_by(report => {
+    invariant identical(cache.verdicts, verdicts)
 
-  proof sizes_add_up(reports, report => signature_of(report.stack, spelled), members)
+    cache.signature_of(report.stack)
+  })
+
+  proof sizes_add_up(reports, report => signature_of(report.stack, verdicts), members)
   members
 }
 

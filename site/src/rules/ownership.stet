@@ -1,8 +1,9 @@
 // Of the groups that a note reaches, says which it's about.
 import ./groups { Group }
-import ./spelling { name_alike, spell_signature, spelled_out }
+import ./passed_names { PassedNames, passed_by_any }
+import ./signature_cache { SignatureCache }
 import ./triage { Note, Triage }
-import ./verdicts { Signature, Verdict, Verdicts, could_be_named, examined, signature_of }
+import ./verdicts { Signature, could_be_named, signature_of }
 
 // `owners` has the groups whose own note it is, in the order of the bug list.
 pub data PlacedNote { note: Note, owners: Set<Signature> }
@@ -25,8 +26,20 @@ pub fn place_notes(notes: [Note], groups: [Group]) -> List<PlacedNote> {
     identical(result[at].note, note) and are_owners(result[at].owners, note, groups)
   }
 
-  passed = spelled_out(passed_by_any(notes), groups.flat_map(it => it.reports + it.older))
-  sketches = groups.map(it => sketch_of(it, passed))
+  var passed = passed_by_any(notes), sketches = List<Sketch>()
+  for done, bug in groups {
+    invariant every note in notes { passed.covers(note.written_under()) }
+    invariant sketches.size == done
+    invariant every at in 0..done { sketches[at].signature == groups[at].signature }
+    invariant every at in 0..done {
+      every note in notes {
+        sketches[at].tops.any(top => belongs_to(top, note)) == has_report_of(note, groups[at])
+      }
+    }
+
+    sketches.push(sketch_of(bug, edit passed))
+  }
+
   notes.map(note => PlacedNote { note, owners: owners_of(note, sketches) })
 }
 
@@ -40,101 +53,43 @@ spec fn are_owners(owners: Set<Signature>, note: Note, groups: [Group]) -> Bool 
 // stack than the functions that some note's verdicts pass, and those tops are mostly alike.
 type Sketch { signature: Signature, tops: List<List<Text>> }
 
-fn sketch_of(group: Group, passed: Verdicts) -> Sketch {
+fn sketch_of(group: Group, edit passed: PassedNames) -> Sketch {
+  claim passed.is_like(old passed)
   claim result.signature == group.signature
   claim every note: Note {
-    if passes_all(passed, note.written_under()) {
+    if passed.covers(note.written_under()) {
       result.tops.any(top => belongs_to(top, note)) == has_report_of(note, group)
     }
   }
 
   loaded = group.reports + group.older
-  tops = Set.of(loaded.map(it => top_of(it.stack, passed))).into_list()
-
-  // Each report has a top and each top has a report, which keeps the search short.
-  prove every it in loaded { tops.has(top_of(it.stack, passed)) }
-  prove every top in tops {
-    any it in loaded { top == top_of(it.stack, passed) }
-  }
-
-  Sketch { signature: group.signature, tops }
-}
-
-// Makes a bystander of all that passed the blame on when any of the notes was written.
-fn passed_by_any(notes: [Note]) -> Verdicts {
-  claim every note in notes { passes_all(result, note.written_under()) }
-
-  var passed = Verdicts {}
-  for done, note in notes {
-    invariant every it in notes[..done] {
-      covers(passed.functions, it.functions_then) and covers(passed.families, it.families_then)
+  var tops = Set<List<Text>>()
+  for done, report in loaded {
+    invariant passed.is_like(old passed)
+    invariant every note: Note {
+      if passed.covers(note.written_under()) {
+        (any top in tops { belongs_to(top, note) })
+          == any it in loaded[..done] { belongs_to(it.stack, note) }
+      }
     }
 
-    pass_over(edit passed.functions, note.functions_then)
-    pass_over(edit passed.families, note.families_then)
+    tops.add(passed.top_of(report.stack))
   }
 
-  passed
-}
-
-fn pass_over(edit passed: Map<Text, Verdict>, given: Map<Text, Verdict>) {
-  proved require are_bystanders(passed)
-  claim are_bystanders(passed) and covers(passed, given)
-  claim every name: Text {
-    if (old passed).has(name) { passed.has(name) }
-  }
-
-  for name, verdict in given {
-    if verdict != :culprit { passed[name] = :bystander }
-  }
-}
-
-spec fn are_bystanders(given: Map<Text, Verdict>) -> Bool {
-  every name: Text { given.get(name) is (none | some(:bystander)) }
-}
-
-spec fn covers(passed: Map<Text, Verdict>, given: Map<Text, Verdict>) -> Bool {
-  every name: Text {
-    if given.get(name) is some(:bystander | :with_caller) { passed.has(name) }
-  }
-}
-
-spec fn passes_all(passed: Verdicts, verdicts: Verdicts) -> Bool {
-  every function: Text {
-    if verdicts.get(function) is some(:bystander | :with_caller) {
-      passed.get(function) == :bystander
-    }
-  }
-}
-
-fn top_of(stack: [Text], passed: Verdicts) -> List<Text> {
-  claim every verdicts: Verdicts {
-    if passes_all(passed, verdicts) {
-      signature_of(result, verdicts) == signature_of(stack, verdicts)
-    }
-  }
-
-  top = examined(stack, passed).list()
-  prove every verdicts: Verdicts {
-    if passes_all(passed, verdicts) { examined(top, verdicts) == examined(stack, verdicts) }
-  }
-
-  top
+  Sketch { signature: group.signature, tops: tops.into_list() }
 }
 
 spec fn belongs_to(stack: [Text], note: Note) -> Bool {
   signature_of(stack, note.written_under()) == note.written_on
 }
 
-// `spelled` stands for the verdicts that the note was written under.
-fn any_belongs_to(stacks: [List<Text>], note: Note, edit spelled: Verdicts) -> Bool {
-  proved require name_alike(spelled, note.written_under())
-  claim name_alike(spelled, note.written_under())
+fn any_belongs_to(stacks: [List<Text>], note: Note, edit earlier: SignatureCache) -> Bool {
+  proved require identical(earlier.verdicts, note.written_under())
+  claim identical(earlier.verdicts, note.written_under())
   claim result == stacks.any(top => belongs_to(top, note))
 
   for stack in stacks {
-    if could_be_named(stack, note.written_on)
-        and spell_signature(stack, edit spelled) == note.written_on {
+    if could_be_named(stack, note.written_on) and earlier.signature_of(stack) == note.written_on {
       return true
     }
   }
@@ -152,10 +107,10 @@ fn owners_of(note: Note, sketches: [Sketch]) -> Set<Signature> {
   }
 
   homes = Set.of(note.homes)
-  var owners = Set<Signature>(), spelled = note.written_under()
+  var owners = Set<Signature>(), earlier = SignatureCache(note.written_under())
   for it in sketches {
     if not homes.has(it.signature) { continue }
-    if it.signature == note.written_on or any_belongs_to(it.tops, note, edit spelled) {
+    if it.signature == note.written_on or any_belongs_to(it.tops, note, edit earlier) {
       owners.add(it.signature)
     }
   }

@@ -1,7 +1,8 @@
 // An engineer's work: the verdicts, and the notes that follow the groups as those change.
 import json { Json }
+import ./regrouping { Move, moves_between }
 import ./report { Report }
-import ./spelling { signatures_of, spelled_out }
+import ./signature_cache { SignatureCache }
 import ./verdicts {
   Signature, Subject, Verdict, Verdicts, could_be_named, signature_of, with_verdict,
   without_idle_culprits,
@@ -115,17 +116,24 @@ fn missing_homes(note: Note, reports: [Report], verdicts: Verdicts) -> List<Sign
       })
   }
 
-  likely = reports.filter(it => could_be_named(it.stack, note.written_on))
-  earlier = spelled_out(note.written_under(), likely)
-  own = likely.filter(it => signature_of(it.stack, earlier) == note.written_on)
+  var earlier = SignatureCache(note.written_under()), present = SignatureCache(verdicts)
+  var now = Set<Signature>()
+  for done, report in reports {
+    invariant identical(earlier.verdicts, note.written_under())
+    invariant identical(present.verdicts, verdicts)
+    invariant every home: Signature {
+      now.has(home) == any it in reports[..done] {
+        signature_of(it.stack, note.written_under()) == note.written_on
+          and signature_of(it.stack, verdicts) == home
+      }
+    }
 
-  // Neither shortcut loses any of the note's reports.
-  prove every report in reports {
-    own.has(report) == (signature_of(report.stack, note.written_under()) == note.written_on)
+    if could_be_named(report.stack, note.written_on)
+        and earlier.signature_of(report.stack) == note.written_on {
+      now.add(present.signature_of(report.stack))
+    }
   }
 
-  now = Set.of(signatures_of(own, verdicts))
-  prove every report in own { now.has(signature_of(report.stack, verdicts)) }
   missing = now.difference(Set.of(note.homes))
   prove every home: Signature {
     missing.has(home) == (now.has(home) and not note.homes.has(home))
@@ -167,23 +175,6 @@ spec fn follows_reports(
 
 spec fn is_vacant(home: Signature, reports: [Report], verdicts: Verdicts) -> Bool {
   every report in reports { signature_of(report.stack, verdicts) != home }
-}
-
-// At least one report goes from the first group to the second, which may be the same group.
-type Move { from: Signature, to: Signature }
-
-spec fn move_of(report: Report, before: Verdicts, after: Verdicts) -> Move {
-  Move { from: signature_of(report.stack, before), to: signature_of(report.stack, after) }
-}
-
-fn moves_between(reports: [Report], before: Verdicts, after: Verdicts) -> List<Move> {
-  claim every report in reports { result.has(move_of(report, before, after)) }
-  claim every move in result {
-    any report in reports { move == move_of(report, before, after) }
-  }
-
-  (from, to) = (signatures_of(reports, before), signatures_of(reports, after))
-  Set.of(List.filled_by(reports.size, at => Move { from: from[at], to: to[at] })).into_list()
 }
 
 // A home that has no reports is kept, in case they're loaded later.

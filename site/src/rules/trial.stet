@@ -1,8 +1,8 @@
 // Works out what other verdicts would do to all the reports. With thousands of those it takes a
 // while, so it's done a part at a time, and the page can take keys in between.
 import ./groups { group }
+import ./regrouping { Regrouping }
 import ./report { Report }
-import ./spelling { name_alike, spell_signature }
 import ./verdicts { Signature, Verdicts, signature_of }
 
 pub data Outcome { regrouped: Int, groups: Int }
@@ -11,14 +11,13 @@ pub type Trial {
   pub readonly reports: List<Report>,
   pub readonly before: Verdicts,
   pub readonly after: Verdicts,
-  spelled_before: Verdicts,
-  spelled_after: Verdicts,
+  regrouping: Regrouping,
   tried: Int = 0,
   regrouped: Int = 0,
   signatures: Set<Signature> = Set(),
 }
   claim 0 <= @tried <= @reports.size
-  claim name_alike(@spelled_before, @before) and name_alike(@spelled_after, @after)
+  claim @regrouping.is_between(@before, @after)
   claim @regrouped == @reports[..@tried].count(it => regroups(it, @before, @after))
   claim are_signatures_of(@signatures, @reports[..@tried], @after)
 
@@ -40,7 +39,7 @@ pub fn Trial.new(reports: [Report], before: Verdicts, after: Verdicts) -> Trial 
   claim result.reports == reports
   claim identical(result.before, before) and identical(result.after, after)
 
-  Trial { reports, before, after, spelled_before: before, spelled_after: after }
+  Trial { reports, before, after, regrouping: Regrouping(before, after) }
 }
 
 // Tries up to `most` more of the reports, and returns the outcome once they've all been tried.
@@ -55,12 +54,12 @@ pub fn Trial.advance(edit self, most: Size) -> Outcome? {
 
   end = min(@tried + most, @reports.size)
   for at in @tried..end {
-    invariant name_alike(@spelled_before, @before) and name_alike(@spelled_after, @after)
+    invariant @regrouping.is_between(@before, @after)
     invariant are_signatures_of(@signatures, @reports[..at], @after)
 
-    signature = spell_signature(@reports[at].stack, edit @spelled_after)
-    if signature != spell_signature(@reports[at].stack, edit @spelled_before) { @regrouped += 1 }
-    @signatures.add(signature)
+    move = @regrouping.follow(@reports[at])
+    if move.regroups() { @regrouped += 1 }
+    @signatures.add(move.to)
   }
 
   @tried = end

@@ -143,6 +143,7 @@ pub fn examined(stack: [Text], verdicts: Verdicts) -> [Text] {
 }
 
 // A signature names each function once, so the depth of a recursion doesn't split a bug.
+// This defines the signature. For thousands of stacks, a SignatureCache gives it more quickly.
 pub fn signature_of(stack: [Text], verdicts: Verdicts) -> Signature {
   // A function is blamed if it's no bystander, and all those above it pass the blame on.
   claim every function: Text {

@@ -1,5 +1,5 @@
-import ./spelling { spell_signature }
 import ./helpers { Function, Target, judged, names, verdicts_from }
+import ./signature_cache { SignatureCache }
 
 fn blame(stack: Str, verdicts: Verdicts) -> (Text, Status) {
   signature = signature_of(names(stack), verdicts)
@@ -82,9 +82,9 @@ test "a family's verdict acts as if each of its functions had been given it" (
   for name, verdict in verdicts.functions { handed_out.functions[name] = verdict }
   words = stack.map(it => Text(it.name)).join(" ")
   expect blame(words, verdicts) == blame(words, handed_out)
-  var spelled = copy verdicts
+  var cache = SignatureCache(verdicts)
   for _ in 0..2 {
-    expect spell_signature(names(words), edit spelled) == signature_of(names(words), handed_out)
+    expect cache.signature_of(names(words)) == signature_of(names(words), handed_out)
   }
 
   expect blame(words, without_idle_culprits(verdicts)).0 == blame(words, handed_out).0
