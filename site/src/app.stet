@@ -20,11 +20,11 @@ import ./views/unsaved_warning { UnsavedWarning }
 claim before library.remove_own() { dialog.confirm returned true }
 
 // Undo's history is soon gone, so it isn't enough to guard all the verdicts and notes either.
-claim before desk.start_over(_) { dialog.confirm returned true }
+claim before desk.clear_work(_) { dialog.confirm returned true }
 
 // Another tab can switch between the sample and your reports while the question is open. A yes
 // only counts for the work that was asked about, and only while that's still showing.
-claim before desk.start_over(source) {
+claim before desk.clear_work(source) {
   confirm_clearing(source) returned true and source == library.source
 }
 

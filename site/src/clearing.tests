@@ -1,6 +1,8 @@
 // A yes clears the work that the question named, and no other.
 import test_tabs { BrowserTab, css, open_tab }
-import ./fixture { add_note, ask_to_clear, clear_work, click_verdict, open_with, stored_work }
+import ./fixture {
+  add_note, ask_to_clear, clear_and_confirm, click_verdict, open_with, stored_work,
+}
 import ./rules/helpers { aging_crashes }
 
 with test_tabs
@@ -41,7 +43,7 @@ test "the question says whose verdicts and notes it means" {
 
 test "a yes in the sample clears its verdict alone, and Undo brings it back" {
   tab = open_with_work("Sample app")
-  clear_work(tab)
+  clear_and_confirm(tab)
   expect work_on(tab, "Sample app") == "Verdicts 0, Notes 0"
   expect stored_work(tab).verdicts().count() == 1 and stored_work(tab).notes.size == 1
   tab.click("Undo")

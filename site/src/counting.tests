@@ -1,7 +1,7 @@
 // Reports from before the chosen release stay loaded, but aren't counted.
 import test_tabs { BrowserTab, css, open_tab, role, wait }
 import ./fixture {
-  bug_rows, choose, clear_work, click_verdict, count_from, download, family_field, load_more,
+  bug_rows, choose, clear_and_confirm, click_verdict, count_from, download, family_field, load_more,
   news_line, open_title, open_with, question, remove_reports, show_listing, stored_work, totals,
 }
 import ./rules/helpers { aging_crashes, crash }
@@ -15,7 +15,7 @@ fn open_from(release: Str) -> BrowserTab {
   tab
 }
 
-fn choice(tab: BrowserTab) -> Text { tab.texts(css(".count-from .start")).join(" ") }
+fn choice(tab: BrowserTab) -> Text { tab.texts(css(".count-from .chosen-release")).join(" ") }
 
 fn offered(tab: BrowserTab) -> List<Text> {
   tab.click(css(".count-from"))
@@ -166,7 +166,7 @@ test "the choice outlasts a reload and more reports, until the reports are remov
 
 test "the choice outlasts clearing the verdicts" {
   tab = open_sorted()
-  clear_work(tab)
+  clear_and_confirm(tab)
   expect choice(tab) == "4.10" and question(tab) == "Is login the culprit?"
 }
 

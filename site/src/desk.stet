@@ -53,7 +53,7 @@ var draft: Draft? = none
 pub live work: Triage = @store.value.work_on(library.source)
 pub live verdicts = @work.verdicts()
 pub live installations = count_installations(library.counted)
-pub live bugs = group(library.reports, @verdicts, library.counted_from)
+pub live bugs = group(library.reports, @verdicts, library.chosen_release)
 pub live placed_notes = place_notes(@work.notes, @bugs)
 pub live next_in_queue = largest_doubtful(@bugs)
 pub live position = @bugs.find_where(it => it.signature == @opened) else @next_in_queue
@@ -131,14 +131,14 @@ pub fn switch_to(source: Source) {
 }
 
 // Counts the reports from a release onward, or all of them if that's none.
-pub fn count_from(release: Release?) {
+pub fn choose_release(release: Release?) {
   // Choosing changes no verdict and removes no report.
   claim never uses Triage.judge
   claim never uses restore
-  claim never uses start_over
+  claim never uses clear_work
   claim never uses library.remove_own
 
-  library.count_from(release)
+  library.choose_release(release)
   @news = ""
 
   // Adding a half-typed note would end Redo, so it stays in its field if its group stays open.
@@ -246,7 +246,7 @@ fn restore(step: Step, message: Str) {
   (@opened, @news) = (step.opened, message)
 }
 
-pub fn start_over(source: Source) {
+pub fn clear_work(source: Source) {
   file_draft()
   change_on(source, work => work = Triage())
   (@opened, @news) = (none, "Every verdict and note was cleared. Undo brings them back.")
@@ -262,5 +262,5 @@ pub fn save_again() {
 
 pub fn download_bug_list() {
   file_draft()
-  Files.download(File([write_up(@bugs, @placed_notes, library.counted_from)], "bug-list.txt"))
+  Files.download(File([write_up(@bugs, @placed_notes, library.chosen_release)], "bug-list.txt"))
 }

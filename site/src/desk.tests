@@ -1,6 +1,6 @@
 import test_tabs { css, open_tab }
 import ./fixture {
-  ask_to_clear, bug_rows, clear_work, click_verdict, crashes, download, news_line, open_with,
+  ask_to_clear, bug_rows, clear_and_confirm, click_verdict, crashes, download, news_line, open_with,
   question, warns,
 }
 import ./rules/helpers { crash }
@@ -106,7 +106,7 @@ test "Undo goes back to the group that was open, and Redo goes forward" {
 test "clearing can be undone, and verdicts last through a reload" {
   tab = open_with(crashes())
   click_verdict(tab, "Culprit")
-  clear_work(tab)
+  clear_and_confirm(tab)
   expect question(tab) == "Is free the culprit?"
   tab.click("Undo")
   tab.reload()

@@ -58,7 +58,7 @@ pub fn remove_reports(tab: BrowserTab) {
 
 pub fn ask_to_clear(tab: BrowserTab) { pick_from_menu(tab, "Clear verdicts and notes…") }
 
-pub fn clear_work(tab: BrowserTab) {
+pub fn clear_and_confirm(tab: BrowserTab) {
   ask_to_clear(tab)
   tab.click("Clear")
 }
@@ -134,7 +134,7 @@ pub fn show_listing(tab: BrowserTab, name: Str) {
 // What each note says under Notes about where it is, newest first.
 pub fn whereabouts(tab: BrowserTab) -> List<Text> {
   show_listing(tab, "Notes")
-  found = tab.texts(css(".homes"))
+  found = tab.texts(css(".owners"))
   show_listing(tab, "Bugs")
   found
 }

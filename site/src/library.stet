@@ -38,8 +38,8 @@ pub live functions = functions_in(@reports)
 pub live releases = releases_in(@reports)
 
 // The reports are saved separately, so the chosen release may no longer be among them.
-pub live counted_from: Release? = @releases.first_where(it => it == @starts.value.of(@source))
-pub live counted = @reports.filter(it => is_counted(it, @counted_from))
+pub live chosen_release: Release? = @releases.first_where(it => it == @starts.value.of(@source))
+pub live counted = @reports.filter(it => is_counted(it, @chosen_release))
 pub live is_loading = @source == :own and @batches.is_loading
 pub live has_unsaved = @batches.has_failed or @chosen_source.has_failed or @starts.has_failed
 
@@ -49,7 +49,7 @@ pub fn reports_of(chosen: Source) -> List<Report> {
 
 pub fn show(chosen: Source) { @chosen_source.set(chosen) }
 
-pub fn count_from(release: Release?) {
+pub fn choose_release(release: Release?) {
   match @source {
     :sample => @starts.change(it => it.sample = release)
     :own => @starts.change(it => it.own = release)

@@ -1,6 +1,6 @@
 import test_tabs
 import ./fixture {
-  add_note, clear_work, click_verdict, judge_family, news_line, open_with, withdraw,
+  add_note, clear_and_confirm, click_verdict, judge_family, news_line, open_with, withdraw,
 }
 import ./rules/helpers { aging_crashes }
 
@@ -31,6 +31,6 @@ test "it tells of typing that's undone, and of clearing" {
   tab.type("New note", "half")
   tab.click("Undo")
   expect news_line(tab) == "Your typing was undone. Redo brings it back as a note."
-  clear_work(tab)
+  clear_and_confirm(tab)
   expect news_line(tab) == "Every verdict and note was cleared. Undo brings them back."
 }

@@ -3,7 +3,7 @@
 import random { Rng }
 import test_tabs { BrowserTab, css, open_tab, role, wait }
 import ../fixture {
-  choose, clear_work, click_verdict, count_from, crashes, download, drop_file, judge_family,
+  choose, clear_and_confirm, click_verdict, count_from, crashes, download, drop_file, judge_family,
   load_more, noted_bugs, open_title, open_with, pick_from_menu, press_shortcut, question,
   remove_reports, shown_notes, stored_work,
 }
@@ -98,7 +98,7 @@ test "a draft is cleared with the other notes, and Undo brings it back" {
   tab = open_with(crashes())
   click_verdict(tab, "Culprit")
   tab.type("New note", "It loops")
-  clear_work(tab)
+  clear_and_confirm(tab)
   expect tab.value("New note") == "" and noted_bugs(tab).is_empty()
   tab.click("Undo")
   expect noted_bugs(tab) == ["abort"]

@@ -16,7 +16,7 @@ test "the list of notes leads to the groups that a note has reached" {
   tab = open_with_note()
   click_verdict(tab, "Bystander")
   tab.click(role(:tab, "Notes 1"))
-  expect tab.texts(css(".homes button")) == ["feed", "chat", "photo"]
+  expect tab.texts(css(".owners button")) == ["feed", "chat", "photo"]
   tab.click("Go to photo")
   expect question(tab) == "Is photo the culprit?"
 }
@@ -62,7 +62,7 @@ test "ten notes on 2,000 long signatures are quick to draw, at Undo and Redo too
   judge_family(tab, "com.", "Needs its caller")
   show_listing(tab, "Notes")
   expect_quick_to_draw(tab)
-  expect tab.texts(css(".homes")).all(it => it.starts_with("Now on 2,000 groups"))
+  expect tab.texts(css(".owners")).all(it => it.starts_with("Now on 2,000 groups"))
   for step in ["Undo", "Redo"] {
     tab.click(step)
     expect_quick_to_draw(tab)
@@ -105,9 +105,9 @@ test "a note names its ten highest groups, and leads to each of its groups and n
   screens = each(10, 11, 27)
   tab = open_with_note_on(screens)
   ranked = List.filled_by(screens, at => "com.app.Screen{at}.load").sorted()
-  expect tab.texts(css(".homes .group-name")) == ranked[..10]
+  expect tab.texts(css(".owners .group-name")) == ranked[..10]
   if screens == 10 {
-    expect tab.texts(css(".homes")) == ["Now on {ranked.join(" ")}"]
+    expect tab.texts(css(".owners")) == ["Now on {ranked.join(" ")}"]
     return
   }
 

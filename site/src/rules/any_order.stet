@@ -27,12 +27,18 @@ pub proof fn order_makes_no_difference(
   reports: [Report],
   one_order: [Ruling],
   another: [Ruling],
-  from: Release?,
+  chosen_release: Release?,
 ) {
   require one_order.all_distinct(it => it.subject), is_permutation(one_order, another)
-  claim group(reports, give_in_turn(one_order), from) == group(reports, give_in_turn(another), from)
+  claim group(reports, give_in_turn(one_order), chosen_release)
+    == group(reports, give_in_turn(another), chosen_release)
 
-  history_makes_no_difference(reports, give_in_turn(one_order), give_in_turn(another), from)
+  history_makes_no_difference(
+    reports,
+    give_in_turn(one_order),
+    give_in_turn(another),
+    chosen_release,
+  )
 }
 
 // Only the verdicts that stand matter, and not those that were changed or withdrawn on the way.
@@ -40,28 +46,37 @@ pub proof fn history_makes_no_difference(
   reports: [Report],
   a: Verdicts,
   b: Verdicts,
-  from: Release?,
+  chosen_release: Release?,
 ) {
   require every subject: Subject { a.given_to(subject) == b.given_to(subject) }
-  claim group(reports, a, from) == group(reports, b, from)
-  claim largest_doubtful(group(reports, a, from)) == largest_doubtful(group(reports, b, from))
+  claim group(reports, a, chosen_release) == group(reports, b, chosen_release)
+  claim largest_doubtful(group(reports, a, chosen_release))
+    == largest_doubtful(group(reports, b, chosen_release))
 
   prove every function: Text { a.get(function) == b.get(function) } by {
     same_verdict(a, b, function)
   }
 
-  prove every it in group(reports, a, from) { group(reports, b, from).has(it) } by {
-    has_twin(reports, a, b, from, it)
+  prove every it in group(reports, a, chosen_release) {
+    group(reports, b, chosen_release).has(it)
+  } by {
+    has_twin(reports, a, b, chosen_release, it)
   }
 
   // The same holds the other way round.
-  prove every it in group(reports, b, from) { group(reports, a, from).has(it) } by {
+  prove every it in group(reports, b, chosen_release) {
+    group(reports, a, chosen_release).has(it)
+  } by {
     // Here it's the second list's group that has a twin.
-    has_twin(reports, b, a, from, it)
+    has_twin(reports, b, a, chosen_release, it)
   }
 
   // Both lists have the same groups, and there's only one way to rank those.
-  same_members_sorted(group(reports, a, from), group(reports, b, from), belongs_above)
+  same_members_sorted(
+    group(reports, a, chosen_release),
+    group(reports, b, chosen_release),
+    belongs_above,
+  )
 }
 
 // Two families that a function matches are never as long, so it can't matter which came first.
@@ -76,10 +91,16 @@ proof fn same_verdict(a: Verdicts, b: Verdicts, function: Str) {
 }
 
 // A group's twin is the one that holds its first report under the other verdicts.
-proof fn has_twin(reports: [Report], a: Verdicts, b: Verdicts, from: Release?, original: Group) {
+proof fn has_twin(
+  reports: [Report],
+  a: Verdicts,
+  b: Verdicts,
+  chosen_release: Release?,
+  original: Group,
+) {
   require every function: Text { a.get(function) == b.get(function) }
-  require is_whole(original, reports, a, from)
-  claim group(reports, b, from).has(original)
+  require is_whole(original, reports, a, chosen_release)
+  claim group(reports, b, chosen_release).has(original)
 
   prove every report in reports {
     signature_of(report.stack, a) == signature_of(report.stack, b)
@@ -88,15 +109,15 @@ proof fn has_twin(reports: [Report], a: Verdicts, b: Verdicts, from: Release?, o
   }
 
   first = original.reports[0]
-  prove reports.has(first) and is_counted(first, from)
+  prove reports.has(first) and is_counted(first, chosen_release)
   prove signature_of(first.stack, b) == original.signature
 
   // Some group holds that report, so the search below finds one.
-  prove group(reports, b, from).count(it => it.reports.has(first)) == 1
-  if group(reports, b, from).first_where(it => it.reports.has(first)) is some(twin) {
-    prove is_whole(twin, reports, b, from)
-    holds_its_signature(twin, reports, b, from, first)
-    same_group(reports, a, b, from, original, twin)
+  prove group(reports, b, chosen_release).count(it => it.reports.has(first)) == 1
+  if group(reports, b, chosen_release).first_where(it => it.reports.has(first)) is some(twin) {
+    prove is_whole(twin, reports, b, chosen_release)
+    holds_its_signature(twin, reports, b, chosen_release, first)
+    same_group(reports, a, b, chosen_release, original, twin)
   }
 }
 
@@ -104,10 +125,10 @@ proof fn holds_its_signature(
   bug: Group,
   reports: [Report],
   verdicts: Verdicts,
-  from: Release?,
+  chosen_release: Release?,
   report: Report,
 ) {
-  require is_whole(bug, reports, verdicts, from), bug.reports.has(report)
+  require is_whole(bug, reports, verdicts, chosen_release), bug.reports.has(report)
   claim signature_of(report.stack, verdicts) == bug.signature
 }
 
@@ -115,7 +136,7 @@ proof fn same_group(
   reports: [Report],
   a: Verdicts,
   b: Verdicts,
-  from: Release?,
+  chosen_release: Release?,
   original: Group,
   twin: Group,
 ) {
@@ -124,17 +145,17 @@ proof fn same_group(
     signature_of(report.stack, a) == signature_of(report.stack, b)
   }
 
-  require is_whole(original, reports, a, from), is_whole(twin, reports, b, from)
+  require is_whole(original, reports, a, chosen_release), is_whole(twin, reports, b, chosen_release)
   require twin.signature == original.signature
   claim twin == original
 
   filter_same(
-    reports.filter(it => is_counted(it, from)),
+    reports.filter(it => is_counted(it, chosen_release)),
     it => signature_of(it.stack, a) == original.signature,
     it => signature_of(it.stack, b) == twin.signature,
   )
   filter_same(
-    reports.filter(it => not is_counted(it, from)),
+    reports.filter(it => not is_counted(it, chosen_release)),
     it => signature_of(it.stack, a) == original.signature,
     it => signature_of(it.stack, b) == twin.signature,
   )

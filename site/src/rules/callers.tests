@@ -65,13 +65,13 @@ test "from a chosen release, the clue is about the callers that are left, and wh
 }
 
 // `whole` is the same branch with no release chosen.
-fn check_branch(branch: Branch, whole: Branch, from: Release) {
+fn check_branch(branch: Branch, whole: Branch, chosen_release: Release) {
   expect branch.first_seen() == first_release(whole.reports)
-  expect branch.reports == whole.reports.filter(it => it.release >= from)
-  left = whole.twigs().filter(twig => twig.reports.any(it => it.release >= from))
+  expect branch.reports == whole.reports.filter(it => it.release >= chosen_release)
+  left = whole.twigs().filter(twig => twig.reports.any(it => it.release >= chosen_release))
   twigs = Map.of(branch.twigs(), it => (it.function, it))
   expect twigs.size == left.size
-  for it in left { check_branch(twigs[it.function], it, from) }
+  for it in left { check_branch(twigs[it.function], it, chosen_release) }
 }
 
 test "at any depth, a caller counts the later reports, and keeps its first release" (
@@ -79,11 +79,11 @@ test "at any depth, a caller counts the later reports, and keeps its first relea
   minor: Minor,
   shows_bystanders: Bool,
 ) {
-  (reports, verdicts, from) =
+  (reports, verdicts, chosen_release) =
     (reports_from(crashes), judged(bystanders: "abort"), version("4.{minor}"))
   wholes =
     Map.of(group(reports, verdicts), it => (it.signature, trunk_of(it, verdicts, shows_bystanders)))
-  for it in group(reports, verdicts, from) {
-    check_branch(trunk_of(it, verdicts, shows_bystanders), wholes[it.signature], from)
+  for it in group(reports, verdicts, chosen_release) {
+    check_branch(trunk_of(it, verdicts, shows_bystanders), wholes[it.signature], chosen_release)
   }
 }

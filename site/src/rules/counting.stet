@@ -5,22 +5,26 @@ import ./report { Report, count_installations, is_counted }
 import ./verdicts { Verdicts, signature_of }
 
 // A group's reports and installations are just those from the chosen release onward.
-pub proof fn counts_from_the_release(reports: [Report], verdicts: Verdicts, from: Release) {
-  spec groups = group(reports, verdicts, from)
+pub proof fn counts_from_the_release(
+  reports: [Report],
+  verdicts: Verdicts,
+  chosen_release: Release,
+) {
+  spec groups = group(reports, verdicts, chosen_release)
   claim every bug in groups {
     recent = reports
-      .filter(it => it.release >= from)
+      .filter(it => it.release >= chosen_release)
       .filter(it => signature_of(it.stack, verdicts) == bug.signature)
     bug.reports == recent and bug.installations == count_installations(recent)
   }
 
   // No crash from those releases goes unlisted, and no group is listed for its old crashes alone.
   claim every report in reports {
-    if report.release >= from { groups.count(bug => bug.reports.has(report)) == 1 }
+    if report.release >= chosen_release { groups.count(bug => bug.reports.has(report)) == 1 }
   }
 
   claim every bug in groups {
-    any it in bug.reports { it.release >= from }
+    any it in bug.reports { it.release >= chosen_release }
   }
 }
 
@@ -54,11 +58,17 @@ pub proof fn first_release_ignores_the_choice(
 }
 
 // A bug's first release is the oldest among all its loaded reports, counted or not.
-pub proof fn old_bug_never_passes_for_new(reports: [Report], verdicts: Verdicts, from: Release?) {
-  claim every bug in group(reports, verdicts, from) { is_oldest(bug, reports, verdicts) }
+pub proof fn old_bug_never_passes_for_new(
+  reports: [Report],
+  verdicts: Verdicts,
+  chosen_release: Release?,
+) {
+  claim every bug in group(reports, verdicts, chosen_release) { is_oldest(bug, reports, verdicts) }
 
-  prove every bug in group(reports, verdicts, from) { is_oldest(bug, reports, verdicts) } by {
-    begins_with_its_oldest(bug, reports, verdicts, from)
+  prove every bug in group(reports, verdicts, chosen_release) {
+    is_oldest(bug, reports, verdicts)
+  } by {
+    begins_with_its_oldest(bug, reports, verdicts, chosen_release)
   }
 }
 
@@ -72,16 +82,25 @@ spec fn is_oldest(bug: Group, reports: [Report], verdicts: Verdicts) -> Bool {
   }
 }
 
-proof fn begins_with_its_oldest(bug: Group, reports: [Report], verdicts: Verdicts, from: Release?) {
-  require is_whole(bug, reports, verdicts, from)
+proof fn begins_with_its_oldest(
+  bug: Group,
+  reports: [Report],
+  verdicts: Verdicts,
+  chosen_release: Release?,
+) {
+  require is_whole(bug, reports, verdicts, chosen_release)
   claim is_oldest(bug, reports, verdicts)
 }
 
 // The dialog for a family tries the counted reports alone, and they make as many groups as the
 // list.
-pub proof fn counted_make_as_many_groups(reports: [Report], verdicts: Verdicts, from: Release?) {
-  spec counted = reports.filter(it => is_counted(it, from))
-  spec (alone, listed) = (group(counted, verdicts), group(reports, verdicts, from))
+pub proof fn counted_make_as_many_groups(
+  reports: [Report],
+  verdicts: Verdicts,
+  chosen_release: Release?,
+) {
+  spec counted = reports.filter(it => is_counted(it, chosen_release))
+  spec (alone, listed) = (group(counted, verdicts), group(reports, verdicts, chosen_release))
   claim alone.size == listed.size
 
   filter_all(counted, it => is_counted(it, none))

@@ -134,20 +134,29 @@ spec fn is_made_from(group: Group, reports: [Report], older: [Report], verdicts:
 }
 
 // The group has all the reports with its signature, and only those. It counts the right ones.
-pub spec fn is_whole(group: Group, reports: [Report], verdicts: Verdicts, from: Release?) -> Bool {
-  counted = reports.filter(it => is_counted(it, from))
-  is_made_from(group, counted, reports.filter(it => not is_counted(it, from)), verdicts)
+pub spec fn is_whole(
+  group: Group,
+  reports: [Report],
+  verdicts: Verdicts,
+  chosen_release: Release?,
+) -> Bool {
+  counted = reports.filter(it => is_counted(it, chosen_release))
+  is_made_from(group, counted, reports.filter(it => not is_counted(it, chosen_release)), verdicts)
 }
 
 // Returns the bug list, with the worst first. It leaves out the groups that have no counted report.
-pub fn group(reports: [Report], verdicts: Verdicts, from: Release? = none) -> List<Group> {
+pub fn group(
+  reports: [Report],
+  verdicts: Verdicts,
+  chosen_release: Release? = none,
+) -> List<Group> {
   // Every counted report sits in exactly one group, and the groups count nothing else.
   claim every report in reports {
-    if is_counted(report, from) { result.count(it => it.reports.has(report)) == 1 }
+    if is_counted(report, chosen_release) { result.count(it => it.reports.has(report)) == 1 }
   }
 
-  claim result.sum(it => it.reports.size) == reports.count(it => is_counted(it, from))
-  claim every it in result { is_whole(it, reports, verdicts, from) }
+  claim result.sum(it => it.reports.size) == reports.count(it => is_counted(it, chosen_release))
+  claim every it in result { is_whole(it, reports, verdicts, chosen_release) }
   claim is_ranked(result)
   claim result.all_distinct(it => it.signature)
 
@@ -156,8 +165,8 @@ pub fn group(reports: [Report], verdicts: Verdicts, from: Release? = none) -> Li
     every report in it.reports { status_fits(it.status, it.signature, report.stack, verdicts) }
   }
 
-  counted = reports.filter(it => is_counted(it, from))
-  var groups = gather(counted, reports.filter(it => not is_counted(it, from)), verdicts)
+  counted = reports.filter(it => is_counted(it, chosen_release))
+  var groups = gather(counted, reports.filter(it => not is_counted(it, chosen_release)), verdicts)
   rank(edit groups)
   prove every it in groups {
     every report in it.reports { status_fits(it.status, it.signature, report.stack, verdicts) }
@@ -190,22 +199,26 @@ pub fn largest_doubtful(groups: [Group]) -> Int? {
 
 // The queue never asks a question that's been answered, and ends just when no counted report waits
 // on one.
-pub proof fn queue_asks_just_what_is_open(reports: [Report], verdicts: Verdicts, from: Release?) {
-  spec groups = group(reports, verdicts, from)
+pub proof fn queue_asks_just_what_is_open(
+  reports: [Report],
+  verdicts: Verdicts,
+  chosen_release: Release?,
+) {
+  spec groups = group(reports, verdicts, chosen_release)
   claim if largest_doubtful(groups) is some(at) {
     groups[at].signature.last() is some(function) and verdicts.get(function) is none
   }
 
   claim (largest_doubtful(groups) is none) == every report in reports {
-    not is_counted(report, from)
+    not is_counted(report, chosen_release)
       or every at in 0..report.stack.size { not blame_waits_at(report.stack, at, verdicts) }
   }
 
   prove every report in reports {
-    not is_counted(report, from)
+    not is_counted(report, chosen_release)
       or any it in groups { status_fits(it.status, it.signature, report.stack, verdicts) }
   } by {
-    if is_counted(report, from) {
+    if is_counted(report, chosen_release) {
       prove groups.count(it => it.reports.has(report)) == 1
       prove any it in groups { it.reports.has(report) }
     }
@@ -213,7 +226,7 @@ pub proof fn queue_asks_just_what_is_open(reports: [Report], verdicts: Verdicts,
 
   if largest_doubtful(groups) is some(next) {
     spec waiting = groups[next].reports[0]
-    prove reports.has(waiting) and is_counted(waiting, from)
+    prove reports.has(waiting) and is_counted(waiting, chosen_release)
     prove any at in 0..waiting.stack.size { blame_waits_at(waiting.stack, at, verdicts) }
   }
 }

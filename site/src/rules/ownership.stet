@@ -2,8 +2,8 @@
 import ./groups { Group }
 import ./passed_names { PassedNames, passed_by_any }
 import ./signature_cache { SignatureCache }
-import ./triage { Note, Triage }
-import ./verdicts { Signature, could_be_named, signature_of }
+import ./triage { Note, Triage, belongs_to }
+import ./verdicts { Signature, could_be_named }
 
 // `owners` has the groups whose own note it is, in the order of the bug list.
 pub data PlacedNote { note: Note, owners: Set<Signature> }
@@ -15,9 +15,7 @@ spec fn is_own(note: Note, group: Group) -> Bool {
 
 // The older reports are still loaded, so choosing a release doesn't take a note from its bug.
 spec fn has_report_of(note: Note, group: Group) -> Bool {
-  any report in group.reports + group.older {
-    signature_of(report.stack, note.written_under()) == note.written_on
-  }
+  any report in group.reports + group.older { belongs_to(report.stack, note) }
 }
 
 pub fn place_notes(notes: [Note], groups: [Group]) -> List<PlacedNote> {
@@ -77,10 +75,6 @@ fn sketch_of(group: Group, edit passed: PassedNames) -> Sketch {
   }
 
   Sketch { signature: group.signature, tops: tops.into_list() }
-}
-
-spec fn belongs_to(stack: [Text], note: Note) -> Bool {
-  signature_of(stack, note.written_under()) == note.written_on
 }
 
 fn any_belongs_to(stacks: [List<Text>], note: Note, edit earlier: SignatureCache) -> Bool {

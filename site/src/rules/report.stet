@@ -56,8 +56,8 @@ pub fn first_seen_in(counted: [Report], older: [Report]) -> Release {
 }
 
 // Reports are counted from a chosen release onward. With none chosen, they all are.
-pub fn is_counted(report: Report, from: Release?) -> Bool {
-  report.release >= (from else return true)
+pub fn is_counted(report: Report, chosen_release: Release?) -> Bool {
+  report.release >= (chosen_release else return true)
 }
 
 // Returns each release that any of the reports came from once, newest first.

@@ -30,6 +30,11 @@ pub fn Note.written_under(self) -> Verdicts {
   Verdicts { functions: @functions_then, families: @families_then }
 }
 
+// The stack would have been in the group that the note was written on.
+pub spec fn belongs_to(stack: [Text], note: Note) -> Bool {
+  signature_of(stack, note.written_under()) == note.written_on
+}
+
 // Other files can only change a verdict by `judge`, so they can't leave a note behind.
 pub type Triage {
   functions: Map<Text, Verdict> = Map(),
@@ -78,9 +83,7 @@ pub fn Triage.judge(edit self, reports: [Report], subject: Subject, verdict: Ver
 // Every report of the group that the note was written on is now in a group that shows the note.
 spec fn is_with_its_reports(note: Note, reports: [Report], verdicts: Verdicts) -> Bool {
   every report in reports {
-    if signature_of(report.stack, note.written_under()) == note.written_on {
-      note.homes.has(signature_of(report.stack, verdicts))
-    }
+    if belongs_to(report.stack, note) { note.homes.has(signature_of(report.stack, verdicts)) }
   }
 }
 
@@ -96,8 +99,7 @@ pub fn Triage.catch_up(edit self, reports: [Report]) {
   claim every at, was in old @notes {
     every home in @notes[at].homes {
       was.homes.has(home) or any report in reports {
-        signature_of(report.stack, was.written_under()) == was.written_on
-          and signature_of(report.stack, @verdicts()) == home
+        belongs_to(report.stack, was) and signature_of(report.stack, @verdicts()) == home
       }
     }
   }
@@ -111,8 +113,7 @@ fn missing_homes(note: Note, reports: [Report], verdicts: Verdicts) -> List<Sign
   claim every home: Signature {
     result.has(home)
       == (not note.homes.has(home) and any report in reports {
-        signature_of(report.stack, note.written_under()) == note.written_on
-          and signature_of(report.stack, verdicts) == home
+        belongs_to(report.stack, note) and signature_of(report.stack, verdicts) == home
       })
   }
 
@@ -123,8 +124,7 @@ fn missing_homes(note: Note, reports: [Report], verdicts: Verdicts) -> List<Sign
     invariant identical(present.verdicts, verdicts)
     invariant every home: Signature {
       now.has(home) == any it in reports[..done] {
-        signature_of(it.stack, note.written_under()) == note.written_on
-          and signature_of(it.stack, verdicts) == home
+        belongs_to(it.stack, note) and signature_of(it.stack, verdicts) == home
       }
     }
 

@@ -4,9 +4,9 @@ import ./ownership { PlacedNote, own_notes }
 import ./release { Release }
 import ./verdicts { status_label, title_of }
 
-pub fn write_up(groups: [Group], notes: [PlacedNote], from: Release?) -> Text {
+pub fn write_up(groups: [Group], notes: [PlacedNote], chosen_release: Release?) -> Text {
   var entries = List<Text>()
-  if from is some(release) { entries.push("Counted from release {release.name()}\n") }
+  if chosen_release is some(release) { entries.push("Counted from release {release.name()}\n") }
   for at, it in groups { entries.push("{at + 1}. {entry_for(it, notes)}") }
   entries.join("\n")
 }

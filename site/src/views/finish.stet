@@ -21,7 +21,7 @@ pub view Finish() {
       </button>
     </p>
     if library.source == :sample {
-      if library.counted_from is none {
+      if library.chosen_release is none {
         <Scorecard/>
       } else {
         <p class="no-score">

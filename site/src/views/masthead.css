@@ -9,7 +9,7 @@
 h1 { display: flex; align-items: center; gap: .5rem; font-size: 1.375rem; }
 h1 :global(svg) { color: var(--primary-text); }
 .count-from { white-space: nowrap; }
-.start { max-width: 9rem; overflow: hidden; text-overflow: ellipsis; }
+.chosen-release { max-width: 9rem; overflow: hidden; text-overflow: ellipsis; }
 .tools { display: flex; gap: .125rem; margin-left: auto; }
 
 @media (width < 60rem) {

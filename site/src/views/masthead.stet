@@ -26,7 +26,7 @@ pub view Masthead() {
     </div>
     <CountFrom/>
     <p class="totals muted">
-      if library.counted_from is not none { "{library.counted.size.with_commas()} of " }
+      if library.chosen_release is not none { "{library.counted.size.with_commas()} of " }
       "{library.reports.size.with_noun("report", "reports")} from {desk.installations.with_noun("installation", "installations")}"
     </p>
     <div class="tools">
@@ -70,7 +70,7 @@ pub view Masthead() {
           </menus.MenuItem>
         }
         if desk.work != Triage() {
-          <menus.MenuItem on.click={ask_to_start_over()}>
+          <menus.MenuItem on.click={ask_to_clear()}>
             "Clear verdicts and notes…"
           </menus.MenuItem>
         }
@@ -92,16 +92,16 @@ view CountFrom() {
     view label() {
       <span class="muted">"Count from"</span>
       " "
-      <span class="start">{library.counted_from.map(it => it.name()) else all_releases}</span>
+      <span class="chosen-release">{library.chosen_release.map(it => it.name()) else all_releases}</span>
       <Icon name={icons.chevron_down}/>
     }
-    <menus.RadioItem checked={library.counted_from is none} on.click={desk.count_from(none)}>
+    <menus.RadioItem checked={library.chosen_release is none} on.click={desk.choose_release(none)}>
       {all_releases}
     </menus.RadioItem>
     for release in library.releases key release {
       <menus.RadioItem
-        checked={library.counted_from == release}
-        on.click={desk.count_from(release)}
+        checked={library.chosen_release == release}
+        on.click={desk.choose_release(release)}
       >
         {release.name()}
       </menus.RadioItem>
@@ -109,13 +109,13 @@ view CountFrom() {
   </menus.Menu>
 }
 
-action ask_to_start_over() {
+action ask_to_clear() {
   skip if running
 
   asked = library.source
   if not await confirm_clearing(asked) { return }
   if library.source == asked {
-    desk.start_over(asked)
+    desk.clear_work(asked)
   } else {
     toasts.show("Nothing was cleared, since another tab switched away from {name_of(asked)}.")
   }

@@ -59,7 +59,7 @@ textarea { flex: 1; min-width: 0; min-height: 0; max-height: min(8rem, 12dvh); r
 .text { align-self: center; white-space: pre-wrap; overflow-wrap: anywhere; }
 small { grid-column: 1 / -1; color: var(--muted-foreground); }
 
-.homes {
+.owners {
   display: flex;
   flex-wrap: wrap;
   align-items: baseline;
@@ -67,4 +67,4 @@ small { grid-column: 1 / -1; color: var(--muted-foreground); }
   margin-top: .25rem;
 }
 
-.homes .link { max-width: 100%; text-align: start; white-space: normal; }
+.owners .link { max-width: 100%; text-align: start; white-space: normal; }

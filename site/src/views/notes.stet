@@ -112,12 +112,12 @@ view NoteCard(note: Note, children: view(), owners: Set<Signature>? = none) {
 view Owners(owners: Set<Signature>, on.show_all) {
   live named = owners.keys().first_items(most_named).list()
 
-  <small class="homes">
+  <small class="owners">
     if owners.size > most_named {
       "Now on {owners.size.with_commas()} groups, led by"
     } else if not owners.is_empty() {
       "Now on"
-    } else if library.counted_from is some(release) {
+    } else if library.chosen_release is some(release) {
       "None of its reports is from {release.name()} or later."
     } else {
       "None of its reports is loaded."

@@ -1,6 +1,6 @@
 import test_tabs { BrowserTab, css, role }
 import ../fixture {
-  bug_rows, choose, clear_work, click_verdict, crashes, family_field, group_sizes, judge_family,
+  bug_rows, choose, clear_and_confirm, click_verdict, crashes, family_field, group_sizes, judge_family,
   load_more, open_with, question, show_listing,
 }
 import ../rules/helpers { crash, library_crashes }
@@ -62,7 +62,7 @@ test "a family that matches nothing is listed once, and is cleared with the othe
     expect rulings(tab) == ["net. Family that decides 0 functions {verdict}"]
   }
 
-  clear_work(tab)
+  clear_and_confirm(tab)
   expect tab.is_visible("Nothing has been judged yet.")
   tab.click("Undo")
   expect rulings(tab) == ["net. Family that decides 0 functions Culprit"]
