@@ -52,13 +52,22 @@ fn count_shared(one: [Text], another: [Text]) -> Int {
   count
 }
 
-// Each run of functions that are left out becomes one part, such as "(24 more)".
-pub fn short_signature(signature: [Text], among: [Signature] = []) -> List<Text> {
-  var parts = List<Text>(), skipped = 0
+// A part of a signature as it's shown. Each run of functions that are left out is one part.
+pub type Part = function(Text) | left_out(count: Int)
+
+pub fn Part.label(self) -> Text {
+  match self {
+    :function(name) => name
+    :left_out(count) => "({count.with_commas()} more)"
+  }
+}
+
+pub fn short_signature(signature: [Text], among: [Signature] = []) -> List<Part> {
+  var parts = List<Part>(), skipped = 0
   for place in abridge(signature, among) {
     if place is some(function) {
-      if skipped > 0 { parts.push("({skipped.with_commas()} more)") }
-      parts.push(function)
+      if skipped > 0 { parts.push(:left_out(skipped)) }
+      parts.push(:function(function))
       skipped = 0
     } else {
       skipped += 1
@@ -68,4 +77,6 @@ pub fn short_signature(signature: [Text], among: [Signature] = []) -> List<Text>
   parts
 }
 
-pub fn short_title(signature: [Text]) -> Text { title_of(short_signature(signature)) }
+pub fn short_title(signature: [Text]) -> Text {
+  title_of(short_signature(signature).map(part => part.label()))
+}

@@ -3,9 +3,13 @@ import ./helpers { Function, names }
 // Its name alone makes a signature long.
 fn long_name() -> Text { "x".repeat(longest_whole + 1) }
 
+fn labels(signature: [Text], among: [Signature] = []) -> List<Text> {
+  short_signature(signature, among).map(part => part.label())
+}
+
 fn shortened(words: Str, others: [Str]) -> Text {
   among = others.map(it => names("{long_name()} {it}"))
-  short_signature(names("{long_name()} {words}"), among)[1..].join(" ")
+  labels(names("{long_name()} {words}"), among)[1..].join(" ")
 }
 
 test "a long signature keeps its ends, and the functions where it parts from the others" {
@@ -16,10 +20,10 @@ test "a long signature keeps its ends, and the functions where it parts from the
 
 test "a short signature stays whole" {
   signature = names(each("", "a", "a b c d e f g"))
-  expect short_signature(signature) == signature
+  expect labels(signature) == signature
 }
 
 test "no two signatures in a list read the same" (stacks: List<List<Function>>) {
   among = Set.of(stacks.map(stack => [long_name()] + stack.map(it => Text(it.name)))).into_list()
-  expect Set.of(among.map(it => short_signature(it, among))).size == among.size
+  expect Set.of(among.map(it => labels(it, among))).size == among.size
 }

@@ -15,7 +15,7 @@
 .group-name { text-decoration: inherit; }
 
 /* A name wraps between its functions before it wraps inside one. */
-.function { display: inline-block; text-decoration: inherit; }
+.part { display: inline-block; text-decoration: inherit; }
 
 .family-name {
   padding: 0 .125rem;

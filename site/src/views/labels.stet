@@ -1,6 +1,6 @@
 // The small pieces that name a group and its state wherever it's shown.
 import icons { Icon }
-import ../rules/short_signatures { short_signature }
+import ../rules/short_signatures { Part, short_signature }
 import ../rules/verdicts { Signature, Status, Verdict, status_label, title_of }
 
 // Each dot takes an element, so a name of more bytes than this just wraps at the end of the line.
@@ -22,20 +22,23 @@ pub view VerdictIcon(verdict: Verdict) {
 // A long signature is shortened, but not so far that it reads like one that it's listed `among`.
 pub view GroupName(signature: [Text], among: [Signature] = []) {
   live parts = short_signature(signature, among)
+  live is_shortened = @parts.any(part => part is :left_out(_))
 
-  <WholeName
-    signature={@parts}
-    title={if @parts != signature { title_of(signature) } else { none }}
-  />
+  <NameParts parts={@parts} title={if @is_shortened { title_of(signature) } else { none }}/>
 }
 
-pub view WholeName(signature: [Text], ...span) {
-  <span class="group-name" class.code={not signature.is_empty()} ...>
-    if signature.is_empty() { "{title_of(signature)}" }
-    for at, function in signature key at {
+pub view WholeName(signature: [Text]) {
+  <NameParts parts={signature.map(name => Part.function(name))}/>
+}
+
+view NameParts(parts: [Part], ...span) {
+  <span class="group-name" class.code={not parts.is_empty()} ...>
+    if parts.is_empty() { "{title_of([])}" }
+    for at, part in parts key at {
       if at > 0 { " " }
-      <span class="function">
-        if at > 0 { "← " } <Breakable name={function}/>
+      <span class="part">
+        if at > 0 { "← " }
+        if part is :function(name) { <Breakable name={name}/> } else { "{part.label()}" }
       </span>
     }
   </span>

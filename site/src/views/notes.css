@@ -12,7 +12,7 @@
 h3 { flex: none; font-family: inherit; font-size: .875rem; }
 
 /* An inline block would count as one line, however many it has. */
-h3 :global(.function) { display: inline; }
+h3 :global(.part) { display: inline; }
 
 ul, .cards {
   display: grid;
