@@ -15,11 +15,12 @@ import ./rules/short_signatures { short_title }
 import ./rules/triage { Triage }
 import ./rules/verdicts { Signature, Subject, Verdict, Verdicts }
 import ./rules/write_up { write_up }
+import ./saving
 
 // The sample has its own verdicts and notes, so trying it out doesn't affect real work.
 data Saved is Json { sample: Triage = Triage(), own: Triage = Triage() }
 
-fn Saved.work_on(self, source: Source) -> edit Triage {
+fn Saved.of(self, source: Source) -> edit Triage {
   if source == :sample { @sample } else { @own }
 }
 
@@ -50,7 +51,7 @@ pub var news = ""
 
 var draft: Draft? = none
 
-pub live work: Triage = @store.value.work_on(library.source)
+pub live work: Triage = @store.value.of(library.source)
 pub live verdicts = @work.verdicts()
 pub live installations = count_installations(library.counted)
 pub live bugs = group(library.reports, @verdicts, library.chosen_release)
@@ -104,9 +105,7 @@ fn catch_up_notes() {
   (source, reports) = (library.source, library.reports)
   var caught_up = copy @work
   caught_up.catch_up(reports)
-  if caught_up != @work {
-    @store.change(saved => saved.work_on(source).catch_up(reports))
-  }
+  if caught_up != @work { @store.change(saved => saved.of(source).catch_up(reports)) }
 }
 
 fn forget_steps() {
@@ -217,7 +216,7 @@ fn change(make_change: pure fn(edit Triage)) { change_on(library.source, make_ch
 // The history only has steps on the reports that are showing.
 fn change_on(source: Source, make_change: pure fn(edit Triage)) {
   if source == library.source { @history.record(Step { work: @work, opened: @opened }) }
-  @store.change(saved => make_change(edit saved.work_on(source)))
+  @store.change(saved => make_change(edit saved.of(source)))
 }
 
 pub fn undo_step() {
@@ -242,7 +241,7 @@ pub fn redo_step() {
 
 fn restore(step: Step, message: Str) {
   source = library.source
-  @store.change(saved => saved.work_on(source) = step.work)
+  @store.change(saved => saved.of(source) = step.work)
   (@opened, @news) = (step.opened, message)
 }
 
@@ -253,10 +252,7 @@ pub fn clear_work(source: Source) {
 }
 
 pub fn save_again() {
-  if @store.has_failed {
-    @store.change(_ => {})
-  }
-
+  saving.retry_changes(@store)
   library.save_again()
 }
 

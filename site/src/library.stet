@@ -7,16 +7,19 @@ import ./rules/release { Release }
 import ./rules/report { Report, is_counted, releases_in }
 import ./rules/report_file
 import ./sample/sample
+import ./saving
 
 pub type Source = sample | own
 pub Source is Json
 
 data Batch is Json { reports: List<Report> }
 
-// The release that each source is counted from. None stands for all releases.
-data Starts is Json { sample: Release? = none, own: Release? = none }
+// None stands for all releases.
+type ChosenRelease = Release?
 
-fn Starts.of(self, source: Source) -> Release? {
+data ChosenReleases is Json { sample: ChosenRelease = none, own: ChosenRelease = none }
+
+fn ChosenReleases.of(self, source: Source) -> edit ChosenRelease {
   if source == :sample { @sample } else { @own }
 }
 
@@ -24,7 +27,7 @@ live batches = storage.records<Batch>("reports", shows_notice: false)
 live chosen_source = storage.slot("source", Source.sample, shows_notice: false)
 
 // This is saved apart from the verdicts, so that choosing doesn't end Undo in another tab.
-live starts = storage.slot("count_from", Starts {}, shows_notice: false)
+live chosen_releases = storage.slot("count_from", ChosenReleases {}, shows_notice: false)
 
 pub live planted = sample.plant_bugs()
 pub live sample_reports = @planted.flat_map(bug => bug.reports)
@@ -38,10 +41,14 @@ pub live functions = functions_in(@reports)
 pub live releases = releases_in(@reports)
 
 // The reports are saved separately, so the chosen release may no longer be among them.
-pub live chosen_release: Release? = @releases.first_where(it => it == @starts.value.of(@source))
+pub live chosen_release: Release? =
+  @releases.first_where(it => it == @chosen_releases.value.of(@source))
+
 pub live counted = @reports.filter(it => is_counted(it, @chosen_release))
 pub live is_loading = @source == :own and @batches.is_loading
-pub live has_unsaved = @batches.has_failed or @chosen_source.has_failed or @starts.has_failed
+
+pub live has_unsaved =
+  @batches.has_failed or @chosen_source.has_failed or @chosen_releases.has_failed
 
 pub fn reports_of(chosen: Source) -> List<Report> {
   if chosen == :sample { @sample_reports } else { @own_reports }
@@ -49,11 +56,10 @@ pub fn reports_of(chosen: Source) -> List<Report> {
 
 pub fn show(chosen: Source) { @chosen_source.set(chosen) }
 
-pub fn choose_release(release: Release?) {
-  match @source {
-    :sample => @starts.change(it => it.sample = release)
-    :own => @starts.change(it => it.own = release)
-  }
+pub fn choose_release(release: Release?) { save_release(@source, release) }
+
+fn save_release(source: Source, release: Release?) {
+  @chosen_releases.change(it => it.of(source) = release)
 }
 
 // Returns how many of the reports were new.
@@ -64,16 +70,13 @@ pub fn add(incoming: [Report]) -> Int {
   fresh.size
 }
 
-// Any save takes along the changes that are waiting, even one that changes nothing itself.
-pub fn save_again() {
-  if @batches.has_failed { @batches.remove("no such batch") }
-  if @chosen_source.has_failed { show(@source) }
-  if @starts.has_failed {
-    @starts.change(_ => {})
-  }
-}
-
 pub fn remove_own() {
   for batch in @batches.all.keys() { @batches.remove(batch) }
-  @starts.change(it => it.own = none)
+  save_release(:own, none)
+}
+
+pub fn save_again() {
+  saving.retry_records(@batches)
+  saving.retry_choice(@chosen_source)
+  saving.retry_changes(@chosen_releases)
 }

@@ -77,14 +77,18 @@ fn make(tab: BrowserTab, change: Change, number: Int) {
     }
     :undo => press_shortcut(tab, "ctrl+z")
     :reports => load_more(tab, [crash("jo", "5.0", "new{number} main")])
-    :release =>
-      count_from(tab, if tab.has_text(css(".chosen-release"), "All") { "4.10" } else { "All releases" })
+    :release => count_from(
+      tab,
+      if tab.has_text(css(".chosen-release"), "All") { "4.10" } else { "All releases" },
+    )
     :source => tab.click(css(".segmented [aria-pressed=false]"))
   }
 }
 
 fn state_of(tab: BrowserTab) -> List<Text> {
-  tab.texts(css(".segmented [aria-pressed=true], .chosen-release, .totals, .ledger [role=tab], .legend"))
+  tab.texts(
+    css(".segmented [aria-pressed=true], .chosen-release, .totals, .ledger [role=tab], .legend")
+  )
 }
 
 // A new tab shows what a reload would.

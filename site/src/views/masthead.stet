@@ -70,9 +70,7 @@ pub view Masthead() {
           </menus.MenuItem>
         }
         if desk.work != Triage() {
-          <menus.MenuItem on.click={ask_to_clear()}>
-            "Clear verdicts and notes…"
-          </menus.MenuItem>
+          <menus.MenuItem on.click={ask_to_clear()}>"Clear verdicts and notes…"</menus.MenuItem>
         }
         if library.source == :own and not library.reports.is_empty() {
           <menus.MenuItem on.click={loader.ask_to_remove_own()}>
@@ -92,7 +90,9 @@ view CountFrom() {
     view label() {
       <span class="muted">"Count from"</span>
       " "
-      <span class="chosen-release">{library.chosen_release.map(it => it.name()) else all_releases}</span>
+      <span class="chosen-release">
+        {library.chosen_release.map(it => it.name()) else all_releases}
+      </span>
       <Icon name={icons.chevron_down}/>
     }
     <menus.RadioItem checked={library.chosen_release is none} on.click={desk.choose_release(none)}>

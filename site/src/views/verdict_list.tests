@@ -1,7 +1,7 @@
 import test_tabs { BrowserTab, css, role }
 import ../fixture {
-  bug_rows, choose, clear_and_confirm, click_verdict, crashes, family_field, group_sizes, judge_family,
-  load_more, open_with, question, show_listing,
+  bug_rows, choose, clear_and_confirm, click_verdict, crashes, family_field, group_sizes,
+  judge_family, load_more, open_with, question, show_listing,
 }
 import ../rules/helpers { crash, library_crashes }
 
