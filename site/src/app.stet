@@ -2,6 +2,7 @@ import widgets/dialog
 import widgets/toasts
 import widgets/tooltips
 import ./desk
+import ./dialogs
 import ./keys
 import ./library
 import ./views/case { Case }
@@ -9,7 +10,7 @@ import ./views/family_dialog { FamilyDialog }
 import ./views/finish { Finish }
 import ./views/help { Help }
 import ./views/ledger { Ledger }
-import ./views/loader { Loader }
+import ./views/loader { Loader, LoaderDialog }
 import ./views/masthead { Masthead, confirm_clearing }
 import ./views/mosaic { Mosaic }
 import ./views/notes { GroupNotes }
@@ -53,12 +54,12 @@ view Page() {
         <Ledger/>
       </main>
     }
-    if keys.shows_help { <Help on.close={keys.set_help(false)}/> }
-    if keys.offered_family is some(text) {
-      <FamilyDialog offered={text} on.close={keys.offer_family(none)}/>
-    }
-    if keys.listed_note is some(placed) {
-      <OwnerDialog placed={placed} on.close={keys.list_groups_of(none)}/>
+    match dialogs.shown {
+      some(:help) => <Help on.close={dialogs.close(:help)}/>
+      some(:loader) => <LoaderDialog on.close={dialogs.close(:loader)}/>
+      some(:family(text)) => <FamilyDialog offered={text} on.close={dialogs.close(:family(text))}/>
+      some(:owners(id)) => <OwnerDialog note_id={id} on.close={dialogs.close(:owners(id))}/>
+      none => {}
     }
     <dialog.ConfirmDialog/>
     <toasts.ToastList/>

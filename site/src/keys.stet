@@ -1,7 +1,7 @@
 // The keyboard's shortcuts.
 import widgets/shortcuts { Command, Keys }
 import ./desk
-import ./rules/families { likely_family }
+import ./dialogs
 import ./rules/verdicts { Verdict }
 
 pub type Action = answer(Verdict) | judge_family | next | previous | write_note | undo | redo | help
@@ -26,39 +26,21 @@ pub live commands: List<Command<Action>> = Verdict.all.map(verdict => {
   ]
 
 var listener = shortcuts.Listener()
-pub var shows_help = false
-
-pub fn set_help(is_shown: Bool) { @shows_help = is_shown }
-
-// What the dialog for a family opened with. It's none while that's closed.
-pub var offered_family: Text? = none
-
-pub fn offer_family(text: Text?) { @offered_family = text }
-
-pub fn offer_leading_family() {
-  offer_family(likely_family(desk.current?.signature.last() else ""))
-}
-
-// The note whose groups are listed in a dialog.
-var listed_id: Text? = none
-pub live listed_note = desk.placed_notes.first_where(it => it.note.id == @listed_id)
-
-pub fn list_groups_of(note_id: Text?) { @listed_id = note_id }
 
 pub fn press(event: KeyEvent) {
   // A dialog keeps its keys to itself, but not once the control that had the focus has gone.
-  if @offered_family is not none or @listed_note is not none { return }
+  if dialogs.shown is not none { return }
 
   match @listener.press(event, @commands) else return {
     // A key that's held down would judge the whole queue unseen.
     :answer(verdict) => if not event.repeat { answer_open_group(verdict) }
-    :judge_family => offer_leading_family()
+    :judge_family => dialogs.open_leading_family()
     :next => open_at((desk.position else -1) + 1)
     :previous => open_at((desk.position else desk.bugs.size) - 1)
     :write_note => Window.focus("note")
     :undo => desk.undo_step()
     :redo => desk.redo_step()
-    :help => set_help(true)
+    :help => dialogs.open(:help)
   }
 }
 

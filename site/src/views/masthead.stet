@@ -4,16 +4,14 @@ import widgets/dialog
 import widgets/menus
 import widgets/toasts
 import ../desk
-import ../keys
+import ../dialogs
 import ../library { Source }
 import ../rules/triage { Triage }
-import ./loader { LoaderDialog }
+import ./loader
 
 const all_releases = "All releases"
 
 pub view Masthead() {
-  var is_loading_reports = false
-
   <header class="masthead">
     <h1><Icon name={icons.gavel}/>"Blame the Right Frame"</h1>
     <div class="segmented" role="group" aria-label="Reports to triage">
@@ -50,7 +48,7 @@ pub view Masthead() {
         class="ghost icon"
         aria-label="How it works"
         data-tip="How it works"
-        on.click={keys.set_help(true)}
+        on.click={dialogs.open(:help)}
       >
         <Icon name={icons.circle_question_mark}/>
       </button>
@@ -59,7 +57,7 @@ pub view Masthead() {
         <menus.MenuItem
           on.click={
             desk.file_draft()
-            @is_loading_reports = true
+            dialogs.open(:loader)
           }
         >
           "Load reports…"
@@ -80,7 +78,6 @@ pub view Masthead() {
       </menus.Menu>
     </div>
   </header>
-  if @is_loading_reports { <LoaderDialog on.close={@is_loading_reports = false}/> }
 }
 
 // A select takes what's typed even while it's closed, so after a choice it would swallow the keys

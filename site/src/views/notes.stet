@@ -2,7 +2,7 @@
 import icons { Icon }
 import widgets/relative_time { RelativeTime }
 import ../desk
-import ../keys
+import ../dialogs
 import ../library
 import ../rules/ownership { other_notes, own_notes }
 import ../rules/triage { Note }
@@ -104,7 +104,7 @@ view NoteCard(note: Note, children: view(), owners: Set<Signature>? = none) {
     </button>
     <small class="origin">children() <RelativeTime at={note.written_at} is_past={true}/></small>
     if owners is some(groups) {
-      <Owners owners={groups} on.show_all={keys.list_groups_of(note.id)}/>
+      <Owners owners={groups} on.show_all={dialogs.open(:owners(note.id))}/>
     }
   </li>
 }

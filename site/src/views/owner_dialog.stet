@@ -1,9 +1,11 @@
 // Lists all of a note's groups, where its card only has room for the first few.
 import widgets/dialog
-import ../rules/ownership { PlacedNote }
+import ../desk
 import ./bug_list { BugList }
 
-pub view OwnerDialog(placed: PlacedNote, on.close) {
+pub view OwnerDialog(note_id: Str, on.close) {
+  placed = desk.placed_notes.first_where(it => it.note.id == note_id) else return
+
   <dialog.Dialog aria-label="This note's groups" class="owner-dialog" on.close={on.close()}>
     <header>
       <h2>"This note's groups"</h2>

@@ -1,5 +1,6 @@
 // The three answers to the question.
 import ../desk
+import ../dialogs
 import ../keys { key_for }
 import ../rules/forecast { forecast }
 import ../rules/groups { Group }
@@ -33,7 +34,7 @@ pub view VerdictBar(group: Group, function: Str) {
     <button
       class="ghost family"
       aria-label="Judge a family…"
-      on.click={keys.offer_leading_family()}
+      on.click={dialogs.open_leading_family()}
     >
       <span>"Judge a family…"</span><kbd>"F"</kbd>
     </button>

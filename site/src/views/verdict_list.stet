@@ -3,7 +3,7 @@ import fields
 import icons { Icon }
 import extra/data_table { Query }
 import ../desk
-import ../keys
+import ../dialogs
 import ../library
 import ../rules/families { count_decided }
 import ../rules/verdicts { Subject, Verdict }
@@ -44,7 +44,7 @@ pub view VerdictList() {
 
   <div class="finder">
     <data_table.Search table={@functions} label="Find a function"/>
-    <button on.click={keys.offer_family("")}>"Judge a family…"</button>
+    <button on.click={dialogs.open(:family(""))}>"Judge a family…"</button>
   </div>
   <div class="tables">
     if @families.total != 0 { <FamilyTable table={@families}/> }
