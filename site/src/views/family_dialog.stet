@@ -1,13 +1,14 @@
 // Gives one verdict to every function whose name begins with a text.
 import fields
 import extra/data_table
-import widgets/dialog
 import ../desk
 import ../library
 import ../rules/families { Member, members_of }
 import ../rules/trial { Outcome, Trial }
 import ../rules/verdicts { Verdict, with_verdict }
 import ./labels { FamilyName, VerdictIcon }
+import ./list_dialog { ListDialog }
+import ./verdict_button { VerdictButton }
 
 // With the deepest stacks, this many reports take about as long as a frame.
 const reports_at_a_time = 1000
@@ -20,11 +21,12 @@ pub view FamilyDialog(offered: Str, on.close) {
     members_of(@text, library.functions, desk.verdicts)
   }
 
-  <dialog.Dialog aria-label="Judge a family" class="family-dialog" on.close={on.close()}>
-    <header>
-      <h2>"Judge a family"</h2>
-      <button class="ghost" on.click={on.close()}>"Cancel"</button>
-    </header>
+  <ListDialog
+    heading="Judge a family"
+    close_label="Cancel"
+    class="family-dialog"
+    on.close={on.close()}
+  >
     <label>
       "Names that begin with"
       <input
@@ -51,7 +53,7 @@ pub view FamilyDialog(offered: Str, on.close) {
     </p>
     // The key goes back to the first page whenever the text changes.
     if not @members.is_empty() { <MemberList members={@members} key={@text}/> }
-  </dialog.Dialog>
+  </ListDialog>
 }
 
 fn summary_of(members: [Member]) -> Text {
@@ -82,16 +84,13 @@ view Choice(family: Str, verdict: Verdict, on.chosen) {
     }
   }
 
-  // The dialog may open under the pointer, so the second half of a double click mustn't answer it.
-  <button
-    class="plain choice"
-    data-verdict={verdict}
+  <VerdictButton
+    verdict={verdict}
+    is_given={desk.verdicts.given_to(:family(family)) == verdict}
+    class="choice"
     disabled={family.is_blank()}
-    aria-label={verdict.label}
     aria-describedby="outcome-{verdict.name}"
-    aria-pressed={desk.verdicts.given_to(:family(family)) == verdict}
-    on.click={
-      if event.click_count > 1 { return }
+    on.choose={
       desk.answer(:family(family), verdict)
       on.chosen()
     }
@@ -105,7 +104,7 @@ view Choice(family: Str, verdict: Verdict, on.chosen) {
         <span class="counting muted">"Counting…"</span>
       }
     </small>
-  </button>
+  </VerdictButton>
 }
 
 // The table only needs the names. Each row's exception is drawn from its member.

@@ -10,33 +10,8 @@
   border-top: 1px solid var(--border);
 }
 
-.verdict {
-  display: flex;
-  flex-direction: column;
-  align-items: stretch;
-  justify-content: start;
-  gap: .125rem;
-  padding: .625rem .875rem .5rem;
-  text-align: start;
-  background: var(--card);
-  border: 1px solid color-mix(in srgb, var(--verdict) 45%, transparent);
-  border-radius: .625rem;
-}
-
-.verdict:hover, .verdict[aria-pressed="true"] {
-  background: color-mix(in srgb, var(--verdict) 9%, var(--card));
-  border-color: var(--verdict);
-}
-
-.verdict[aria-pressed="true"] { box-shadow: inset 0 0 0 1px var(--verdict); }
-
-strong {
-  display: flex;
-  align-items: center;
-  gap: .4rem;
-  font-size: 1.0625rem;
-  color: var(--verdict);
-}
+.verdict { padding: .625rem .875rem .5rem; background: var(--card); }
+strong { font-size: 1.0625rem; }
 
 .parts {
   display: flex;

@@ -6,6 +6,7 @@ import ../rules/forecast { forecast }
 import ../rules/groups { Group }
 import ../rules/verdicts { Verdict }
 import ./labels { VerdictIcon }
+import ./verdict_button { VerdictButton }
 
 table meaning_of(verdict: Verdict) -> Str {
   :culprit     => "The bug is here, whoever calls it."
@@ -16,20 +17,18 @@ table meaning_of(verdict: Verdict) -> Str {
 pub view VerdictBar(group: Group, function: Str) {
   <div class="verdicts" role="group" aria-label="Verdict on {function}">
     for verdict in Verdict.all {
-      // The next question appears at once, so the second half of a double click mustn't answer it.
-      <button
-        class="plain verdict"
-        data-verdict={verdict}
-        aria-label={verdict.label}
-        aria-pressed={desk.verdicts.get(function) == verdict}
-        on.click={if event.click_count <= 1 { desk.answer(:function(function), verdict) }}
+      <VerdictButton
+        verdict={verdict}
+        is_given={desk.verdicts.get(function) == verdict}
+        class="verdict"
+        on.choose={desk.answer(:function(function), verdict)}
       >
         <strong>
           <VerdictIcon verdict={verdict}/>{verdict.label}<kbd>{key_for(verdict)}</kbd>
         </strong>
         <span class="meaning muted">{meaning_of(verdict)}</span>
         <Outlook group={group} verdict={verdict}/>
-      </button>
+      </VerdictButton>
     }
     <button
       class="ghost family"
