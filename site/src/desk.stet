@@ -1,20 +1,18 @@
 // The triage in progress. Other files can read it, and can change it only by the functions here.
-import browser
 import json { Json }
 import page
 import storage
 import unicode
 import extra/undo
 import ./library { Source }
+import ./news
 import ./rules/groups { Group, group, largest_doubtful }
 import ./rules/ownership { place_notes }
 import ./rules/regrouping { count_regrouped, has_lost_reports }
 import ./rules/release { Release }
 import ./rules/report { Report, count_installations }
-import ./rules/short_signatures { short_title }
 import ./rules/triage { Triage }
 import ./rules/verdicts { Signature, Subject, Verdict, Verdicts }
-import ./rules/write_up { write_up }
 import ./saving
 
 // The sample has its own verdicts and notes, so trying it out doesn't affect real work.
@@ -45,9 +43,6 @@ var opened: Signature? = none
 
 // This also counts the times that the open group was opened again.
 pub var times_opened = 0
-
-// A sentence about the latest change.
-pub var news = ""
 
 var draft: Draft? = none
 
@@ -110,7 +105,7 @@ fn catch_up_notes() {
 
 fn forget_steps() {
   @history.clear()
-  @news = ""
+  news.forget()
 }
 
 pub fn open(signature: [Text]) {
@@ -138,7 +133,7 @@ pub fn choose_release(release: Release?) {
   claim never uses library.remove_own
 
   library.choose_release(release)
-  @news = ""
+  news.forget()
 
   // Adding a half-typed note would end Redo, so it stays in its field if its group stays open.
   if @draft?.signature != @next_in_queue.map(at => @bugs[at].signature) { file_draft() }
@@ -152,33 +147,13 @@ pub fn judge(subject: Subject, verdict: Verdict?) {
   file_draft()
   (reports, before) = (library.reports, copy @verdicts)
   change(work => work.judge(reports, subject, verdict))
-  moved = count_regrouped(library.counted, before, @verdicts)
-  @news = news_of(subject, verdict)
-  if moved > 0 {
-    @news += " {moved.with_noun("report", "reports")} regrouped."
-  }
+  news.tell(:judged(subject, @verdicts, count_regrouped(library.counted, before, @verdicts)))
 }
 
 // Gives a verdict, and moves on to the next group in doubt.
 pub fn answer(subject: Subject, verdict: Verdict) {
   judge(subject, verdict)
   return_to_queue()
-}
-
-fn news_of(subject: Subject, verdict: Verdict?) -> Text {
-  match (subject, verdict) {
-    (:function(name), some(given)) => "{name} {ruling_on(given)}."
-    (:function(name), none) if @verdicts.get(name) is none => "{name} is in doubt again."
-    (:function(name), none) => "{name} now goes by its family."
-    (:family(text), some(given)) => "The family “{text}” {ruling_on(given)}."
-    (:family(text), none) => "The family “{text}” no longer has a verdict."
-  }
-}
-
-table ruling_on(verdict: Verdict) -> Str {
-  :culprit     => "is a culprit"
-  :bystander   => "is a bystander"
-  :with_caller => "needs its caller"
 }
 
 // Typing holds the group open, even if another tab reorders the queue.
@@ -194,9 +169,7 @@ pub fn file_draft() {
   typed = take_draft() else return
   (id, now, reports) = (page.uuid(), Clock.now(), library.reports_of(typed.source))
   change_on(typed.source, work => typed.add_to(edit work, id, now, reports))
-  if typed.source == library.source {
-    @news = "The note was added to {short_title(typed.signature)}."
-  }
+  if typed.source == library.source { news.tell(:note_added(typed.signature)) }
 }
 
 // Empties the field, and returns its draft if that's more than blanks.
@@ -207,7 +180,7 @@ fn take_draft() -> Draft? {
 
 pub fn delete_note(id: Str) {
   change(work => work.delete_note(id))
-  @news = "The note was deleted from every group. Undo brings it back."
+  news.tell(:note_deleted)
 }
 
 // Saves a change as one step that can be undone.
@@ -228,35 +201,32 @@ pub fn undo_step() {
     })
 
     @history.undo(edit step)
-    @news = "Your typing was undone. Redo brings it back as a note."
+    news.tell(:typing_undone)
   } else if @history.undo(edit step) {
-    restore(step, "The last change was undone.")
+    restore(step, :undone)
   }
 }
 
 pub fn redo_step() {
   var step = Step { work: @work, opened: @opened }
-  if @history.redo(edit step) { restore(step, "The change was made again.") }
+  if @history.redo(edit step) { restore(step, :redone) }
 }
 
-fn restore(step: Step, message: Str) {
+fn restore(step: Step, told: news.Change) {
   source = library.source
   @store.change(saved => saved.of(source) = step.work)
-  (@opened, @news) = (step.opened, message)
+  @opened = step.opened
+  news.tell(told)
 }
 
 pub fn clear_work(source: Source) {
   file_draft()
   change_on(source, work => work = Triage())
-  (@opened, @news) = (none, "Every verdict and note was cleared. Undo brings them back.")
+  @opened = none
+  news.tell(:cleared)
 }
 
 pub fn save_again() {
   saving.retry_changes(@store)
   library.save_again()
-}
-
-pub fn download_bug_list() {
-  file_draft()
-  Files.download(File([write_up(@bugs, @placed_notes, library.chosen_release)], "bug-list.txt"))
 }

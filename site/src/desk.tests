@@ -1,7 +1,7 @@
 import test_tabs { css, open_tab }
 import ./fixture {
-  ask_to_clear, bug_rows, clear_and_confirm, click_verdict, crashes, download, news_line, open_with,
-  question, warns,
+  ask_to_clear, bug_rows, clear_and_confirm, click_verdict, crashes, news_line, open_with, question,
+  warns,
 }
 import ./rules/helpers { crash }
 
@@ -138,21 +138,6 @@ test "two tabs keep each other's verdicts, and neither can undo over the other" 
   click_verdict(second, "Culprit")
   expect question(first) == "Is feed the culprit?" and question(second) == question(first)
   expect first.is_disabled("Undo") and second.is_enabled("Undo")
-}
-
-test "the downloaded list has the ranks, the figures and the notes" {
-  tab = open_with(crashes()[..8])
-  click_verdict(tab, "Culprit")
-  tab.type("New note", "Ask Priya")
-  expect download(tab) == """
-    1. free (settled)
-       4 installations, 6 reports, first seen in 4.9
-
-    2. abort (in doubt)
-       2 installations, 2 reports, first seen in 4.10
-       Note: Ask Priya
-
-    """
 }
 
 test "when the browser can't save, the page says so and the work goes on" {

@@ -1,11 +1,14 @@
-// The ranked list of groups.
+// The ranked list of groups, on the page and as a download.
+import browser
 import fields
 import icons { Icon }
 import extra/data_table
 import ../desk
+import ../library
 import ../rules/groups { Group }
 import ../rules/ownership { own_notes }
 import ../rules/verdicts { Signature, Status, title_of }
+import ../rules/write_up { write_up }
 import ./labels { GroupName, StatusMark }
 
 data Row {
@@ -93,4 +96,10 @@ view BugLink(row: Row, among: [Signature], on.open) {
       </span>
     }
   </button>
+}
+
+pub fn download_bug_list() {
+  desk.file_draft()
+  text = write_up(desk.bugs, desk.placed_notes, library.chosen_release)
+  Files.download(File([text], "bug-list.txt"))
 }

@@ -4,6 +4,7 @@ import ../desk
 import ../library
 import ../rules/verdicts { title_of }
 import ../sample/score { Finding, findings }
+import ./bug_list { download_bug_list }
 import ./labels { GroupName }
 
 pub view Finish() {
@@ -16,7 +17,7 @@ pub view Finish() {
       </p>
     </hgroup>
     <p>
-      <button class="primary" on.click={desk.download_bug_list()}>
+      <button class="primary" on.click={download_bug_list()}>
         <Icon name={icons.download}/>"Download the bug list"
       </button>
     </p>

@@ -7,6 +7,7 @@ import ../desk
 import ../dialogs
 import ../library { Source }
 import ../rules/triage { Triage }
+import ./bug_list { download_bug_list }
 import ./loader
 
 const all_releases = "All releases"
@@ -63,7 +64,7 @@ pub view Masthead() {
           "Load reports…"
         </menus.MenuItem>
         if not desk.bugs.is_empty() {
-          <menus.MenuItem on.click={desk.download_bug_list()}>
+          <menus.MenuItem on.click={download_bug_list()}>
             "Download the bug list"
           </menus.MenuItem>
         }

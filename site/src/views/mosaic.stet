@@ -2,6 +2,7 @@
 // settled.
 import ../desk
 import ../library
+import ../news
 import ../rules/progress { Tile, count_reports, status_order, tiles_of }
 import ../rules/short_signatures { short_title }
 import ../rules/verdicts { Signature, Status, status_label }
@@ -16,8 +17,8 @@ pub view Mosaic() {
       for tile in @tiles key identity_of(tile) { <TileBox tile={tile}/> }
     </div>
     <p class="news two-lines" role="status">
-      if not desk.news.is_empty() {
-        {desk.news}
+      if not news.latest.is_empty() {
+        {news.latest}
       } else if library.source == :sample {
         "This made-up social app has {library.planted.size} bugs, and shared helpers lump them together. Can you tell them apart?"
       } else {
