@@ -3,8 +3,10 @@ import widgets/toasts
 import widgets/tooltips
 import ./desk
 import ./dialogs
+import ./history
 import ./keys
 import ./library
+import ./open_group
 import ./views/case { Case }
 import ./views/family_dialog { FamilyDialog }
 import ./views/finish { Finish }
@@ -16,6 +18,7 @@ import ./views/mosaic { Mosaic }
 import ./views/notes { GroupNotes }
 import ./views/owner_dialog { OwnerDialog }
 import ./views/unsaved_warning { UnsavedWarning }
+import ./work
 
 // Undo can't bring reports back, so no handler may remove them without asking.
 claim before library.remove_own() { dialog.confirm returned true }
@@ -28,6 +31,22 @@ claim before desk.clear_work(_) { dialog.confirm returned true }
 claim before desk.clear_work(source) {
   confirm_clearing(source) returned true and source == library.source
 }
+
+// Only Undo's steps, and notes that catch up with a load, write the work.
+claim never uses work.save except [
+  history.change,
+  history.undo_step,
+  history.redo_step,
+  work.catch_up_notes,
+]
+
+// Those steps are only made by the commands that are meant to change it.
+claim never uses history.change except [
+  desk.judge,
+  desk.delete_note,
+  desk.clear_work,
+  desk.file_draft,
+]
 
 view Page() {
   <div class="app" class.has-unsaved={desk.has_unsaved} on.keydown={keys.press(event)}>
@@ -44,13 +63,13 @@ view Page() {
       <Mosaic/>
       <main class="workbench">
         <div class="bench">
-          if desk.current is some(group) {
+          if open_group.current is some(group) {
             <Case group={group}/>
           } else {
             <Finish/>
           }
         </div>
-        if desk.current is some(group) { <GroupNotes signature={group.signature}/> }
+        if open_group.current is some(group) { <GroupNotes signature={group.signature}/> }
         <Ledger/>
       </main>
     }

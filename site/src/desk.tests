@@ -91,18 +91,6 @@ test "a double click gives one verdict" {
   expect question(tab) == "Is abort the culprit?"
 }
 
-test "Undo goes back to the group that was open, and Redo goes forward" {
-  tab = open_with(crashes())
-  before = bug_rows(tab)
-  tab.click("Open login")
-  click_verdict(tab, "Bystander")
-  tab.click("Undo")
-  expect bug_rows(tab) == before and question(tab) == "Is login the culprit?"
-  expect tab.is_disabled("Undo")
-  tab.click("Redo")
-  expect bug_rows(tab).last() == "4 main 1 7 4.9"
-}
-
 test "clearing can be undone, and verdicts last through a reload" {
   tab = open_with(crashes())
   click_verdict(tab, "Culprit")

@@ -2,7 +2,10 @@
 import widgets/shortcuts { Command, Keys }
 import ./desk
 import ./dialogs
+import ./history
+import ./open_group
 import ./rules/verdicts { Verdict }
+import ./work
 
 pub type Action = answer(Verdict) | judge_family | next | previous | write_note | undo | redo | help
 
@@ -35,20 +38,20 @@ pub fn press(event: KeyEvent) {
     // A key that's held down would judge the whole queue unseen.
     :answer(verdict) => if not event.repeat { answer_open_group(verdict) }
     :judge_family => dialogs.open_leading_family()
-    :next => open_at((desk.position else -1) + 1)
-    :previous => open_at((desk.position else desk.bugs.size) - 1)
+    :next => open_at((open_group.position else -1) + 1)
+    :previous => open_at((open_group.position else work.bugs.size) - 1)
     :write_note => Window.focus("note")
     :undo => desk.undo_step()
-    :redo => desk.redo_step()
+    :redo => history.redo_step()
     :help => dialogs.open(:help)
   }
 }
 
 fn answer_open_group(verdict: Verdict) {
-  group = desk.current else return
+  group = open_group.current else return
   desk.answer(:function(group.signature.last() else return), verdict)
 }
 
 fn open_at(position: Int) {
-  if desk.bugs.get(position) is some(group) { desk.open(copy group.signature) }
+  if work.bugs.get(position) is some(group) { desk.open(copy group.signature) }
 }

@@ -4,7 +4,7 @@ import page
 import storage
 import ./rules/families { functions_in }
 import ./rules/release { Release }
-import ./rules/report { Report, is_counted, releases_in }
+import ./rules/report { Report, count_installations, is_counted, releases_in }
 import ./rules/report_file
 import ./sample/sample
 import ./saving
@@ -45,6 +45,7 @@ pub live chosen_release: Release? =
   @releases.first_where(it => it == @chosen_releases.value.of(@source))
 
 pub live counted = @reports.filter(it => is_counted(it, @chosen_release))
+pub live installations = count_installations(@counted)
 pub live is_loading = @source == :own and @batches.is_loading
 
 pub live has_unsaved =

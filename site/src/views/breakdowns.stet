@@ -1,9 +1,9 @@
 // A group's reports by release, and by their whole stacks.
-import ../desk
 import ../library
 import ../rules/breakdown { common_stacks, installations_by_release }
 import ../rules/report { Report }
 import ../rules/verdicts { examined }
+import ../work
 import ./verdict_menu { VerdictMenu }
 
 const most_stacks = 20
@@ -45,7 +45,7 @@ pub view Stacks(reports: [Report]) {
 }
 
 view Frames(stack: [Text]) {
-  live reached = examined(stack, desk.verdicts).size
+  live reached = examined(stack, work.verdicts).size
 
   <div class="frames">
     if stack.is_empty() { "This stack is empty." }
@@ -55,7 +55,7 @@ view Frames(stack: [Text]) {
         subject={:function(function)}
         class="plain frame"
         class.reached={at < @reached}
-        data-verdict={desk.verdicts.get(function)}
+        data-verdict={work.verdicts.get(function)}
       >
         <span class="code">{function}</span>
       </VerdictMenu>

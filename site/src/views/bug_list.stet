@@ -5,10 +5,12 @@ import icons { Icon }
 import extra/data_table
 import ../desk
 import ../library
+import ../open_group
 import ../rules/groups { Group }
 import ../rules/ownership { own_notes }
 import ../rules/verdicts { Signature, Status, title_of }
 import ../rules/write_up { write_up }
+import ../work
 import ./labels { GroupName, StatusMark }
 
 data Row {
@@ -53,8 +55,8 @@ pub view BugList(only: read Set<Signature>? = none, on.open) {
     data_table.column("reports", "Reports", cell_class: "muted", searchable: false),
     data_table.column("release_order", "Since", searchable: false),
   ]
-  live rows = rows_of(desk.bugs).filter(row => only?.has(row.signature) else true)
-  live signatures = desk.bugs.map(it => it.signature)
+  live rows = rows_of(work.bugs).filter(row => only?.has(row.signature) else true)
+  live signatures = work.bugs.map(it => it.signature)
   live table = data_table.table(@rows, row => "{row.rank}", @columns, default_sort: "rank")
 
   <data_table.Search table={@table} label="Find a function"/>
@@ -82,7 +84,7 @@ view BugLink(row: Row, among: [Signature], on.open) {
   <button
     class="plain row-link bug"
     aria-label="Open {row.title}"
-    aria-current={if desk.position == row.rank - 1 { "true" } else { none }}
+    aria-current={if open_group.position == row.rank - 1 { "true" } else { none }}
     on.click={
       desk.open(row.signature)
       on.open()
@@ -90,7 +92,7 @@ view BugLink(row: Row, among: [Signature], on.open) {
   >
     <StatusMark status={row.status}/>
     <GroupName signature={row.signature} among={among}/>
-    if not own_notes(desk.placed_notes, row.signature).is_empty() {
+    if not own_notes(work.placed_notes, row.signature).is_empty() {
       <span class="has-notes" role="img" aria-label="Has notes">
         <Icon name={icons.sticky_note}/>
       </span>
@@ -100,6 +102,6 @@ view BugLink(row: Row, among: [Signature], on.open) {
 
 pub fn download_bug_list() {
   desk.file_draft()
-  text = write_up(desk.bugs, desk.placed_notes, library.chosen_release)
+  text = write_up(work.bugs, work.placed_notes, library.chosen_release)
   Files.download(File([text], "bug-list.txt"))
 }

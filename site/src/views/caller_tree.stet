@@ -1,8 +1,8 @@
 // Draws a group's callers as boxes, joined by ribbons that are as thick as the reports they carry.
-import ../desk
 import ../rules/callers { Branch }
 import ../rules/short_names { short_name }
-import ../rules/tree_layout { Caller, Node, lay_out, trunk_height }
+import ../rules/tree_layout { Node, lay_out, trunk_height }
+import ../work
 import ./labels { Breakable, VerdictIcon }
 import ./verdict_menu { VerdictMenu }
 
@@ -94,7 +94,7 @@ view Face(node: Node, shown: [Text]) {
     match node.caller {
       :function(name) => {
         <BothEnds name={short_name(name, shown)}/>
-        if desk.verdicts.get(name) is some(verdict) {
+        if work.verdicts.get(name) is some(verdict) {
           <span class="ruling" data-verdict={verdict} role="img" aria-label={verdict.label}>
             <VerdictIcon verdict={verdict}/>
           </span>

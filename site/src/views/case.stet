@@ -1,12 +1,14 @@
 // The group that's open, and the question about its leading function.
 import ../desk
 import ../library
+import ../open_group
 import ../rules/breakdown { common_errors }
 import ../rules/callers { clue_from, trunk_of }
 import ../rules/forecast { count_others_affected }
 import ../rules/groups { Group }
 import ../rules/short_signatures { is_long }
 import ../rules/verdicts { status_label }
+import ../work
 import ./evidence { Evidence, Exhibit }
 import ./labels { Breakable, FamilyName, StatusMark, WholeName }
 import ./verdict_bar { VerdictBar }
@@ -42,7 +44,7 @@ pub view Case(group: Group) {
 view Place(group: Group, on.show_errors) {
   <p class="place">
     <StatusMark status={group.status}/>
-    if desk.position == desk.next_in_queue {
+    if group.signature == open_group.next_in_queue {
       <span>"The largest group in doubt"</span>
     } else {
       <span>{status_label(group.status)}</span>
@@ -56,7 +58,7 @@ view Question(group: Group) {
   <hgroup>
     if group.signature.last() is some(function) {
       <h2>
-        match desk.verdicts.get(function) {
+        match work.verdicts.get(function) {
           none => { "Is " <Suspect function={function}/> " the culprit?" }
           some(:culprit) => { <Suspect function={function}/> " is the culprit." }
           else => {
@@ -74,9 +76,9 @@ view Question(group: Group) {
 
 view Context(group: Group) {
   live oldest = library.releases.last() else group.first_seen
-  live clue = clue_from(trunk_of(group, desk.verdicts, false), @oldest)
-  live decided = group.signature.group_by(it => desk.verdicts.deciding_family(it))
-  live others = count_others_affected(group, desk.bugs)
+  live clue = clue_from(trunk_of(group, work.verdicts, false), @oldest)
+  live decided = group.signature.group_by(it => work.verdicts.deciding_family(it))
+  live others = count_others_affected(group, work.bugs)
 
   <p class="muted">
     if group.signature.size > 1 and is_long(group.signature) {

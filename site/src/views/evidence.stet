@@ -1,8 +1,8 @@
 // What there is to go on in judging a group.
 import widgets/tabs
-import ../desk
 import ../rules/callers { trunk_of }
 import ../rules/groups { Group }
+import ../work
 import ./breakdowns { ReleaseChart, Stacks }
 import ./caller_outline { CallerOutline }
 import ./caller_tree { CallerTree }
@@ -18,7 +18,7 @@ pub table Exhibit | label: Str {
 
 pub view Evidence(group: Group, edit exhibit: Exhibit) {
   var shows_bystanders = false
-  live trunk = trunk_of(group, desk.verdicts, @shows_bystanders)
+  live trunk = trunk_of(group, work.verdicts, @shows_bystanders)
 
   <section>
     <header>

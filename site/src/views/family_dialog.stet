@@ -6,6 +6,7 @@ import ../library
 import ../rules/families { Member, members_of }
 import ../rules/trial { Outcome, Trial }
 import ../rules/verdicts { Verdict, with_verdict }
+import ../work
 import ./labels { FamilyName, VerdictIcon }
 import ./list_dialog { ListDialog }
 import ./verdict_button { VerdictButton }
@@ -18,7 +19,7 @@ pub view FamilyDialog(offered: Str, on.close) {
   live members = if @text.is_blank() {
     []
   } else {
-    members_of(@text, library.functions, desk.verdicts)
+    members_of(@text, library.functions, work.verdicts)
   }
 
   <ListDialog
@@ -71,12 +72,12 @@ view Choice(family: Str, verdict: Verdict, on.chosen) {
   var outcome: Outcome? = none
 
   task try_verdict {
-    restart on family, desk.verdicts, library.counted
+    restart on family, work.verdicts, library.counted
 
     @outcome = none
     if family.is_blank() { return }
-    after = with_verdict(desk.verdicts, :family(family), verdict)
-    var trial = Trial(library.counted, desk.verdicts, after)
+    after = with_verdict(work.verdicts, :family(family), verdict)
+    var trial = Trial(library.counted, work.verdicts, after)
     loop {
       @outcome = trial.advance(reports_at_a_time)
       if @outcome is not none { return }
@@ -86,7 +87,7 @@ view Choice(family: Str, verdict: Verdict, on.chosen) {
 
   <VerdictButton
     verdict={verdict}
-    is_given={desk.verdicts.given_to(:family(family)) == verdict}
+    is_given={work.verdicts.given_to(:family(family)) == verdict}
     class="choice"
     disabled={family.is_blank()}
     aria-describedby="outcome-{verdict.name}"

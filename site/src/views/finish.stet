@@ -4,6 +4,7 @@ import ../desk
 import ../library
 import ../rules/verdicts { title_of }
 import ../sample/score { Finding, findings }
+import ../work
 import ./bug_list { download_bug_list }
 import ./labels { GroupName }
 
@@ -12,8 +13,8 @@ pub view Finish() {
     <hgroup>
       <h2>"No group is in doubt."</h2>
       <p class="result">
-        "{desk.verdicts.count().with_noun("verdict", "verdicts")} sorted {library.counted.size.with_noun("report", "reports")} "
-        "into {desk.bugs.size.with_noun("group", "groups")}. Open any of them to think again."
+        "{work.verdicts.count().with_noun("verdict", "verdicts")} sorted {library.counted.size.with_noun("report", "reports")} "
+        "into {work.bugs.size.with_noun("group", "groups")}. Open any of them to think again."
       </p>
     </hgroup>
     <p>
@@ -34,7 +35,7 @@ pub view Finish() {
 }
 
 view Scorecard() {
-  live all = findings(library.planted, desk.bugs, desk.verdicts)
+  live all = findings(library.planted, work.bugs, work.verdicts)
   live isolated = @all.count(it => it.outcome == :isolated)
 
   <section>

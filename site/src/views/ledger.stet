@@ -1,6 +1,6 @@
 // The column beside the open group, which lists what the triage has found so far.
 import widgets/tabs
-import ../desk
+import ../work
 import ./bug_list { BugList }
 import ./notes { AllNotes }
 import ./verdict_list { VerdictList }
@@ -13,9 +13,9 @@ table Listing | label: Str {
 
 fn count_of(listing: Listing) -> Int {
   match listing {
-    :bugs => desk.bugs.size
-    :verdicts => desk.verdicts.count()
-    :notes => desk.work.notes.size
+    :bugs => work.bugs.size
+    :verdicts => work.verdicts.count()
+    :notes => work.triage.notes.size
   }
 }
 

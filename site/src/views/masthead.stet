@@ -5,8 +5,10 @@ import widgets/menus
 import widgets/toasts
 import ../desk
 import ../dialogs
+import ../history
 import ../library { Source }
 import ../rules/triage { Triage }
+import ../work
 import ./bug_list { download_bug_list }
 import ./loader
 
@@ -26,7 +28,7 @@ pub view Masthead() {
     <CountFrom/>
     <p class="totals muted">
       if library.chosen_release is not none { "{library.counted.size.with_commas()} of " }
-      "{library.reports.size.with_noun("report", "reports")} from {desk.installations.with_noun("installation", "installations")}"
+      "{library.reports.size.with_noun("report", "reports")} from {library.installations.with_noun("installation", "installations")}"
     </p>
     <div class="tools">
       <button
@@ -40,8 +42,8 @@ pub view Masthead() {
       <button
         class="ghost"
         aria-label="Redo"
-        disabled={not desk.can_redo}
-        on.click={desk.redo_step()}
+        disabled={not history.can_redo}
+        on.click={history.redo_step()}
       >
         <Icon name={icons.redo_2}/><span class="wide-only">"Redo"</span>
       </button>
@@ -63,12 +65,10 @@ pub view Masthead() {
         >
           "Load reports…"
         </menus.MenuItem>
-        if not desk.bugs.is_empty() {
-          <menus.MenuItem on.click={download_bug_list()}>
-            "Download the bug list"
-          </menus.MenuItem>
+        if not work.bugs.is_empty() {
+          <menus.MenuItem on.click={download_bug_list()}>"Download the bug list"</menus.MenuItem>
         }
-        if desk.work != Triage() {
+        if work.triage != Triage() {
           <menus.MenuItem on.click={ask_to_clear()}>"Clear verdicts and notes…"</menus.MenuItem>
         }
         if library.source == :own and not library.reports.is_empty() {

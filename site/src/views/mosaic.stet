@@ -3,13 +3,15 @@
 import ../desk
 import ../library
 import ../news
+import ../open_group
 import ../rules/progress { Tile, count_reports, status_order, tiles_of }
 import ../rules/short_signatures { short_title }
 import ../rules/verdicts { Signature, Status, status_label }
+import ../work
 import ./labels { StatusMark }
 
 pub view Mosaic() {
-  live tiles = tiles_of(desk.bugs)
+  live tiles = tiles_of(work.bugs)
 
   <section class="mosaic" aria-label="Progress">
     // The bug list offers the same groups to the keyboard and to screen readers.
@@ -27,7 +29,7 @@ pub view Mosaic() {
     </p>
     <ul class="legend" aria-label="Reports by status">
       for status in status_order {
-        reports = count_reports(desk.bugs, status)
+        reports = count_reports(work.bugs, status)
         if reports > 0 or status != :unblamed {
           <li>
             <StatusMark status={status}/>"{status_label(status)} " <b>{reports.with_commas()}</b>
@@ -50,7 +52,7 @@ view TileBox(tile: Tile) {
   <button
     tabindex="-1"
     class="plain tile"
-    class.open={tile.signature is some(signature) and signature == desk.current?.signature}
+    class.open={tile.signature is some(signature) and signature == open_group.current?.signature}
     data-status={tile.status}
     data-tip="{@name}: {tile.reports.with_noun("report", "reports")}"
     style.left="{percent(tile.start)}%"

@@ -4,17 +4,19 @@ import widgets/relative_time { RelativeTime }
 import ../desk
 import ../dialogs
 import ../library
+import ../open_group
 import ../rules/ownership { other_notes, own_notes }
 import ../rules/triage { Note }
 import ../rules/verdicts { Signature, title_of }
+import ../work
 import ./labels { GroupName }
 
 // A note on a shared helper may be on thousands of groups, and naming them all would take minutes.
 const most_named = 10
 
 pub view GroupNotes(signature: Signature) {
-  live own = own_notes(desk.placed_notes, signature)
-  live others = other_notes(desk.work, signature, @own)
+  live own = own_notes(work.placed_notes, signature)
+  live others = other_notes(work.triage, signature, @own)
 
   <section class="group-notes" aria-label="Notes on this group">
     <h3 class="two-lines">"Notes on " <GroupName signature={signature}/></h3>
@@ -25,7 +27,7 @@ pub view GroupNotes(signature: Signature) {
           // The key folds them away whenever a group is opened.
           <OtherNotes
             notes={@others}
-            key={(library.source, title_of(signature), desk.times_opened)}
+            key={(library.source, title_of(signature), open_group.times_opened)}
           />
         }
       </div>
@@ -76,14 +78,14 @@ view OtherNotes(notes: [Note]) {
 }
 
 pub view AllNotes() {
-  if desk.work.notes.is_empty() {
+  if work.triage.notes.is_empty() {
     <p class="empty">
       "There are no notes yet. Each will be listed here, with the groups that it's about."
     </p>
   }
   <ul class="all-notes" tabindex="-1">
     // There may be hundreds of notes, so drawing those that are out of sight would slow a verdict.
-    for it in desk.placed_notes.reversed() key it.note.id row_height 100 {
+    for it in work.placed_notes.reversed() key it.note.id row_height 100 {
       <NoteCard note={it.note} owners={it.owners}>
         "Written on " <GroupName signature={it.note.written_on}/> " · "
       </NoteCard>

@@ -1,10 +1,10 @@
 // Lists all of a note's groups, where its card only has room for the first few.
-import ../desk
+import ../work
 import ./bug_list { BugList }
 import ./list_dialog { ListDialog }
 
 pub view OwnerDialog(note_id: Str, on.close) {
-  placed = desk.placed_notes.first_where(it => it.note.id == note_id) else return
+  placed = work.placed_notes.first_where(it => it.note.id == note_id) else return
 
   <ListDialog
     heading="This note's groups"

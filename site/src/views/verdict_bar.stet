@@ -5,6 +5,7 @@ import ../keys { key_for }
 import ../rules/forecast { forecast }
 import ../rules/groups { Group }
 import ../rules/verdicts { Verdict }
+import ../work
 import ./labels { VerdictIcon }
 import ./verdict_button { VerdictButton }
 
@@ -19,7 +20,7 @@ pub view VerdictBar(group: Group, function: Str) {
     for verdict in Verdict.all {
       <VerdictButton
         verdict={verdict}
-        is_given={desk.verdicts.get(function) == verdict}
+        is_given={work.verdicts.get(function) == verdict}
         class="verdict"
         on.choose={desk.answer(:function(function), verdict)}
       >
@@ -41,7 +42,7 @@ pub view VerdictBar(group: Group, function: Str) {
 }
 
 view Outlook(group: Group, verdict: Verdict) {
-  live outlook = forecast(group, desk.bugs, desk.verdicts, verdict)
+  live outlook = forecast(group, work.bugs, work.verdicts, verdict)
 
   <span class="parts" aria-hidden="true">
     for at, reports in @outlook.parts key at {

@@ -2,11 +2,11 @@
 import fields
 import icons { Icon }
 import extra/data_table { Query }
-import ../desk
 import ../dialogs
 import ../library
 import ../rules/families { count_decided }
 import ../rules/verdicts { Subject, Verdict }
+import ../work
 import ./labels { FamilyName, VerdictIcon }
 import ./verdict_menu { VerdictMenu }
 
@@ -22,7 +22,7 @@ pub view VerdictList() {
     data_table.column("function", "Function", cell_class: "wrap"),
     data_table.column("verdict", "Verdict", searchable: false),
   ]
-  live rows = desk.verdicts.functions.map((function, verdict) => Row { function, verdict })
+  live rows = work.verdicts.functions.map((function, verdict) => Row { function, verdict })
   live functions = data_table.table(@rows, row => row.function, @columns, default_sort: "function")
 
   var family_paging = Query {}
@@ -30,8 +30,8 @@ pub view VerdictList() {
     data_table.column("family", "Family", sortable: false, cell_class: "wrap"),
     data_table.column("verdict", "Verdict", sortable: false, searchable: false),
   ]
-  live family_rows = count_decided(library.functions, desk.verdicts).map(((family, decides)) => {
-    FamilyRow { family, decides, verdict: desk.verdicts.families[family] }
+  live family_rows = count_decided(library.functions, work.verdicts).map(((family, decides)) => {
+    FamilyRow { family, decides, verdict: work.verdicts.families[family] }
   })
 
   live families = data_table.table(

@@ -2,11 +2,12 @@
 import widgets/menus
 import ../desk
 import ../rules/verdicts { Subject, Verdict }
+import ../work
 import ./labels { FamilyName }
 
 pub view VerdictMenu(subject: Subject, children: view(), ...button) {
-  live given = desk.verdicts.given_to(subject)
-  live family = if subject is :function(name) { desk.verdicts.family_of(name) } else { none }
+  live given = work.verdicts.given_to(subject)
+  live family = if subject is :function(name) { work.verdicts.family_of(name) } else { none }
   live decider = if @given is none { @family } else { none }
 
   <menus.Menu popup_label={menu_label(subject, @decider)} ...>
@@ -19,7 +20,7 @@ pub view VerdictMenu(subject: Subject, children: view(), ...button) {
     <menus.RadioItem checked={@given is none} on.click={desk.judge(subject, none)}>
       if @family is none { "No verdict" } else { "As its family" }
     </menus.RadioItem>
-    if @decider is some(text) and desk.verdicts.given_to(:family(text)) is some(verdict) {
+    if @decider is some(text) and work.verdicts.given_to(:family(text)) is some(verdict) {
       <small class="decider">"Family " <FamilyName text={text}/> ": {verdict.label}"</small>
     }
   </menus.Menu>

@@ -2,12 +2,24 @@
 import random { Rng }
 import test_tabs { BrowserTab, open_tab, wait }
 import ./fixture {
-  add_note, click_verdict, crashes, noted_bugs, open_title, open_with, press_shortcut, shown_notes,
-  stored_work, three_callers,
+  add_note, bug_rows, click_verdict, crashes, noted_bugs, open_title, open_with, press_shortcut,
+  question, shown_notes, stored_work, three_callers,
 }
 import ./rules/verdicts { title_of }
 
 with test_tabs
+
+test "Undo goes back to the group that was open, and Redo goes forward" {
+  tab = open_with(crashes())
+  before = bug_rows(tab)
+  tab.click("Open login")
+  click_verdict(tab, "Bystander")
+  tab.click("Undo")
+  expect bug_rows(tab) == before and question(tab) == "Is login the culprit?"
+  expect tab.is_disabled("Undo")
+  tab.click("Redo")
+  expect bug_rows(tab).last() == "4 main 1 7 4.9"
+}
 
 test "Undo takes back the typing alone, and Redo makes it a note" {
   tab = open_with(three_callers())
