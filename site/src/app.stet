@@ -3,6 +3,7 @@ import widgets/toasts
 import widgets/tooltips
 import ./desk
 import ./dialogs
+import ./draft
 import ./history
 import ./keys
 import ./library
@@ -41,12 +42,7 @@ claim never uses work.save except [
 ]
 
 // Those steps are only made by the commands that are meant to change it.
-claim never uses history.change except [
-  desk.judge,
-  desk.delete_note,
-  desk.clear_work,
-  desk.file_draft,
-]
+claim never uses history.change except [desk.judge, desk.delete_note, desk.clear_work, draft.heed]
 
 view Page() {
   <div class="app" class.has-unsaved={desk.has_unsaved} on.keydown={keys.press(event)}>

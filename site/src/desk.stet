@@ -1,59 +1,23 @@
-// The triage in progress. Other files can read it, and can change it only by the functions here.
-import page
-import unicode
+// What a person can do at the desk. Each command tells the draft, changes the work or the open
+// group, and gives the news.
+import ./draft { Occasion }
 import ./history
 import ./library { Source }
 import ./news
 import ./open_group
-import ./rules/regrouping { count_regrouped, has_lost_reports }
+import ./rules/regrouping { count_regrouped }
 import ./rules/release { Release }
-import ./rules/report { Report }
 import ./rules/triage { Triage }
-import ./rules/verdicts { Signature, Subject, Verdict, Verdicts }
+import ./rules/verdicts { Subject, Verdict }
 import ./work
 
-// A note that's being typed. It remembers its group as the page last showed it, so the words can't
-// end up on another.
-data Draft { text: Text, source: Source, signature: Signature, verdicts: Verdicts }
-
-fn Draft.add_to(self, edit triage: Triage, id: Str, now: Moment, reports: [Report]) {
-  triage.add_note(id, @signature, unicode.trim(@text), now, reports, @verdicts)
-}
-
-var draft: Draft? = none
-
-pub live can_undo = not @draft_text.is_blank() or history.can_undo
-pub live draft_text = @draft?.text else ""
+pub live can_undo = not draft.text.is_blank() or history.can_undo
 
 // Whatever the page saves has to count here, since only this shows the warning.
 pub live has_unsaved = work.has_unsaved or library.has_unsaved
 
-live is_draft_left_behind = @draft is some(draft)
-  and (draft.source != library.source or open_group.current?.signature != draft.signature)
-
-// Redo, a change of reports and another tab can each regroup the reports, or take the page away
-// from the group that's being typed on.
-task look_after_draft {
-  restart on work.verdicts, @is_draft_left_behind
-
-  if @is_draft_left_behind
-      or (@draft is some(draft)
-        and has_lost_reports(draft.signature, library.reports, draft.verdicts, work.verdicts)) {
-    file_draft()
-  } else if edit @draft is some(draft) {
-    draft.verdicts = work.verdicts
-  }
-}
-
-// The draft is only in memory, which goes at a reload or when the tab is closed.
-task file_draft_on_leaving {
-  loop {
-    await Window.wait_for(["pagehide"])
-    file_draft()
-  }
-}
-
-// The earlier steps were taken on other reports, so they no longer apply.
+// The earlier steps were taken on other reports, so they no longer apply. This runs after the
+// draft's task, since that file is imported, so it also ends the step that adds a draft.
 task follow_reports {
   restart on library.source, library.reports
 
@@ -63,17 +27,20 @@ task follow_reports {
 }
 
 pub fn open(signature: [Text]) {
-  if open_group.current?.signature != signature.list() { file_draft() }
+  draft.heed(:opening(signature.list()))
   open_group.open(signature)
 }
 
-pub fn return_to_queue() {
-  file_draft()
-  open_group.hold(none)
+pub fn return_to_queue() { let_queue_pick(:returning_to_queue) }
+
+// Only a draft that stays in its field goes on holding a group open.
+fn let_queue_pick(occasion: Occasion) {
+  draft.heed(occasion)
+  open_group.hold(draft.signature)
 }
 
 pub fn switch_to(source: Source) {
-  file_draft()
+  draft.heed(:switching_source)
   library.show(source)
 }
 
@@ -88,22 +55,18 @@ pub fn choose_release(release: Release?) {
 
   library.choose_release(release)
   news.forget()
-
-  // Adding a half-typed note would end Redo, so it stays in its field if its group stays open.
-  if @draft?.signature != open_group.next_in_queue { file_draft() }
-  open_group.hold(@draft?.signature)
+  let_queue_pick(:release_chosen)
 }
 
 // Gives a function or a family its verdict, or withdraws the verdict if that's none.
 pub fn judge(subject: Subject, verdict: Verdict?) {
   if work.verdicts.given_to(subject) == verdict { return }
 
-  file_draft()
+  draft.heed(:judging)
   (reports, before) = (library.reports, copy work.verdicts)
   history.change(library.source, it => it.judge(reports, subject, verdict))
-  news.tell(
-    :judged(subject, work.verdicts, count_regrouped(library.counted, before, work.verdicts))
-  )
+  regrouped = count_regrouped(library.counted, before, work.verdicts)
+  news.tell(:judged(subject, work.verdicts, regrouped))
 }
 
 // Gives a verdict, and moves on to the next group in doubt.
@@ -112,42 +75,17 @@ pub fn answer(subject: Subject, verdict: Verdict) {
   return_to_queue()
 }
 
-// Typing holds the group open, even if another tab reorders the queue.
-pub fn write_draft(text: Str) {
-  signature = copy (open_group.current?.signature else return)
-  @draft = Draft { text, source: library.source, signature, verdicts: work.verdicts }
-  open_group.hold(signature)
-}
-
-// Turns the draft into a note on the group that it was typed on, or else on that group's
-// successors.
-pub fn file_draft() {
-  typed = take_draft() else return
-  (id, now, reports) = (page.uuid(), Clock.now(), library.reports_of(typed.source))
-  history.change(typed.source, it => typed.add_to(edit it, id, now, reports))
-  if typed.source == library.source { news.tell(:note_added(typed.signature)) }
-}
-
-// Empties the field, and returns its draft if that's more than blanks.
-fn take_draft() -> Draft? {
-  typed = try @draft.take()
-  if typed.text.is_blank() { none } else { typed }
-}
-
 pub fn delete_note(id: Str) {
   history.change(library.source, it => it.delete_note(id))
   news.tell(:note_deleted)
 }
 
 pub fn undo_step() {
-  typed = take_draft() else return history.undo_step()
-  (id, now, reports) = (page.uuid(), Clock.now(), library.reports)
-  history.leave_for_redo(it => typed.add_to(edit it, id, now, reports))
-  news.tell(:typing_undone)
+  if not draft.take_back() { history.undo_step() }
 }
 
 pub fn clear_work(source: Source) {
-  file_draft()
+  draft.heed(:clearing)
   history.change(source, it => it = Triage())
   open_group.hold(none)
   news.tell(:cleared)

@@ -1,4 +1,5 @@
 // Which dialog is open. Page draws it, and widgets/dialog asks the yes-or-no questions.
+import ./draft
 import ./open_group
 import ./rules/families { likely_family }
 import ./work
@@ -12,6 +13,11 @@ live is_note_gone = @opened is some(:owners(id)) and not work.triage.notes.any(i
 pub live shown: Dialog? = if @is_note_gone { none } else { @opened }
 
 pub fn open(dialog: Dialog) { @opened = dialog }
+
+pub fn open_loader() {
+  draft.heed(:loading)
+  open(:loader)
+}
 
 pub fn open_leading_family() {
   open(:family(likely_family(open_group.current?.signature.last() else "")))

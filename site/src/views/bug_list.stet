@@ -4,6 +4,7 @@ import fields
 import icons { Icon }
 import extra/data_table
 import ../desk
+import ../draft
 import ../library
 import ../open_group
 import ../rules/groups { Group }
@@ -101,7 +102,7 @@ view BugLink(row: Row, among: [Signature], on.open) {
 }
 
 pub fn download_bug_list() {
-  desk.file_draft()
+  draft.heed(:downloading)
   text = write_up(work.bugs, work.placed_notes, library.chosen_release)
   Files.download(File([text], "bug-list.txt"))
 }

@@ -57,14 +57,7 @@ pub view Masthead() {
       </button>
       <menus.Menu aria-label="More" class="ghost icon">
         view label() { <Icon name={icons.ellipsis}/> }
-        <menus.MenuItem
-          on.click={
-            desk.file_draft()
-            dialogs.open(:loader)
-          }
-        >
-          "Load reports…"
-        </menus.MenuItem>
+        <menus.MenuItem on.click={dialogs.open_loader()}>"Load reports…"</menus.MenuItem>
         if not work.bugs.is_empty() {
           <menus.MenuItem on.click={download_bug_list()}>"Download the bug list"</menus.MenuItem>
         }

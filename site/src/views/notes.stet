@@ -3,6 +3,7 @@ import icons { Icon }
 import widgets/relative_time { RelativeTime }
 import ../desk
 import ../dialogs
+import ../draft
 import ../library
 import ../open_group
 import ../rules/ownership { other_notes, own_notes }
@@ -32,17 +33,17 @@ pub view GroupNotes(signature: Signature) {
         }
       </div>
     }
-    <form on.submit={desk.file_draft()}>
+    <form on.submit={draft.heed(:submitting)}>
       <textarea
         id="note"
         rows="1"
         aria-label="New note"
         placeholder="It follows the group if it splits"
-        value={desk.draft_text}
-        on.input={desk.write_draft(value)}
-        on.keydown.enter.prevent={desk.file_draft()}
+        value={draft.text}
+        on.input={draft.write(value)}
+        on.keydown.enter.prevent={draft.heed(:submitting)}
       ></textarea>
-      <button disabled={desk.draft_text.is_blank()}>"Add note"</button>
+      <button disabled={draft.text.is_blank()}>"Add note"</button>
     </form>
   </section>
 }
