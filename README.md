@@ -1,127 +1,176 @@
 # Blame the Right Frame
 
-A crash triage queue. Grouping crash reports by their top function lumps unrelated bugs under shared helpers such as `abort`. This page shows the largest doubtful group as a tree of its callers, and asks one question about its leading function. Each answer regroups the reports at once, and what's left at the end is a ranked bug list.
+This page turns thousands of crash reports into a ranked bug list. Grouping reports by their top function lumps unrelated bugs under shared helpers such as `abort`. So the page shows the largest doubtful group as a tree of its callers, and asks whether its leading function is to blame. Each answer regroups the reports at once.
 
-It runs in the browser, with no server. It's written in Stet, whose pages are experimental, and has only been tried in Chromium.
-
-    stet run --watch    # serves it at http://127.0.0.1:8080, with Node 22.15 or later
-    stet prove          # proves the claims
-    stet test           # runs the tests, many of them in Chromium
-    stet release        # writes the site to site/dist
+It runs in the browser, with no server. It's written in Stet, whose pages are experimental.
 
 ## Using it
 
-It opens on 5,084 made-up reports from a social app, with 17 bugs planted in them. When the queue is empty, it tells you how many you isolated.
+Run `stet run --watch`, which needs Node 22.15 or later, and open http://127.0.0.1:8080. The page opens on a sample of 5,084 made-up reports, and at the end it tells you how many of their 17 bugs you isolated.
+
+To triage other crashes, put one report on each line of a file. The stack begins with the function that failed, `error` is optional, and a release is numbers with dots between them. Save these four as crashes.jsonl:
+
+    {"id": "r1", "installation": "ann", "release": "4.9", "stack": ["abort", "Feed.load", "main"]}
+    {"id": "r2", "installation": "bo", "release": "4.10", "stack": ["abort", "Feed.load", "main"]}
+    {"id": "r3", "installation": "bo", "release": "4.10", "stack": ["abort", "Feed.load", "main"]}
+    {"id": "r4", "installation": "cy", "release": "4.10", "error": "SIGABRT", "stack": ["abort", "Chat.send", "main"]}
+
+1. Choose **Your reports**, and drop the file on the page. All four reports are in one group, and the page asks "Is abort the culprit?"
+2. Press `2` for Bystander. The group splits into `Feed.load` and `Chat.send`.
+3. Press `1` for Culprit, and then `1` again, to settle both.
+4. Click **Download the bug list**.
+
+The download, bug-list.txt, reads:
+
+    1. Feed.load (settled)
+       2 installations, 3 reports, first seen in 4.9
+
+    2. Chat.send (settled)
+       1 installation, 1 report, first seen in 4.10
 
 | Key | Verdict | What it does |
 |-|-|-|
-| 1 | Culprit | Settles the group as one bug. |
-| 2 | Bystander | Passes over the function, so each report goes to its caller's group. |
-| 3 | Needs its caller | Joins the function to its caller, as in `Array.subscript ← Poll.showWinner`. |
+| 1 | Culprit | It settles the group as one bug. |
+| 2 | Bystander | It passes over the function, so each report goes to its caller's group. |
+| 3 | Needs its caller | It joins the function to its caller, as in `abort ← Feed.load`. |
 
-Press `F` to judge a whole family at once, such as every function whose name begins with `sys.`. The dialog shows which functions match, and what each verdict would do.
+Press `F` to judge a whole family, such as every function that begins with `sys.`, and `N` to write a note on the open group. Click a caller in the tree to judge it out of turn, or a bug to open it. Verdicts can be changed, withdrawn or undone. **Count from**, at the top, keeps a bug that was fixed long ago from ranking by its old crashes. Press `?` for advice and the other keys.
 
-**Count from,** at the top, leaves the reports from older releases out of the figures, so that a bug that was fixed long ago doesn't rank by its old crashes.
+## What's proved, and what's only tested
 
-Click a caller in the tree to judge it out of turn, or any bug to open it. Verdicts can be changed, withdrawn or undone, and the bug list can be downloaded with its notes. Press `?` for advice and the other keys.
+These parts of [the rules](#the-rules) are proved of the functions in site/src/rules, for every call that returns.
 
-To triage your own crashes, choose **Your reports** and drop in files with one report on each line. The stack begins with the function that failed, `error` is optional, and a release is numbers with dots between them.
+- **Groups.** Signatures, doubt, the one group of each report, the count of installations, the ranks and the queue are proved, and so is that the order of the verdicts makes no difference. That the order of the reports makes none is only tested.
+- **Families.** It's proved which verdict a function goes by, which functions a family matches and decides, and that the dialog's figures are what its verdict gives. Keeping those figures up to date, the text that the dialog opens with, and the verdict that it names for an exception are only tested.
+- **Count from.** The releases on offer, the reports that a group counts and its first release are proved. A caller's first release is only tested.
+- **Notes.** It's proved where a note goes when it's added, at a verdict and after a load, whose own it is, and that a group shows it once. The last takes for granted that notes' random ids never repeat. Updating the notes after each load, and choosing a half-typed note's group, are only tested.
+- **Names and errors.** It's proved that short names and shortened signatures stay distinct, and that the errors' counts and order are right. How a name fits its box, the words "(24 more)" and the row for reports with no error are only tested.
+- **Loading.** It's proved that each new report is taken once, and no other. Reading a file, and a release's numbers, is only tested.
 
-    {"id": "r1", "installation": "phone-7", "release": "4.10", "error": "SIGABRT", "stack": ["abort", "Feed.load", "main"]}
+Stet's experimental model of a page proves that the functions which remove your reports, or clear verdicts and notes, are only called after a yes. Clearing is only called for the reports that were asked about, while the page is still on them. The compiler checks that choosing a release never reaches the functions that give, undo or clear verdicts, or that remove reports.
 
-With 20,000 reports of 26 functions each, loading took about 1.5 seconds. With 100 notes as well, a verdict took 0.2 to 0.5 seconds, the most when every note had reached 2,000 groups. One that merged all the reports into a single group took up to 0.9. Choosing a release took 0.1 to 0.4 seconds.
+Everything else is only tested. That includes what the page gives the proved functions, all that it draws, the download, saving, Undo, the keys, two tabs at once, and that clearing leaves the other reports' work alone. The tests compare the page with answers that were worked out by hand, and with plain models after random moves.
 
-With 30 families that pass over the top 12 to 20 functions of every stack, a verdict took 0.4 to 0.8 seconds, which is about what it takes if those functions are judged one by one. One that split the reports into thousands of groups took about 1. A key in the dialog took about 50 ms. Its figures are counted between keys, so they can read "Counting…" for about half a second.
+## The rules
 
-With 5,000 reports, and ten notes that are each on 2,000 signatures of 25 functions, Notes opened in 0.2 seconds. With that showing, Undo and Redo of the verdict that made those signatures took up to 0.8. With 100 such notes it opened as quickly, but that verdict and its Redo took 5 to 7 seconds.
+### Groups and the queue
 
-## The storage's limits
+- The blame starts at the function that failed, and goes from caller to caller until it reaches a culprit or a function with no verdict. A report's *signature* is the functions that the blame reaches, without the bystanders.
+- A signature names each function once, in the order in which the stack first has them, so the depth of a recursion doesn't split a bug.
+- Every counted report sits in exactly one group, which has all those with its signature. Stacks that are empty or all bystanders share a group that has nobody to blame, and it's ranked like any other.
+- A group is in doubt just when the blame has reached a function with no verdict, which is then the last in its signature.
+- An installation counts once per group. Groups are ranked by installations, then by the newest first release, and then by signature, so no two tie. Ribbons and the bar are sized by reports, since those add up.
+- The queue asks about the highest ranked group in doubt, and is empty only when there's none.
+- The list comes from the reports, the verdicts and the chosen release alone. The order in which those were loaded, given, changed or withdrawn makes no difference.
 
-Reports, verdicts, notes and the chosen release are kept in this browser alone, and the sample's are apart from yours.
+### Verdicts and families
+
+- A verdict is about a function or a family, and applies in every group.
+- A *family* is every function whose name begins with a text, exactly as it was typed, including those that are loaded later. Its verdict acts as if each had been given it, so its culprits stay separate bugs. It counts as one verdict, and one step for Undo.
+- A function goes by its own verdict, or else by the longest judged family that it matches. Giving it the verdict that it gets from a family makes that its own, and withdrawing one lets the next in line apply.
+- The family dialog lists the matches in code point order, and marks those that the family wouldn't decide. For each verdict, it says how many reports would regroup and how many groups would be left.
+- That dialog changes nothing until a verdict is chosen, and offers no functions or verdicts while its field is blank. `F` opens it even with no reports loaded.
+- An open group names each family that decides a function in its signature. In a function's menu, the tick is on its own verdict, or else on "As its family".
+- Under Verdicts, the families stay on top in code point order, 25 to a page. Each says how many functions it decides.
+
+### Count from
+
+- It offers each release among the loaded reports once, newest first. A report is *counted* if it's from the chosen release or a later one, or if All releases is chosen.
+- The totals, the list, the queue, the bar, the open group and its tabs, the forecasts, the numbers of reports that regroup, the family dialog's figures and the download go by the counted reports. A group or a caller that has none isn't shown, and the Releases tab begins at the chosen release. The sample's score needs All releases.
+- Every first release goes by all the loaded reports, so an old bug can't pass for a new one. So do the functions that a family matches and decides, where notes go, and whose own they are.
+- Choosing returns to the queue. It isn't a step for Undo, and doesn't end Undo or Redo in any tab, unless it adds a half-typed note.
+- The choice outlasts loading and clearing, but removing your reports puts yours back to All releases. A saved release that no loaded report has counts as All releases.
+
+### Notes
+
+- At each verdict, wherever a loaded report goes, the notes of its group go too, and they go nowhere else. A note is never lost or reworded on the way, and it waits on a group that has no loaded reports.
+- If a note's group merges and then splits, the note reaches every part. So the order of the verdicts can affect where notes can be read. Undo puts them back exactly.
+- A note *belongs with* the reports that would have been in the group that it was written on, under the verdicts and families of that time. Loading takes it to their groups and to no others, so a note that a group only inherited doesn't reach that group's later successors.
+- A note that reaches a group is that group's *own* if it was written on the same signature, or belongs with one of the group's loaded reports. Only own notes mark a bug and go into the download, which says `Note (from free)` of one that was written on another signature.
+- A group shows each note that reaches it once. Those that aren't its own are folded away, and say where they were written. The fold closes whenever a group is opened, even the same one.
+- The Notes tab lists every note, with the listed groups whose own it is. If there are none, it says that none of the note's reports is loaded, or is from the chosen release or later. If there are more than ten, it gives their number and the ten highest ranked, and "Show all" lists every one, with the bug list's search and pages.
+
+### A half-typed note
+
+- It's added to its own group when you give a verdict, clear, download, or open the dialog for loading. It's also added when the group splits, or when the page leaves the group for any reason, such as Redo, another tab's change or a reload.
+- It stays in its field while the family dialog is open, and when you choose a release after which the queue asks about the same group.
+- If its group has just split or merged, it goes where that group's reports went. Adding it is a step like any other, so it ends Redo.
+
+### Undo
+
+- Whatever one Undo takes away, Redo straight after it brings back. The history ends at a reload, when the reports change, or when another tab saves verdicts or notes.
+- While the note field holds more than blanks, Undo takes back the typing alone, even if there's nothing else to undo. The group stays open, and nothing that's saved changes. Redo then brings the words back as a note, in place of whatever could be redone before.
+- Inside the field, the keys for Undo and Redo are the browser's own.
+
+### Names and errors
+
+- A signature of more than 120 bytes is shortened, as in `Feed.load ← (24 more) ← main`. It keeps its ends, and in a list it keeps each function at which it parts from another. The open group's is whole under its question, and the search and the download go by whole signatures.
+- No two functions in the tree get the same short name. A name that still doesn't fit its box loses its middle, and keeps its last nine characters, or fewer outside ASCII.
+- The heading over the notes stops at two lines. So does the news under the bar, unless the page has one column.
+- The Errors tab lists each error once and in full, with its number of reports, 25 to a page. The commonest come first, and ties go by code points. Reports with a missing or blank error share the last row, which gets no badge and doesn't count toward "2 more".
+
+### Loading, saving and clearing
+
+- Loading is all or nothing, and a bad line is named. A report is skipped as a repeat only if its id, installation, release, error and stack all match. Other fields are ignored.
+- A release goes by its numbers, so 4.9 comes before 4.10, and 1.05 is the same as 1.5.
+- Reports, verdicts, notes and the chosen release are saved in this browser, and the sample's are apart from yours.
+- If a save fails, a strip along the top says so until every change is saved. It can't be dismissed, and you can go on working and download the bug list.
+- Verdicts and notes, reports, the chosen release and the choice of reports are saved apart, each with the next change of its kind. **Try again** saves them all.
+- The question before clearing names the sample or your reports. If another tab has switched away from those by the time of the yes, the page says that nothing was cleared.
+- Removing your reports keeps your verdicts and notes.
+
+## The limits
+
+The page has only been tried in Chromium.
+
+**Work can be lost in these ways.**
 
 - Verdicts and notes can't be exported and read back in, so clearing the browser's data for the site loses them.
-- If two tabs save at nearly the same moment, one change can be lost without a warning. With many reports the gap can be longer than a few milliseconds: with 20,000 it was up to 150.
-- A browser that's killed can lose its last minute of saves.
-- Verdicts and notes have about 5 MB, and a note takes more of it for each group that it reaches. The more verdicts there are, and the longer the signatures, the sooner notes fill it. Long signatures also slow a reload.
-- If a save fails, a strip along the top of the window says so until every change is saved. It can't be dismissed, and you can go on working and download the bug list. Verdicts and notes, reports, the chosen release and the choice between the sample and your reports are saved apart, each with the next change of its kind. **Try again** saves them all.
-- If another tab saves verdicts or notes while this one's are unsaved, this one can't save its own any more, and goes on warning until it's reloaded. So it is with the chosen release.
+- They have about 5 MB. A note takes more of it for each group that it reaches, and more if there are many verdicts or long signatures.
+- If two tabs save at nearly the same moment, one change can be lost without a warning. With 20,000 reports, the gap was up to 150 ms.
+- If another tab saves verdicts, notes or a release while this one's are unsaved, this one can't save its own any more, and warns until it's reloaded.
+- A browser that's killed can lose its last minute of saves. A half-typed note is lost if the browser crashes, discards the tab, or can't save as the tab closes or reloads.
 - Saved work that can't be read opens as blank, with no message.
-- A tab that still runs a version from before families refuses to save over them, and says that its change couldn't be saved.
 
-## The rules, and what's proved
+**Older versions differ in two ways.**
 
-A report's *signature* is the functions that it's blamed on, such as `Array.subscript ← Poll.showWinner`, and reports are grouped by it. A report is *counted* if it's from the release that's chosen under Count from, or a later one.
+- A tab that still runs a version from before families refuses to save over them, and says so.
+- A note from before notes kept their verdicts tells its reports by the function that failed. So it may miss some or reach too many, and may be wrong about whose own it is.
 
-These rules are proved of the functions in site/src/rules, for every call that returns. What the page gives those functions, and how it draws and saves their answers, is only tested. Reading a file is only tested too, and so is reading a release's numbers, which puts 4.9 before 4.10.
+**The page can mislead, or get in the way.**
 
-- **Every counted report sits in exactly one group,** even if its stack is empty or all bystanders. Under All releases that's every report. A group has all the counted reports with its signature, and no others.
-- **A group's installations and reports are just those from the chosen release onward,** and a group with none isn't listed.
-- **A group's first release doesn't depend on the choice.** It's the oldest among all its loaded reports, so an old bug can't pass for a new one. The same rule for a caller's first release is only tested.
-- **Count from offers each release among the loaded reports once,** newest first.
-- **A signature names just the functions that the blame reaches,** leaving out bystanders. The blame starts at the function that failed, and goes from caller to caller until it reaches a culprit or a function with no verdict. Each is named once, in the order in which the stack first has them.
-- **A group is in doubt just when the blame has reached a function with no verdict,** and that function is the last in its signature. It has nobody to blame just when its stacks are empty or all bystanders.
-- **A function goes by its own verdict, or else by the longest judged family that it matches,** and is unjudged only with neither. All the rules here go by that verdict.
-- **A family never overrules a function's own verdict, or a longer family's,** and never affects a function that it doesn't match.
-- **The family dialog's figures are what its verdict then gives:** how many counted reports change their signature, and how many groups are left. Keeping the figures up to date while the dialog is open is only tested.
-- **A family's matches are the loaded functions that begin with its text,** once each and in code point order. The dialog marks as exceptions just those that the family wouldn't decide, and the Verdicts list counts just those that it does. What the field opens with, and which verdict is named for an exception, are only tested.
-- **The same verdicts, on functions and families, give the same list in any order,** whatever was changed or withdrawn on the way: the same groups, the same ranks and the same next question. The list comes from the reports, the verdicts and the chosen release alone, so it doesn't matter whether a report was loaded before a verdict or after. That the order of the reports doesn't affect the ranks is only tested.
-- **An installation counts once per group.**
-- **The list is ranked by installations, then by the newest first release, and then by signature,** so no two groups tie.
-- **The queue picks the highest ranked group that's in doubt.** It never asks about a function that has a verdict, and is empty only when no counted report is waiting for one.
-- **Notes on a split group reach all its successors.** At each verdict, wherever a loaded report goes, the notes of the group that it was in go too. A note whose group has no loaded reports waits there. A verdict never loses or rewords a note, or leaves it on any other group. If a group splits while a note on it is being typed, the note goes where the group's reports went.
-- **A note also reaches reports that are loaded later,** if they'd have been in the group that it was written on, however that group has split since. Loading takes it to no other group, so a note that a group only inherited doesn't reach that group's later successors.
-- **A note that reaches a group is that group's own just when it's about that group:** it was written on the same signature, or on a group that one of this group's loaded reports would have been in.
-- **A group shows each note that reaches it exactly once,** among its own or among those that are folded away, and shows no other. That takes for granted that no two notes have the same id, which is a random UUID.
-- **Each error that isn't blank is listed once, with its number of reports,** commonest first and then by text. The row for reports with no error is only tested.
-- **No two functions in the tree get the same short name.** How much of that fits a box is only tested.
-- **Two signatures that are shortened for the same list still differ,** in their length or in a function that both show at the same place, and each keeps its first function and its last. Writing the rest as "(24 more)" is only tested.
-- **Of the reports in a file, each that's new is taken once,** and no others are.
+- A forecast under a verdict's button misses a merge with a group that the same verdict renames.
+- The tree and its clue skip a recursion's repeats, so they can name a caller that only reaches the function through one of those.
+- Two names in the tree that only differ in the middle can read the same. A phone shows just five to eight characters of the beginning. The Outline has the whole names.
+- After a click in the Outline, the page's keys do nothing until the focus leaves it.
+- On a phone that's held sideways, the verdict buttons can cover the question.
 
-Two rules are proved of every handler on the page, by Stet's experimental model of a page. **The functions that remove your reports, and that clear your verdicts and notes, are only called after a yes** in a dialog. And **clearing is only called for the reports that the question was about, while the page is still on them.** The question's words, and that clearing leaves the other reports' work alone, are only tested. The compiler also checks that **choosing a release never reaches the functions that give, undo or clear verdicts, or that remove reports.**
+**Large inputs take time.** The Stacks tab takes seconds on stacks of a thousand functions, and long signatures slow a reload. These times were measured by hand, on stacks of 26 functions. The tests only limit how much is drawn under Notes.
 
-All else that the page draws and does is only tested. That includes remembering to update the notes after each load, and which group a half-typed note goes to. It also includes the totals, the tree and its figures, the forecasts, the bar, the chart, the sample's score, the marks for notes, "Now on" and the dialog of a note's groups, the download, saving and its warning, the layout, Undo, the fold, the search, the keys, and two tabs at once. The page tests read figures back and compare them with answers that were worked out by hand. One makes random moves in two tabs, and checks after each where a half-typed note is. Another loads, removes and judges at random, and looks for a note on all of its reports. A third tries Undo and Redo after every move, a fourth compares the marks, the download and "Now on" with a plain model as groups split and merge, a fifth compares the dialog's figures with what happens, and a sixth makes saves fail at random, and looks for the warning whenever a reload would lose something. The times above were measured by hand, and the tests only limit how much is drawn under Notes.
-
-## The other rules
-
-- **"Largest" means the most installations,** so a crash loop on a few phones doesn't jump the queue. Ribbons and the bar at the top are sized by reports, since those add up.
-- **With a release chosen under Count from, only the reports from it onward are counted.** The totals, the list, the queue, the bar, the open group and its tabs, the forecasts, the numbers of reports that regroup, the dialog's figures and the download go by those. A group or a caller that has none isn't shown, and the Releases tab begins at the chosen release. The sample's score needs All releases.
-- **Every first release goes by all the loaded reports,** a caller's and the clue's too. So do the functions that a family matches and decides, where notes go, and whose own they are. "Now on" only names the groups that are listed, and a note that has none says that none of its reports is from that release or later.
-- **Choosing a release returns to the queue,** and isn't a step for Undo. It doesn't end Undo or Redo, in any tab. But if it takes the page away from a half-typed note, that's added as usual, which is a step. If the queue asks about the same group, the words stay in their field.
-- **The choice is saved,** and the sample has its own. It outlasts loading more reports and clearing the verdicts, and removing your reports puts yours back to All releases. A saved release that no loaded report has counts as All releases.
-- **A verdict is about a function or a family,** and applies in every group.
-- **A family is every function whose name begins with a text,** exactly as it was typed, including those that are loaded later. Its verdict acts as if each had been given it, so its culprits stay separate bugs.
-- **A function goes by its own verdict, or else by the longest judged family that it matches.** Giving it the verdict that it gets from a family makes that its own, and withdrawing one lets the next in line apply.
-- **A family's verdict is one verdict,** wherever they're counted, and one step for Undo. It's saved and cleared with the others, and moves notes as they do. A note remembers the families as they stood when it was written.
-- **The dialog for a family changes nothing until a verdict is chosen,** and a half-typed note stays in its field till then. While its field is blank, it lists no functions and offers no verdict. `F` opens it even with no reports loaded.
-- **An open group names each family that decides a function in its signature.** In a function's menu, the tick is on its own verdict, or else on "As its family".
-- **Under Verdicts, the families stay on top in code point order,** 25 to a page, however the functions are sorted.
-- **A signature of more than 120 bytes is shortened,** as in `Feed.load ← (24 more) ← main`. In a list, it also keeps each function at which it parts from another there. The open group's is whole under its question, and the search and the download go by whole signatures. The heading over the notes stops at two lines, and so does the news under the bar, unless the page has one column.
-- **A name that doesn't fit its box in the tree loses its middle.** It keeps its last nine characters, or fewer outside ASCII, and as much of its beginning as fits, which on a phone is five to eight. So two names that only differ in the middle can still read the same. The Outline has the whole names.
-- **Stacks that are all bystanders share one group,** which is ranked like any other.
-- **A recursive function counts once,** so the depth of a recursion doesn't split a bug. The tree and its clue skip the repeats too, so they can name a caller that only reaches the function through one of those.
-- **A forecast only counts the groups that it joins under their present signatures,** so it misses a merge with a group that the same verdict renames.
-- **A release goes by its numbers,** so 1.05 and 1.5 are the same.
-- **A note errs toward being seen.** If its group merges with another and then splits, it reaches every part. So the order of the verdicts can affect where notes can be read, though never the groups. Undo puts them back exactly.
-- **A note that reaches a group is that group's own** if the group has the signature that the note was written on, or holds a loaded report that would have been in the note's group under the verdicts of that time. Only own notes mark a bug, go into the download and count for "Now on". The download says `Note (from free)` of one that was written on another signature. A note that's no group's own is still listed under Notes.
-- **Under Notes, a note that's on more than ten groups says how many, and names the ten highest ranked.** "Show all" lists every one in a dialog, with the bug list's search and pages.
-- **The other notes that reach a group are folded away** beneath its own, and say where they were written. The fold closes whenever a group is opened, even the same one.
-- **A half-typed note is added to its own group** when you give a verdict, when the group splits, or when the page leaves it for any reason, such as Redo, removing the reports, a change in another tab, a reload or closing the tab. If the group has just split or merged, the note goes where its reports went. Adding it is a step like any other, so it ends Redo. It's lost if the browser crashes or discards the tab first, or can't save it as the tab reloads or closes.
-- **While the note field holds more than blanks, Undo takes back the typing alone,** even if there's nothing else to undo. The field empties, its group stays open, and nothing that's saved changes. Redo brings the words back as a note on that group, and what could be redone before is forgotten. Inside the field, the keys for Undo and Redo are still the browser's own.
-- **Whatever one Undo takes away, Redo straight after it brings back,** unless the history has ended in between.
-- **The Errors tab lists each of a group's errors in full,** 25 to a page. The commonest come first, and ties go by Unicode code points. Reports with a missing or blank error share the last row, which gets no badge and doesn't count toward "2 more".
-- **Loading is all or nothing,** and a bad line is named. A report is skipped as a repeat only if its id, installation, release, error and stack all match. Other fields are ignored.
-- **Undo's history ends** at a reload, when the reports change, or when another tab saves verdicts or notes.
-- **The question before clearing names the sample or your reports.** If another tab has switched away from those by the time of the yes, the page says that nothing was cleared.
-- **Removing your reports keeps your verdicts and notes.** Once you've loaded others, a note that none of them belongs with is found under Notes. A note that was saved before notes kept their verdicts can only tell its later reports by the function that failed, so it may miss some, or reach too many. It tells whose own it is in the same way, and by its signature.
+| With | Step | Seconds |
+|-|-|-|
+| 20,000 reports | Loading them | 1.5 |
+| Those, and 100 notes | A verdict | 0.2 to 0.9 |
+| | Choosing a release | 0.1 to 0.4 |
+| Those, and 30 families that pass over 12 to 20 functions of each stack | A verdict | 0.4 to 1 |
+| | A key in the family dialog, and then its figures | 0.05, and 0.5 |
+| 5,000 reports, and 10 notes on 2,000 long signatures | Opening Notes | 0.2 |
+| | Undo or Redo of the verdict that made those signatures | 0.8 |
+| The same, with 100 notes | That verdict, or its Redo | 5 to 7 |
 
 ## The code
 
-In site/src, rules/ has the plain functions and their claims, and sample/ makes up the reports and scores the result. library.stet, desk.stet and keys.stet hold the state, and views/ draws it.
+`stet prove` proves the claims, `stet test` runs the tests, and `stet release` writes the site to site/dist. Everything is in site/src.
 
-It uses Stet's look, data_table, tree_view, code_view, uploads, undo, icons, dialog, toasts, tabs, menus, tooltips and shortcuts. It leaves these:
+- rules/ has the plain functions and their claims, sample/ makes up and scores the sample, and views/ draws the page.
+- library.stet holds the reports, and work.stet the verdicts and notes. open_group.stet, history.stet, draft.stet, news.stet and dialogs.stet each hold one more part of the state.
+- desk.stet has the commands that tie those together, and keys.stet has their shortcuts.
+- Tests sit beside their code, or are named for their subject. notes/ has the page's tests of notes. They share the steps in fixture.tests, and the reports in rules/helpers.tests.
 
-- **tree_view, for the main tree.** Its indented rows can't show how the reports divide among the callers, so that's drawn by hand. The Outline tab uses it.
-- **code_view, for stacks.** Each function there is a button that takes a verdict.
-- **The Select in menus, for Count from.** Like the browser's own, it takes what's typed while it's closed, so the keys for verdicts wouldn't work after a choice. That's a plain menu instead.
-- **toasts, for the warning about unsaved changes.** A toast can be dismissed, and lies over the page's controls.
-- **panes.** The columns have to become one scrolling column on a phone, and panes keep their direction.
+The page uses Stet's look, data_table, tree_view, code_view, uploads, undo, icons, dialog, toasts, tabs, menus, tooltips and shortcuts. It leaves a part in five places.
+
+- The main tree is drawn by hand, since tree_view's rows can't show how the reports divide among the callers.
+- Stacks don't use code_view, since each function there is a button that takes a verdict.
+- Count from is a plain menu, since a Select takes what's typed while it's closed, and would swallow the keys for verdicts.
+- The warning about unsaved changes isn't a toast, since a toast can be dismissed and lies over the controls.
+- The columns aren't panes, since they have to become one scrolling column on a phone.

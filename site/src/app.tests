@@ -1,5 +1,5 @@
 import test_tabs { css, open_tab }
-import ./fixture { crashes, open_with }
+import ./fixture { crashes, drop_file, group_sizes, open_with, question }
 import ./sample/sample
 
 with test_tabs
@@ -11,6 +11,32 @@ test "the sample opens grouped by top function, with each installation counted o
   tab = open_tab("/")
   expect tab.texts(css(".bugs tbody td"))[..5]
     == ["1", "objc_msgSend", phones.size.with_commas(), reports.size.with_commas(), "4.8"]
+}
+
+test "the example in README.md runs as shown" {
+  lines = [
+    `{"id": "r1", "installation": "ann", "release": "4.9", "stack": ["abort", "Feed.load", "main"]}`,
+    `{"id": "r2", "installation": "bo", "release": "4.10", "stack": ["abort", "Feed.load", "main"]}`,
+    `{"id": "r3", "installation": "bo", "release": "4.10", "stack": ["abort", "Feed.load", "main"]}`,
+    `{"id": "r4", "installation": "cy", "release": "4.10", "error": "SIGABRT", "stack": ["abort", "Chat.send", "main"]}`,
+  ]
+  tab = open_tab("/")
+  tab.click("Your reports")
+  drop_file(tab, "crashes.jsonl", lines.join("\n"))
+  expect group_sizes(tab) == ["abort 4"] and question(tab) == "Is abort the culprit?"
+  tab.press("2")
+  expect group_sizes(tab) == ["Feed.load 3", "Chat.send 1"]
+  for _ in 0..2 { tab.press("1") }
+  tab.click("Download the bug list")
+  expect tab.downloads().map(it => it.name) == ["bug-list.txt"]
+  expect tab.downloads()[0].text() == """
+    1. Feed.load (settled)
+       2 installations, 3 reports, first seen in 4.9
+
+    2. Chat.send (settled)
+       1 installation, 1 report, first seen in 4.10
+
+    """
 }
 
 test "the page fits a phone, and opening a bug scrolls to its question" {
