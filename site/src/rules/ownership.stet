@@ -26,7 +26,6 @@ pub fn place_notes(notes: [Note], groups: [Group]) -> List<PlacedNote> {
 
   var passed = passed_by_any(notes), sketches = List<Sketch>()
   for done, bug in groups {
-    invariant every note in notes { passed.covers(note.written_under()) }
     invariant sketches.size == done
     invariant every at in 0..done { sketches[at].signature == groups[at].signature }
     invariant every at in 0..done {
@@ -129,10 +128,6 @@ pub proof fn each_group_gets_just_its_own(notes: [Note], groups: [Group], at: In
   }
 
   claim every note in own { notes.has(note) and is_own(note, groups[at]) }
-
-  prove every number, note in notes {
-    placed[number].owners.has(groups[at].signature) == is_own(note, groups[at])
-  }
 
   prove every note in own {
     any it in placed {

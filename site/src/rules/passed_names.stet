@@ -68,8 +68,6 @@ pub fn PassedNames.top_of(edit self, stack: [Text]) -> List<Text> {
   }
 
   for at, function in stack {
-    invariant @is_like(old self)
-
     if @has(function) { continue }
     top = stack[..at + 1].list()
     prove every verdicts: Verdicts {

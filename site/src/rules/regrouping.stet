@@ -40,7 +40,6 @@ pub fn moves_between(reports: [Report], before: Verdicts, after: Verdicts) -> Li
 
   var regrouping = Regrouping(before, after), moves = Set<Move>()
   for done, report in reports {
-    invariant regrouping.is_between(before, after)
     invariant every move: Move {
       moves.has(move) == any it in reports[..done] { move == move_of(it, before, after) }
     }
@@ -57,8 +56,6 @@ pub fn count_regrouped(reports: [Report], before: Verdicts, after: Verdicts) -> 
 
   var regrouping = Regrouping(before, after), regrouped = 0
   for report in reports {
-    invariant regrouping.is_between(before, after)
-
     if regrouping.follow(report).regroups() { regrouped += 1 }
   }
 
@@ -78,8 +75,6 @@ pub fn has_lost_reports(
 
   var regrouping = Regrouping(before, after)
   for report in reports {
-    invariant regrouping.is_between(before, after)
-
     if not could_be_named(report.stack, group) { continue }
     move = regrouping.follow(report)
     if move.from == group and move.regroups() { return true }

@@ -120,8 +120,6 @@ fn missing_homes(note: Note, reports: [Report], verdicts: Verdicts) -> List<Sign
   var earlier = SignatureCache(note.written_under()), present = SignatureCache(verdicts)
   var now = Set<Signature>()
   for done, report in reports {
-    invariant identical(earlier.verdicts, note.written_under())
-    invariant identical(present.verdicts, verdicts)
     invariant every home: Signature {
       now.has(home) == any it in reports[..done] {
         belongs_to(it.stack, note) and signature_of(it.stack, verdicts) == home
