@@ -14,7 +14,7 @@ pub Source is Json
 
 data Batch is Json { reports: List<Report> }
 
-// None stands for all releases.
+// None stands for all releases. It has a name because `edit Release?` would mean a missing place.
 type ChosenRelease = Release?
 
 data ChosenReleases is Json { sample: ChosenRelease = none, own: ChosenRelease = none }
