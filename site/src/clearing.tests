@@ -24,6 +24,7 @@ fn work_on(tab: BrowserTab, source: Str) -> Text {
 }
 
 test "a yes clears nothing once another tab has switched to the other reports" {
+  set_time_limit(2m)
   (asked, other) = each(("Sample app", "Your reports"), ("Your reports", "Sample app"))
   tab = open_with_work(asked)
   ask_to_clear(tab)

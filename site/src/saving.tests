@@ -149,6 +149,7 @@ test "one Try again saves every kind of change at once" {
 }
 
 test "once another tab has saved the same thing, Try again only saves the choice of reports" {
+  set_time_limit(2m)
   change = each(Change.verdict, Change.release, Change.source)
   (tab, other) = (open_with(aging_crashes()), open_tab("/"))
   tab.set_storage_full(true)

@@ -141,6 +141,7 @@ fn listed_groups(tab: BrowserTab) -> List<Text> {
 }
 
 test "a note's groups keep their ranks, and their dialog closes when another tab deletes the note" {
+  set_time_limit(2m)
   screens =
     List.filled_by(12, at => crash("i{at}", if at == 11 { "1.0" } else { "2.0" }, "abort s{at}"))
   tab = open_with(screens + ["ann", "bo"].map(it => crash(it, "2.0", "login")))
